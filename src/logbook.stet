@@ -1,0 +1,87 @@
+// Reads the CSV file that the buoy's logger appends to. README.md describes its format.
+import io
+import time
+import ./record { Depth, Interval, Reading, Record, Time }
+
+type LineError = bad_time | bad_reading | wrong_cell_count
+
+pub type BadHeader {}
+
+pub BadHeader is Shown {
+  fn text(self) -> LogLine {
+    "the first line has to be `time` and then 1 to {record.max_depths} different depths"
+  }
+}
+
+data Row { time: Time, readings: List<Reading?> }
+
+// What has been read of the log.
+pub type Logbook {
+  interval: Interval,
+  depths: List<Depth>? = none,
+  pub readonly record: Record? = none,  // This is none until there's a row.
+  lines_read: Size = 0,
+}
+
+pub fn Logbook.new(interval: Interval) -> Logbook { Logbook { interval } }
+
+pub fn Logbook.read(edit self, path: Path) { io.open(path).each_line(line => @add_line(line)) }
+
+// A line that can't be used is logged and left out, so callers see a gap there. Nobody is on the
+// buoy to mend it, and it mustn't put the rest of the record out of reach.
+fn Logbook.add_line(edit self, line: [u8]) {
+  @lines_read += 1
+  if @depths is none {
+    @depths = parse_header(line) else fail BadHeader {}
+    return
+  }
+
+  @add_row(line) catch e {
+    reason = match e {
+      LineError(error) => error.name
+      record.RowError(error) => error.name
+    }
+
+    Log.line("left out line {@lines_read} of the log: {reason}")
+  }
+}
+
+fn Logbook.add_row(edit self, line: [u8]) {
+  depths = @depths else panic("the header comes first")
+  row = parse_row(line, depths.size)
+  if edit @record is some(grown) {
+    grown.add(row.time, row.readings)
+  } else {
+    @record = Record(depths, @interval, row.time, row.readings)
+  }
+}
+
+fn parse_header(line: [u8]) -> List<Depth>? {
+  cells = line.split(',').list()
+  if not (2 <= cells.size <= record.max_depths + 1) or cells[0] != "time" { return none }
+  var depths = List<Depth>()
+  for cell in cells[1..] {
+    depth = try Depth.of(try cell.to_int())
+    if depths.has(depth) { return none }
+    depths.push(depth)
+  }
+
+  depths
+}
+
+fn parse_row(line: [u8], depth_count: Size) -> Row fails LineError {
+  cells = line.split(',').list()
+  if cells.size != depth_count + 1 { fail :wrong_cell_count }
+  moment = time.parse(cells[0]) else fail :bad_time
+  Row {
+    time: record.time_at(moment) else fail :bad_time,
+    readings: cells[1..].map(cell => parse_reading(cell)),
+  }
+}
+
+// An empty cell is a missing reading.
+fn parse_reading(cell: [u8]) -> Reading? fails LineError {
+  if cell.is_empty() { return none }
+  number = cell.to_int() else fail :bad_reading
+  Reading.of(number) else fail :bad_reading
+}

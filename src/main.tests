@@ -1,0 +1,76 @@
+// These tests run the real main on a simulated network, disk and clock.
+import server/scenarios { checkpoint, run_command, send_sigterm, udp_connect_to, write_bytes }
+import ./wire { Question, Reply, Request }
+
+with scenarios
+
+// Slots at 0, 60, 120 and 180 seconds.
+const four_rows = """
+  time,0,250
+  1970-01-01T00:00:00Z,-10,7
+  1970-01-01T00:01:00Z,-14,7
+  1970-01-01T00:02:00Z,3,
+  1970-01-01T00:03:00Z,5,7
+
+  """
+
+const serve = "serve --listen 127.0.0.1:8090 --log log.csv --interval 60"
+
+fn with_server(log: Str, scenario: fn()) {
+  scenarios.run(main, settings: serve.words().list(), files: [("log.csv", log)], scenario)
+}
+
+// Returns the datagram that comes back, which is empty if there's none.
+fn send(client: Str, datagram: [u8]) -> List<u8> {
+  udp_connect_to(client, 8090)
+  write_bytes(client, datagram, 1s).bytes()
+}
+
+fn ask(client: Str, question: Question, allowance: u16 = 100) -> Reply {
+  request = Request { allowance, question: question.encode() }
+  wire.decode_reply(send(client, request.encode()), request) else panic("there was no reply")
+}
+
+test "opening a period pins its slots" {
+  with_server(four_rows, () => {
+    reply = ask("ann", :open(1, 180))
+    expect reply.kind is :outline and reply.body.starts_with([60, 3])
+    expect ask("ann", :open(1, 59)) == Reply { kind: :empty_period }
+    expect ask("ann", :open(0, 240)) == Reply { kind: :unfinished_period, body: [180, 1] }
+  })
+}
+
+test "a bad line doesn't hide the lines after it" {
+  with_server("{four_rows}1970-01-01T00:04\n1970-01-01T00:05:00Z,1,1\n", () => {
+    expect ask("ann", :open(0, 300)).body.starts_with([0, 6])
+  })
+}
+
+test "a log with no rows has no record" {
+  with_server(each("", "time,0\n"), () => { expect ask("ann", :open(0, 0)).kind is :no_record })
+}
+
+test "a bad request is refused if the allowance has room, and any other datagram is ignored" {
+  with_server(four_rows, () => {
+    expect ask("ann", :open(0, 0), allowance: each(5, 39)).kind is :bad_request
+    expect send("ann", Request { allowance: 100, question: [9] }.encode()).starts_with([4])
+    expect send("ann", Request { allowance: 4, question: [9] }.encode()).is_empty()
+    expect send("ann", "GET / HTTP/1.1").is_empty()
+  })
+}
+
+test "the server doesn't start without a log, or with a bad header" {
+  scenarios.run(main, autostart: false, () => {
+    expect run_command(serve).exit_code == 1
+    scenarios.write_file("log.csv", "0,250\n")
+    expect run_command(serve).stderr.contains("the first line has to be")
+  })
+}
+
+test "SIGTERM stops the server" {
+  with_server(four_rows, () => {
+    since = checkpoint()
+    send_sigterm()
+    expect since.exit_codes() == [0]
+  })
+}

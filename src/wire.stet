@@ -1,0 +1,108 @@
+// The datagrams, which PROTOCOL.md describes.
+import crc
+import cursor
+import leb128
+import ./record { Pin, Time }
+
+// No reply begins with this, so two servers can't be made to answer each other.
+const request_mark: u8 = 0xb1
+
+// This fits in one packet on nearly any link.
+pub const max_request_size = 1_452
+
+// A reply's kind and its check.
+pub const reply_overhead = 5
+
+// The smallest allowance that has room for something useful in every kind of reply.
+pub const min_allowance = 40
+
+pub type Question = open(from: Time, through: Time)
+
+pub table ReplyKind | code: u8 {
+  outline           | 1
+  bad_request       | 4
+  no_record         | 5
+  empty_period      | 6
+  unfinished_period | 7
+}
+
+pub type Malformed {}
+
+// ## Requests
+
+pub data Request { allowance: u16, question: List<u8> }
+
+pub fn Request.encode(self) -> List<u8> {
+  var out: List<u8> = [request_mark]
+  out.put_be16(@allowance)
+  out + @question
+}
+
+// Returns none if the datagram isn't meant for this protocol.
+pub fn decode_request(datagram: [u8]) -> Request? {
+  if datagram.first() != request_mark { return none }
+  Request { allowance: try datagram.be16(1), question: datagram[3..] }
+}
+
+pub fn Question.encode(self) -> List<u8> {
+  var out = List<u8>()
+  match self {
+    :open(from, through) => {
+      out.push(1)
+      put_number(edit out, from)
+      put_number(edit out, through)
+    }
+  }
+
+  out
+}
+
+pub fn decode_question(bytes: [u8]) -> Question fails Malformed | cursor.Error {
+  var input = cursor.new(bytes)
+  question: Question = match input.u8() {
+    1 => :open(read_time(edit input), read_time(edit input))
+    else => fail Malformed {}
+  }
+
+  if not input.is_at_end() { fail Malformed {} }
+  question
+}
+
+// ## Replies
+
+pub data Reply { kind: ReplyKind, body: List<u8> = [] }
+
+// The check ties a reply to its request, so a late or damaged one can't be mistaken for it.
+pub fn Reply.encode(self, request: Request) -> List<u8> {
+  var out: List<u8> = [@kind.code]
+  out.extend(@body)
+  out.put_be32(reply_check(request, out))
+  out
+}
+
+fn reply_check(request: Request, reply: [u8]) -> u32 {
+  crc.crc32(crc.crc32(crc.crc32(0, request.allowance.be_bytes()), request.question), reply)
+}
+
+// Returns none unless the datagram is an intact reply to this request.
+pub fn decode_reply(datagram: [u8], request: Request) -> Reply? {
+  if datagram.size < reply_overhead { return none }
+  end = datagram.size - 4
+  if datagram.be32(end) != reply_check(request, datagram[..end]) { return none }
+  kind = try ReplyKind.all.first_where(kind => kind.code == datagram[0])
+  Reply { kind, body: datagram[1..end] }
+}
+
+// ## Fields
+
+pub fn put_number(edit out: List<u8>, number: Size) { leb128.put(edit out, u64(number)) }
+
+pub fn read_time(edit input: cursor.Cursor) -> Time {
+  Time.of(input.varint_size()) else fail Malformed {}
+}
+
+pub fn put_pin(edit out: List<u8>, pin: Pin) {
+  put_number(edit out, pin.start)
+  put_number(edit out, pin.length)
+  out.put_be32(pin.fingerprint)
+}
