@@ -1,7 +1,8 @@
 // Reads the CSV file that the buoy's logger appends to. README.md describes its format.
 import io
 import time
-import ./record { Depth, Interval, Reading, Record, Time }
+import ./band { Reading }
+import ./record { Depth, Interval, Record, Time }
 
 type LineError = bad_time | bad_reading | wrong_cell_count
 

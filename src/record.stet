@@ -2,12 +2,12 @@
 // one reading at each depth. A record only ever grows at its end.
 import crc
 import leb128
+import ./band { Band, Reading }
+import ./column { Column }
 
 // These quotas keep the record in memory. A missing reading counts too.
 pub const max_depths = 1_000
 pub const max_readings = 1 << 24
-
-pub type Reading = i32
 
 // Seconds since the start of 1970, up to the end of 9999.
 pub type Time = Int where 0 <= it <= 253_402_300_799
@@ -29,7 +29,7 @@ pub type Record {
   pub readonly start: Time,
   pub readonly interval: Interval,
   pub readonly depths: List<Depth>,
-  columns: List<List<Reading?>>,
+  pub readonly columns: List<Column>,
   fingerprints: List<u32> = [],  // One for each slot, which covers all the slots up to it.
 } where 1 <= depths.size <= max_depths and columns.size == depths.size
 
@@ -47,7 +47,7 @@ pub fn Record.new(
 ) -> Record {
   require 1 <= depths.size <= max_depths, first_row.size == depths.size
 
-  var record = Record { start, interval, depths, columns: depths.map(_ => List<Reading?>()) }
+  var record = Record { start, interval, depths, columns: depths.map(_ => Column()) }
   record.push(first_row)
   record
 }

@@ -1,0 +1,68 @@
+// What's said about a stretch of slots at one depth, in place of its readings.
+must not panic
+
+pub type Reading = i32
+
+// The lowest reading and the highest.
+pub data Bounds { low: Reading, high: Reading } where low <= high
+
+pub type Band =
+  | missing           // No slot has a reading.
+  | partial(Bounds)   // Some slots have one.
+  | complete(Bounds)  // Every slot has one.
+
+// Whether a slot that holds `reading` could be in a stretch that has this band.
+pub spec fn Band.allows(self, reading: Reading?) -> Bool {
+  match self {
+    :missing => reading is none
+    :partial(bounds) => if reading is some(value) { bounds.low <= value <= bounds.high }
+    :complete(bounds) => reading is some(value) and bounds.low <= value <= bounds.high
+  }
+}
+
+// The band of a single slot.
+pub fn Band.of(reading: Reading?) -> Band {
+  claim every other: Reading? { result.allows(other) == (other == reading) }
+  claim result.is_exact()
+
+  value = reading else return :missing
+  :complete(Bounds { low: value, high: value })
+}
+
+pub fn Band.bounds(self) -> Bounds? {
+  match self {
+    :missing => none
+    :partial(bounds) | :complete(bounds) => bounds
+  }
+}
+
+// How far apart the bounds are.
+pub fn Band.spread(self) -> Int {
+  bounds = @bounds() else return 0
+  Int(bounds.high) - bounds.low
+}
+
+// Whether the band says what's in each of its slots, so that there's nothing more to learn.
+pub fn Band.is_exact(self) -> Bool { self is not :partial(_) and @spread() == 0 }
+
+pub proof fn exact_band_allows_one_reading(band: Band, a: Reading?, b: Reading?) {
+  require band.is_exact(), band.allows(a), band.allows(b)
+
+  claim a == b
+}
+
+// The band of two stretches together.
+pub fn join(a: Band, b: Band) -> Band {
+  claim every reading: Reading? {
+    if a.allows(reading) or b.allows(reading) { result.allows(reading) }
+  }
+
+  match (a.bounds(), b.bounds()) {
+    (none, none) => :missing
+    (some(only), none) | (none, some(only)) => :partial(only)
+    (some(x), some(y)) => {
+      both = Bounds { low: min(x.low, y.low), high: max(x.high, y.high) }
+      if a is :complete(_) and b is :complete(_) { :complete(both) } else { :partial(both) }
+    }
+  }
+}
