@@ -1,10 +1,15 @@
 // Works out the reply to a request. Nothing here uses a port, so a reply depends only on the
 // request and the record.
+import ./outline
 import ./record { Record, Time }
 import ./wire { Reply, Request }
 
 // Returns the datagram to send back, or none if even a refusal would be over the allowance.
 pub fn answer(record: read Record?, request: Request) -> List<u8>? uses nothing {
+  // **The allowance.** No reply is over it, and every request that has room for one gets a reply.
+  claim if result is some(datagram) { datagram.size <= request.allowance }
+  claim (result is none) == (request.allowance < wire.reply_overhead)
+
   if request.allowance < wire.reply_overhead { return none }
   reply_to(record, request).encode(request)
 }
@@ -13,19 +18,20 @@ fn reply_to(record: read Record?, request: Request) -> Reply {
   if request.allowance < wire.min_allowance { return Reply { kind: :bad_request } }
   question = wire.decode_question(request.question) catch _ { return Reply { kind: :bad_request } }
   known = record else return Reply { kind: :no_record }
+  room = min(Int(request.allowance), wire.max_datagram_size) - wire.reply_overhead
   match question {
-    :open(from, through) => open(known, from, through)
+    :open(from, through, first_depth) => open(known, from, through, first_depth, room)
   }
 }
 
-fn open(record: Record, from: Time, through: Time) -> Reply {
-  var body = List<u8>()
-  pin = record.pin(from, through) catch e {
+fn open(record: Record, from: Time, through: Time, first_depth: Size, room: Size) -> Reply {
+  if first_depth >= record.depths.size { return Reply { kind: :bad_request } }
+  period = record.pin(from, through) catch e {
     :unfinished(newest) = e else return Reply { kind: :empty_period }
+    var body = List<u8>()
     wire.put_number(edit body, newest)
     return Reply { kind: :unfinished_period, body }
   }
 
-  wire.put_pin(edit body, pin)
-  Reply { kind: :outline, body }
+  Reply { kind: :outline, body: outline.encode(period, first_depth, room) }
 }

@@ -1,5 +1,7 @@
 // These tests run the real main on a simulated network, disk and clock.
 import server/scenarios { checkpoint, run_command, send_sigterm, udp_connect_to, write_bytes }
+import ./band { Bounds }
+import ./outline { Entry }
 import ./wire { Question, Reply, Request }
 
 with scenarios
@@ -33,26 +35,41 @@ fn ask(client: Str, question: Question, allowance: u16 = 100) -> Reply {
 
 test "opening a period pins its slots" {
   with_server(four_rows, () => {
-    reply = ask("ann", :open(1, 180))
+    reply = ask("ann", :open(1, 180, 0))
     expect reply.kind is :outline and reply.body.starts_with([60, 3])
-    expect ask("ann", :open(1, 59)) == Reply { kind: :empty_period }
-    expect ask("ann", :open(0, 240)) == Reply { kind: :unfinished_period, body: [180, 1] }
+    expect ask("ann", :open(1, 59, 0)) == Reply { kind: :empty_period }
+    expect ask("ann", :open(0, 240, 0)) == Reply { kind: :unfinished_period, body: [180, 1] }
+  })
+}
+
+test "the outline has each depth's bounds" {
+  with_server(four_rows, () => {
+    page = outline.decode(ask("ann", :open(0, 180, 0)).body)
+    expect page.interval == 60 and page.depth_count == 2
+    expect page.entries == [
+      Entry { depth: 0, band: :complete(Bounds { low: -14, high: 5 }) },
+      Entry { depth: 250, band: :partial(Bounds { low: 7, high: 7 }) },
+    ]
+
+    expect outline.decode(ask("ann", :open(120, 120, 1)).body).entries
+      == [Entry { depth: 250, band: :missing }]
+    expect ask("ann", :open(0, 180, 2)).kind is :bad_request
   })
 }
 
 test "a bad line doesn't hide the lines after it" {
   with_server("{four_rows}1970-01-01T00:04\n1970-01-01T00:05:00Z,1,1\n", () => {
-    expect ask("ann", :open(0, 300)).body.starts_with([0, 6])
+    expect ask("ann", :open(0, 300, 0)).body.starts_with([0, 6])
   })
 }
 
 test "a log with no rows has no record" {
-  with_server(each("", "time,0\n"), () => { expect ask("ann", :open(0, 0)).kind is :no_record })
+  with_server(each("", "time,0\n"), () => { expect ask("ann", :open(0, 0, 0)).kind is :no_record })
 }
 
 test "a bad request is refused if the allowance has room, and any other datagram is ignored" {
   with_server(four_rows, () => {
-    expect ask("ann", :open(0, 0), allowance: each(5, 39)).kind is :bad_request
+    expect ask("ann", :open(0, 0, 0), allowance: each(5, 47)).kind is :bad_request
     expect send("ann", Request { allowance: 100, question: [9] }.encode()).starts_with([4])
     expect send("ann", Request { allowance: 4, question: [9] }.encode()).is_empty()
     expect send("ann", "GET / HTTP/1.1").is_empty()

@@ -29,7 +29,7 @@ pub type Record {
   pub readonly start: Time,
   pub readonly interval: Interval,
   pub readonly depths: List<Depth>,
-  pub readonly columns: List<Column>,
+  columns: List<Column>,
   fingerprints: List<u32> = [],  // One for each slot, which covers all the slots up to it.
 } where 1 <= depths.size <= max_depths and columns.size == depths.size
 
@@ -84,13 +84,30 @@ fn Record.layout_fingerprint(self) -> u32 { crc.crc32(0, "{@start} {@interval} {
 
 // Pins the slots from one time through another. They all have to be in the record already, or else
 // the same period would give a different pin later.
-pub fn Record.pin(self, from: Time, through: Time) -> Pin fails PeriodError {
+pub fn Record.pin(self, from: Time, through: Time) -> Period fails PeriodError {
   first = max((from - @start).ceil_div(@interval), 0)
   last = (through - @start).floor_div(@interval)
   if last < first { fail :empty }
   if last >= @size() { fail :unfinished(@time_of(@size() - 1)) }
 
-  Pin { start: @time_of(first), length: last - first + 1, fingerprint: @fingerprints[last] }
+  pin = Pin { start: @time_of(first), length: last - first + 1, fingerprint: @fingerprints[last] }
+  Period { record: self, pin, first }
+}
+
+// A pinned part of a record. It counts slots from its own start.
+pub type Period { pub readonly record: read Record, pub readonly pin: Pin, first: Slot }
+
+// What was logged for a slot, at the depth that has this position among the record's.
+pub spec fn Period.reading(self, depth: Int, slot: Int) -> Reading? {
+  if @record.columns.get(depth) is some(column) { column.reading(@first + slot) } else { none }
+}
+
+pub fn Period.band(self, depth: Size, start: Size, end: Size) -> Band {
+  require start < end <= @pin.length
+
+  claim every slot in start..end { result.allows(@reading(depth, slot)) }
+
+  @record.columns[depth].band(@first + start, @first + end)
 }
 
 // Returns none unless the moment is a whole second, from 1970 on.

@@ -10,9 +10,9 @@ fn five_slots() -> Record {
 
 test "a period has the slots between its ends, including those on them" {
   record = five_slots()
-  expect record.pin(1010, 1030) is Pin { start: 1010, length: 3, .. }
-  expect record.pin(1001, 1039) is Pin { start: 1010, length: 3, .. }
-  expect record.pin(0, 1049) is Pin { start: 1000, length: 5, .. }
+  expect record.pin(1010, 1030).pin is Pin { start: 1010, length: 3, .. }
+  expect record.pin(1001, 1039).pin is Pin { start: 1010, length: 3, .. }
+  expect record.pin(0, 1049).pin is Pin { start: 1000, length: 5, .. }
 }
 
 test "a period with no slots, or with one that's still to come, can't be pinned" {

@@ -36,7 +36,7 @@ fn serve(socket: net.Socket, record: read Record?) -> Bool {
 
 fn next_datagram(socket: net.Socket) -> tasks.Next<Datagram> {
   var bytes = List<u8>()
-  match Udp.receive(socket, edit bytes, wire.max_request_size) {
+  match Udp.receive(socket, edit bytes, wire.max_datagram_size) {
     :ok(_, sender) => :ok(Datagram { sender, bytes })
     :refused | :timed_out => :not_yet
     :closed | :canceled | :malformed => :done

@@ -2,21 +2,22 @@
 import crc
 import cursor
 import leb128
-import ./record { Pin, Time }
+import ./band { Band }
+import ./record { Length, Pin, Time }
 
 // No reply begins with this, so two servers can't be made to answer each other.
 const request_mark: u8 = 0xb1
 
 // This fits in one packet on nearly any link.
-pub const max_request_size = 1_452
+pub const max_datagram_size = 1_452
 
 // A reply's kind and its check.
 pub const reply_overhead = 5
 
 // The smallest allowance that has room for something useful in every kind of reply.
-pub const min_allowance = 40
+pub const min_allowance = 48
 
-pub type Question = open(from: Time, through: Time)
+pub type Question = open(from: Time, through: Time, first_depth: Size)
 
 pub table ReplyKind | code: u8 {
   outline           | 1
@@ -26,7 +27,7 @@ pub table ReplyKind | code: u8 {
   unfinished_period | 7
 }
 
-pub type Malformed {}
+pub data Malformed {}
 
 // ## Requests
 
@@ -47,10 +48,11 @@ pub fn decode_request(datagram: [u8]) -> Request? {
 pub fn Question.encode(self) -> List<u8> {
   var out = List<u8>()
   match self {
-    :open(from, through) => {
+    :open(from, through, first_depth) => {
       out.push(1)
       put_number(edit out, from)
       put_number(edit out, through)
+      put_number(edit out, first_depth)
     }
   }
 
@@ -60,7 +62,7 @@ pub fn Question.encode(self) -> List<u8> {
 pub fn decode_question(bytes: [u8]) -> Question fails Malformed | cursor.Error {
   var input = cursor.new(bytes)
   question: Question = match input.u8() {
-    1 => :open(read_time(edit input), read_time(edit input))
+    1 => :open(read_time(edit input), read_time(edit input), input.varint_size())
     else => fail Malformed {}
   }
 
@@ -74,6 +76,8 @@ pub data Reply { kind: ReplyKind, body: List<u8> = [] }
 
 // The check ties a reply to its request, so a late or damaged one can't be mistaken for it.
 pub fn Reply.encode(self, request: Request) -> List<u8> {
+  claim result.size == @body.size + reply_overhead
+
   var out: List<u8> = [@kind.code]
   out.extend(@body)
   out.put_be32(reply_check(request, out))
@@ -105,4 +109,22 @@ pub fn put_pin(edit out: List<u8>, pin: Pin) {
   put_number(edit out, pin.start)
   put_number(edit out, pin.length)
   out.put_be32(pin.fingerprint)
+}
+
+pub fn read_pin(edit input: cursor.Cursor) -> Pin {
+  start = read_time(edit input)
+  length = Length.of(input.varint_size()) else fail Malformed {}
+  Pin { start, length, fingerprint: input.be32() }
+}
+
+pub fn read_i32(edit input: cursor.Cursor) -> i32 {
+  i32.of(input.zigzag_varint()) else fail Malformed {}
+}
+
+pub fn coverage_code(band: Band) -> u8 {
+  match band {
+    :missing => 0
+    :partial(_) => 1
+    :complete(_) => 2
+  }
 }
