@@ -2,6 +2,7 @@
 // request and the record.
 import ./outline
 import ./record { Record, Time }
+import ./refine
 import ./wire { Reply, Request }
 
 // Returns the datagram to send back, or none if even a refusal would be over the allowance.
@@ -21,6 +22,10 @@ fn reply_to(record: read Record?, request: Request) -> Reply {
   room = min(Int(request.allowance), wire.max_datagram_size) - wire.reply_overhead
   match question {
     :open(from, through, first_depth) => open(known, from, through, first_depth, room)
+    :refine(pin, last_split) => {
+      period = known.find(pin) else return Reply { kind: :record_changed }
+      Reply { kind: :splits, body: refine.encode(period, last_split, room) }
+    }
   }
 }
 

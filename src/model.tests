@@ -8,3 +8,44 @@ pub fn band_of(slots: [Reading?]) -> Band {
   bounds = Bounds { low, high: readings.max() else panic("there's a reading") }
   if readings.size == slots.size { :complete(bounds) } else { :partial(bounds) }
 }
+
+// A stretch, as the slots from `start` up to `end`.
+pub data Piece { depth: Int, start: Int, end: Int, band: Band }
+
+// A picture that's refined one split at a time, by looking at the readings themselves.
+pub data Model { columns: List<List<Reading?>>, pieces: List<Piece> = [] }
+
+pub fn Model.new(columns: List<List<Reading?>>) -> Model {
+  var model = Model { columns }
+  for depth, column in columns { model.add(depth, 0, column.size) }
+  model
+}
+
+fn Model.slots(self, piece: Piece) -> [Reading?] { @columns[piece.depth][piece.start..piece.end] }
+
+fn Model.add(edit self, depth: Int, start: Int, end: Int) {
+  @pieces.push(Piece { depth, start, end, band: band_of(@columns[depth][start..end]) })
+}
+
+fn Model.is_mixed(self, piece: Piece) -> Bool {
+  slots = @slots(piece)
+  slots.any(slot => slot != slots[0])
+}
+
+fn spread(piece: Piece) -> Int {
+  match piece.band {
+    :missing => 0
+    :partial(bounds) | :complete(bounds) => Int(bounds.high) - bounds.low
+  }
+}
+
+pub fn Model.split_worst(edit self) {
+  worst = @pieces
+      .filter(piece => @is_mixed(piece))
+      .min_by(piece => (-spread(piece), piece.start - piece.end, piece.depth, piece.start))
+    else panic("there's nothing to split")
+  @pieces.retain(piece => piece != worst)
+  middle = (worst.start + worst.end) / 2
+  @add(worst.depth, worst.start, middle)
+  @add(worst.depth, middle, worst.end)
+}

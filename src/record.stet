@@ -94,6 +94,13 @@ pub fn Record.pin(self, from: Time, through: Time) -> Period fails PeriodError {
   Period { record: self, pin, first }
 }
 
+// Finds a period again. Returns none unless it's just as it was when it was pinned.
+pub fn Record.find(self, pin: Pin) -> Period? {
+  through = try Time.of(pin.start + (pin.length - 1) * @interval)
+  period = @pin(pin.start, through) catch _ { return none }
+  if period.pin == pin { period } else { none }
+}
+
 // A pinned part of a record. It counts slots from its own start.
 pub type Period { pub readonly record: read Record, pub readonly pin: Pin, first: Slot }
 

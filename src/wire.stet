@@ -3,7 +3,8 @@ import crc
 import cursor
 import leb128
 import ./band { Band }
-import ./record { Length, Pin, Time }
+import ./record { Length, Pin, Slot, Time }
+import ./stretch { DepthIndex, Rank, Span, Spread }
 
 // No reply begins with this, so two servers can't be made to answer each other.
 const request_mark: u8 = 0xb1
@@ -17,14 +18,18 @@ pub const reply_overhead = 5
 // The smallest allowance that has room for something useful in every kind of reply.
 pub const min_allowance = 48
 
-pub type Question = open(from: Time, through: Time, first_depth: Size)
+pub type Question =
+  | open(from: Time, through: Time, first_depth: Size)
+  | refine(pin: Pin, last_split: Rank?)
 
 pub table ReplyKind | code: u8 {
   outline           | 1
+  splits            | 2
   bad_request       | 4
   no_record         | 5
   empty_period      | 6
   unfinished_period | 7
+  record_changed    | 8
 }
 
 pub data Malformed {}
@@ -54,6 +59,11 @@ pub fn Question.encode(self) -> List<u8> {
       put_number(edit out, through)
       put_number(edit out, first_depth)
     }
+    :refine(pin, last_split) => {
+      out.push(2)
+      put_pin(edit out, pin)
+      if last_split is some(rank) { put_rank(edit out, rank) }
+    }
   }
 
   out
@@ -63,6 +73,7 @@ pub fn decode_question(bytes: [u8]) -> Question fails Malformed | cursor.Error {
   var input = cursor.new(bytes)
   question: Question = match input.u8() {
     1 => :open(read_time(edit input), read_time(edit input), input.varint_size())
+    2 => :refine(read_pin(edit input), if input.is_at_end() { none } else { read_rank(edit input) })
     else => fail Malformed {}
   }
 
@@ -115,6 +126,21 @@ pub fn read_pin(edit input: cursor.Cursor) -> Pin {
   start = read_time(edit input)
   length = Length.of(input.varint_size()) else fail Malformed {}
   Pin { start, length, fingerprint: input.be32() }
+}
+
+fn put_rank(edit out: List<u8>, rank: Rank) {
+  for number in [rank.spread, rank.span.length, rank.span.depth, rank.span.start] {
+    put_number(edit out, number)
+  }
+}
+
+fn read_rank(edit input: cursor.Cursor) -> Rank {
+  spread = Spread.of(input.varint_size()) else fail Malformed {}
+  length = Length.of(input.varint_size()) else fail Malformed {}
+  depth = DepthIndex.of(input.varint_size()) else fail Malformed {}
+  start = Slot.of(input.varint_size()) else fail Malformed {}
+  if start + length > record.max_readings { fail Malformed {} }
+  Rank { spread, span: Span { depth, start, length } }
 }
 
 pub fn read_i32(edit input: cursor.Cursor) -> i32 {

@@ -1,0 +1,136 @@
+// Whole sessions, from the bytes of each request to the caller's picture, checked against the
+// model.
+import ./band { Reading }
+import ./model { Model, Piece }
+import ./picture { Picture }
+import ./split
+import ./wire { Question }
+
+// Few values, so that ties and flat stretches are common.
+type Mild = Int where -3 <= it <= 3
+type Cell = gap | mild(Mild) | wild(Reading)
+type Row = [Cell; 3]
+type Allowance = u16 where wire.min_allowance <= it <= 60
+
+fn Cell.reading(self) -> Reading? {
+  match self {
+    :gap => none
+    :mild(value) => Reading(value)
+    :wild(value) => value
+  }
+}
+
+// Slot n is at n seconds.
+fn record_of(rows: [Row]) -> Record {
+  var record = Record([0, 10, 20], 1, 0, rows[0].map(cell => cell.reading()))
+  for time in 1..rows.size { record.add(time, rows[time].map(cell => cell.reading())) }
+  record
+}
+
+fn ask(record: Record, question: Question, allowance: u16) -> Reply {
+  request = Request { allowance, question: question.encode() }
+  datagram = answer(record, request) else panic("there was no reply")
+  expect datagram.size <= allowance
+  wire.decode_reply(datagram, request) else panic("the reply's check is wrong")
+}
+
+fn open_picture(record: Record, from: Time, through: Time) -> Picture {
+  page = outline.decode(ask(record, :open(from, through, 0), 200).body)
+  Picture(page.pin, page.interval, page.entries)
+}
+
+fn pieces_of(picture: Picture) -> List<Piece> {
+  in_order(picture.stretches.map(stretch => Piece {
+    depth: stretch.span.depth,
+    start: stretch.span.start,
+    end: stretch.span.end(),
+    band: stretch.band,
+  }))
+}
+
+fn in_order(pieces: [Piece]) -> List<Piece> {
+  pieces.sorted_by(piece => (piece.depth, piece.start))
+}
+
+// A session on `period`, in a record that has other rows around it.
+type Session { record: Record, later: Record, picture: Picture, model: Model }
+
+fn Session.new(before: List<Row>, period: List<Row>, after: List<Row>) -> Session {
+  record = record_of(before + period)
+  Session {
+    picture: open_picture(record, before.size, before.size + period.size - 1),
+    record,
+    later: record_of(before + period + after),
+    model: Model(List.filled_by(3, depth => period.map(row => row[depth].reading()))),
+  }
+}
+
+fn Session.refine(edit self, allowance: u16) {
+  question = @picture.next_question()
+  reply = ask(@record, question, allowance)
+  expect reply.kind is :splits
+  expect ask(@later, question, allowance) == reply
+
+  @picture = @picture.refined(reply.body)
+  while @model.pieces.size < @picture.stretches.size { @model.split_worst() }
+  expect pieces_of(@picture) == in_order(@model.pieces)
+
+  // The allowance isn't wasted.
+  expect @picture.is_exact() or reply.body.size + wire.reply_overhead + split.max_size > allowance
+}
+
+fn Session.finish(edit self, allowance: u16) {
+  while not @picture.is_exact() { @refine(allowance) }
+  var known = List.filled(3, List<Reading?>())
+  for piece in pieces_of(@picture) {
+    for _ in piece.start..piece.end { known[piece.depth].push(piece.band.bounds()?.low) }
+  }
+
+  expect known == @model.columns
+  expect ask(@record, @picture.next_question(), allowance) == Reply { kind: :splits }
+}
+
+// A long record with waves, flat runs, gaps and a spike.
+fn varied_rows(count: Int) -> List<Row> {
+  List<Row>.filled_by(count, i => [
+    :wild(Reading((i * 7 % 200 - 100).abs() * 30 - 1_500 + i * i % 13)),
+    if i % 50 < 9 { :gap } else { :mild(i / 20 % 7 - 3) },
+    if i == 77 { :wild(Reading.max_value()) } else { :mild(i * i % 3) },
+  ])
+}
+
+test "a session follows the model, and ends with the exact readings" (
+  before: List<Row>,
+  first: Row,
+  rest: List<Row>,
+  after: List<Row>,
+  allowance: Allowance,
+) {
+  var session = Session(before, [first] + rest, after)
+  session.finish(allowance)
+}
+
+test "so does one that takes many replies" {
+  var session = Session(varied_rows(5), varied_rows(301), varied_rows(40))
+  session.finish(each(48, 200, 1_452))
+}
+
+test "a huge allowance still gets one packet" {
+  record = record_of(varied_rows(2_000))
+  size = ask(record, open_picture(record, 0, 1_999).next_question(), 65_535).body.size
+  expect 1_440 < size + wire.reply_overhead <= 1_452
+}
+
+test "a session is refused by a record that isn't the one it pinned" {
+  rows = varied_rows(20)
+  question = open_picture(record_of(rows), 5, 9).next_question()
+  var edited = copy rows
+  edited[each(5, 9)][2] = :gap
+  expect ask(record_of(edited), question, 100) == Reply { kind: :record_changed }
+  expect ask(record_of(rows[..9]), question, 100) == Reply { kind: :record_changed }
+}
+
+test "any bytes get a reply within the allowance" (question: List<u8>, allowance: u16) {
+  reply = answer(record_of(varied_rows(9)), Request { allowance, question }) else []
+  expect reply.size <= allowance
+}
