@@ -25,7 +25,9 @@ A *stretch* is a run of slots at one depth. Its *band* says whether none of them
 The outline has one stretch for each depth, which covers the whole period. An entry gives the depth's name from the log, and everywhere else a depth is its position, from 0. The entries begin at `first_depth`, and there's at least one. If they stop short of `depth_count`, ask for the rest.
 
 ## Refining
-    question = 0x02  pin  [rank]
+    question = 0x02  pin  focus  mark...
+    focus    = code:number  [threshold:signed]
+    mark     = focus  rank
     rank     = spread:number  length:number  depth:number  start:number
     body     = split...                                                   (kind 2)
     split    = [coverages:u8]  [low_difference:signed  high_difference:signed]
@@ -33,19 +35,22 @@ The outline has one stretch for each depth, which covers the whole period. An en
 The server keeps nothing about a session. The caller has a *picture*, which is a set of stretches that begins as the outline. Both ends follow the same rules, so a reply needn't say which stretches it splits.
 
 - A stretch is **exact** if it has no readings, or if every slot has one and its low equals its high. An exact stretch is never split.
-- Its **rank** is its spread (high minus low), its length, its depth and its start, which counts slots from the pin's. The **worst** stretch has the greatest spread. Ties go to the greatest length, then the least depth, and then the least start.
-- Each split in the body replaces the picture's worst stretch with two **halves**. The left one has half of the slots, rounded down. The next split may be of one of those halves.
+- A **focus** says which of the other stretches are *wanted*. Half of its code, rounded down, is 0 for every depth, or else one more than the chosen depth. If the code is odd, a threshold follows, and a stretch is wanted only if `low < threshold <= high`.
+- A stretch's **rank** is its spread (high minus low), its length, its depth and its start, which counts slots from the pin's. The **worst** stretch has the greatest spread. Ties go to the greatest length, then the least depth, and then the least start.
+- Each split in the body replaces the picture's worst wanted stretch with two **halves**. The left one has half of the slots, rounded down. The next split may be of one of those halves.
 - `coverages` is there only if the stretch's coverage is 1. It's three times the left half's coverage, plus the right half's. Otherwise both are 2.
 - The differences are there only if both halves have readings. Each is the left half's bound minus the right half's. The lower of the two lows is the stretch's own, and so is the higher of the two highs. If only one half has readings, it has the stretch's bounds.
 
-A reply has as many splits as fit. It has none only if there's nothing left to split.
+A reply has as many splits as fit. It has none only if no stretch is wanted.
 
-In each request but the first, send the rank of the last stretch that was split. The server takes every stretch that ranks at or before it to have been split.
+The **marks** tell the server what the picture is. For each focus that has split anything, send that focus and the rank of the last stretch that it split. The server takes a stretch to have been split if some mark's focus wants it, and it ranks at or before that mark.
+
+A request may have 64 marks. A mark can be left out once another has got as far, with a focus that wants all that its own does. Keep a place for the focus on everything, which in the end replaces all the others.
 
 ## Refusals
 | Kind | Meaning | Body |
 |-|-|-|
-| 4 | The request can't be understood, or its allowance is under 48 | |
+| 4 | The request can't be understood, it names a depth that isn't there, or its allowance is under 48 | |
 | 5 | Nothing has been logged yet | |
 | 6 | The period has no slots | |
 | 7 | The period has a slot that's still to come. Ask again, through this time | newest:time |

@@ -22,9 +22,13 @@ fn reply_to(record: read Record?, request: Request) -> Reply {
   room = min(Int(request.allowance), wire.max_datagram_size) - wire.reply_overhead
   match question {
     :open(from, through, first_depth) => open(known, from, through, first_depth, room)
-    :refine(pin, last_split) => {
+    :refine(pin, focus, marks) => {
       period = known.find(pin) else return Reply { kind: :record_changed }
-      Reply { kind: :splits, body: refine.encode(period, last_split, room) }
+      if focus.depth is some(depth) and depth >= known.depths.size {
+        return Reply { kind: :bad_request }
+      }
+
+      Reply { kind: :splits, body: refine.encode(period, focus, marks, room) }
     }
   }
 }

@@ -1,6 +1,7 @@
 // Whole sessions, from the bytes of each request to the caller's picture, checked against the
 // model.
 import ./band { Reading }
+import ./focus { Focus }
 import ./model { Model, Piece }
 import ./picture { Picture }
 import ./split
@@ -10,6 +11,8 @@ import ./wire { Question }
 type Mild = Int where -3 <= it <= 3
 type Cell = gap | mild(Mild) | wild(Reading)
 type Row = [Cell; 3]
+type Step { depth: Depth?, threshold: Mild?, allowance: Allowance }
+type Depth = Int where 0 <= it <= 2
 type Allowance = u16 where wire.min_allowance <= it <= 60
 
 fn Cell.reading(self) -> Reading? {
@@ -39,6 +42,10 @@ fn open_picture(record: Record, from: Time, through: Time) -> Picture {
   Picture(page.pin, page.interval, page.entries)
 }
 
+fn question_for(picture: Picture, focus: Focus = Focus {}) -> Question {
+  picture.next_question(focus) else panic("there are too many marks")
+}
+
 fn pieces_of(picture: Picture) -> List<Piece> {
   in_order(picture.stretches.map(stretch => Piece {
     depth: stretch.span.depth,
@@ -65,29 +72,39 @@ fn Session.new(before: List<Row>, period: List<Row>, after: List<Row>) -> Sessio
   }
 }
 
-fn Session.refine(edit self, allowance: u16) {
-  question = @picture.next_question()
+fn Session.refine(edit self, focus: Focus, allowance: u16) {
+  question = question_for(@picture, focus)
   reply = ask(@record, question, allowance)
   expect reply.kind is :splits
   expect ask(@later, question, allowance) == reply
 
-  @picture = @picture.refined(reply.body)
-  while @model.pieces.size < @picture.stretches.size { @model.split_worst() }
+  @picture = @picture.refined(focus, reply.body)
+  while @model.pieces.size < @picture.stretches.size { @model.split_worst(focus) }
   expect pieces_of(@picture) == in_order(@model.pieces)
 
+  expect @picture.is_settled(focus) == @model.is_settled(focus)
+
   // The allowance isn't wasted.
-  expect @picture.is_exact() or reply.body.size + wire.reply_overhead + split.max_size > allowance
+  expect @picture.is_settled(focus)
+    or reply.body.size + wire.reply_overhead + split.max_size > allowance
+}
+
+fn Session.follow(edit self, steps: [Step]) {
+  for step in steps {
+    threshold = step.threshold.map(value => Reading(value))
+    @refine(Focus { depth: step.depth, threshold }, step.allowance)
+  }
 }
 
 fn Session.finish(edit self, allowance: u16) {
-  while not @picture.is_exact() { @refine(allowance) }
+  while not @picture.is_settled(Focus {}) { @refine(Focus {}, allowance) }
   var known = List.filled(3, List<Reading?>())
   for piece in pieces_of(@picture) {
     for _ in piece.start..piece.end { known[piece.depth].push(piece.band.bounds()?.low) }
   }
 
   expect known == @model.columns
-  expect ask(@record, @picture.next_question(), allowance) == Reply { kind: :splits }
+  expect ask(@record, question_for(@picture), allowance) == Reply { kind: :splits }
 }
 
 // A long record with waves, flat runs, gaps and a spike.
@@ -104,9 +121,11 @@ test "a session follows the model, and ends with the exact readings" (
   first: Row,
   rest: List<Row>,
   after: List<Row>,
+  steps: List<Step>,
   allowance: Allowance,
 ) {
   var session = Session(before, [first] + rest, after)
+  session.follow(steps)
   session.finish(allowance)
 }
 
@@ -115,15 +134,47 @@ test "so does one that takes many replies" {
   session.finish(each(48, 200, 1_452))
 }
 
+test "so does one that changes its focus partway through each" (steps: List<Step>) {
+  var session = Session(varied_rows(3), varied_rows(90), varied_rows(2))
+  session.follow(steps)
+}
+
+test "a session that has run out of marks can still be finished" {
+  // Each threshold is crossed in a run of its own, which takes more than one reply to settle.
+  rows = List<Row>.filled_by(64 * 32, i => [:wild(Reading(i / 32 * 10 + i % 2)), :gap, :gap])
+  record = record_of(rows)
+  var picture = open_picture(record, 0, rows.size - 1)
+  for run in 0..63 {
+    focus = Focus { threshold: Reading(run * 10 + 1) }
+    picture = picture.refined(focus, ask(record, question_for(picture, focus), 48).body)
+  }
+
+  expect picture.next_question(Focus { threshold: 631 }) is none
+  expect picture.next_question(Focus { threshold: 621 }) is not none
+  while not picture.is_settled(Focus {}) {
+    picture = picture.refined(Focus {}, ask(record, question_for(picture), 500).body)
+  }
+
+  expect pieces_of(picture).filter(piece => piece.depth == 0).map(piece => piece.band.bounds()?.low)
+    == rows.map(row => row[0].reading())
+  expect question_for(picture) is :refine(_, _, [_])
+}
+
+test "a focus on a depth that isn't there is refused" {
+  record = record_of(varied_rows(4))
+  question = question_for(open_picture(record, 0, 3), Focus { depth: 3 })
+  expect ask(record, question, 100) == Reply { kind: :bad_request }
+}
+
 test "a huge allowance still gets one packet" {
   record = record_of(varied_rows(2_000))
-  size = ask(record, open_picture(record, 0, 1_999).next_question(), 65_535).body.size
+  size = ask(record, question_for(open_picture(record, 0, 1_999)), 65_535).body.size
   expect 1_440 < size + wire.reply_overhead <= 1_452
 }
 
 test "a session is refused by a record that isn't the one it pinned" {
   rows = varied_rows(20)
-  question = open_picture(record_of(rows), 5, 9).next_question()
+  question = question_for(open_picture(record_of(rows), 5, 9))
   var edited = copy rows
   edited[each(5, 9)][2] = :gap
   expect ask(record_of(edited), question, 100) == Reply { kind: :record_changed }

@@ -1,6 +1,7 @@
 // A slow and plain version of the rules, to compare the program with. It's written from
 // PROTOCOL.md, and calls none of the program's functions.
 import ./band { Band, Bounds, Reading }
+import ./focus { Focus }
 
 pub fn band_of(slots: [Reading?]) -> Band {
   readings = slots.filter_map(slot => slot)
@@ -27,9 +28,16 @@ fn Model.add(edit self, depth: Int, start: Int, end: Int) {
   @pieces.push(Piece { depth, start, end, band: band_of(@columns[depth][start..end]) })
 }
 
-fn Model.is_mixed(self, piece: Piece) -> Bool {
+fn Model.is_wanted(self, piece: Piece, focus: Focus) -> Bool {
+  if focus.depth is some(depth) and depth != piece.depth { return false }
   slots = @slots(piece)
-  slots.any(slot => slot != slots[0])
+  threshold = focus.threshold else return slots.any(slot => slot != slots[0])
+  readings = slots.filter_map(slot => slot)
+  readings.any(value => value < threshold) and readings.any(value => value >= threshold)
+}
+
+pub fn Model.is_settled(self, focus: Focus) -> Bool {
+  not @pieces.any(piece => @is_wanted(piece, focus))
 }
 
 fn spread(piece: Piece) -> Int {
@@ -39,9 +47,9 @@ fn spread(piece: Piece) -> Int {
   }
 }
 
-pub fn Model.split_worst(edit self) {
+pub fn Model.split_worst(edit self, focus: Focus) {
   worst = @pieces
-      .filter(piece => @is_mixed(piece))
+      .filter(piece => @is_wanted(piece, focus))
       .min_by(piece => (-spread(piece), piece.start - piece.end, piece.depth, piece.start))
     else panic("there's nothing to split")
   @pieces.retain(piece => piece != worst)

@@ -1,6 +1,7 @@
 // What a caller knows about a period. It's all of a session's state.
 import cursor
 import ./band { Band }
+import ./focus { Focus, Mark, max_marks }
 import ./outline { Entry }
 import ./record { Depth, Interval, Pin }
 import ./split
@@ -12,7 +13,7 @@ pub type Picture {
   pub readonly interval: Interval,
   pub readonly depths: List<Depth>,
   pub readonly stretches: List<Stretch>,  // They're in no order, and have each slot once.
-  last_split: Rank? = none,
+  marks: List<Mark> = [],
 }
 
 // `entries` is the whole outline.
@@ -26,24 +27,35 @@ pub fn Picture.new(pin: Pin, interval: Interval, entries: [Entry]) -> Picture fa
   Picture { pin, interval, depths: entries.map(entry => entry.depth), stretches }
 }
 
-pub fn Picture.is_exact(self) -> Bool { @stretches.all(stretch => stretch.band.is_exact()) }
+// Whether there's nothing more to learn with this focus.
+pub fn Picture.is_settled(self, focus: Focus) -> Bool {
+  not @stretches.any(stretch => focus.wants(stretch))
+}
 
-pub fn Picture.next_question(self) -> Question { :refine(@pin, @last_split) }
+// Returns none if the focus would need a mark, and there's no room for another. One place is kept
+// for the focus on everything, so the exact readings are never out of reach.
+pub fn Picture.next_question(self, focus: Focus) -> Question? {
+  others = @marks.count(mark => mark.focus != focus and mark.focus != Focus {})
+  if focus != Focus {} and others >= max_marks - 1 { return none }
+  :refine(@pin, focus, @marks)
+}
 
 // Returns the picture after the reply to `next_question`, whose body is `splits`.
-pub fn Picture.refined(self, splits: [u8]) -> Picture fails Malformed | cursor.Error {
-  var settled = @stretches.filter(stretch => stretch.band.is_exact())
-  var queue = Heap.of(@stretches.filter(stretch => not stretch.band.is_exact()), is_worse)
-  var input = cursor.new(splits), last_split = @last_split
+pub fn Picture.refined(self, focus: Focus, splits: [u8]) -> Picture fails Malformed | cursor.Error {
+  var settled = @stretches.filter(stretch => not focus.wants(stretch))
+  var queue = Heap.of(@stretches.filter(stretch => focus.wants(stretch)), is_worse)
+  var input = cursor.new(splits), last_split: Rank? = none
   while not input.is_at_end() {
     worst = queue.pop(is_worse) else fail Malformed {}
     last_split = worst.rank()
     for half in read_halves(edit input, worst) {
-      if half.band.is_exact() { settled.push(half) } else { queue.push(half, is_worse) }
+      if focus.wants(half) { queue.push(half, is_worse) } else { settled.push(half) }
     }
   }
 
-  Picture { ..self, stretches: settled + queue.into_list(), last_split }
+  newest = Mark { focus, last: last_split else return self }
+  marks = @marks.filter(mark => not newest.replaces(mark)) + [newest]
+  Picture { ..self, stretches: settled + queue.into_list(), marks }
 }
 
 fn read_halves(edit input: cursor.Cursor, whole: Stretch) -> [Stretch; 2] {

@@ -1,30 +1,31 @@
 // Chooses the splits for a reply. The server keeps nothing between requests, so it first works out
-// the caller's picture from the bookmark.
+// the caller's picture from the request's marks.
+import ./focus { Focus, Mark }
 import ./record { Period }
 import ./split { Halves }
-import ./stretch { DepthIndex, Rank, Span, Stretch, is_worse }
+import ./stretch { DepthIndex, Span, Stretch, is_worse }
 
-// Splits the worst stretch again and again, until the next split wouldn't fit or there are none.
-pub fn encode(period: Period, last_split: Rank?, room: Size) -> List<u8> {
+// Splits the worst stretch that the focus wants, until the next split wouldn't fit or there's none.
+pub fn encode(period: Period, focus: Focus, marks: [Mark], room: Size) -> List<u8> {
   claim result.size <= room
 
   // Each split takes at least a byte, so no more than `room` stretches can be needed.
-  var queue = Heap.of(worst_unsplit(period, last_split, room), is_worse), out = List<u8>()
+  var queue = Heap.of(worst_unsplit(period, focus, marks, room), is_worse), out = List<u8>()
   while queue.pop(is_worse) is some(worst) {
     (left, right) = halves_of(period, worst.span)
     bytes = split.encode(Halves { left: left.band, right: right.band })
     if out.size + bytes.size > room { break }
     out.extend(bytes)
     for half in [left, right] {
-      if not half.band.is_exact() { queue.push(half, is_worse) }
+      if focus.wants(half) { queue.push(half, is_worse) }
     }
   }
 
   out
 }
 
-// Returns the worst stretches in the caller's picture, in no order, leaving out the exact ones.
-fn worst_unsplit(period: Period, last_split: Rank?, limit: Size) -> List<Stretch> {
+// Returns the worst stretches in the caller's picture that the focus wants, in no order.
+fn worst_unsplit(period: Period, focus: Focus, marks: [Mark], limit: Size) -> List<Stretch> {
   var worst = Heap<Stretch>(), to_visit = List<Span>()
   for depth in 0..period.record.depths.size {
     to_visit.push(Span { depth: DepthIndex(depth), start: 0, length: period.pin.length })
@@ -32,8 +33,8 @@ fn worst_unsplit(period: Period, last_split: Rank?, limit: Size) -> List<Stretch
 
   while to_visit.pop() is some(span) {
     stretch = describe(period, span)
-    if stretch.band.is_exact() { continue }
-    if last_split is some(last) and not last.is_before(stretch.rank()) {
+    if not focus.wants(stretch) { continue }
+    if marks.any(mark => mark.has_split(stretch)) {
       (left, right) = span.halves()
       to_visit.extend([right, left])
     } else if worst.size < limit {

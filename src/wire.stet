@@ -3,6 +3,7 @@ import crc
 import cursor
 import leb128
 import ./band { Band }
+import ./focus { Focus, Mark, max_marks }
 import ./record { Length, Pin, Slot, Time }
 import ./stretch { DepthIndex, Rank, Span, Spread }
 
@@ -20,7 +21,7 @@ pub const min_allowance = 48
 
 pub type Question =
   | open(from: Time, through: Time, first_depth: Size)
-  | refine(pin: Pin, last_split: Rank?)
+  | refine(pin: Pin, focus: Focus, marks: List<Mark>)
 
 pub table ReplyKind | code: u8 {
   outline           | 1
@@ -59,10 +60,14 @@ pub fn Question.encode(self) -> List<u8> {
       put_number(edit out, through)
       put_number(edit out, first_depth)
     }
-    :refine(pin, last_split) => {
+    :refine(pin, focus, marks) => {
       out.push(2)
       put_pin(edit out, pin)
-      if last_split is some(rank) { put_rank(edit out, rank) }
+      put_focus(edit out, focus)
+      for mark in marks {
+        put_focus(edit out, mark.focus)
+        put_rank(edit out, mark.last)
+      }
     }
   }
 
@@ -73,7 +78,7 @@ pub fn decode_question(bytes: [u8]) -> Question fails Malformed | cursor.Error {
   var input = cursor.new(bytes)
   question: Question = match input.u8() {
     1 => :open(read_time(edit input), read_time(edit input), input.varint_size())
-    2 => :refine(read_pin(edit input), if input.is_at_end() { none } else { read_rank(edit input) })
+    2 => :refine(read_pin(edit input), read_focus(edit input), read_marks(edit input))
     else => fail Malformed {}
   }
 
@@ -126,6 +131,33 @@ pub fn read_pin(edit input: cursor.Cursor) -> Pin {
   start = read_time(edit input)
   length = Length.of(input.varint_size()) else fail Malformed {}
   Pin { start, length, fingerprint: input.be32() }
+}
+
+fn put_focus(edit out: List<u8>, focus: Focus) {
+  depth_code = if focus.depth is some(depth) { depth + 1 } else { 0 }
+  put_number(edit out, 2 * depth_code + if focus.threshold is none { 0 } else { 1 })
+  if focus.threshold is some(threshold) { leb128.put_zigzag(edit out, threshold) }
+}
+
+fn read_focus(edit input: cursor.Cursor) -> Focus {
+  code = input.varint_size()
+  var focus = Focus {}
+  if code >= 2 {
+    focus.depth = DepthIndex.of(code / 2 - 1) else fail Malformed {}
+  }
+
+  if code % 2 == 1 { focus.threshold = read_i32(edit input) }
+  focus
+}
+
+fn read_marks(edit input: cursor.Cursor) -> List<Mark> {
+  var marks = List<Mark>()
+  while not input.is_at_end() {
+    if marks.size == max_marks { fail Malformed {} }
+    marks.push(Mark { focus: read_focus(edit input), last: read_rank(edit input) })
+  }
+
+  marks
 }
 
 fn put_rank(edit out: List<u8>, rank: Rank) {
