@@ -3,8 +3,10 @@ A request is one datagram, and so is its reply. If no reply comes, send the same
 
 A *number* is an unsigned LEB128 varint, and a *signed* is the zigzag form of one (0, -1, 1, -2 and so on). `u8`, `u16` and `u32` are big-endian. A *time* is a number of seconds since the start of 1970.
 
-    request = 0xB1  allowance:u16  question
+    request = 0xB1  token:u32  allowance:u16  question
     reply   = kind:u8  body  check:u32
+
+The **token** shows that the caller really is at its address and port, so that nobody can aim large replies at someone else. Send 0 at first. If the token is wrong, as it is after a restart, the reply has kind 3 and its body is the right one. Send the same question again with that. This reply has 9 bytes, and is left out if the request or its allowance is smaller.
 
 The **allowance** is the most bytes that the reply's datagram may have, not counting IP and UDP headers. It has to be at least 48. A smaller one is refused, in silence if it's under 5.
 

@@ -5,11 +5,26 @@ import ./record { Record, Time }
 import ./refine
 import ./wire { Reply, Request }
 
-// Returns the datagram to send back, or none if even a refusal would be over the allowance.
-pub fn answer(record: read Record?, request: Request) -> List<u8>? uses nothing {
-  // **The allowance.** No reply is over it, and every request that has room for one gets a reply.
-  claim if result is some(datagram) { datagram.size <= request.allowance }
-  claim (result is none) == (request.allowance < wire.reply_overhead)
+// Returns the datagram to send back, if any. `token` is the one for the sender's address.
+pub fn answer(record: read Record?, datagram: [u8], token: u32) -> List<u8>? uses nothing {
+  // **The allowance.** No reply is over it.
+  claim if result is some(reply) {
+    datagram.be16(5) is some(allowance) and reply.size <= allowance
+  }
+
+  // **No flooding.** A forged sender's address gets no more bytes than the forger sent.
+  claim if result is some(reply) and datagram.be32(1) != token { reply.size <= datagram.size }
+
+  // A request that has the token, and room for a reply, always gets one.
+  claim if wire.decode_request(datagram) is some(request) {
+    if request.token == token and request.allowance >= wire.reply_overhead { result is not none }
+  }
+
+  request = try wire.decode_request(datagram)
+  if request.token != token {
+    challenge = Reply { kind: :token, body: token.be_bytes() }.encode(request)
+    return if challenge.size <= min(datagram.size, request.allowance) { challenge } else { none }
+  }
 
   if request.allowance < wire.reply_overhead { return none }
   reply_to(record, request).encode(request)

@@ -32,7 +32,7 @@ fn record_of(rows: [Row]) -> Record {
 
 fn ask(record: Record, question: Question, allowance: u16) -> Reply {
   request = Request { allowance, question: question.encode() }
-  datagram = answer(record, request) else panic("there was no reply")
+  datagram = answer(record, request.encode(), request.token) else panic("there was no reply")
   expect datagram.size <= allowance
   wire.decode_reply(datagram, request) else panic("the reply's check is wrong")
 }
@@ -182,6 +182,6 @@ test "a session is refused by a record that isn't the one it pinned" {
 }
 
 test "any bytes get a reply within the allowance" (question: List<u8>, allowance: u16) {
-  reply = answer(record_of(varied_rows(9)), Request { allowance, question }) else []
+  reply = answer(record_of(varied_rows(9)), Request { allowance, question }.encode(), 0) else []
   expect reply.size <= allowance
 }

@@ -28,9 +28,18 @@ fn send(client: Str, datagram: [u8]) -> List<u8> {
   write_bytes(client, datagram, 1s).bytes()
 }
 
-fn ask(client: Str, question: Question, allowance: u16 = 100) -> Reply {
-  request = Request { allowance, question: question.encode() }
+fn exchange(client: Str, request: Request) -> Reply {
   wire.decode_reply(send(client, request.encode()), request) else panic("there was no reply")
+}
+
+fn token_of(client: Str) -> u32 {
+  reply = exchange(client, Request { allowance: 100, question: [0, 0] })
+  expect reply.kind is :token
+  reply.body.be32(0) else panic("the token is cut short")
+}
+
+fn ask(client: Str, question: Question, allowance: u16 = 100) -> Reply {
+  exchange(client, Request { token: token_of(client), allowance, question: question.encode() })
 }
 
 test "opening a period pins its slots" {
@@ -70,9 +79,24 @@ test "a log with no rows has no record" {
 test "a bad request is refused if the allowance has room, and any other datagram is ignored" {
   with_server(four_rows, () => {
     expect ask("ann", :open(0, 0, 0), allowance: each(5, 47)).kind is :bad_request
-    expect send("ann", Request { allowance: 100, question: [9] }.encode()).starts_with([4])
-    expect send("ann", Request { allowance: 4, question: [9] }.encode()).is_empty()
+    token = token_of("ann")
+    expect exchange("ann", Request { token, allowance: 100, question: [9] }).kind is :bad_request
+    expect send("ann", Request { token, allowance: 4, question: [9] }.encode()).is_empty()
     expect send("ann", "GET / HTTP/1.1").is_empty()
+  })
+}
+
+test "a sender gets nothing but a token until it has shown its own" {
+  with_server(four_rows, () => {
+    question = Question.open(0, 180, 0).encode()
+    request = Request { token: token_of("ann"), allowance: 1_000, question }
+    expect exchange("forger", request)
+      == Reply { kind: :token, body: token_of("forger").be_bytes() }
+    expect exchange("ann", request).kind is :outline
+
+    // A token's reply would be longer than this request, and over that one's allowance.
+    expect send("forger", Request { ..request, question: [1] }.encode()).is_empty()
+    expect send("forger", Request { ..request, allowance: 8 }.encode()).is_empty()
   })
 }
 

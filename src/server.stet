@@ -2,16 +2,23 @@
 import error
 import net
 import serving
+import siphash
 import tasks
 import ./answer { answer }
 import ./logbook { Logbook }
 import ./record { Interval, Record }
 import ./wire
 
+// Makes each address's token unguessable. A restart changes it, which costs a caller one round
+// trip.
+type Secret = [u8; 16]
+
 data Datagram { sender: net.Peer, bytes: List<u8> }
 
 // Serves the log until SIGTERM.
 pub fn run(address: net.Address, log: Path, interval: Interval) {
+  claim never uses Udp.reply except [handle]
+
   var book = Logbook(interval)
   book.read(log)
 
@@ -26,10 +33,13 @@ pub fn run(address: net.Address, log: Path, interval: Interval) {
 // Gives each datagram a task of its own. Returns true if it was canceled, and false if the socket
 // failed.
 fn serve(socket: net.Socket, record: read Record?) -> Bool {
+  var secret: Secret = [0; 16]
+  for i, byte in Random.bytes(secret.size) { secret[i] = byte }
+
   tasks.workers<Datagram>(
     limits: tasks.request_limits,
     () => next_datagram(socket),
-    datagram => handle(socket, record, datagram),
+    datagram => handle(socket, record, secret, datagram),
   )
   tasks.is_canceled()
 }
@@ -43,8 +53,18 @@ fn next_datagram(socket: net.Socket) -> tasks.Next<Datagram> {
   }
 }
 
-fn handle(socket: net.Socket, record: read Record?, datagram: Datagram) {
-  request = wire.decode_request(datagram.bytes) else return
-  reply = answer(record, request) else return
+fn token_for(secret: Secret, sender: net.Peer) -> u32 {
+  endpoint = sender.endpoint() else panic("a UDP sender has an address")
+  u32.wrap(siphash.siphash(secret, "{endpoint}"))
+}
+
+fn handle(socket: net.Socket, record: read Record?, secret: Secret, datagram: Datagram) {
+  // A request gets at most one datagram, which goes to its sender and is within its allowance.
+  claim Udp.reply.calls.size <= 1
+  claim before Udp.reply(_, to, bytes) {
+    to == datagram.sender and datagram.bytes.be16(5) is some(allowance) and bytes.size <= allowance
+  }
+
+  reply = answer(record, datagram.bytes, token_for(secret, datagram.sender)) else return
   _ = Udp.reply(socket, datagram.sender, reply)  // If it's lost, the caller asks again.
 }

@@ -26,6 +26,7 @@ pub type Question =
 pub table ReplyKind | code: u8 {
   outline           | 1
   splits            | 2
+  token             | 3
   bad_request       | 4
   no_record         | 5
   empty_period      | 6
@@ -37,10 +38,12 @@ pub data Malformed {}
 
 // ## Requests
 
-pub data Request { allowance: u16, question: List<u8> }
+// The token shows that the sender can receive at its address. It has no part in the answer.
+pub data Request { token: u32 = 0, allowance: u16, question: List<u8> }
 
 pub fn Request.encode(self) -> List<u8> {
   var out: List<u8> = [request_mark]
+  out.put_be32(@token)
   out.put_be16(@allowance)
   out + @question
 }
@@ -48,7 +51,7 @@ pub fn Request.encode(self) -> List<u8> {
 // Returns none if the datagram isn't meant for this protocol.
 pub fn decode_request(datagram: [u8]) -> Request? {
   if datagram.first() != request_mark { return none }
-  Request { allowance: try datagram.be16(1), question: datagram[3..] }
+  Request { token: try datagram.be32(1), allowance: try datagram.be16(5), question: datagram[7..] }
 }
 
 pub fn Question.encode(self) -> List<u8> {
