@@ -1,5 +1,5 @@
-// Reads the CSV file that the buoy's logger appends to. README.md describes its format.
-import io
+// Makes a record from the lines of the CSV file that the buoy's logger appends to. README.md
+// describes its format.
 import time
 import ./band { Reading }
 import ./record { Depth, Interval, Record, Time }
@@ -16,28 +16,40 @@ pub BadHeader is Shown {
 
 data Row { time: Time, readings: List<Reading?> }
 
+// A line of the file, with its newline, and its offset.
+pub data Line { at: Size = 0, bytes: List<u8> = [] }
+
+pub fn Line.end(self) -> Size { @at + @bytes.size }
+
 // What has been read of the log.
 pub type Logbook {
   interval: Interval,
   depths: List<Depth>? = none,
-  pub readonly record: Record? = none,  // This is none until there's a row.
+  record: Frozen<Record>? = none,
   lines_read: Size = 0,
+  latest: Line = Line {},
 }
 
 pub fn Logbook.new(interval: Interval) -> Logbook { Logbook { interval } }
 
-pub fn Logbook.read(edit self, path: Path) { io.open(path).each_line(line => @add_line(line)) }
+// This is none until there's a row.
+pub fn Logbook.snapshot(self) -> Frozen<Record>? { @record }
 
-// A line that can't be used is logged and left out, so callers see a gap there. Nobody is on the
+pub fn Logbook.last_line(self) -> Line { @latest }
+
+pub fn Logbook.replace(edit self, take other: Logbook) { self = other }
+
+// A row that can't be used is logged and left out, so callers see a gap there. Nobody is on the
 // buoy to mend it, and it mustn't put the rest of the record out of reach.
-fn Logbook.add_line(edit self, line: [u8]) {
+pub fn Logbook.add_line(edit self, line: [u8]) fails BadHeader {
+  cells = line.trim_end().split(',').list()
+  is_header = @depths is none
+  if is_header { @depths = parse_header(cells) else fail BadHeader {} }
   @lines_read += 1
-  if @depths is none {
-    @depths = parse_header(line) else fail BadHeader {}
-    return
-  }
+  @latest = Line { at: @latest.end(), bytes: concat([line, "\n"]) }
+  if is_header { return }
 
-  @add_row(line) catch e {
+  @add_row(cells) catch e {
     reason = match e {
       LineError(error) => error.name
       record.RowError(error) => error.name
@@ -47,18 +59,17 @@ fn Logbook.add_line(edit self, line: [u8]) {
   }
 }
 
-fn Logbook.add_row(edit self, line: [u8]) {
+fn Logbook.add_row(edit self, cells: [[u8]]) {
   depths = @depths else panic("the header comes first")
-  row = parse_row(line, depths.size)
+  row = parse_row(cells, depths.size)
   if edit @record is some(grown) {
-    grown.add(row.time, row.readings)
+    grown.edit_value(record => record.add(row.time, row.readings))
   } else {
-    @record = Record(depths, @interval, row.time, row.readings)
+    @record = Frozen.of(Record(depths, @interval, row.time, row.readings))
   }
 }
 
-fn parse_header(line: [u8]) -> List<Depth>? {
-  cells = line.split(',').list()
+fn parse_header(cells: [[u8]]) -> List<Depth>? {
   if not (2 <= cells.size <= record.max_depths + 1) or cells[0] != "time" { return none }
   var depths = List<Depth>()
   for cell in cells[1..] {
@@ -70,8 +81,7 @@ fn parse_header(line: [u8]) -> List<Depth>? {
   depths
 }
 
-fn parse_row(line: [u8], depth_count: Size) -> Row fails LineError {
-  cells = line.split(',').list()
+fn parse_row(cells: [[u8]], depth_count: Size) -> Row fails LineError {
   if cells.size != depth_count + 1 { fail :wrong_cell_count }
   moment = time.parse(cells[0]) else fail :bad_time
   Row {

@@ -1,6 +1,10 @@
 // These tests run the real main on a simulated network, disk and clock.
-import server/scenarios { checkpoint, run_command, send_sigterm, udp_connect_to, write_bytes }
+import tasks
+import server/scenarios {
+  wait, write_file, checkpoint, run_command, send_sigterm, udp_connect_to, write_bytes,
+}
 import ./band { Bounds }
+import ./focus { Focus }
 import ./outline { Entry }
 import ./wire { Question, Reply, Request }
 
@@ -72,6 +76,79 @@ test "a bad line doesn't hide the lines after it" {
   })
 }
 
+fn first_refinement(client: Str) -> Question {
+  :refine(outline.decode(ask(client, :open(0, 180, 0)).body).pin, Focus {}, [])
+}
+
+test "a row is served once its line is whole" {
+  with_server(each("", "time,0,2", four_rows), () => {
+    write_file("log.csv", "{four_rows}1970-01-01T00:04:00Z,1,2")
+    wait(2s)
+    expect ask("ann", :open(240, 240, 1)).kind is :unfinished_period
+
+    write_file("log.csv", "{four_rows}1970-01-01T00:04:00Z,1,25\r\n")
+    wait(2s)
+    expect outline.decode(ask("ann", :open(240, 240, 1)).body).entries
+      == [Entry { depth: 250, band: :complete(Bounds { low: 25, high: 25 }) }]
+  })
+}
+
+test "a repeat gets the same reply after new rows, a power loss and a year, from anywhere" {
+  with_server(four_rows, () => {
+    questions: List<Question> = [:open(0, 180, 0), first_refinement("ann")]
+    replies = questions.map(question => ask("ann", question))
+    expect replies.map(reply => reply.kind) == [:outline, :splits]
+
+    write_file("log.csv", "{four_rows}1970-01-01T00:04:00Z,-99,99\n")
+    wait(2s)
+    expect questions.map(question => ask("ann", question)) == replies
+
+    scenarios.power_loss()
+    scenarios.move_clock(24h * 365)
+    scenarios.start([])
+    expect questions.map(question => ask("bo", question)) == replies
+  })
+}
+
+test "callers who ask at once, while rows arrive, all get the same reply" {
+  with_server(four_rows, () => {
+    question = first_refinement("ann")
+    expected = ask("ann", question)
+    write_file("log.csv", "{four_rows}1970-01-01T00:04:00Z,-99,99\n")
+    replies = simulate(only: [], () => tasks.map_index(3, i => {
+      List.filled_by(6, _ => {
+        wait(250ms)  // The server reads the new row partway through.
+        ask("caller-{i}", question)
+      })
+    }))
+
+    expect replies == List.filled(3, List.filled(6, expected))
+    expect ask("ann", :open(240, 240, 0)).kind is :outline
+  })
+}
+
+test "a session outlasts a log that can't be read, but not one whose readings were changed" {
+  with_server(four_rows, () => {
+    question = first_refinement("ann")
+    expected = ask("ann", question)
+    scenarios.remove_file("log.csv")
+    wait(2s)
+    expect ask("ann", question) == expected
+
+    write_file("log.csv", "not a header\n")
+    wait(2s)
+    expect ask("ann", question) == expected
+
+    write_file("log.csv", four_rows.replace("-14", "-4"))
+    wait(2s)
+    expect ask("ann", question).kind is :record_changed
+
+    write_file("log.csv", four_rows)
+    wait(2s)
+    expect ask("ann", question) == expected
+  })
+}
+
 test "a log with no rows has no record" {
   with_server(each("", "time,0\n"), () => { expect ask("ann", :open(0, 0, 0)).kind is :no_record })
 }
@@ -103,7 +180,7 @@ test "a sender gets nothing but a token until it has shown its own" {
 test "the server doesn't start without a log, or with a bad header" {
   scenarios.run(main, autostart: false, () => {
     expect run_command(serve).exit_code == 1
-    scenarios.write_file("log.csv", "0,250\n")
+    write_file("log.csv", "0,250\n")
     expect run_command(serve).stderr.contains("the first line has to be")
   })
 }

@@ -5,8 +5,8 @@ import serving
 import siphash
 import tasks
 import ./answer { answer }
-import ./logbook { Logbook }
-import ./record { Interval, Record }
+import ./follow { Live }
+import ./record { Interval }
 import ./wire
 
 // Makes each address's token unguessable. A restart changes it, which costs a caller one round
@@ -19,27 +19,28 @@ data Datagram { sender: net.Peer, bytes: List<u8> }
 pub fn run(address: net.Address, log: Path, interval: Interval) {
   claim never uses Udp.reply except [handle]
 
-  var book = Logbook(interval)
-  book.read(log)
-
-  _serving = serving.begin()
-  socket = net.listen_udp(address.host, address.port)
-  Console.line("listening on {address}")
-  was_told_to_stop =
-    tasks.cancel_when(() => serve(socket, book.record), () => { _ = Signal.wait_for_term() })
-  if not was_told_to_stop { fail error.other("the socket failed") }
+  with Live = follow.load(log, interval) {
+    _serving = serving.begin()
+    socket = net.listen_udp(address.host, address.port)
+    Console.line("listening on {address}")
+    was_told_to_stop = tasks.cancel_when(
+      () => tasks.cancel_when(() => serve(socket), () => follow.run(log, interval)),
+      () => { _ = Signal.wait_for_term() },
+    )
+    if not was_told_to_stop { fail error.other("the socket failed") }
+  }
 }
 
 // Gives each datagram a task of its own. Returns true if it was canceled, and false if the socket
 // failed.
-fn serve(socket: net.Socket, record: read Record?) -> Bool {
+fn serve(socket: net.Socket) -> Bool {
   var secret: Secret = [0; 16]
   for i, byte in Random.bytes(secret.size) { secret[i] = byte }
 
   tasks.workers<Datagram>(
     limits: tasks.request_limits,
     () => next_datagram(socket),
-    datagram => handle(socket, record, secret, datagram),
+    datagram => handle(socket, secret, datagram),
   )
   tasks.is_canceled()
 }
@@ -58,13 +59,14 @@ fn token_for(secret: Secret, sender: net.Peer) -> u32 {
   u32.wrap(siphash.siphash(secret, "{endpoint}"))
 }
 
-fn handle(socket: net.Socket, record: read Record?, secret: Secret, datagram: Datagram) {
+fn handle(socket: net.Socket, secret: Secret, datagram: Datagram) {
   // A request gets at most one datagram, which goes to its sender and is within its allowance.
   claim Udp.reply.calls.size <= 1
   claim before Udp.reply(_, to, bytes) {
     to == datagram.sender and datagram.bytes.be16(5) is some(allowance) and bytes.size <= allowance
   }
 
-  reply = answer(record, datagram.bytes, token_for(secret, datagram.sender)) else return
+  record = Live.snapshot()
+  reply = answer(record?.value, datagram.bytes, token_for(secret, datagram.sender)) else return
   _ = Udp.reply(socket, datagram.sender, reply)  // If it's lost, the caller asks again.
 }

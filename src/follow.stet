@@ -1,0 +1,51 @@
+// Keeps the record up to date with the log's file.
+import io
+import tasks
+import ./logbook { Logbook }
+import ./record { Interval }
+
+const poll_interval = 1s
+
+// A request takes a snapshot of the record, so it never sees rows arrive partway through.
+pub shared port Live = Logbook { snapshot, last_line, add_line, replace }
+
+pub fn load(path: Path, interval: Interval) -> Logbook {
+  var book = Logbook(interval)
+  each_whole_line(io.open(path), 0, line => book.add_line(line))
+  book
+}
+
+// Runs until it's canceled. While the log can't be read, callers are served what was read before.
+pub fn run(path: Path, interval: Interval) {
+  var is_failing = false
+  while tasks.sleep(poll_interval) is :woke {
+    catch_up(path, interval) catch e {
+      if not is_failing { Log.line("can't read the log: {e}") }
+      is_failing = true
+      continue
+    }
+
+    is_failing = false
+  }
+}
+
+fn catch_up(path: Path, interval: Interval) {
+  file = io.open(path)
+  last = Live.last_line()
+  if file.read_exact(last.at, last.bytes.size) == last.bytes {
+    each_whole_line(file, last.end(), line => Live.add_line(line))
+  } else {
+    Live.replace(load(path, interval))
+    Log.line("the log was rewritten, and has been read again")
+  }
+}
+
+// A last line with no newline is left for later, since the logger may be partway through a number.
+fn each_whole_line<E>(file: io.File, start: Size, use: fn([u8]) fails E | io.Error) {
+  var reader = file.reader(at: start), at = start
+  while reader.read_until('\n') is some(line) {
+    at += line.size + 1
+    if reader.position() < at { return }
+    use(line)
+  }
+}
