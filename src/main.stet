@@ -1,7 +1,12 @@
-// A UDP server that describes a buoy's record coarsely first, and then refines it on request.
+// A UDP server that describes a buoy's record coarsely first, and then refines it on request. The
+// same program has the commands that call it.
 import cli
 import net
-import ./record { Interval }
+import settings
+import ./band { Reading }
+import ./client
+import ./link { Allowance }
+import ./record { Depth, Interval, Time }
 import ./server
 
 data Serve {
@@ -10,15 +15,59 @@ data Serve {
   interval: Interval,   // the seconds between the log's rows
 }
 
+type Timeout = Duration where it > 0s
+
+data Open {
+  session: cli.File,           // the new file to keep the picture in
+  buoy: settings.Peer,         // where the server listens
+  allowance: Allowance = 256,  // the most bytes that a reply may have
+  timeout: Timeout = 10s,      // how long to wait before asking again
+  from: Moment?,               // the period's start (the oldest reading by default)
+  through: Moment?,            // the period's end (the newest reading by default)
+}
+
+data Refine {
+  session: cli.File,           // the file that has the picture
+  buoy: settings.Peer,         // where the server listens
+  allowance: Allowance = 256,  // the most bytes that a reply may have
+  timeout: Timeout = 10s,      // how long to wait before asking again
+  depth: Depth?,               // refine only this depth
+  threshold: Reading?,         // refine only where the readings cross this value
+  replies: Size?,              // stop after this many, even if there's more to learn
+}
+
 // Describes a buoy's temperature record over a slow link.
 type Command =
-  | serve(Serve)  // answer requests, on the buoy
+  | serve(Serve)    // answer requests, on the buoy
+  | open(Open)      // pin a period, and get its outline
+  | refine(Refine)  // improve a session's picture
 
 Command is cli.Cli
+
+fn time_of(moment: Moment) -> Time {
+  record.time_at(moment)
+    else fail cli.invalid("buoy", "a time has to be a whole second, from 1970 on")
+}
 
 // The exit code is 2 for a bad option, and 1 for any other failure.
 fn main() {
   match cli.read<Command>("buoy") {
     :serve(options) => server.run(options.listen, options.log.path(), options.interval)
+    :open(options) => {
+      from = time_of(options.from else Moment.epoch())
+      through = options.through.map(moment => time_of(moment))
+      var buoy = link.connect(options.buoy, options.allowance, options.timeout)
+      client.open(edit buoy, options.session.path(), from, through)
+    }
+    :refine(options) => {
+      var buoy = link.connect(options.buoy, options.allowance, options.timeout)
+      client.refine(
+        edit buoy,
+        options.session.path(),
+        options.depth,
+        options.threshold,
+        options.replies,
+      )
+    }
   }
 }

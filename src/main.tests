@@ -1,7 +1,8 @@
 // These tests run the real main on a simulated network, disk and clock.
 import tasks
 import server/scenarios {
-  wait, write_file, checkpoint, run_command, send_sigterm, udp_connect_to, write_bytes,
+  CommandResult, read_file_bytes, wait, write_file, checkpoint, run_command, send_sigterm,
+  udp_connect_to, write_bytes,
 }
 import ./band { Bounds }
 import ./focus { Focus }
@@ -190,5 +191,106 @@ test "SIGTERM stops the server" {
     since = checkpoint()
     send_sigterm()
     expect since.exit_codes() == [0]
+  })
+}
+
+// ## The scientist's commands
+
+const buoy = "--buoy 127.0.0.1:8090 --session s"
+
+fn printed(line: Str) -> CommandResult { CommandResult { stdout: "{line}\n" } }
+
+fn expect_failure(command: Str, message: Str) {
+  result = run_command(command)
+  expect result.exit_code == 1 and result.stderr.contains(message)
+}
+
+// A row for each minute, with a gap now and then.
+fn log_of(depth_count: Int, row_count: Int) -> Text {
+  var log = "time,{List.filled_by(depth_count, depth => "{depth * 50}").join(",")}\n"
+  for row in 0..row_count {
+    cells = List.filled_by(depth_count, depth => {
+      if (row + depth) % 17 == 3 { "" } else { "{(row * row + depth * 31) % 401 - 200}" }
+    })
+
+    log.add("{record.time_text(row * 60)},{cells.join(",")}\n")
+  }
+
+  log
+}
+
+test "a session is opened, and refined by depth, by threshold and then in full" {
+  with_server(four_rows, () => {
+    expect run_command("open {buoy}") == printed("2 stretches, 2 not exact, widest bounds 19 apart")
+    expect run_command("refine {buoy} --depth 250")
+      == printed("4 stretches, 1 not exact, widest bounds 19 apart")
+    expect run_command("refine {buoy} --threshold 0")
+      == printed("5 stretches, 2 not exact, widest bounds 4 apart")
+    expect run_command("refine {buoy}") == printed("7 stretches, all exact")
+  })
+}
+
+test "an outline that needs several replies is put together" {
+  with_server(log_of(40, 3), () => {
+    expect run_command("open {buoy} --allowance 48").stdout.starts_with("40 stretches")
+  })
+}
+
+test "a session goes on from where it was after the buoy has been out of reach" {
+  with_server(log_of(2, 100), () => {
+    refine = "refine {buoy} --allowance 48 --replies 2"
+    for command in ["open {buoy}", refine] { expect run_command(command).exit_code == 0 }
+    saved = read_file_bytes("s") else panic("there's no session")
+    unbroken = run_command(refine)
+    write_file("s", saved)
+
+    scenarios.kill()
+    expect_failure(refine, "the buoy isn't answering")
+    scenarios.start([])
+    expect run_command(refine) == unbroken
+  })
+}
+
+test "each refusal is explained" {
+  with_server(four_rows, () => {
+    expect_failure("open {buoy} --through 1970-01-01T00:04:00Z", "1970-01-01T00:03:00Z")
+    expect_failure("open {buoy} --from 1971-01-01T00:00:00Z", "nothing in that period")
+    expect run_command("open {buoy} --from 1969-01-01T00:00:00Z").exit_code == 2
+    expect run_command("open {buoy} --allowance 47").exit_code == 2
+
+    expect run_command("open {buoy}").exit_code == 0
+    expect_failure("open {buoy}", "exists")
+    expect_failure("refine {buoy} --depth 1", "no depth 1")
+    write_file("log.csv", log_of(2, 4))
+    wait(2s)
+    expect_failure("refine {buoy}", "record has changed")
+    write_file("s", "x")
+    expect_failure("refine {buoy}", "isn't a session")
+  })
+}
+
+test "a caller gets past replies that are lost, damaged, repeated or late" {
+  with_server(four_rows, () => {
+    expect run_command("open {buoy}").exit_code == 0
+    scenarios.udp_listen_at("link", 9000)
+    caller = scenarios.start_command("refine --buoy 127.0.0.1:9000 --session s --timeout 2s")
+
+    // The test is the link. It loses the first request, and passes on the second.
+    first = write_bytes("link", [], 1s).bytes()
+    expect write_bytes("link", [], 3s).bytes() == first
+    token_reply = send("relay", first)
+    request = write_bytes("link", token_reply, 1s).bytes()
+    reply = send("relay", request)
+
+    var damaged = copy reply
+    damaged[1] ^= 2
+    for stray in [token_reply, damaged] {
+      expect write_bytes("link", stray, 100ms).bytes().is_empty()
+    }
+
+    expect write_bytes("link", [], 3s).bytes() == request
+    _ = write_bytes("link", reply, 100ms)
+    expect caller.wait_for_exit(1s) == 0
+    expect run_command("refine {buoy} --replies 0") == printed("7 stretches, all exact")
   })
 }

@@ -1,9 +1,8 @@
-import ./record { Record }
+import ./record { Record, last_time }
 
 test "the smallest allowance has room for a depth, even with the longest numbers" {
   depths = List<Depth>.filled_by(record.max_depths, i => Depth(Int(Depth.min_value()) + i))
   row = List<Reading?>.filled(depths.size, Reading.min_value())
-  last_time = 253_402_300_799
   extreme = Record(depths, 0x7fff_ffff, last_time, row)
 
   // The longest period's length takes three bytes more than this one's.

@@ -1,9 +1,10 @@
 // What a caller knows about a period. It's all of a session's state.
+import bytes { Bytes }
 import cursor
 import ./band { Band }
 import ./focus { Focus, Mark, max_marks }
 import ./outline { Entry }
-import ./record { Depth, Interval, Pin }
+import ./record { Depth, Interval, Pin, Time }
 import ./split
 import ./stretch { DepthIndex, Rank, Span, Stretch, is_worse }
 import ./wire { Malformed, Question }
@@ -15,9 +16,19 @@ pub type Picture {
   pub readonly stretches: List<Stretch>,  // They're in no order, and have each slot once.
   marks: List<Mark> = [],
 }
+  where depths.size <= record.max_depths
+    and ends_in_time(pin, interval)
+    and stretches.all(each => each.span.depth < depths.size and each.span.end() <= pin.length)
+
+pub Picture is Bytes { is_saved = true }
+
+fn ends_in_time(pin: Pin, interval: Interval) -> Bool {
+  pin.start + (pin.length - 1) * interval <= record.last_time
+}
 
 // `entries` is the whole outline.
 pub fn Picture.new(pin: Pin, interval: Interval, entries: [Entry]) -> Picture fails Malformed {
+  if not ends_in_time(pin, interval) { fail Malformed {} }
   var stretches = List<Stretch>()
   for at, entry in entries {
     depth = DepthIndex.of(at) else fail Malformed {}
@@ -25,6 +36,15 @@ pub fn Picture.new(pin: Pin, interval: Interval, entries: [Entry]) -> Picture fa
   }
 
   Picture { pin, interval, depths: entries.map(entry => entry.depth), stretches }
+}
+
+pub fn Picture.time_of(self, slot: Size) -> Time { Time(@pin.start + slot * @interval) }
+
+pub fn Picture.summary(self) -> Text {
+  inexact = @stretches.filter(stretch => not stretch.band.is_exact())
+  size = @stretches.size.with_noun("stretch", "stretches")
+  widest = inexact.map(stretch => stretch.band.spread()).max() else return "{size}, all exact"
+  "{size}, {inexact.size} not exact, widest bounds {widest} apart"
 }
 
 // Whether there's nothing more to learn with this focus.
@@ -41,7 +61,8 @@ pub fn Picture.next_question(self, focus: Focus) -> Question? {
 }
 
 // Returns the picture after the reply to `next_question`, whose body is `splits`.
-pub fn Picture.refined(self, focus: Focus, splits: [u8]) -> Picture fails Malformed | cursor.Error {
+pub fn Picture.refined(take self, focus: Focus, splits: [u8]) -> Picture
+    fails Malformed | cursor.Error {
   var settled = @stretches.filter(stretch => not focus.wants(stretch))
   var queue = Heap.of(@stretches.filter(stretch => focus.wants(stretch)), is_worse)
   var input = cursor.new(splits), last_split: Rank? = none

@@ -2,6 +2,7 @@
 // one reading at each depth. A record only ever grows at its end.
 import crc
 import leb128
+import time
 import ./band { Band, Reading }
 import ./column { Column }
 
@@ -10,7 +11,8 @@ pub const max_depths = 1_000
 pub const max_readings = 1 << 24
 
 // Seconds since the start of 1970, up to the end of 9999.
-pub type Time = Int where 0 <= it <= 253_402_300_799
+pub type Time = Int where 0 <= it <= last_time
+pub const last_time = 253_402_300_799
 
 // The seconds from one slot to the next.
 pub type Interval = Int where 1 <= it <= 0x7fff_ffff
@@ -58,11 +60,11 @@ pub fn Record.size(self) -> Size { @fingerprints.size }
 fn Record.time_of(self, slot: Int) -> Time { Time(@start + slot * @interval) }
 
 // Adds the readings for one time. Any slots that were passed over stay empty for good.
-pub fn Record.add(edit self, time: Time, row: [Reading?]) fails RowError {
+pub fn Record.add(edit self, at: Time, row: [Reading?]) fails RowError {
   require row.size == @depths.size
 
-  if (time - @start) % @interval != 0 { fail :off_interval }
-  slot = (time - @start) / @interval
+  if (at - @start) % @interval != 0 { fail :off_interval }
+  slot = (at - @start) / @interval
   if slot < @size() { fail :out_of_order }
   if (slot + 1) * @depths.size > max_readings { fail :record_full }
 
@@ -122,3 +124,5 @@ pub fn time_at(moment: Moment) -> Time? {
   if moment.round_down(1s) != moment { return none }
   Time.of(moment.seconds())
 }
+
+pub fn time_text(at: Time) -> Text { "{time.Timestamp.of(Moment.from_seconds(at))}" }

@@ -36,6 +36,10 @@ pub table ReplyKind | code: u8 {
 
 pub data Malformed {}
 
+pub Malformed is Shown {
+  fn text(self) -> LogLine { "a datagram didn't follow the protocol" }
+}
+
 // ## Requests
 
 // The token shows that the sender can receive at its address. It has no part in the answer.

@@ -10,7 +10,7 @@ test "the longest request fits in a datagram, and one more mark is refused" {
   focus = Focus { depth: record.max_depths - 1, threshold: i32.min_value() }
   span = Span { depth: record.max_depths - 1, start: 1 << 23, length: 1 << 23 }
   marks = List.filled(max_marks, Mark { focus, last: Rank { spread: 0xffff_ffff, span } })
-  pin = Pin { start: 253_402_300_799, length: record.max_readings, fingerprint: 0 }
+  pin = Pin { start: record.last_time, length: record.max_readings, fingerprint: 0 }
   request = Request { allowance: 100, question: Question.refine(pin, focus, marks).encode() }
   expect request.encode().size <= max_datagram_size
   expect decode_question(request.question) == :refine(pin, focus, marks)

@@ -1,0 +1,91 @@
+// The scientist's commands. A session is a file that holds its picture.
+import bytes
+import cursor
+import error
+import io
+import ./focus { Focus }
+import ./band { Reading }
+import ./link { Link }
+import ./outline
+import ./picture { Picture }
+import ./record { Depth, Time }
+import ./stretch { DepthIndex }
+import ./wire { Malformed, Reply }
+
+// With no `through`, the period runs to the newest reading.
+pub fn open(edit link: Link, session: Path, from: Time, through: Time?) {
+  if io.exists(session) { fail io.error(session, :exists) }
+
+  var end = through else record.last_time, reply = link.ask(:open(from, end, 0))
+  if through is none and reply.kind is :unfinished_period {
+    end = newest_time(reply)
+    reply = link.ask(:open(from, end, 0))
+  }
+
+  first = outline.decode(body_of(reply))
+  var entries = first.entries
+  while entries.size < first.depth_count {
+    page = outline.decode(body_of(link.ask(:open(from, end, entries.size))))
+    if page.pin != first.pin { fail error.other(record_changed) }
+    if page.entries.is_empty() { fail Malformed {} }
+    entries.extend(page.entries)
+  }
+
+  picture = Picture(first.pin, first.interval, entries)
+  io.save_new(session, bytes.encode(picture))
+  Console.print(picture.summary())
+}
+
+// Saves the picture after each reply, so it's safe to lose the link or to stop at any point.
+pub fn refine(
+  edit link: Link,
+  session: Path,
+  depth: Depth?,
+  threshold: Reading?,
+  max_replies: Size?,
+) {
+  var picture = load(session), replies = 0
+  focus = Focus { depth: depth.map(name => index_of(picture, name)), threshold }
+  while replies != max_replies and not picture.is_settled(focus) {
+    question = picture.next_question(focus) else fail error.other(
+      "this session has too many focuses: refine it with none, or open another"
+    )
+    splits = body_of(link.ask(question))
+    if splits.is_empty() { fail Malformed {} }
+    picture = picture.refined(focus, splits)
+    io.save(session, bytes.encode(picture))
+    replies += 1
+  }
+
+  Console.print(picture.summary())
+}
+
+pub fn load(session: Path) -> Picture {
+  bytes.try_decode<Picture>(io.read(session)) else fail error.other("that file isn't a session")
+}
+
+fn index_of(picture: Picture, depth: Depth) -> DepthIndex {
+  DepthIndex(picture.depths.find(depth) else fail error.other("the buoy has no depth {depth}"))
+}
+
+const record_changed: LogLine = "the buoy's record has changed, so open a new session"
+
+// Fails if the reply is a refusal.
+fn body_of(reply: Reply) -> List<u8> {
+  match reply.kind {
+    :outline | :splits => reply.body
+    :token => panic("the link deals with tokens")
+    :bad_request => fail error.other("the buoy didn't understand the request")
+    :no_record => fail error.other("the buoy hasn't logged anything yet")
+    :empty_period => fail error.other("the record has nothing in that period")
+    :unfinished_period => {
+      fail error.other("the record only goes up to {record.time_text(newest_time(reply))}")
+    }
+    :record_changed => fail error.other(record_changed)
+  }
+}
+
+fn newest_time(reply: Reply) -> Time {
+  var input = cursor.new(reply.body)
+  wire.read_time(edit input)
+}
