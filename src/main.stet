@@ -7,6 +7,7 @@ import ./band { Reading }
 import ./client
 import ./link { Allowance }
 import ./record { Depth, Interval, Time }
+import ./report
 import ./server
 
 data Serve {
@@ -36,11 +37,17 @@ data Refine {
   replies: Size?,              // stop after this many, even if there's more to learn
 }
 
+data Print {
+  session: cli.File,  // the file that has the picture
+}
+
 // Describes a buoy's temperature record over a slow link.
 type Command =
   | serve(Serve)    // answer requests, on the buoy
   | open(Open)      // pin a period, and get its outline
   | refine(Refine)  // improve a session's picture
+  | show(Print)     // print each stretch and its bounds
+  | export(Print)   // print the readings, once they're all known
 
 Command is cli.Cli
 
@@ -69,5 +76,7 @@ fn main() {
         options.replies,
       )
     }
+    :show(options) => report.print_stretches(client.load(options.session.path()))
+    :export(options) => report.print_readings(client.load(options.session.path()))
   }
 }

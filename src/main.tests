@@ -230,6 +230,46 @@ test "a session is opened, and refined by depth, by threshold and then in full" 
   })
 }
 
+test "a picture can be shown at any point, but not exported until it's exact" {
+  with_server(four_rows, () => {
+    for command in ["open {buoy}", "refine {buoy} --depth 250"] {
+      expect run_command(command).exit_code == 0
+    }
+
+    expect run_command("show --session s") == printed("""
+      depth,from,through,low,high,coverage
+      0,1970-01-01T00:00:00Z,1970-01-01T00:03:00Z,-14,5,all
+      250,1970-01-01T00:00:00Z,1970-01-01T00:01:00Z,7,7,all
+      250,1970-01-01T00:02:00Z,1970-01-01T00:02:00Z,,,none
+      250,1970-01-01T00:03:00Z,1970-01-01T00:03:00Z,7,7,all
+      """)
+    expect_failure("export --session s", "aren't all known yet")
+  })
+}
+
+test "full refinement gives the log back" {
+  log = log_of(3, 200)
+  with_server(log, () => {
+    for command in ["open {buoy}", "refine {buoy}"] { expect run_command(command).exit_code == 0 }
+    expect run_command("export --session s") == CommandResult { stdout: log }
+  })
+}
+
+test "a row that was passed over or left out comes back as a gap" {
+  with_server("{four_rows}1970-01-01T00:05:00Z,x,1\n1970-01-01T00:06:00Z,1,2\n", () => {
+    for command in ["open {buoy} --from 1970-01-01T00:03:30Z", "refine {buoy}"] {
+      expect run_command(command).exit_code == 0
+    }
+
+    expect run_command("export --session s") == printed("""
+      time,0,250
+      1970-01-01T00:04:00Z,,
+      1970-01-01T00:05:00Z,,
+      1970-01-01T00:06:00Z,1,2
+      """)
+  })
+}
+
 test "an outline that needs several replies is put together" {
   with_server(log_of(40, 3), () => {
     expect run_command("open {buoy} --allowance 48").stdout.starts_with("40 stretches")

@@ -1,0 +1,55 @@
+// Prints a picture as CSV.
+import error
+import io
+import ./band { Reading }
+import ./record
+import ./picture { Picture }
+import ./stretch { Stretch }
+
+fn in_order(picture: Picture) -> List<Stretch> {
+  picture.stretches.sorted_by(stretch => (stretch.span.depth, stretch.span.start))
+}
+
+fn time_text(picture: Picture, slot: Size) -> Text { record.time_text(picture.time_of(slot)) }
+
+// A row for each stretch.
+pub fn print_stretches(picture: Picture) {
+  io.with_stdout(add => {
+    add("depth,from,through,low,high,coverage\n")
+    for stretch in in_order(picture) {
+      span = stretch.span
+      times = "{time_text(picture, span.start)},{time_text(picture, span.end() - 1)}"
+      band = match stretch.band {
+        :missing => ",,none"
+        :partial(bounds) => "{bounds.low},{bounds.high},some"
+        :complete(bounds) => "{bounds.low},{bounds.high},all"
+      }
+
+      add("{picture.depths[span.depth]},{times},{band}\n")
+    }
+  })
+}
+
+// A row for each slot, in the log's own format.
+pub fn print_readings(picture: Picture) {
+  if not picture.stretches.all(stretch => stretch.band.is_exact()) {
+    fail error.other("the readings aren't all known yet, so refine the session first")
+  }
+
+  var columns = picture.depths.map(_ => List<Reading?>())
+  for stretch in in_order(picture) {
+    columns[stretch.span.depth].grow_by(stretch.span.length, stretch.band.bounds()?.low)
+  }
+
+  io.with_stdout(add => {
+    add("time,{picture.depths.map(depth => "{depth}").join(",")}\n")
+    for slot in 0..picture.pin.length {
+      add(time_text(picture, slot))
+      for column in columns {
+        add(if column[slot] is some(value) { ",{value}" } else { "," })
+      }
+
+      add("\n")
+    }
+  })
+}
