@@ -1,0 +1,220 @@
+#!/usr/bin/env python3
+"""Runs the built server on real sockets, against a caller that's written from PROTOCOL.md alone.
+
+It covers a whole session on a year of readings, stray datagrams, and the largest record.
+The test runner sets PROGRAM and PORT.
+"""
+import contextlib
+import heapq
+import math
+import os
+import random
+import socket
+import struct
+import subprocess
+import time
+import zlib
+
+PROGRAM, PORT = os.environ["PROGRAM"], int(os.environ["PORT"])
+START, INTERVAL = 1_767_225_600, 3600
+EVERYTHING = (None, None)  # A focus is a depth and a threshold.
+
+
+def number(n):
+    return bytes([n]) if n < 128 else bytes([n % 128 + 128]) + number(n // 128)
+
+
+def signed(n):
+    return number(2 * n if n >= 0 else -2 * n - 1)
+
+
+def focus_bytes(focus):
+    depth, threshold = focus
+    code = 0 if depth is None else 2 * (depth + 1)
+    return number(code) if threshold is None else number(code + 1) + signed(threshold)
+
+
+class Body:
+    def __init__(self, data):
+        self.data, self.at = data, 0
+
+    def has_more(self):
+        return self.at < len(self.data)
+
+    def byte(self):
+        self.at += 1
+        return self.data[self.at - 1]
+
+    def number(self):
+        first = self.byte()
+        return first if first < 128 else first - 128 + 128 * self.number()
+
+    def signed(self):
+        n = self.number()
+        return -(n + 1) // 2 if n % 2 else n // 2
+
+
+class Caller:
+    """Opens a session. A stretch is (depth, start, length, coverage, low, high)."""
+
+    def __init__(self, slots):
+        self.socket = socket.socket(type=socket.SOCK_DGRAM)
+        self.socket.connect(("127.0.0.1", PORT))
+        self.socket.settimeout(60)
+        self.token, self.marks, self.picture = bytes(4), {}, []
+        period = number(START) + number(START + (slots - 1) * INTERVAL)
+        depth_count = 1
+        while len(self.picture) < depth_count:
+            body = self.ask(b"\x01" + period + number(len(self.picture)), 48, kind=1)
+            assert (body.number(), body.number()) == (START, slots)
+            body.at += 4
+            self.pin = body.data[: body.at]
+            assert body.number() == INTERVAL
+            depth_count = body.number()
+            while body.has_more():
+                _name, coverage = body.signed(), body.byte()
+                bounds = (body.signed(), body.signed()) if coverage else (0, 0)
+                self.picture.append((len(self.picture), 0, slots, coverage, *bounds))
+
+    def ask(self, question, allowance, kind):
+        checked = struct.pack(">H", allowance) + question
+        self.socket.send(b"\xb1" + self.token + checked)
+        reply = self.socket.recv(65536)
+        assert len(reply) <= allowance
+        assert reply[-4:] == struct.pack(">I", zlib.crc32(checked + reply[:-4]))
+        if reply[0] == 3:
+            self.token = reply[1:5]
+            return self.ask(question, allowance, kind)
+        assert reply[0] == kind, reply
+        return Body(reply[1:-4])
+
+    def refine(self, focus, allowance):
+        """Returns each stretch that was split, with its halves."""
+        marks = b"".join(focus_bytes(each) + rank for each, rank in self.marks.items())
+        question = b"\x02" + self.pin + focus_bytes(focus) + marks
+        body = self.ask(question, allowance, kind=2)
+        assert self.ask(question, allowance, kind=2).data == body.data
+
+        queue, settled, splits = [], [], []
+
+        def place(stretch):
+            depth, start, length, coverage, low, high = stretch
+            is_open = (coverage == 1 or low < high) if focus[1] is None else low < focus[1] <= high
+            if is_open and focus[0] in (None, depth):
+                heapq.heappush(queue, (low - high, -length, depth, start, stretch))
+            else:
+                settled.append(stretch)
+
+        for stretch in self.picture:
+            place(stretch)
+        while body.has_more():
+            whole = depth, start, length, _, low, high = heapq.heappop(queue)[-1]
+            self.marks[focus] = b"".join(map(number, (high - low, length, depth, start)))
+            splits.append((whole, read_halves(body, whole)))
+            for half in splits[-1][1]:
+                place(half)
+        assert splits or not queue
+        self.picture = settled + [entry[-1] for entry in queue]
+        return splits
+
+
+def read_halves(body, whole):
+    depth, start, length, coverage, low, high = whole
+    left, right = divmod(body.byte(), 3) if coverage == 1 else (2, 2)
+    lows, highs = (body.signed(), body.signed()) if left and right else (0, 0)
+    left_bounds = (low + max(lows, 0), high + min(highs, 0)) if left else (0, 0)
+    right_bounds = (low - min(lows, 0), high - max(highs, 0)) if right else (0, 0)
+    half = length // 2
+    return (depth, start, half, left, *left_bounds), (depth, start + half, length - half, right, *right_bounds)
+
+
+def write_log(depth_count, rows):
+    with open("log.csv", "w") as log:
+        log.write(",".join(["time"] + [str(100 * depth) for depth in range(depth_count)]) + "\n")
+        for slot, cells in enumerate(rows):
+            log.write(time.strftime("%Y-%m-%dT%H:%M:%SZ,", time.gmtime(START + slot * INTERVAL)) + cells + "\n")
+
+
+@contextlib.contextmanager
+def server():
+    options = ["--listen", f"127.0.0.1:{PORT}", "--log", "log.csv", "--interval", str(INTERVAL)]
+    process = subprocess.Popen([PROGRAM, "serve", *options], stdout=subprocess.PIPE)
+    try:
+        assert process.stdout.readline().startswith(b"listening on")
+        yield
+        process.terminate()
+        assert process.wait(10) == 0
+    finally:
+        process.kill()
+
+
+def command(*arguments):
+    return subprocess.run([PROGRAM, *arguments, "--session", "session"], check=True, stdout=subprocess.PIPE).stdout
+
+
+def check_a_year(rng):
+    slots = 365 * 24
+    columns = [
+        [
+            None if rng.random() < 0.01 or 3000 <= slot < 3000 + 90 * depth
+            else round(-1700 - 9000 / (depth + 1) ** 2 * math.cos(slot / slots * math.tau) + rng.gauss(0, 20))
+            for slot in range(slots)
+        ]
+        for depth in range(6)
+    ]
+    write_log(len(columns), (",".join("" if r is None else str(r) for r in row) for row in zip(*columns)))
+
+    def refine_and_check(focus, allowance):
+        splits = caller.refine(focus, allowance)
+        for whole, halves in splits:
+            for depth, start, length, coverage, low, high in halves:
+                readings = [r for r in columns[depth][start : start + length] if r is not None]
+                assert coverage == (2 if len(readings) == length else 1 if readings else 0)
+                if readings:
+                    assert whole[4] <= low == min(readings) and max(readings) == high <= whole[5]
+        return splits
+
+    with server():
+        caller = Caller(slots)
+        for _ in range(60):
+            focus = (rng.choice([None, 0, 5]), rng.choice([None, -1800, 0]))
+            refine_and_check(focus, rng.randint(48, 300))
+
+        with socket.socket(type=socket.SOCK_DGRAM) as stranger:
+            for _ in range(300):
+                stranger.sendto(b"\xb1" + rng.randbytes(rng.choice([0, 6, 9, 40, 2000])), ("127.0.0.1", PORT))
+                time.sleep(0.001)
+
+    # The session goes on with a server that has never heard of it.
+    with server():
+        while refine_and_check(EVERYTHING, 1452):
+            pass
+        known = [[] for _ in columns]
+        for depth, _, length, coverage, low, _ in sorted(caller.picture):
+            known[depth] += [low if coverage else None] * length
+        assert known == columns
+
+        command("open", "--buoy", f"127.0.0.1:{PORT}")
+        command("refine", "--buoy", f"127.0.0.1:{PORT}", "--allowance", "1452")
+        with open("log.csv", "rb") as log:
+            assert command("export") == log.read()
+
+
+def check_the_largest_record(rng):
+    depth_count, slots = 64, (1 << 24) // 64
+    patterns = [",".join(str(rng.randint(-999, 999)) for _ in range(depth_count)) for _ in range(1000)]
+    write_log(depth_count, (rng.choice(patterns) for _ in range(slots)))
+    with server():
+        caller = Caller(slots)
+        assert len(caller.refine(EVERYTHING, 1452)) > 300
+
+        # The costliest request has every mark, and only its last one says that everything is split.
+        marks = [focus_bytes((None, threshold)) + bytes([127, 1, 0, 0]) for threshold in range(2000, 2063)]
+        question = b"\x02" + caller.pin + b"\x00" + b"".join(marks) + bytes([0, 0, 1, 0, 0])
+        began = time.monotonic()
+        assert not caller.ask(question, 1452, kind=2).has_more()
+        print(f"the costliest request took {time.monotonic() - began:.1f} s")
+
+
+check_a_year(random.Random(1))
+check_the_largest_record(random.Random(2))
