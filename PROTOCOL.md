@@ -14,6 +14,8 @@ The **check** is zlib's CRC-32 of the request from its allowance on, followed by
 
 No datagram has over 1,452 bytes, whatever the allowance. One that does, or that doesn't begin as a request does, is ignored.
 
+The server works on at most four requests from one IP address at a time, and drops any others that come meanwhile.
+
 ## Opening a session
     question = 0x01  from:time  through:time  first_depth:number
     body     = pin  interval:number  depth_count:number  entry...         (kind 1)

@@ -1,4 +1,6 @@
 // Receives datagrams, and sends the reply to each.
+import addr
+import cores
 import error
 import net
 import serving
@@ -7,6 +9,7 @@ import tasks
 import ./answer { answer }
 import ./follow { Live }
 import ./record { Interval }
+import ./turns { Turns }
 import ./wire
 
 // Makes each address's token unguessable. A restart changes it, which costs a caller one round
@@ -19,7 +22,7 @@ data Datagram { sender: net.Peer, bytes: List<u8> }
 pub fn run(address: net.Address, log: Path, interval: Interval) {
   claim never uses Udp.reply except [handle]
 
-  with Live = follow.load(log, interval) {
+  with Live = follow.load(log, interval), Turns = turns.Holders() {
     _serving = serving.begin()
     socket = net.listen_udp(address.host, address.port)
     Console.line("listening on {address}")
@@ -54,9 +57,8 @@ fn next_datagram(socket: net.Socket) -> tasks.Next<Datagram> {
   }
 }
 
-fn token_for(secret: Secret, sender: net.Peer) -> u32 {
-  endpoint = sender.endpoint() else panic("a UDP sender has an address")
-  u32.wrap(siphash.siphash(secret, "{endpoint}"))
+fn token_for(secret: Secret, sender: addr.Endpoint) -> u32 {
+  u32.wrap(siphash.siphash(secret, "{sender}"))
 }
 
 fn handle(socket: net.Socket, secret: Secret, datagram: Datagram) {
@@ -66,7 +68,20 @@ fn handle(socket: net.Socket, secret: Secret, datagram: Datagram) {
     to == datagram.sender and datagram.bytes.be16(5) is some(allowance) and bytes.size <= allowance
   }
 
-  record = Live.snapshot()
-  reply = answer(record?.value, datagram.bytes, token_for(secret, datagram.sender)) else return
+  reply = reply_for(secret, datagram) else return
   _ = Udp.reply(socket, datagram.sender, reply)  // If it's lost, the caller asks again.
+}
+
+fn reply_for(secret: Secret, datagram: Datagram) -> List<u8>? {
+  sender = datagram.sender.endpoint() else panic("a UDP sender has an address")
+  token = token_for(secret, sender)
+  record = Live.snapshot()
+
+  // This is quick. It takes no turn, or a forger could use up someone else's.
+  if wire.decode_request(datagram.bytes)?.token != token {
+    return answer(record?.value, datagram.bytes, token)
+  }
+
+  _turn = try Turns.take_turn(sender.address)
+  try cores.compute(() => answer(record?.value, datagram.bytes, token))
 }

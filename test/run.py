@@ -1,7 +1,7 @@
 #!/usr/bin/env python3
 """Runs the built server on real sockets, against a caller that's written from PROTOCOL.md alone.
 
-It covers a whole session on a year of readings, stray datagrams, and the largest record.
+It covers a whole session on a year of readings, stray datagrams, and a flood on the largest record.
 The test runner sets PROGRAM and PORT.
 """
 import contextlib
@@ -57,8 +57,9 @@ class Body:
 class Caller:
     """Opens a session. A stretch is (depth, start, length, coverage, low, high)."""
 
-    def __init__(self, slots):
+    def __init__(self, slots, address="127.0.0.1"):
         self.socket = socket.socket(type=socket.SOCK_DGRAM)
+        self.socket.bind((address, 0))
         self.socket.connect(("127.0.0.1", PORT))
         self.socket.settimeout(60)
         self.token, self.marks, self.picture = bytes(4), {}, []
@@ -214,6 +215,11 @@ def check_the_largest_record(rng):
         began = time.monotonic()
         assert not caller.ask(question, 1452, kind=2).has_more()
         print(f"the costliest request took {time.monotonic() - began:.1f} s")
+
+        # Minutes' worth of those from one address don't hold up another.
+        for _ in range(300):
+            caller.socket.send(b"\xb1" + caller.token + struct.pack(">H", 1452) + question)
+        assert Caller(slots, "127.0.0.2").refine(EVERYTHING, 100)
 
 
 check_a_year(random.Random(1))
