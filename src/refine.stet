@@ -50,10 +50,20 @@ fn worst_unsplit(period: Period, focus: Focus, marks: [Mark], limit: Size) -> Li
 fn is_better(a: Stretch, b: Stretch) -> Bool { is_worse(b, a) }
 
 fn halves_of(period: Period, span: Span) -> (Stretch, Stretch) {
+  claim (result.0.span, result.1.span) == span.halves()
+  claim is_true_of(period, result.0) and is_true_of(period, result.1)
+
   (left, right) = span.halves()
   (describe(period, left), describe(period, right))
 }
 
 fn describe(period: Period, span: Span) -> Stretch {
   Stretch { span, band: period.band(span.depth, span.start, span.end()) }
+}
+
+spec fn is_true_of(period: Period, stretch: Stretch) -> Bool {
+  span = stretch.span
+  every slot in span.start..span.start + span.length {
+    stretch.band.allows(period.reading(span.depth, slot))
+  }
 }
