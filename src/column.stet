@@ -28,7 +28,6 @@ pub fn Column.push(edit self, reading: Reading?) {
 
   var carried = Band.of(reading)
   for at in 0..@levels.size {
-    invariant @levels.size == old @levels.size
     invariant if at == 0 {
       carried == Band.of(reading) and @levels == old @levels
     } else {
@@ -86,10 +85,6 @@ pub proof fn later_rows_change_no_band(before: Column, after: Column, start: Siz
   require every slot in start..end { before.reading(slot) == after.reading(slot) }
 
   claim before.band(start, end) == after.band(start, end)
-
-  prove every slot in start..end { before.levels[0][slot] == after.levels[0][slot] } by {
-    prove before.reading(slot) == after.reading(slot)
-  }
 
   joined_alike(before.levels[0], after.levels[0], start, end)
 }
