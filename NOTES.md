@@ -14,3 +14,13 @@
 5. If I keep refining, I end up with exactly the integers that were logged.
 6. Each reply is spent on the worst-described stretches among those that I asked about.
 7. Nobody can use the buoy's link to flood someone else.
+
+## Other rules
+- A row that can't be parsed, is off the interval, isn't after the last row or is over the quota is left out, and the server logs its line number. Callers see a gap. A gap is never filled in later, so a row that's wrongly dated in the future hides the rows before that date until it's removed from the log.
+- A row is served about a second after its newline is written.
+- The server doesn't start if the log is missing or has a bad header. If that happens later, it goes on serving what it has read.
+- A rewritten log is read again as soon as its last line has changed or moved. Any other edit is seen at the next restart.
+- Changing a reading, the depths or the interval ends each session whose period reaches that far. It gets a refusal, and never a mix of two records.
+- Rule 4 is about answers. From a new address, or after a restart, a repeat first gets a new token, and then the same bytes as before.
+- A session can have 63 different depths or thresholds in progress. After that, `refine` accepts only those, or no focus at all.
+- `open` never overwrites a file. `open` and `refine` give up after six tries at one request, and exit with 1.
