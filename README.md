@@ -1,7 +1,7 @@
 # Buoy history by refinement
 A UDP server that describes a buoy's long temperature record coarsely first, and then spends each small reply on the stretch that's least well described.
 
-A session pins a period, and gets the lowest and highest reading at each depth. Each later reply splits the stretches whose bounds are furthest apart, for two or three bytes a split. You can concentrate on one depth, or on where a threshold is crossed. The server keeps nothing about a session, so you can stop at any point and go on at any later contact, even after the buoy has restarted.
+A session pins a period, and gets the lowest and highest reading at each depth. Each later reply splits the stretches whose bounds are furthest apart, typically for two to four bytes a split. You can concentrate on one depth, or on where a threshold is crossed. The server keeps nothing about a session, so you can stop at any point and go on at any later contact, even after the buoy has restarted.
 
 ## Running it
 `stet build` writes the program to tmp/main. On the buoy:

@@ -1,7 +1,7 @@
 // How the bands of a stretch's two halves are sent to a caller who has the band of the whole.
 //
 // One half has the whole's low bound, so it's enough to say how far the other's is above that, and
-// likewise for the high bound. That's usually two bytes, and it has no way to say a wider band.
+// likewise for the high bound. That takes a few bytes, and it has no way to say a wider band.
 import cursor
 import leb128
 import ./band { Band, Bounds, Reading, join }
