@@ -5,6 +5,7 @@
 - **Where do readings come from?** The spec doesn't say. The buoy's logger appends them to a CSV file at a fixed interval, and the server only reads that file.
 - **Which stretch is "worst described"?** The one whose bounds are furthest apart, since that's the largest error that the caller could make. It's split in the middle.
 - **Who may ask?** The spec has no sign-in, so anyone who can reach the port may read the record. Nobody can change it.
+- **What about session files from before they had a checksum?** Refusing them would throw away what many contacts have fetched. So they're still read, with a warning, and get a checksum at their next save. A reading that was damaged in one before that isn't noticed.
 
 ## Rules that must always hold
 1. Every true reading lies within the bounds that I was given for its stretch.
@@ -24,3 +25,4 @@
 - Rule 4 is about answers. From a new address, or after a restart, a repeat first gets a new token, and then the same bytes as before.
 - A session can have 63 different depths or thresholds in progress. After that, `refine` accepts only those, or no focus at all.
 - `open` never overwrites a file. `open` and `refine` give up after six tries at one request, and exit with 1.
+- A damaged session file is refused by every command, which exits with 1 and leaves it as it is.

@@ -1,5 +1,4 @@
 // The scientist's commands. A session is a file that holds its picture.
-import bytes
 import cursor
 import error
 import io
@@ -9,12 +8,13 @@ import ./link { Link }
 import ./outline
 import ./picture { Picture }
 import ./record { Depth, Time }
+import ./session
 import ./stretch { DepthIndex }
 import ./wire { Malformed, Reply }
 
 // With no `through`, the period runs to the newest reading.
-pub fn open(edit link: Link, session: Path, from: Time, through: Time?) {
-  if io.exists(session) { fail io.error(session, :exists) }
+pub fn open(edit link: Link, file: Path, from: Time, through: Time?) {
+  if io.exists(file) { fail io.error(file, :exists) }
 
   var end = through else record.last_time, reply = link.ask(:open(from, end, 0))
   if through is none and reply.kind is :unfinished_period {
@@ -32,19 +32,13 @@ pub fn open(edit link: Link, session: Path, from: Time, through: Time?) {
   }
 
   picture = Picture(first.pin, first.interval, entries)
-  io.save_new(session, bytes.encode(picture))
+  session.create(file, picture)
   Console.print(picture.summary())
 }
 
 // Saves the picture after each reply, so it's safe to lose the link or to stop at any point.
-pub fn refine(
-  edit link: Link,
-  session: Path,
-  depth: Depth?,
-  threshold: Reading?,
-  max_replies: Size?,
-) {
-  var picture = load(session), replies = 0
+pub fn refine(edit link: Link, file: Path, depth: Depth?, threshold: Reading?, max_replies: Size?) {
+  var picture = session.load(file), replies = 0
   focus = Focus { depth: depth.map(name => index_of(picture, name)), threshold }
   while replies != max_replies and not picture.is_settled(focus) {
     question = picture.next_question(focus) else fail error.other(
@@ -53,15 +47,11 @@ pub fn refine(
     splits = body_of(link.ask(question))
     if splits.is_empty() { fail Malformed {} }
     picture = picture.refined(focus, splits)
-    io.save(session, bytes.encode(picture))
+    session.save(file, picture)
     replies += 1
   }
 
   Console.print(picture.summary())
-}
-
-pub fn load(session: Path) -> Picture {
-  bytes.try_decode<Picture>(io.read(session)) else fail error.other("that file isn't a session")
 }
 
 fn index_of(picture: Picture, depth: Depth) -> DepthIndex {

@@ -9,6 +9,7 @@ import ./link { Allowance }
 import ./record { Depth, Interval, Time }
 import ./report
 import ./server
+import ./session
 
 data Serve {
   listen: net.Address,  // where to listen
@@ -76,7 +77,7 @@ fn main() {
         options.replies,
       )
     }
-    :show(options) => report.print_stretches(client.load(options.session.path()))
-    :export(options) => report.print_readings(client.load(options.session.path()))
+    :show(options) => report.print_stretches(session.load(options.session.path()))
+    :export(options) => report.print_readings(session.load(options.session.path()))
   }
 }

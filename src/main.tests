@@ -1,4 +1,5 @@
 // These tests run the real main on a simulated network, disk and clock.
+import codec
 import tasks
 import server/scenarios {
   CommandResult, read_file_bytes, wait, write_file, checkpoint, run_command, send_sigterm,
@@ -288,6 +289,51 @@ test "a session goes on from where it was after the buoy has been out of reach" 
     expect_failure(refine, "the buoy isn't answering")
     scenarios.start([])
     expect run_command(refine) == unbroken
+  })
+}
+
+test "every command refuses a damaged session, and leaves it alone" {
+  with_server(four_rows, () => {
+    for command in ["open {buoy}", "refine {buoy}"] { expect run_command(command).exit_code == 0 }
+    var damaged = read_file_bytes("s") else panic("there's no session")
+    reading = damaged.find_bytes([7, 7]) else panic("a stretch has those bounds")
+    damaged[reading] = 6
+    write_file("s", damaged)
+    for command in ["show --session s", "export --session s", "refine {buoy}"] {
+      expect_failure(command, "it's damaged")
+    }
+
+    expect read_file_bytes("s") == damaged
+  })
+}
+
+// What the first release saved for `four_rows`, after `refine --depth 250`.
+const unchecked_session = "85a54bd569f3864ed85fe1183c83f461c5b5f7fe00041b555fe2244200faa402d32dc0"
+  + "abc148b882d02520842d05839f60f461c5b5000004c148b882d02520840707839f60f461c5b5010002c0f3b4839f60"
+  + "f461c5b5010201c148b882d02520840707839f60f461c5b5010301a1023350f8bb829f60c1ba01e0828449c0ab0083"
+  + "9f60f461c5b5010202"
+
+test "a session from before there were checksums goes on, with a warning until it's saved" {
+  with_server(four_rows, () => {
+    write_file("s", codec.from_hex(unchecked_session) else panic("that's hex"))
+    result = run_command("refine {buoy}")
+    expect result.exit_code == 0 and result.stderr.contains("saved without a checksum")
+    expect run_command("export --session s") == CommandResult { stdout: four_rows }
+  })
+}
+
+test "a crash or a failing disk never leaves half of a save" {
+  scenarios.run(main, autostart: false, () => {
+    // The server has a machine of its own, which keeps its power.
+    afloat = scenarios.host("buoy")
+    afloat.write_file("log.csv", four_rows)
+    _ = afloat.start_service(serve.replace("127.0.0.1", "0.0.0.0"))
+    expect run_command("open --buoy buoy:8090 --session s").exit_code == 0
+
+    // After a sync has failed, a power cut may bring back the picture from before. That's still a
+    // true one, and can be refined again.
+    refine = "refine --buoy buoy:8090 --session s"
+    scenarios.check_all_or_nothing(refine, reads: ["show --session s"], second_run_lasts: false)
   })
 }
 
