@@ -81,6 +81,7 @@ fn Session.refine(edit self, focus: Focus, allowance: u16) {
   @picture = @picture.refined(focus, reply.body)
   while @model.pieces.size < @picture.stretches.size { @model.split_worst(focus) }
   expect pieces_of(@picture) == in_order(@model.pieces)
+  expect Picture.restore(@picture.saved()) == @picture
 
   expect @picture.is_settled(focus) == @model.is_settled(focus)
 

@@ -2,6 +2,7 @@
 import bytes { Bytes }
 import cursor
 import ./band { Band }
+import ./cover { covers_alike, divides, has_each_slot_once, in_order, is_no_wider }
 import ./focus { Focus, Mark, max_marks }
 import ./outline { Entry }
 import ./record { Depth, Interval, Pin, Time }
@@ -13,14 +14,38 @@ pub type Picture {
   pub readonly pin: Pin,
   pub readonly interval: Interval,
   pub readonly depths: List<Depth>,
-  pub readonly stretches: List<Stretch>,  // They're in no order, and have each slot once.
+  pub readonly stretches: List<Stretch>,  // They're in no order.
+  marks: List<Mark> = [],
+} where depths.size <= record.max_depths and ends_in_time(pin, interval)
+  // Each slot of the period is in exactly one stretch at each depth, and there are no others.
+  claim has_each_slot_once(@stretches, @depths.size, @pin.length)
+
+// A picture as a file has it. It may have been written by anything.
+pub data Saved {
+  pin: Pin,
+  interval: Interval,
+  depths: List<Depth>,
+  stretches: List<Stretch>,
   marks: List<Mark> = [],
 }
   where depths.size <= record.max_depths
     and ends_in_time(pin, interval)
     and stretches.all(each => each.span.depth < depths.size and each.span.end() <= pin.length)
 
-pub Picture is Bytes { is_saved = true }
+pub Saved is Bytes { is_saved = true }
+
+pub fn Picture.saved(self) -> Saved {
+  Saved { pin: @pin, interval: @interval, depths: @depths, stretches: @stretches, marks: @marks }
+}
+
+// Returns none if the stretches leave a slot out, or have one twice.
+pub fn Picture.restore(take saved: Saved) -> Picture? {
+  claim if result is some(picture) { picture.saved() == old saved }
+
+  Saved { pin, interval, depths, stretches, marks } = take saved
+  if not cover.run_end_to_end(in_order(stretches), depths.size, pin.length) { return none }
+  Picture { pin, interval, depths, stretches, marks }
+}
 
 fn ends_in_time(pin: Pin, interval: Interval) -> Bool {
   pin.start + (pin.length - 1) * interval <= record.last_time
@@ -31,6 +56,8 @@ pub fn Picture.new(pin: Pin, interval: Interval, entries: [Entry]) -> Picture fa
   if not ends_in_time(pin, interval) { fail Malformed {} }
   var stretches = List<Stretch>()
   for at, entry in entries {
+    invariant has_each_slot_once(stretches, at, pin.length)
+
     depth = DepthIndex.of(at) else fail Malformed {}
     stretches.push(checked_stretch(Span { depth, start: 0, length: pin.length }, entry.band))
   }
@@ -63,15 +90,33 @@ pub fn Picture.next_question(self, focus: Focus) -> Question? {
 // Returns the picture after the reply to `next_question`, whose body is `splits`.
 pub fn Picture.refined(take self, focus: Focus, splits: [u8]) -> Picture
     fails Malformed | cursor.Error {
+  // **Never wider.** Whatever bytes arrive, it's a picture of the same period, which allows no
+  // reading that was ruled out before.
+  claim if succeeds {
+    result.pin == @pin and result.interval == @interval and result.depths == @depths
+  }
+
+  claim if succeeds { is_no_wider(result.stretches, @stretches) }
+
   var settled = @stretches.filter(stretch => not focus.wants(stretch))
   var queue = Heap.of(@stretches.filter(stretch => focus.wants(stretch)), is_worse)
   var input = cursor.new(splits), last_split: Rank? = none
+  prove is_permutation(settled + queue.items(), @stretches)
+  proof cover.order_is_ignored(@stretches, settled + queue.items())
   while not input.is_at_end() {
+    invariant covers_alike(settled + queue.items(), @stretches)
+    invariant is_no_wider(settled + queue.items(), @stretches)
+
+    spec before = settled + queue.items()
     worst = queue.pop(is_worse) else fail Malformed {}
     last_split = worst.rank()
-    for half in read_halves(edit input, worst) {
-      if focus.wants(half) { queue.push(half, is_worse) } else { settled.push(half) }
-    }
+    (left, right) = read_halves(edit input, worst)
+    spec others = settled + queue.items()
+    place(edit settled, edit queue, focus, left)
+    place(edit settled, edit queue, focus, right)
+    prove is_permutation(before, others + [worst])
+    prove is_permutation(settled + queue.items(), others + [left, right])
+    proof cover.split_keeps_slots(before, settled + queue.items(), others, worst, left, right)
   }
 
   newest = Mark { focus, last: last_split else return self }
@@ -79,10 +124,18 @@ pub fn Picture.refined(take self, focus: Focus, splits: [u8]) -> Picture
   Picture { ..self, stretches: settled + queue.into_list(), marks }
 }
 
-fn read_halves(edit input: cursor.Cursor, whole: Stretch) -> [Stretch; 2] {
+fn place(edit settled: List<Stretch>, edit queue: Heap<Stretch>, focus: Focus, stretch: Stretch) {
+  claim is_permutation(settled + queue.items(), old settled + (old queue).items() + [stretch])
+
+  if focus.wants(stretch) { queue.push(stretch, is_worse) } else { settled.push(stretch) }
+}
+
+fn read_halves(edit input: cursor.Cursor, whole: Stretch) -> (Stretch, Stretch) {
+  claim if succeeds { divides(whole, result.0, result.1) }
+
   bands = split.read(edit input, whole.band)
   (left, right) = whole.span.halves()
-  [checked_stretch(left, bands.left), checked_stretch(right, bands.right)]
+  (checked_stretch(left, bands.left), checked_stretch(right, bands.right))
 }
 
 fn checked_stretch(span: Span, band: Band) -> Stretch fails Malformed {

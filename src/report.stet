@@ -2,13 +2,9 @@
 import error
 import io
 import ./band { Reading }
+import ./cover { in_order }
 import ./record
 import ./picture { Picture }
-import ./stretch { Stretch }
-
-fn in_order(picture: Picture) -> List<Stretch> {
-  picture.stretches.sorted_by(stretch => (stretch.span.depth, stretch.span.start))
-}
 
 fn time_text(picture: Picture, slot: Size) -> Text { record.time_text(picture.time_of(slot)) }
 
@@ -16,7 +12,7 @@ fn time_text(picture: Picture, slot: Size) -> Text { record.time_text(picture.ti
 pub fn print_stretches(picture: Picture) {
   io.with_stdout(add => {
     add("depth,from,through,low,high,coverage\n")
-    for stretch in in_order(picture) {
+    for stretch in in_order(picture.stretches) {
       span = stretch.span
       times = "{time_text(picture, span.start)},{time_text(picture, span.end() - 1)}"
       band = match stretch.band {
@@ -37,7 +33,7 @@ pub fn print_readings(picture: Picture) {
   }
 
   var columns = picture.depths.map(_ => List<Reading?>())
-  for stretch in in_order(picture) {
+  for stretch in in_order(picture.stretches) {
     columns[stretch.span.depth].grow_by(stretch.span.length, stretch.band.bounds()?.low)
   }
 

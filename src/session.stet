@@ -5,7 +5,7 @@ import bytes
 import crc
 import error
 import io
-import ./picture { Picture }
+import ./picture { Picture, Saved }
 
 const heading = "buoy session\n"
 
@@ -19,14 +19,14 @@ pub fn load(path: Path) -> Picture {
   if decode(file) is some(picture) { return picture }
 
   // The first release saved the picture alone. Such a session may have taken many contacts.
-  unchecked = bytes.try_decode<Picture>(file)
-    else fail error.other("that file isn't a session, or it's damaged")
+  unchecked =
+    decode_picture(file) else fail error.other("that file isn't a session, or it's damaged")
   Log.line("this session was saved without a checksum, so damage to it may not be noticed")
   unchecked
 }
 
 fn encode(picture: Picture) -> List<u8> {
-  body = bytes.encode(picture)
+  body = bytes.encode(picture.saved())
   concat([heading, crc.crc32(0, body).be_bytes(), body])
 }
 
@@ -35,5 +35,7 @@ fn decode(file: [u8]) -> Picture? {
   check = try rest.be32(0)
   body = rest[4..]
   if check != crc.crc32(0, body) { return none }
-  bytes.try_decode<Picture>(body)
+  decode_picture(body)
 }
+
+fn decode_picture(body: [u8]) -> Picture? { Picture.restore(try bytes.try_decode<Saved>(body)) }

@@ -16,9 +16,7 @@ fn sample() -> Picture {
 test "a session reads back" { expect decode(encode(sample())) == sample() }
 
 // `load` tries both formats.
-fn is_refused(file: [u8]) -> Bool {
-  decode(file) is none and bytes.try_decode<Picture>(file) is none
-}
+fn is_refused(file: [u8]) -> Bool { decode(file) is none and decode_picture(file) is none }
 
 test "a file is refused if any byte has changed, or it's cut short or added to" {
   file = encode(sample())
@@ -33,4 +31,16 @@ test "a file is refused if any byte has changed, or it's cut short or added to" 
   }
 
   expect is_refused(file + [0])
+}
+
+test "so is one whose stretches leave a slot out or have one twice, even with no checksum" {
+  saved = sample().saved()
+  expect not is_refused(bytes.encode(saved))
+
+  at = each(0..3)
+  var stretches = copy saved.stretches
+  stretch = stretches.remove(at)
+  expect is_refused(bytes.encode(Saved { ..saved, stretches }))
+  expect is_refused(bytes.encode(Saved { ..saved, stretches: saved.stretches + [stretch] }))
+  expect is_refused(bytes.encode(Saved { ..saved, stretches: stretches + [stretches[each(0, 1)]] }))
 }

@@ -14,6 +14,10 @@ pub data Span { depth: DepthIndex, start: Slot, length: Length }
 
 pub fn Span.end(self) -> Size { @start + @length }
 
+pub spec fn Span.has(self, depth: Int, slot: Int) -> Bool {
+  depth == @depth and @start <= slot < @start + @length
+}
+
 pub fn Span.halves(self) -> (Span, Span) {
   require @length > 1
 
