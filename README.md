@@ -43,4 +43,4 @@ The record may have 1,000 depths and 16,777,216 readings, counting missing ones.
 - So, from end to end, that the caller's bounds are true, that a repeat gets the same bytes, and that full refinement gives back the log. Whole sessions are compared with a slow model, and with a second caller in test/run.py.
 - Restarts, lost and damaged datagrams, that tokens differ by address, and that one address can't hold up the others.
 
-That a session's readings haven't been edited is checked on every request, by a 32-bit checksum.
+Each `refine` request is checked against the readings that the server has in memory, by a 32-bit checksum. The log itself isn't checked: if an edit leaves its last line in place, the server goes on serving the readings from before, and only refuses the session once it has restarted.

@@ -151,6 +151,20 @@ test "a session outlasts a log that can't be read, but not one whose readings we
   })
 }
 
+test "an edit that leaves the last line in place is seen at the next restart, and not before" {
+  with_server(four_rows, () => {
+    question = first_refinement("ann")
+    expected = ask("ann", question)
+    write_file("log.csv", four_rows.replace("-14", "-15"))
+    wait(2s)
+    expect ask("ann", question) == expected
+
+    scenarios.kill()
+    scenarios.start([])
+    expect ask("ann", question).kind is :record_changed
+  })
+}
+
 test "a log with no rows has no record" {
   with_server(each("", "time,0\n"), () => { expect ask("ann", :open(0, 0, 0)).kind is :no_record })
 }

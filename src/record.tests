@@ -33,3 +33,26 @@ test "a row has to be on the interval, after the last one and within the quota" 
   record.add(1070, [1])
   expect record.size() == 8
 }
+
+fn two_rows(
+  depths: List<Depth>,
+  interval: Interval,
+  first: [Reading?],
+  second: [Reading?],
+) -> Record {
+  var record = Record(depths, interval, 0, first)
+  record.add(interval, second) catch _ { panic("the rows are in order") }
+  record
+}
+
+test "a pin isn't found once a depth, the interval or any reading up to its end has changed" {
+  pin = two_rows([0, 5], 10, [0, 1], [none, 2]).pin(10, 10).pin
+  expect two_rows([0, 5], 10, [0, 1], [none, 2]).find(pin) is not none
+
+  expect two_rows([0, 6], 10, [0, 1], [none, 2]).find(pin) is none
+  expect two_rows([0, 5], 10, each([0, -1], [none, 1], [1, 0]), [none, 2]).find(pin) is none
+  expect two_rows([0, 5], 10, [0, 1], each([0, 2], [2, none], [none, 3])).find(pin) is none
+
+  first_slot = two_rows([0, 5], 10, [0, 1], [none, 2]).pin(0, 0).pin
+  expect two_rows([0, 5], 20, [0, 1], [none, 2]).find(first_slot) is none
+}
