@@ -42,6 +42,11 @@ pub fn Logbook.replace(edit self, take other: Logbook) { self = other }
 // A row that can't be used is logged and left out, so callers see a gap there. Nobody is on the
 // buoy to mend it, and it mustn't put the rest of the record out of reach.
 pub fn Logbook.add_line(edit self, line: [u8]) fails BadHeader {
+  // Whatever the line is, the readings from earlier lines stay as they were.
+  claim if old @record is some(before) {
+    @record is some(after) and after.value.extends(before.value)
+  }
+
   cells = line.trim_end().split(',').list()
   is_header = @depths is none
   if is_header { @depths = parse_header(cells) else fail BadHeader {} }

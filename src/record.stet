@@ -34,6 +34,9 @@ pub type Record {
   columns: List<Column>,
   fingerprints: List<u32> = [],  // One for each slot, which covers all the slots up to it.
 } where 1 <= depths.size <= max_depths and columns.size == depths.size
+  claim every column in @columns { column.size() == @fingerprints.size }
+  claim @fingerprints.size * @depths.size <= max_readings
+  claim @start + (@fingerprints.size - 1) * @interval <= last_time
 
 // Why a row can't be added.
 pub type RowError = off_interval | out_of_order | record_full
@@ -49,6 +52,9 @@ pub fn Record.new(
 ) -> Record {
   require 1 <= depths.size <= max_depths, first_row.size == depths.size
 
+  claim result.start == start and result.interval == interval and result.depths == depths
+  claim result.size() == 1 and result.has_row(0, first_row)
+
   var record = Record { start, interval, depths, columns: depths.map(_ => Column()) }
   record.push(first_row)
   record
@@ -59,34 +65,115 @@ pub fn Record.size(self) -> Size { @fingerprints.size }
 
 fn Record.time_of(self, slot: Int) -> Time { Time(@start + slot * @interval) }
 
+// What was logged for a slot, at the depth that has this position among the record's.
+pub spec fn Record.reading(self, depth: Int, slot: Int) -> Reading? {
+  if @columns.get(depth) is some(column) { column.reading(slot) } else { none }
+}
+
+pub spec fn Record.has_row(self, slot: Int, row: [Reading?]) -> Bool {
+  every depth, reading in row { @reading(depth, slot) == reading }
+}
+
+// Whether this record is the earlier one, with any more slots at its end.
+pub spec fn Record.extends(self, earlier: Record) -> Bool {
+  @start == earlier.start
+    and @interval == earlier.interval
+    and @depths == earlier.depths
+    and earlier.fingerprints.is_prefix_of(@fingerprints)
+    and every depth in 0..@depths.size {
+      every slot in 0..earlier.size() { @reading(depth, slot) == earlier.reading(depth, slot) }
+    }
+}
+
 // Adds the readings for one time. Any slots that were passed over stay empty for good.
 pub fn Record.add(edit self, at: Time, row: [Reading?]) fails RowError {
   require row.size == @depths.size
+
+  // A row is accepted just if its time is that of a new slot, within the quota.
+  claim succeeds
+    == ((at - @start) % @interval == 0
+      and old @size() <= (at - @start) / @interval < max_readings / @depths.size)
+
+  // It lands in the slot for its time, and the slots that it passed over are empty.
+  claim if succeeds {
+    @start + (@size() - 1) * @interval == at and @has_row(@size() - 1, row)
+  }
+
+  claim every depth in 0..@depths.size {
+    every gap in old @size()..@size() - 1 { @reading(depth, gap) is none }
+  }
+
+  // What was logged before never changes.
+  claim @extends(old self)
+  claim if fails { identical(self, old self) }
 
   if (at - @start) % @interval != 0 { fail :off_interval }
   slot = (at - @start) / @interval
   if slot < @size() { fail :out_of_order }
   if (slot + 1) * @depths.size > max_readings { fail :record_full }
 
-  for _ in @size()..slot { @push(List<Reading?>.filled(row.size, none)) }
+  for next in @size()..slot {
+    invariant @size() == next and @extends(old self)
+    invariant every depth in 0..@depths.size {
+      every gap in old @size()..next { @reading(depth, gap) is none }
+    }
+
+    @push(List<Reading?>.filled(row.size, none))
+  }
+
   @push(row)
 }
 
 fn Record.push(edit self, row: [Reading?]) {
+  proved require row.size == @depths.size
+  proved require (@size() + 1) * @depths.size <= max_readings
+  proved require @start + @size() * @interval <= last_time
+
+  claim @size() == old @size() + 1 and @has_row(old @size(), row) and @extends(old self)
+
   var encoded = List<u8>()
   for depth, reading in row {
+    invariant @columns.size == row.size
+    invariant every other in depth..row.size { @columns[other] == (old @columns)[other] }
+    invariant every done in 0..depth {
+      @columns[done].size() == @size() + 1
+        and @columns[done].reading(@size()) == row[done]
+        and every slot in 0..@size() {
+          @columns[done].reading(slot) == (old @columns)[done].reading(slot)
+        }
+    }
+
     @columns[depth].push(reading)
     leb128.put(edit encoded, if reading is some(value) { leb128.zigzag(value) + 1 } else { 0 })
   }
 
-  @fingerprints.push(crc.crc32(@fingerprints.last() else @layout_fingerprint(), encoded))
+  earlier = @fingerprints.last() else layout_fingerprint(@start, @interval, @depths)
+  @fingerprints.push(crc.crc32(earlier, encoded))
 }
 
-fn Record.layout_fingerprint(self) -> u32 { crc.crc32(0, "{@start} {@interval} {@depths}") }
+fn layout_fingerprint(start: Time, interval: Interval, depths: [Depth]) -> u32 {
+  crc.crc32(0, "{start} {interval} {depths}")
+}
 
 // Pins the slots from one time through another. They all have to be in the record already, or else
 // the same period would give a different pin later.
 pub fn Record.pin(self, from: Time, through: Time) -> Period fails PeriodError {
+  // The period has just the slots between those times, and isn't refused if they've all been
+  // logged.
+  claim if succeeds {
+    identical(result.record, self) and every slot: Size {
+      (result.first <= slot < result.first + result.pin.length) == @is_between(slot, from, through)
+    }
+  }
+
+  claim if fails :empty {
+    every slot: Size { not @is_between(slot, from, through) }
+  }
+
+  claim if fails :unfinished(newest) {
+    newest == @start + (@size() - 1) * @interval and through >= newest + @interval
+  }
+
   first = max((from - @start).ceil_div(@interval), 0)
   last = (through - @start).floor_div(@interval)
   if last < first { fail :empty }
@@ -96,19 +183,50 @@ pub fn Record.pin(self, from: Time, through: Time) -> Period fails PeriodError {
   Period { record: self, pin, first }
 }
 
+spec fn Record.is_between(self, slot: Int, from: Time, through: Time) -> Bool {
+  from <= @start + slot * @interval <= through
+}
+
 // Finds a period again. Returns none unless it's just as it was when it was pinned.
 pub fn Record.find(self, pin: Pin) -> Period? {
+  claim if result is some(period) { period.pin == pin and identical(period.record, self) }
+  claim every first: Slot {
+    if @has_pin(pin, first) { result is some(period) and period.first == first }
+  }
+
   through = try Time.of(pin.start + (pin.length - 1) * @interval)
   period = @pin(pin.start, through) catch _ { return none }
   if period.pin == pin { period } else { none }
 }
 
+// Whether the pin names slots of this record, from `first` on.
+spec fn Record.has_pin(self, pin: Pin, first: Int) -> Bool {
+  first >= 0
+    and pin.start == @start + first * @interval
+    and @fingerprints.get(first + pin.length - 1) == pin.fingerprint
+}
+
 // A pinned part of a record. It counts slots from its own start.
 pub type Period { pub readonly record: read Record, pub readonly pin: Pin, first: Slot }
+  claim @record.has_pin(@pin, @first)
 
-// What was logged for a slot, at the depth that has this position among the record's.
 pub spec fn Period.reading(self, depth: Int, slot: Int) -> Reading? {
-  if @record.columns.get(depth) is some(column) { column.reading(@first + slot) } else { none }
+  @record.reading(depth, @first + slot)
+}
+
+// Whatever has been logged since, a pin finds the same slots, with the same readings.
+pub proof fn pin_lasts(period: Period, later: Record) {
+  require later.extends(period.record)
+
+  claim later.find(period.pin) is some(found)
+    and found.first == period.first
+    and every depth in 0..later.depths.size {
+      every slot in 0..period.pin.length {
+        found.reading(depth, slot) == period.reading(depth, slot)
+      }
+    }
+
+  prove later.has_pin(period.pin, period.first)
 }
 
 pub fn Period.band(self, depth: Size, start: Size, end: Size) -> Band {
