@@ -66,3 +66,27 @@ pub fn join(a: Band, b: Band) -> Band {
     }
   }
 }
+
+// The band of a run of slots, which is what every reply has to agree with.
+pub spec fn true_band(slots: [Reading?]) -> Band {
+  claim every reading in slots { result.allows(reading) }
+  claim if slots.size == 1 { result.is_exact() }
+
+  // It's no wider than it has to be.
+  claim if result.bounds() is some(bounds) { slots.has(bounds.low) and slots.has(bounds.high) }
+  claim if result is :partial(_) { slots.has(none) }
+
+  if slots.is_empty() { return :missing }
+  last = Band.of(slots[slots.size - 1])
+  if slots.size == 1 { last } else { join(true_band(slots[..slots.size - 1]), last) }
+}
+
+pub proof fn true_bands_join(a: [Reading?], b: [Reading?]) {
+  require a.size > 0, b.size > 0
+
+  claim true_band(a + b) == join(true_band(a), true_band(b))
+
+  prove (a + b)[..a.size + b.size - 1] == a + b[..b.size - 1]
+
+  if b.size > 1 { true_bands_join(a, b[..b.size - 1]) }
+}

@@ -1,5 +1,5 @@
 // The readings at one depth, kept so that any stretch's band is quick to find.
-import ./band { Band, Reading, join }
+import ./band { Band, Reading, join, true_band }
 
 // Level 0 has the band of each slot, and each level above has the band of each pair below it.
 pub type Column { levels: List<List<Band>> = [[]] }
@@ -19,6 +19,10 @@ pub fn Column.size(self) -> Size { @levels[0].size }
 // What was logged for a slot.
 pub spec fn Column.reading(self, slot: Int) -> Reading? {
   if @levels[0].get(slot) is some(:complete(bounds)) { bounds.low } else { none }
+}
+
+pub spec fn Column.readings(self, start: Int, end: Int) -> [Reading?] {
+  range_list(start, end).map(slot => @reading(slot))
 }
 
 pub fn Column.push(edit self, reading: Reading?) {
@@ -54,6 +58,7 @@ pub fn Column.band(self, start: Size, end: Size) -> Band {
 
   // The band is no wider than it has to be.
   claim result == joined(@levels[0], start, end)
+  claim result == true_band(@readings(start, end)) by { joined_is_true(self, start, end) }
 
   @band_at(0, start, end)
 }
@@ -110,6 +115,16 @@ proof fn joined_allows(bands: [Band], start: Int, end: Int, slot: Int, reading: 
   claim joined(bands, start, end).allows(reading)
 
   if slot < end - 1 { joined_allows(bands, start, end - 1, slot, reading) }
+}
+
+proof fn joined_is_true(column: Column, start: Int, end: Int) {
+  require 0 <= start < end <= column.size()
+
+  claim joined(column.levels[0], start, end) == true_band(column.readings(start, end))
+
+  prove column.readings(start, end)[..end - start - 1] == column.readings(start, end - 1)
+
+  if start < end - 1 { joined_is_true(column, start, end - 1) }
 }
 
 proof fn joined_in_parts(bands: [Band], start: Int, middle: Int, end: Int) {

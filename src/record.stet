@@ -3,7 +3,7 @@
 import crc
 import leb128
 import time
-import ./band { Band, Reading }
+import ./band { Band, Reading, true_band }
 import ./column { Column }
 
 // These quotas keep the record in memory. A missing reading counts too.
@@ -214,17 +214,25 @@ pub spec fn Period.reading(self, depth: Int, slot: Int) -> Reading? {
   @record.reading(depth, @first + slot)
 }
 
+// The truth about a period, with a column of `length` slots for each depth.
+pub spec data Readings { length: Length, columns: List<List<Reading?>> }
+  where columns.size <= max_depths and every column in columns { column.size == length }
+
+pub spec fn Period.readings(self) -> Readings {
+  claim result.length == @pin.length and result.columns.size == @record.depths.size
+  claim every depth, column in result.columns {
+    every slot, reading in column { reading == @reading(depth, slot) }
+  }
+
+  columns = @record.columns.map(column => column.readings(@first, @first + @pin.length))
+  Readings { length: @pin.length, columns }
+}
+
 // Whatever has been logged since, a pin finds the same slots, with the same readings.
 pub proof fn pin_lasts(period: Period, later: Record) {
   require later.extends(period.record)
 
-  claim later.find(period.pin) is some(found)
-    and found.first == period.first
-    and every depth in 0..later.depths.size {
-      every slot in 0..period.pin.length {
-        found.reading(depth, slot) == period.reading(depth, slot)
-      }
-    }
+  claim later.find(period.pin) is some(found) and found.readings() == period.readings()
 
   prove later.has_pin(period.pin, period.first)
 }
@@ -233,6 +241,7 @@ pub fn Period.band(self, depth: Size, start: Size, end: Size) -> Band {
   require start < end <= @pin.length
 
   claim every slot in start..end { result.allows(@reading(depth, slot)) }
+  claim result == true_band(@readings().columns[depth][start..end])
 
   @record.columns[depth].band(@first + start, @first + end)
 }
