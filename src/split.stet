@@ -12,7 +12,25 @@ pub data Halves { left: Band, right: Band }
 // The most bytes that a split takes.
 pub const max_size = 11
 
+// A split, as PROTOCOL.md gives it.
+pub spec fn Halves.bytes(self) -> [u8] {
+  opaque
+
+  claim result.size <= max_size
+  claim if join(@left, @right) is not :missing { result.size >= 1 }
+
+  coverages: [u8] = match (@left, @right) {
+    (:missing, :missing) | (:complete(_), :complete(_)) => []
+    else => [u8(3 * wire.coverage_code(@left) + wire.coverage_code(@right))]
+  }
+
+  a = @left.bounds() else return coverages
+  b = @right.bounds() else return coverages
+  coverages + wire.signed_bytes(a.low - b.low) + wire.signed_bytes(a.high - b.high)
+}
+
 pub fn encode(halves: Halves) -> List<u8> {
+  claim result == halves.bytes()
   claim result.size <= max_size
 
   Halves { left, right } = halves
@@ -34,6 +52,13 @@ pub fn read(edit input: cursor.Cursor, whole: Band) -> Halves fails Malformed | 
   claim if succeeds {
     every reading: Reading? {
       if result.left.allows(reading) or result.right.allows(reading) { whole.allows(reading) }
+    }
+  }
+
+  // If a split of the whole comes next, it's read as it was written.
+  claim every halves: Halves {
+    if whole == join(halves.left, halves.right) and (old input.rest).starts_with(halves.bytes()) {
+      succeeds and result == halves and old input.rest == halves.bytes() + input.rest
     }
   }
 

@@ -122,6 +122,15 @@ pub fn decode_reply(datagram: [u8], request: Request) -> Reply? {
 
 // ## Fields
 
+// Wide enough for a reading, or for one minus another.
+type Difference = Int where -0xffff_ffff <= it <= 0xffff_ffff
+
+pub spec fn signed_bytes(number: Difference) -> [u8] {
+  claim 1 <= result.size <= 5
+
+  leb128.encoding(Int(leb128.zigzag(number)))
+}
+
 pub fn put_number(edit out: List<u8>, number: Size) { leb128.put(edit out, u64(number)) }
 
 pub fn read_time(edit input: cursor.Cursor) -> Time {
