@@ -53,6 +53,15 @@ pub proof fn order_is_total(a: Rank, b: Rank, c: Rank) {
   claim if a.is_before(b) and b.is_before(c) { a.is_before(c) }
 }
 
+pub proof fn is_heap_order(stretches: [Stretch]) {
+  claim is_strict_weak_order(stretches, is_worse)
+  claim if is_heap(stretches, is_worse) {
+    every other in stretches { not is_worse(other, stretches[0]) }
+  }
+
+  heap_root_is_minimum(stretches, is_worse)
+}
+
 // A half never goes before its whole. So stretches are split in the order of their ranks, and the
 // last one's rank is enough to say which have been.
 pub proof fn halves_come_later(whole: Stretch, left: Stretch, right: Stretch) {

@@ -206,6 +206,20 @@ pub proof fn mark_splits_the_worst(
 }
 
 // What `reply` does once the worst wanted stretch is known.
+pub spec fn reply_from(
+  readings: Readings,
+  marks: [Mark],
+  focus: Focus,
+  worst: Stretch,
+  room: Int,
+) -> [u8] {
+  require worst.span.length > 1
+
+  bytes = true_halves(readings, worst.span).bytes()
+  if bytes.size > room { return [] }
+  bytes + reply(readings, marks + [Mark { focus, last: worst.rank() }], focus, room - bytes.size)
+}
+
 pub proof fn reply_begins_with_worst(
   readings: Readings,
   marks: [Mark],
@@ -215,11 +229,8 @@ pub proof fn reply_begins_with_worst(
 ) {
   require is_worst_wanted(worst, picture(readings, marks), focus)
 
-  spec bytes = true_halves(readings, worst.span).bytes()
-  spec later = marks + [Mark { focus, last: worst.rank() }]
-  claim is_true(readings, worst) and bytes.size >= 1
-  claim reply(readings, marks, focus, room)
-    == if bytes.size > room { [] } else { bytes + reply(readings, later, focus, room - bytes.size) }
+  claim is_true(readings, worst) and true_halves(readings, worst.span).bytes().size >= 1
+  claim reply(readings, marks, focus, room) == reply_from(readings, marks, focus, worst, room)
 
   picture_is_true(readings, marks, worst)
   halves_join(readings, worst.span)
