@@ -1,13 +1,16 @@
 // What a caller knows about a period. It's all of a session's state.
+part proofs/picture
+
 import bytes { Bytes }
 import cursor
 import ./band { Band }
 import ./cover { covers_alike, divides, has_each_slot_once, in_order, is_no_wider }
 import ./focus { Focus, Mark, max_marks }
 import ./outline { Entry }
-import ./record { Depth, Interval, Pin, Time }
+import ./record { Depth, Interval, Pin, Readings, Time }
 import ./split
 import ./stretch { DepthIndex, Rank, Span, Stretch, is_worse }
+import ./truth
 import ./wire { Malformed, Question }
 
 pub type Picture {
@@ -15,10 +18,26 @@ pub type Picture {
   pub readonly interval: Interval,
   pub readonly depths: List<Depth>,
   pub readonly stretches: List<Stretch>,  // They're in no order.
-  marks: List<Mark> = [],
+  pub readonly marks: List<Mark> = [],
 } where depths.size <= record.max_depths and ends_in_time(pin, interval)
   // Each slot of the period is in exactly one stretch at each depth, and there are no others.
   claim has_each_slot_once(@stretches, @depths.size, @pin.length)
+
+// Whether this is the picture that the server works out from its marks, if these are the readings.
+pub spec fn Picture.is_of(self, readings: Readings) -> Bool {
+  @pin.length == readings.length
+    and @depths.size == readings.columns.size
+    and is_permutation(@stretches, truth.picture(readings, @marks))
+}
+
+// **True bounds.** Every reading lies within the bounds that the picture has for its stretch.
+pub proof fn bounds_are_true(picture: Picture, readings: Readings, each: Stretch, slot: Int) {
+  require picture.is_of(readings), picture.stretches.has(each), each.span.has(each.span.depth, slot)
+
+  claim each.band.allows(readings.columns[each.span.depth][slot])
+
+  truth.picture_is_true(readings, picture.marks, each)
+}
 
 // A picture as a file has it. It may have been written by anything.
 pub data Saved {
@@ -82,6 +101,9 @@ pub fn Picture.is_settled(self, focus: Focus) -> Bool {
 // Returns none if the focus would need a mark, and there's no room for another. One place is kept
 // for the focus on everything, so the exact readings are never out of reach.
 pub fn Picture.next_question(self, focus: Focus) -> Question? {
+  claim if result is some(question) { question == :refine(@pin, focus, @marks) }
+  claim if focus == Focus {} { result is not none }
+
   others = @marks.count(mark => mark.focus != focus and mark.focus != Focus {})
   if focus != Focus {} and others >= max_marks - 1 { return none }
   :refine(@pin, focus, @marks)
@@ -98,40 +120,109 @@ pub fn Picture.refined(take self, focus: Focus, splits: [u8]) -> Picture
 
   claim if succeeds { is_no_wider(result.stretches, @stretches) }
 
+  // The server's reply is always accepted, and leaves both ends with the same picture.
+  claim every readings: Readings, room: Size {
+    if @expects(readings, focus, room, splits) { succeeds and result.is_of(readings) }
+  }
+
+  claim if succeeds and not splits.is_empty() { result.stretches.size > @stretches.size }
+
   var settled = @stretches.filter(stretch => not focus.wants(stretch))
+  proof stretch.is_heap_order(@stretches.filter(each => focus.wants(each)))
   var queue = Heap.of(@stretches.filter(stretch => focus.wants(stretch)), is_worse)
   var input = cursor.new(splits), last_split: Rank? = none
   prove is_permutation(settled + queue.items(), @stretches)
   proof cover.order_is_ignored(@stretches, settled + queue.items())
-  while not input.is_at_end() {
-    invariant covers_alike(settled + queue.items(), @stretches)
-    invariant is_no_wider(settled + queue.items(), @stretches)
+  spec var progress = Progress {
+    stretches: settled + queue.items(),
+    marks: @marks,
+    last_split,
+    rest: splits,
+  }
 
-    spec before = settled + queue.items()
+  proof begins_on_course(self, focus, splits, progress)
+  while not input.is_at_end() {
+    invariant is_sorted_out(settled, queue.items(), focus)
+    invariant covers_alike(progress.stretches, @stretches)
+      and is_no_wider(progress.stretches, @stretches)
+    invariant progress.stretches == settled + queue.items()
+      and progress.rest == input.rest
+      and progress.last_split == last_split
+    invariant if last_split is none {
+      input.rest == splits
+    } else {
+      progress.stretches.size > @stretches.size
+    }
+
+    invariant progress.stretches.size >= @stretches.size
+    invariant is_on_course(self, focus, splits, progress)
+
+    proof next_split_is_of_worst(self, focus, splits, progress, settled, queue.items())
     worst = queue.pop(is_worse) else fail Malformed {}
     last_split = worst.rank()
     (left, right) = read_halves(edit input, worst)
     spec others = settled + queue.items()
     place(edit settled, edit queue, focus, left)
     place(edit settled, edit queue, focus, right)
-    prove is_permutation(before, others + [worst])
-    prove is_permutation(settled + queue.items(), others + [left, right])
-    proof cover.split_keeps_slots(before, settled + queue.items(), others, worst, left, right)
+    spec next = Progress {
+      stretches: settled + queue.items(),
+      marks: progress.marks + [Mark { focus, last: worst.rank() }],
+      last_split,
+      rest: input.rest,
+    }
+
+    prove is_permutation(progress.stretches, others + [worst])
+    prove is_permutation(next.stretches, others + [left, right])
+    proof cover.split_keeps_slots(progress.stretches, next.stretches, others, worst, left, right)
+    proof split_stays_on_course(self, focus, splits, progress, next, others, worst, left, right)
+    spec progress = next
   }
 
   newest = Mark { focus, last: last_split else return self }
   marks = @marks.filter(mark => not newest.replaces(mark)) + [newest]
+  proof marks_say_the_same(self, focus, splits, progress, newest, marks)
   Picture { ..self, stretches: settled + queue.into_list(), marks }
 }
 
-fn place(edit settled: List<Stretch>, edit queue: Heap<Stretch>, focus: Focus, stretch: Stretch) {
-  claim is_permutation(settled + queue.items(), old settled + (old queue).items() + [stretch])
+// Whether `splits` is what the server sends to this picture's next question.
+pub spec fn Picture.expects(
+  self,
+  readings: Readings,
+  focus: Focus,
+  room: Int,
+  splits: [u8],
+) -> Bool {
+  @is_of(readings) and splits == truth.reply(readings, @marks, focus, room)
+}
 
-  if focus.wants(stretch) { queue.push(stretch, is_worse) } else { settled.push(stretch) }
+fn place(edit settled: List<Stretch>, edit queue: Heap<Stretch>, focus: Focus, half: Stretch) {
+  proved require is_sorted_out(settled, queue.items(), focus)
+
+  claim is_sorted_out(settled, queue.items(), focus)
+  claim is_permutation(settled + queue.items(), old settled + (old queue).items() + [half])
+
+  proof stretch.is_heap_order(queue.items() + [half])
+  if focus.wants(half) { queue.push(half, is_worse) } else { settled.push(half) }
 }
 
 fn read_halves(edit input: cursor.Cursor, whole: Stretch) -> (Stretch, Stretch) {
   claim if succeeds { divides(whole, result.0, result.1) }
+  claim every readings: Readings {
+    if begins_with_split(readings, whole, old input.rest) {
+      succeeds and has_read_split(readings, whole, old input.rest, result.0, result.1, input.rest)
+    }
+  }
+
+  prove every readings: Readings {
+    if begins_with_split(readings, whole, input.rest) {
+      whole.band == band.join(
+        truth.true_halves(readings, whole.span).left,
+        truth.true_halves(readings, whole.span).right,
+      )
+    }
+  } by {
+    truth.halves_join(readings, whole.span)
+  }
 
   bands = split.read(edit input, whole.band)
   (left, right) = whole.span.halves()

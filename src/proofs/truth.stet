@@ -240,3 +240,36 @@ pub proof fn reply_begins_with_worst(
     prove found == worst
   }
 }
+
+// A picture depends only on what its marks have split.
+pub proof fn same_splits_give_same_picture(readings: Readings, a: [Mark], b: [Mark]) {
+  require every each: Stretch { is_split(a, each) == is_split(b, each) }
+
+  claim picture(readings, a) == picture(readings, b)
+
+  same_splits_give_all_parts(readings, a, b, readings.columns.size)
+}
+
+proof fn same_splits_give_all_parts(readings: Readings, a: [Mark], b: [Mark], depth_count: Int) {
+  require every each: Stretch { is_split(a, each) == is_split(b, each) }
+  decreases max(depth_count, 0)
+
+  claim all_parts(readings, a, depth_count) == all_parts(readings, b, depth_count)
+
+  if DepthIndex.of(depth_count - 1) is some(depth) {
+    same_splits_give_all_parts(readings, a, b, depth)
+    same_splits_give_same_parts(readings, a, b, outline_span(readings, depth))
+  }
+}
+
+proof fn same_splits_give_same_parts(readings: Readings, a: [Mark], b: [Mark], span: Span) {
+  require every each: Stretch { is_split(a, each) == is_split(b, each) }
+  decreases span.length
+
+  claim parts(readings, a, span) == parts(readings, b, span)
+
+  if is_split(a, true_stretch(readings, span)) {
+    same_splits_give_same_parts(readings, a, b, span.halves().0)
+    same_splits_give_same_parts(readings, a, b, span.halves().1)
+  }
+}

@@ -1,0 +1,226 @@
+// Why a caller gives each split of a reply to the stretch that the server meant.
+part of picture
+
+// The queue has the wanted stretches, with the worst first.
+spec fn is_sorted_out(settled: [Stretch], queue: [Stretch], focus: Focus) -> Bool {
+  is_heap(queue, is_worse)
+    and every each in queue { focus.wants(each) }
+    and every each in settled { not focus.wants(each) }
+}
+
+// A picture partway through a reply, with a mark for every split so far, and the bytes that are
+// left.
+spec data Progress {
+  stretches: List<Stretch>,
+  marks: List<Mark>,
+  last_split: Rank?,
+  rest: List<u8>,
+}
+
+spec fn is_on_course(start: Picture, focus: Focus, splits: [u8], now: Progress) -> Bool {
+  every readings: Readings, room: Size {
+    if start.expects(readings, focus, room, splits) {
+      follows(readings, start.marks, focus, now, room - splits.size)
+    }
+  }
+}
+
+// `unused` is the room that the whole reply left.
+spec fn follows(
+  readings: Readings,
+  sent: [Mark],
+  focus: Focus,
+  now: Progress,
+  unused: Int,
+) -> Bool {
+  opaque
+
+  is_permutation(now.stretches, truth.picture(readings, now.marks))
+    and now.rest == truth.reply(readings, now.marks, focus, unused + now.rest.size)
+    and every each: Stretch {
+      truth.is_split(now.marks, each)
+        == (truth.is_split(sent, each)
+          or (now.last_split is some(last) and Mark { focus, last }.has_split(each)))
+    }
+}
+
+spec fn begins_with_split(readings: Readings, whole: Stretch, bytes: [u8]) -> Bool {
+  truth.is_true(readings, whole)
+    and whole.span.length > 1
+    and bytes.starts_with(truth.true_halves(readings, whole.span).bytes())
+}
+
+spec fn has_read_split(
+  readings: Readings,
+  whole: Stretch,
+  bytes: [u8],
+  left: Stretch,
+  right: Stretch,
+  rest: [u8],
+) -> Bool {
+  whole.span.length > 1
+    and left == truth.true_stretch(readings, whole.span.halves().0)
+    and right == truth.true_stretch(readings, whole.span.halves().1)
+    and bytes == truth.true_halves(readings, whole.span).bytes() + rest
+}
+
+proof fn begins_on_course(start: Picture, focus: Focus, splits: [u8], now: Progress) {
+  require is_permutation(now.stretches, start.stretches)
+  require now.marks == start.marks and now.last_split is none and now.rest == splits
+
+  claim is_on_course(start, focus, splits, now)
+}
+
+spec fn is_next(readings: Readings, focus: Focus, now: Progress, worst: Stretch) -> Bool {
+  truth.is_worst_wanted(worst, truth.picture(readings, now.marks), focus)
+    and begins_with_split(readings, worst, now.rest)
+}
+
+proof fn next_split_is_of_worst(
+  start: Picture,
+  focus: Focus,
+  splits: [u8],
+  now: Progress,
+  settled: [Stretch],
+  queue: [Stretch],
+) {
+  require is_on_course(start, focus, splits, now), now.rest.size > 0
+  require now.stretches == settled + queue, is_sorted_out(settled, queue, focus)
+
+  claim is_strict_weak_order(queue, is_worse)
+  claim every readings: Readings, room: Size {
+    if start.expects(readings, focus, room, splits) {
+      queue.size > 0 and is_next(readings, focus, now, queue[0])
+    }
+  } by {
+    prove follows(readings, start.marks, focus, now, room - splits.size)
+    first_in_queue_is_next(readings, start.marks, focus, now, room - splits.size, settled, queue)
+  }
+
+  stretch.is_heap_order(queue)
+}
+
+proof fn first_in_queue_is_next(
+  readings: Readings,
+  sent: [Mark],
+  focus: Focus,
+  now: Progress,
+  unused: Int,
+  settled: [Stretch],
+  queue: [Stretch],
+) {
+  require follows(readings, sent, focus, now, unused), now.rest.size > 0
+  require now.stretches == settled + queue, is_sorted_out(settled, queue, focus)
+
+  claim queue.size > 0 and is_next(readings, focus, now, queue[0])
+
+  all = truth.picture(readings, now.marks)
+  stretch.is_heap_order(queue)
+  prove truth.worst_wanted(all, focus) is not none
+  prove every other in all {
+    if focus.wants(other) { queue.count_of(other) > 0 }
+  } by {
+    prove all.count_of(other) == settled.count_of(other) + queue.count_of(other)
+  }
+
+  prove queue.size > 0
+  prove all.count_of(queue[0]) >= queue.count_of(queue[0])
+  prove truth.is_worst_wanted(queue[0], all, focus)
+  truth.reply_begins_with_worst(readings, now.marks, focus, queue[0], unused + now.rest.size)
+}
+
+spec fn is_step(
+  focus: Focus,
+  now: Progress,
+  next: Progress,
+  others: [Stretch],
+  worst: Stretch,
+  left: Stretch,
+  right: Stretch,
+) -> Bool {
+  is_permutation(now.stretches, others + [worst])
+    and is_permutation(next.stretches, others + [left, right])
+    and next.marks == now.marks + [Mark { focus, last: worst.rank() }]
+    and next.last_split == worst.rank()
+}
+
+proof fn split_stays_on_course(
+  start: Picture,
+  focus: Focus,
+  splits: [u8],
+  now: Progress,
+  next: Progress,
+  others: [Stretch],
+  worst: Stretch,
+  left: Stretch,
+  right: Stretch,
+) {
+  require is_on_course(start, focus, splits, now),
+    is_step(focus, now, next, others, worst, left, right)
+  require every readings: Readings, room: Size {
+    if start.expects(readings, focus, room, splits) {
+      is_next(readings, focus, now, worst)
+        and has_read_split(readings, worst, now.rest, left, right, next.rest)
+    }
+  }
+
+  claim is_on_course(start, focus, splits, next)
+
+  prove every readings: Readings, room: Size {
+    if start.expects(readings, focus, room, splits) {
+      follows(readings, start.marks, focus, next, room - splits.size)
+    }
+  } by {
+    prove follows(readings, start.marks, focus, now, room - splits.size)
+    truth.mark_splits_the_worst(readings, now.marks, focus, worst)
+    truth.picture_is_true(readings, now.marks, worst)
+    truth.reply_begins_with_worst(
+      readings,
+      now.marks,
+      focus,
+      worst,
+      room - splits.size + now.rest.size,
+    )
+    prove every each: Stretch {
+      next.stretches.count_of(each) == truth.picture(readings, next.marks).count_of(each)
+    } by {
+      prove now.stretches.count_of(each) == truth.picture(readings, now.marks).count_of(each)
+      prove next.stretches.count_of(each)
+        == now.stretches.count_of(each) + truth.gain(readings, worst, each)
+    }
+
+    prove next.rest == truth.reply(readings, next.marks, focus, room - splits.size + next.rest.size)
+    prove if now.last_split is some(last) { last.is_before(worst.rank()) }
+    prove every each: Stretch {
+      truth.is_split(next.marks, each)
+        == (truth.is_split(now.marks, each) or Mark { focus, last: worst.rank() }.has_split(each))
+    }
+  }
+}
+
+// The newest mark stands for all of the reply's, and for those that it replaces.
+proof fn marks_say_the_same(
+  start: Picture,
+  focus: Focus,
+  splits: [u8],
+  now: Progress,
+  newest: Mark,
+  kept: [Mark],
+) {
+  require is_on_course(start, focus, splits, now),
+    newest.focus == focus and now.last_split == newest.last
+  require kept == start.marks.filter(mark => not newest.replaces(mark)) + [newest]
+
+  claim every readings: Readings, room: Size {
+    if start.expects(readings, focus, room, splits) {
+      is_permutation(now.stretches, truth.picture(readings, kept))
+    }
+  } by {
+    prove follows(readings, start.marks, focus, now, room - splits.size)
+    truth.same_splits_give_same_picture(readings, now.marks, kept)
+  }
+
+  prove every each: Stretch {
+    truth.is_split(kept, each) == (truth.is_split(start.marks, each) or newest.has_split(each))
+  }
+}
