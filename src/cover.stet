@@ -15,7 +15,7 @@ pub spec fn covers_alike(a: [Stretch], b: [Stretch]) -> Bool {
   }
 }
 
-spec fn times_covered(stretches: [Stretch], depth: Int, slot: Int) -> Int {
+pub spec fn times_covered(stretches: [Stretch], depth: Int, slot: Int) -> Int {
   stretches.count(stretch => stretch.span.has(depth, slot))
 }
 
@@ -91,4 +91,38 @@ pub proof fn split_keeps_slots(
   order_is_ignored(before, others + [whole])
   prove covers_alike(others + [left, right], others + [whole])
   prove is_no_wider(others + [left, right], others + [whole])
+}
+
+pub proof fn stay_inside(stretches: [Stretch], depth_count: Int, length: Int) {
+  require has_each_slot_once(stretches, depth_count, length)
+
+  claim every each in stretches { each.span.depth < depth_count and each.span.end() <= length } by {
+    prove times_covered(stretches, each.span.depth, each.span.end() - 1) > 0
+  }
+}
+
+// Whether the stretches allow what the columns have in each slot that they cover.
+pub spec fn allows_all(stretches: [Stretch], columns: [List<Reading?>]) -> Bool {
+  every depth, column in columns {
+    every slot, reading in column {
+      if times_covered(stretches, depth, slot) > 0 { allows(stretches, depth, slot, reading) }
+    }
+  }
+}
+
+pub proof fn fill_keeps_allowed(
+  done: [Stretch],
+  next: Stretch,
+  before: [List<Reading?>],
+  after: [List<Reading?>],
+) {
+  require allows_all(done, before), next.band.is_exact(), after.size == before.size
+  require every depth, column in after {
+    column.size == before[depth].size and every slot, reading in column {
+      reading
+        == if next.span.has(depth, slot) { next.band.bounds()?.low } else { before[depth][slot] }
+    }
+  }
+
+  claim allows_all(done + [next], after)
 }

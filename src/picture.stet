@@ -3,7 +3,7 @@ part proofs/picture
 
 import bytes { Bytes }
 import cursor
-import ./band { Band }
+import ./band { Band, Reading }
 import ./cover { covers_alike, divides, has_each_slot_once, in_order, is_no_wider }
 import ./focus { Focus, Mark, max_marks }
 import ./outline { Entry }
@@ -96,6 +96,59 @@ pub fn Picture.summary(self) -> Text {
 // Whether there's nothing more to learn with this focus.
 pub fn Picture.is_settled(self, focus: Focus) -> Bool {
   not @stretches.any(stretch => focus.wants(stretch))
+}
+
+// Returns a column for each depth, or none while any reading is still unknown.
+pub fn Picture.exact_readings(self) -> List<List<Reading?>>? {
+  claim never panics
+  claim (result is not none) == @is_settled(Focus {})
+  claim if result is some(columns) {
+    columns.size == @depths.size and every column in columns { column.size == @pin.length }
+  }
+
+  // **Exact readings.** They're the ones that were logged.
+  claim every readings: Readings {
+    if @is_of(readings) and result is some(columns) { columns == readings.columns }
+  }
+
+  if not @is_settled(Focus {}) { return none }
+  proof cover.stay_inside(@stretches, @depths.size, @pin.length)
+  var columns = List.filled(@depths.size, List<Reading?>.filled(@pin.length, none))
+  for done, each in @stretches {
+    invariant columns.size == @depths.size
+      and every column in columns { column.size == @pin.length }
+    invariant cover.allows_all(@stretches[..done], columns)
+
+    spec before = columns
+    span = each.span
+    columns[span.depth][span.start..span.end()].fill(each.band.bounds()?.low)
+    proof cover.fill_keeps_allowed(@stretches[..done], each, before, columns)
+    prove @stretches[..done + 1] == @stretches[..done] + [each]
+  }
+
+  prove @stretches[..@stretches.size] == @stretches
+  prove every readings: Readings {
+    if @is_of(readings) { columns == readings.columns }
+  } by {
+    only_the_truth_is_allowed(self, readings, columns)
+  }
+
+  columns
+}
+
+// **Refining comes to an end.** While anything is wanted a reply has a split, each split adds a
+// stretch, and there can't be more stretches than readings.
+pub proof fn refining_ends(picture: Picture, readings: Readings, focus: Focus, room: Size) {
+  require picture.is_of(readings), room >= split.max_size
+
+  claim picture.is_settled(focus) == (truth.reply(readings, picture.marks, focus, room).size == 0)
+  claim picture.stretches.size <= readings.columns.size * readings.length
+
+  all = truth.picture(readings, picture.marks)
+  permutation_has_same_items(picture.stretches, all)
+  if truth.worst_wanted(all, focus) is some(worst) {
+    truth.reply_begins_with_worst(readings, picture.marks, focus, worst, room)
+  }
 }
 
 // Returns none if the focus would need a mark, and there's no room for another. One place is kept

@@ -1,7 +1,6 @@
 // Prints a picture as CSV.
 import error
 import io
-import ./band { Reading }
 import ./cover { in_order }
 import ./record
 import ./picture { Picture }
@@ -28,15 +27,8 @@ pub fn print_stretches(picture: Picture) {
 
 // A row for each slot, in the log's own format.
 pub fn print_readings(picture: Picture) {
-  if not picture.stretches.all(stretch => stretch.band.is_exact()) {
-    fail error.other("the readings aren't all known yet, so refine the session first")
-  }
-
-  var columns = picture.depths.map(_ => List<Reading?>())
-  for stretch in in_order(picture.stretches) {
-    columns[stretch.span.depth].grow_by(stretch.span.length, stretch.band.bounds()?.low)
-  }
-
+  columns = picture.exact_readings()
+    else fail error.other("the readings aren't all known yet, so refine the session first")
   io.with_stdout(add => {
     add("time,{picture.depths.map(depth => "{depth}").join(",")}\n")
     for slot in 0..picture.pin.length {

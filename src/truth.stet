@@ -34,6 +34,7 @@ pub spec fn outline_span(readings: Readings, depth: DepthIndex) -> Span {
 
 // The stretches that the marks have split a span into.
 pub spec fn parts(readings: Readings, marks: [Mark], span: Span) -> [Stretch] {
+  claim result.size <= span.length
   decreases span.length
 
   whole = true_stretch(readings, span)
@@ -44,6 +45,7 @@ pub spec fn parts(readings: Readings, marks: [Mark], span: Span) -> [Stretch] {
 
 // The same for each of the first depths.
 pub spec fn all_parts(readings: Readings, marks: [Mark], depth_count: Int) -> [Stretch] {
+  claim result.size <= max(depth_count, 0) * readings.length
   decreases max(depth_count, 0)
 
   depth = DepthIndex.of(depth_count - 1) else return []

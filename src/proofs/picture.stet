@@ -224,3 +224,31 @@ proof fn marks_say_the_same(
     truth.is_split(kept, each) == (truth.is_split(start.marks, each) or newest.has_split(each))
   }
 }
+
+// An exact picture allows one reading in each slot, and the true one is always allowed.
+proof fn only_the_truth_is_allowed(
+  picture: Picture,
+  readings: Readings,
+  columns: [List<Reading?>],
+) {
+  require picture.is_of(readings), picture.is_settled(Focus {})
+  require columns.size == picture.depths.size,
+    every column in columns { column.size == picture.pin.length }
+  require cover.allows_all(picture.stretches, columns)
+
+  claim columns == readings.columns
+
+  prove every depth in 0..columns.size { columns[depth] == readings.columns[depth] } by {
+    prove every slot in 0..readings.length {
+      columns[depth][slot] == readings.columns[depth][slot]
+    } by {
+      prove cover.times_covered(picture.stretches, depth, slot) == 1
+      prove cover.allows(picture.stretches, depth, slot, columns[depth][slot])
+      prove every each in picture.stretches {
+        if each.span.has(depth, slot) { each.band.allows(readings.columns[depth][slot]) }
+      } by {
+        bounds_are_true(picture, readings, each, slot)
+      }
+    }
+  }
+}
