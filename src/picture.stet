@@ -3,7 +3,7 @@ part proofs/picture
 
 import bytes { Bytes }
 import cursor
-import ./band { Band, Reading }
+import ./band { Band, Reading, true_band }
 import ./cover { covers_alike, divides, has_each_slot_once, in_order, is_no_wider }
 import ./focus { Focus, Mark, max_marks }
 import ./outline { Entry }
@@ -72,16 +72,38 @@ fn ends_in_time(pin: Pin, interval: Interval) -> Bool {
 
 // `entries` is the whole outline.
 pub fn Picture.new(pin: Pin, interval: Interval, entries: [Entry]) -> Picture fails Malformed {
+  claim if succeeds {
+    result.pin == pin
+      and result.interval == interval
+      and result.depths == entries.map(entry => entry.depth)
+  }
+
+  // A true outline is accepted, and gives a true picture.
+  claim every readings: Readings {
+    if is_outline_of(readings, pin, entries) and ends_in_time(pin, interval) {
+      succeeds and result.is_of(readings)
+    }
+  }
+
   if not ends_in_time(pin, interval) { fail Malformed {} }
   var stretches = List<Stretch>()
   for at, entry in entries {
     invariant has_each_slot_once(stretches, at, pin.length)
+    invariant every readings: Readings {
+      if is_outline_of(readings, pin, entries) { stretches == truth.all_parts(readings, [], at) }
+    }
 
     depth = DepthIndex.of(at) else fail Malformed {}
     stretches.push(checked_stretch(Span { depth, start: 0, length: pin.length }, entry.band))
   }
 
   Picture { pin, interval, depths: entries.map(entry => entry.depth), stretches }
+}
+
+spec fn is_outline_of(readings: Readings, pin: Pin, entries: [Entry]) -> Bool {
+  pin.length == readings.length
+    and entries.size == readings.columns.size
+    and every depth, entry in entries { entry.band == true_band(readings.columns[depth]) }
 }
 
 pub fn Picture.time_of(self, slot: Size) -> Time { Time(@pin.start + slot * @interval) }

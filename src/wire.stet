@@ -84,7 +84,7 @@ pub fn Question.encode(self) -> List<u8> {
 pub fn decode_question(bytes: [u8]) -> Question fails Malformed | cursor.Error {
   var input = cursor.new(bytes)
   question: Question = match input.u8() {
-    1 => :open(read_time(edit input), read_time(edit input), input.varint_size())
+    1 => :open(read_time(edit input), read_time(edit input), read_number(edit input))
     2 => :refine(read_pin(edit input), read_focus(edit input), read_marks(edit input))
     else => fail Malformed {}
   }
@@ -131,21 +131,51 @@ pub spec fn signed_bytes(number: Difference) -> [u8] {
   leb128.encoding(Int(leb128.zigzag(number)))
 }
 
-pub fn put_number(edit out: List<u8>, number: Size) { leb128.put(edit out, u64(number)) }
+pub spec fn number_bytes(number: Size) -> [u8] { leb128.encoding(number) }
+
+pub fn put_number(edit out: List<u8>, number: Size) {
+  claim out == old out + number_bytes(number)
+
+  leb128.put(edit out, u64(number))
+}
+
+pub fn read_number(edit input: cursor.Cursor) -> Size {
+  claim every number: Size {
+    if (old input.rest).starts_with(number_bytes(number)) {
+      succeeds and result == number and old input.rest == number_bytes(number) + input.rest
+    }
+  }
+
+  input.varint_size()
+}
 
 pub fn read_time(edit input: cursor.Cursor) -> Time {
-  Time.of(input.varint_size()) else fail Malformed {}
+  Time.of(read_number(edit input)) else fail Malformed {}
+}
+
+pub spec fn pin_bytes(pin: Pin) -> [u8] {
+  claim result.size <= 14
+
+  number_bytes(pin.start) + number_bytes(pin.length) + big_endian_bytes(Int(pin.fingerprint), 4)
 }
 
 pub fn put_pin(edit out: List<u8>, pin: Pin) {
+  claim out == old out + pin_bytes(pin)
+
   put_number(edit out, pin.start)
   put_number(edit out, pin.length)
   out.put_be32(pin.fingerprint)
 }
 
 pub fn read_pin(edit input: cursor.Cursor) -> Pin {
+  claim every pin: Pin {
+    if (old input.rest).starts_with(pin_bytes(pin)) {
+      succeeds and result == pin and old input.rest == pin_bytes(pin) + input.rest
+    }
+  }
+
   start = read_time(edit input)
-  length = Length.of(input.varint_size()) else fail Malformed {}
+  length = Length.of(read_number(edit input)) else fail Malformed {}
   Pin { start, length, fingerprint: input.be32() }
 }
 
@@ -156,7 +186,7 @@ fn put_focus(edit out: List<u8>, focus: Focus) {
 }
 
 fn read_focus(edit input: cursor.Cursor) -> Focus {
-  code = input.varint_size()
+  code = read_number(edit input)
   var focus = Focus {}
   if code >= 2 {
     focus.depth = DepthIndex.of(code / 2 - 1) else fail Malformed {}
@@ -183,15 +213,21 @@ fn put_rank(edit out: List<u8>, rank: Rank) {
 }
 
 fn read_rank(edit input: cursor.Cursor) -> Rank {
-  spread = Spread.of(input.varint_size()) else fail Malformed {}
-  length = Length.of(input.varint_size()) else fail Malformed {}
-  depth = DepthIndex.of(input.varint_size()) else fail Malformed {}
-  start = Slot.of(input.varint_size()) else fail Malformed {}
+  spread = Spread.of(read_number(edit input)) else fail Malformed {}
+  length = Length.of(read_number(edit input)) else fail Malformed {}
+  depth = DepthIndex.of(read_number(edit input)) else fail Malformed {}
+  start = Slot.of(read_number(edit input)) else fail Malformed {}
   if start + length > record.max_readings { fail Malformed {} }
   Rank { spread, span: Span { depth, start, length } }
 }
 
 pub fn read_i32(edit input: cursor.Cursor) -> i32 {
+  claim every number: i32 {
+    if (old input.rest).starts_with(signed_bytes(number)) {
+      succeeds and result == number and old input.rest == signed_bytes(number) + input.rest
+    }
+  }
+
   i32.of(input.zigzag_varint()) else fail Malformed {}
 }
 
