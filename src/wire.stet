@@ -58,7 +58,22 @@ pub fn decode_request(datagram: [u8]) -> Request? {
   Request { token: try datagram.be32(1), allowance: try datagram.be16(5), question: datagram[7..] }
 }
 
+pub proof fn request_reads_back(request: Request) {
+  claim decode_request(request.encode()) == request
+}
+
+pub spec fn Question.bytes(self) -> [u8] {
+  match self {
+    :open(from, through, first_depth) =>
+      [1] + number_bytes(from) + number_bytes(through) + number_bytes(first_depth)
+    :refine(pin, focus, marks) =>
+      [2] + pin_bytes(pin) + focus_bytes(focus) + marks.flat_map(mark_bytes)
+  }
+}
+
 pub fn Question.encode(self) -> List<u8> {
+  claim result == @bytes()
+
   var out = List<u8>()
   match self {
     :open(from, through, first_depth) => {
@@ -71,7 +86,10 @@ pub fn Question.encode(self) -> List<u8> {
       out.push(2)
       put_pin(edit out, pin)
       put_focus(edit out, focus)
-      for mark in marks {
+      for at, mark in marks {
+        invariant out
+          == [2] + pin_bytes(pin) + focus_bytes(focus) + marks[..at].flat_map(mark_bytes)
+
         put_focus(edit out, mark.focus)
         put_rank(edit out, mark.last)
       }
@@ -82,6 +100,19 @@ pub fn Question.encode(self) -> List<u8> {
 }
 
 pub fn decode_question(bytes: [u8]) -> Question fails Malformed | cursor.Error {
+  // The server reads the question that was asked.
+  claim every from: Time, through: Time, first_depth: Size {
+    if bytes == Question.open(from, through, first_depth).bytes() {
+      succeeds and result == :open(from, through, first_depth)
+    }
+  }
+
+  claim every pin: Pin, focus: Focus, marks: List<Mark> {
+    if bytes == Question.refine(pin, focus, marks).bytes() and marks.size <= max_marks {
+      succeeds and result == :refine(pin, focus, marks)
+    }
+  }
+
   var input = cursor.new(bytes)
   question: Question = match input.u8() {
     1 => :open(read_time(edit input), read_time(edit input), read_number(edit input))
@@ -118,6 +149,10 @@ pub fn decode_reply(datagram: [u8], request: Request) -> Reply? {
   if datagram.be32(end) != reply_check(request, datagram[..end]) { return none }
   kind = try ReplyKind.all.first_where(kind => kind.code == datagram[0])
   Reply { kind, body: datagram[1..end] }
+}
+
+pub proof fn reply_reads_back(reply: Reply, request: Request) {
+  claim decode_reply(reply.encode(request), request) == reply
 }
 
 // ## Fields
@@ -179,13 +214,27 @@ pub fn read_pin(edit input: cursor.Cursor) -> Pin {
   Pin { start, length, fingerprint: input.be32() }
 }
 
+spec fn focus_bytes(focus: Focus) -> [u8] {
+  code = if focus.depth is some(depth) { 2 * (depth + 1) } else { 0 }
+  threshold = focus.threshold else return number_bytes(code)
+  number_bytes(code + 1) + signed_bytes(threshold)
+}
+
 fn put_focus(edit out: List<u8>, focus: Focus) {
+  claim out == old out + focus_bytes(focus)
+
   depth_code = if focus.depth is some(depth) { depth + 1 } else { 0 }
   put_number(edit out, 2 * depth_code + if focus.threshold is none { 0 } else { 1 })
   if focus.threshold is some(threshold) { leb128.put_zigzag(edit out, threshold) }
 }
 
 fn read_focus(edit input: cursor.Cursor) -> Focus {
+  claim every asked: Focus {
+    if (old input.rest).starts_with(focus_bytes(asked)) {
+      succeeds and result == asked and old input.rest == focus_bytes(asked) + input.rest
+    }
+  }
+
   code = read_number(edit input)
   var focus = Focus {}
   if code >= 2 {
@@ -196,9 +245,23 @@ fn read_focus(edit input: cursor.Cursor) -> Focus {
   focus
 }
 
+spec fn mark_bytes(mark: Mark) -> [u8] { focus_bytes(mark.focus) + rank_bytes(mark.last) }
+
 fn read_marks(edit input: cursor.Cursor) -> List<Mark> {
+  claim every sent: List<Mark> {
+    if old input.rest == sent.flat_map(mark_bytes) and sent.size <= max_marks {
+      succeeds and result == sent and input.rest.is_empty()
+    }
+  }
+
   var marks = List<Mark>()
   while not input.is_at_end() {
+    invariant every sent: List<Mark> {
+      if old input.rest == sent.flat_map(mark_bytes) {
+        marks.is_prefix_of(sent) and input.rest == sent[marks.size..].flat_map(mark_bytes)
+      }
+    }
+
     if marks.size == max_marks { fail Malformed {} }
     marks.push(Mark { focus: read_focus(edit input), last: read_rank(edit input) })
   }
@@ -206,13 +269,29 @@ fn read_marks(edit input: cursor.Cursor) -> List<Mark> {
   marks
 }
 
+spec fn rank_bytes(rank: Rank) -> [u8] {
+  span = rank.span
+  number_bytes(rank.spread)
+    + number_bytes(span.length)
+    + number_bytes(span.depth)
+    + number_bytes(span.start)
+}
+
 fn put_rank(edit out: List<u8>, rank: Rank) {
+  claim out == old out + rank_bytes(rank)
+
   for number in [rank.spread, rank.span.length, rank.span.depth, rank.span.start] {
     put_number(edit out, number)
   }
 }
 
 fn read_rank(edit input: cursor.Cursor) -> Rank {
+  claim every rank: Rank {
+    if (old input.rest).starts_with(rank_bytes(rank)) {
+      succeeds and result == rank and old input.rest == rank_bytes(rank) + input.rest
+    }
+  }
+
   spread = Spread.of(read_number(edit input)) else fail Malformed {}
   length = Length.of(read_number(edit input)) else fail Malformed {}
   depth = DepthIndex.of(read_number(edit input)) else fail Malformed {}

@@ -30,3 +30,30 @@ test "a reply is ignored if it's damaged, or is for another request" {
   datagram[each(0..7)] ^= 1
   expect decode_reply(datagram, request) is none
 }
+
+test "a question is refused if a number is out of range, or it's cut short or has more after it" {
+  head = Question.refine(Pin { start: 0, length: 1, fingerprint: 0 }, Focus {}, []).encode()
+
+  // A mark's numbers are its focus, spread, length, depth and start.
+  expect decode_question(head + numbers([0, 0xffff_ffff, 2, 999, (1 << 24) - 2])) succeeds
+  bad_mark: List<Size> = each(
+    [2 * 1_001, 0, 2, 0, 0],
+    [1, 1 << 32, 0, 2, 0, 0],
+    [0, 1 << 32, 2, 0, 0],
+    [0, 0, 0, 0, 0],
+    [0, 0, 2, 1_000, 0],
+    [0, 0, 2, 0, 1 << 24],
+    [0, 0, 2, 0, (1 << 24) - 1],
+  )
+  expect decode_question(head + numbers(bad_mark)) fails Malformed {}
+  expect decode_question(head + numbers([0, 0, 2, 0])) fails cursor.Error { .. }
+  expect decode_question(numbers([1, record.last_time + 1, 0, 0])) fails Malformed {}
+  expect decode_question(numbers([1, 0, 0, 0, 0])) fails Malformed {}
+  expect decode_question(numbers([2, 0, 0, 0, 0, 0, 0, 0])) fails Malformed {}
+}
+
+fn numbers(values: [Size]) -> List<u8> {
+  var out = List<u8>()
+  for value in values { put_number(edit out, value) }
+  out
+}
