@@ -3,6 +3,7 @@
 import ./outline
 import ./record { Record, Time }
 import ./refine
+import ./truth
 import ./wire { Reply, Request }
 
 // Returns the datagram to send back, if any. `token` is the one for the sender's address.
@@ -15,9 +16,17 @@ pub fn answer(record: read Record?, datagram: [u8], token: u32) -> List<u8>? use
   // **No flooding.** A forged sender's address gets no more bytes than the forger sent.
   claim if result is some(reply) and datagram.be32(1) != token { reply.size <= datagram.size }
 
+  // Whatever the allowance, a reply fits in one packet.
+  claim if result is some(reply) { reply.size <= wire.max_datagram_size }
+
   // A request that has the token, and room for a reply, always gets one.
   claim if wire.decode_request(datagram) is some(request) {
     if request.token == token and request.allowance >= wire.reply_overhead { result is not none }
+  }
+
+  // The token has no part in that reply.
+  claim if wire.decode_request(datagram) is some(request) and request.token == token {
+    if result is some(reply) { reply == reply_to(record, request).encode(request) }
   }
 
   request = try wire.decode_request(datagram)
@@ -34,7 +43,7 @@ fn reply_to(record: read Record?, request: Request) -> Reply {
   if request.allowance < wire.min_allowance { return Reply { kind: :bad_request } }
   question = wire.decode_question(request.question) catch _ { return Reply { kind: :bad_request } }
   known = record else return Reply { kind: :no_record }
-  room = min(Int(request.allowance), wire.max_datagram_size) - wire.reply_overhead
+  room = room_for(request)
   match question {
     :open(from, through, first_depth) => open(known, from, through, first_depth, room)
     :refine(pin, focus, marks) => {
@@ -48,6 +57,11 @@ fn reply_to(record: read Record?, request: Request) -> Reply {
   }
 }
 
+// The most bytes that a reply's body may have.
+pub fn room_for(request: Request) -> Int {
+  min(Int(request.allowance), wire.max_datagram_size) - wire.reply_overhead
+}
+
 fn open(record: Record, from: Time, through: Time, first_depth: Size, room: Size) -> Reply {
   if first_depth >= record.depths.size { return Reply { kind: :bad_request } }
   period = record.pin(from, through) catch e {
@@ -58,4 +72,36 @@ fn open(record: Record, from: Time, through: Time, first_depth: Size, room: Size
   }
 
   Reply { kind: :outline, body: outline.encode(period, first_depth, room) }
+}
+
+// **The same reply.** Once a request has been answered, a repeat gets the same bytes, whatever has
+// been logged since and whichever token its sender now has. A refusal may change.
+pub fn repeats_alike(earlier: Record, later: Record, request: Request, token: u32) -> Bool {
+  proved require later.extends(earlier)
+
+  claim result
+
+  repeat = Request { ..request, token }
+  first = reply_to(earlier, request)
+  second = reply_to(later, repeat)
+  if first.kind is not (:outline | :splits) { return true }
+  question = wire.decode_question(request.question) catch _ { return false }
+  match question {
+    :open(from, through, _) => {
+      period = earlier.pin(from, through) catch _ { return false }
+      proof record.period_lasts(period, later, from, through)
+    }
+    :refine(pin, _, _) => {
+      period = earlier.find(pin) else return false
+      proof record.pin_lasts(period, later)
+    }
+  }
+
+  prove first == second
+  proof wire.token_changes_no_reply(first, request, repeat)
+  sent = request.encode()
+  sent_again = repeat.encode()
+  proof wire.request_reads_back(request)
+  proof wire.request_reads_back(repeat)
+  answer(later, sent_again, token) == answer(earlier, sent, request.token)
 }

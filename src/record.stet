@@ -237,6 +237,16 @@ pub proof fn pin_lasts(period: Period, later: Record) {
   prove later.has_pin(period.pin, period.first)
 }
 
+// And the times that gave a pin give it again.
+pub proof fn period_lasts(period: Period, later: Record, from: Time, through: Time) {
+  require later.extends(period.record),
+    period.record.pin(from, through) returns pinned and pinned.pin == period.pin
+
+  claim later.pin(from, through) returns again
+    and again.pin == period.pin
+    and again.readings() == period.readings()
+}
+
 pub fn Period.band(self, depth: Size, start: Size, end: Size) -> Band {
   require start < end <= @pin.length
 

@@ -155,6 +155,12 @@ pub proof fn reply_reads_back(reply: Reply, request: Request) {
   claim decode_reply(reply.encode(request), request) == reply
 }
 
+pub proof fn token_changes_no_reply(reply: Reply, request: Request, repeat: Request) {
+  require repeat.allowance == request.allowance and repeat.question == request.question
+
+  claim reply.encode(repeat) == reply.encode(request)
+}
+
 // ## Fields
 
 // Wide enough for a reading, or for one minus another.
