@@ -193,6 +193,24 @@ test "a sender gets nothing but a token until it has shown its own" {
   })
 }
 
+test "a token can't be worked out from the program, since each run has its own" {
+  with_server(four_rows, () => {
+    before = token_of("ann")
+    expect token_of("ann") == before
+    scenarios.kill()
+    scenarios.start([])
+    expect token_of("ann") != before
+  })
+}
+
+test "a datagram that's over the limit is ignored" {
+  with_server(four_rows, () => {
+    longest = Request { allowance: 100, question: List.filled(1_452 - 7, u8(0)) }
+    expect exchange("ann", longest).kind is :token
+    expect send("ann", longest.encode() + [0]).is_empty()
+  })
+}
+
 test "the server doesn't start without a log, or with a bad header" {
   scenarios.run(main, autostart: false, () => {
     expect run_command(serve).exit_code == 1

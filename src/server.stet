@@ -68,6 +68,13 @@ fn handle(socket: net.Socket, secret: Secret, datagram: Datagram) {
     to == datagram.sender and datagram.bytes.be16(5) is some(allowance) and bytes.size <= allowance
   }
 
+  // Without the token for its own address and port, a sender gets no more bytes than it sent.
+  claim before Udp.reply(_, _, bytes) {
+    bytes.size <= datagram.bytes.size or any token_for(key, sender) returned token {
+      key == secret and datagram.sender.endpoint() == sender and datagram.bytes.be32(1) == token
+    }
+  }
+
   reply = reply_for(secret, datagram) else return
   _ = Udp.reply(socket, datagram.sender, reply)  // If it's lost, the caller asks again.
 }
