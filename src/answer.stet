@@ -1,10 +1,11 @@
 // Works out the reply to a request. Nothing here uses a port, so a reply depends only on the
 // request and the record.
+import ./focus { max_marks }
 import ./outline
 import ./record { Record, Time }
 import ./refine
 import ./truth
-import ./wire { Reply, Request }
+import ./wire { Question, Reply, Request }
 
 // Returns the datagram to send back, if any. `token` is the one for the sender's address.
 pub fn answer(record: read Record?, datagram: [u8], token: u32) -> List<u8>? uses nothing {
@@ -39,7 +40,33 @@ pub fn answer(record: read Record?, datagram: [u8], token: u32) -> List<u8>? use
   reply_to(record, request).encode(request)
 }
 
-fn reply_to(record: read Record?, request: Request) -> Reply {
+// Whether this is the reply that PROTOCOL.md gives, for a question that it doesn't refuse.
+pub spec fn is_right(reply: Reply, record: Record, question: Question, room: Int) -> Bool {
+  match question {
+    :open(from, through, first_depth) => {
+      if first_depth < record.depths.size and record.pin(from, through) returns period {
+        reply.kind is :outline
+          and reply.body == outline.true_page(period, first_depth, room).bytes()
+      }
+    }
+    :refine(pin, focus, marks) => {
+      has_depth = if focus.depth is some(depth) { depth < record.depths.size }
+      if has_depth and marks.size <= max_marks and record.find(pin) returns some(period) {
+        reply.kind is :splits and reply.body == truth.reply(period.readings(), marks, focus, room)
+      }
+    }
+  }
+}
+
+pub fn reply_to(record: read Record?, request: Request) -> Reply {
+  claim every question: Question {
+    if record is some(known)
+        and request.question == question.bytes()
+        and request.allowance >= wire.min_allowance {
+      is_right(result, known, question, room_for(request))
+    }
+  }
+
   if request.allowance < wire.min_allowance { return Reply { kind: :bad_request } }
   question = wire.decode_question(request.question) catch _ { return Reply { kind: :bad_request } }
   known = record else return Reply { kind: :no_record }
@@ -58,7 +85,7 @@ fn reply_to(record: read Record?, request: Request) -> Reply {
 }
 
 // The most bytes that a reply's body may have.
-pub fn room_for(request: Request) -> Int {
+fn room_for(request: Request) -> Int {
   min(Int(request.allowance), wire.max_datagram_size) - wire.reply_overhead
 }
 

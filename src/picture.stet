@@ -78,6 +78,8 @@ pub fn Picture.new(pin: Pin, interval: Interval, entries: [Entry]) -> Picture fa
       and result.depths == entries.map(entry => entry.depth)
   }
 
+  claim if succeeds { are_few(result.marks) }
+
   // A true outline is accepted, and gives a true picture.
   claim every readings: Readings {
     if is_outline_of(readings, pin, entries) and ends_in_time(pin, interval) {
@@ -184,6 +186,14 @@ pub fn Picture.next_question(self, focus: Focus) -> Question? {
   :refine(@pin, focus, @marks)
 }
 
+// Whether the marks fit in a request, with a place for the focus on everything.
+pub spec fn are_few(marks: [Mark]) -> Bool {
+  claim if result { marks.size <= max_marks }
+
+  marks.count(mark => mark.focus == Focus {}) <= 1
+    and marks.count(mark => mark.focus != Focus {}) <= max_marks - 1
+}
+
 // Returns the picture after the reply to `next_question`, whose body is `splits`.
 pub fn Picture.refined(take self, focus: Focus, splits: [u8]) -> Picture
     fails Malformed | cursor.Error {
@@ -198,6 +208,14 @@ pub fn Picture.refined(take self, focus: Focus, splits: [u8]) -> Picture
   // The server's reply is always accepted, and leaves both ends with the same picture.
   claim every readings: Readings, room: Size {
     if @expects(readings, focus, room, splits) { succeeds and result.is_of(readings) }
+  }
+
+  claim every readings: Readings, room: Size {
+    if @expects(readings, focus, room, splits)
+        and are_few(@marks)
+        and @next_question(focus) is not none {
+      succeeds and are_few(result.marks)
+    }
   }
 
   claim if succeeds and not splits.is_empty() { result.stretches.size > @stretches.size }
@@ -256,6 +274,7 @@ pub fn Picture.refined(take self, focus: Focus, splits: [u8]) -> Picture
   newest = Mark { focus, last: last_split else return self }
   marks = @marks.filter(mark => not newest.replaces(mark)) + [newest]
   proof marks_say_the_same(self, focus, splits, progress, newest, marks)
+  proof marks_stay_few(self, focus, splits, progress, newest, marks)
   Picture { ..self, stretches: settled + queue.into_list(), marks }
 }
 

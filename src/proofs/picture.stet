@@ -37,6 +37,9 @@ spec fn follows(
 
   is_permutation(now.stretches, truth.picture(readings, now.marks))
     and now.rest == truth.reply(readings, now.marks, focus, unused + now.rest.size)
+    and every mark in sent {
+      if mark.focus == focus and now.last_split is some(last) { mark.last.is_before(last) }
+    }
     and every each: Stretch {
       truth.is_split(now.marks, each)
         == (truth.is_split(sent, each)
@@ -249,6 +252,33 @@ proof fn only_the_truth_is_allowed(
       } by {
         bounds_are_true(picture, readings, each, slot)
       }
+    }
+  }
+}
+
+// The newest mark replaces any other that has its focus.
+proof fn marks_stay_few(
+  start: Picture,
+  focus: Focus,
+  splits: [u8],
+  now: Progress,
+  newest: Mark,
+  kept: [Mark],
+) {
+  require is_on_course(start, focus, splits, now),
+    newest.focus == focus and now.last_split == newest.last
+  require kept == start.marks.filter(mark => not newest.replaces(mark)) + [newest]
+
+  claim every readings: Readings, room: Size {
+    if start.expects(readings, focus, room, splits)
+        and are_few(start.marks)
+        and start.next_question(focus) is not none {
+      are_few(kept)
+    }
+  } by {
+    prove follows(readings, start.marks, focus, now, room - splits.size)
+    prove every mark in start.marks {
+      if mark.focus == focus { newest.replaces(mark) }
     }
   }
 }

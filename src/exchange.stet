@@ -1,0 +1,85 @@
+// Proves the joins between the server and its caller. Each function here takes the steps of one
+// exchange with no network between them, from the question's bytes to the caller's picture. The
+// program doesn't call them.
+import ./answer { answer, is_right, reply_to }
+import ./focus { Focus }
+import ./link { Allowance }
+import ./outline { Page }
+import ./picture { Picture, are_few }
+import ./record { Period, Record, Time }
+import ./wire { Question, Reply, Request }
+import ./band
+
+// A caller reads each page of the outline as it truly is, and every page has a depth.
+pub fn open(
+  record: Record,
+  from: Time,
+  through: Time,
+  first_depth: Size,
+  allowance: Allowance,
+  token: u32,
+) -> Page? {
+  require first_depth < record.depths.size
+
+  claim if record.pin(from, through) returns period {
+    result is some(page)
+      and page.pin == period.pin
+      and page.interval == record.interval
+      and page.depth_count == record.depths.size
+      and 1 <= page.entries.size <= record.depths.size - first_depth
+      and every at, entry in page.entries {
+        entry.depth == record.depths[first_depth + at]
+          and entry.band == band.true_band(period.readings().columns[first_depth + at])
+      }
+  }
+
+  reply = try ask(record, :open(from, through, first_depth), allowance, token)
+  if reply.kind is not :outline { return none }
+  outline.decode(reply.body) catch _ { none }
+}
+
+// Whatever has been logged since the period was pinned, a true picture is refined into another.
+// It has more stretches unless the focus wanted none, and it can be refined in its turn.
+pub fn refine(
+  period: Period,
+  now: Record,
+  before: Picture,
+  focus: Focus,
+  allowance: Allowance,
+  token: u32,
+) -> Picture? {
+  proved require now.extends(period.record)
+  proved require before.pin == period.pin
+    and before.is_of(period.readings())
+    and are_few(before.marks)
+  proved require if focus.depth is some(depth) { depth < before.depths.size }
+
+  claim (result is not none) == (before.next_question(focus) is not none)
+  claim if result is some(after) {
+    after.pin == period.pin and after.is_of(period.readings()) and are_few(after.marks)
+  }
+
+  claim if result is some(after) and not before.is_settled(focus) {
+    after.stretches.size > before.stretches.size
+  }
+
+  proof record.pin_lasts(period, now)
+  spec room = min(Int(allowance), wire.max_datagram_size) - wire.reply_overhead
+  proof picture.refining_ends(before, period.readings(), focus, room)
+  reply = try ask(now, try before.next_question(focus), allowance, token)
+  if reply.kind is not :splits { return none }
+  prove before.expects(period.readings(), focus, room, reply.body)
+  before.refined(focus, reply.body) catch _ { none }
+}
+
+fn ask(record: Record, question: Question, allowance: Allowance, token: u32) -> Reply? {
+  spec room = min(Int(allowance), wire.max_datagram_size) - wire.reply_overhead
+  claim result is some(read_back) and is_right(read_back, record, question, room)
+
+  request = Request { token, allowance, question: question.encode() }
+  sent = request.encode()
+  proof wire.request_reads_back(request)
+  reply = reply_to(record, request)
+  proof wire.reply_reads_back(reply, request)
+  wire.decode_reply(try answer(record, sent, token), request)
+}
