@@ -190,7 +190,16 @@ proof fn split_keeps_worst(
         + if_wanted(focus, right).count_of(each)
     prove later.count_of(each)
       == all.count_of(each) + Int(each == left) + Int(each == right) - Int(each == worst)
-    prove count_up_to(before, each) <= count_up_to(others, each) + 1
-    prove count_up_to(after, each) >= count_up_to(others, each)
+
+    // Without these two, the search is close to its limit.
+    counts_add(before, others, [worst], each)
+    counts_add(after, others, if_wanted(focus, left) + if_wanted(focus, right), each)
   }
+}
+
+proof fn counts_add(all: [Stretch], a: [Stretch], b: [Stretch], each: Stretch) {
+  require is_permutation(all, a + b)
+
+  claim all.count_of(each) == a.count_of(each) + b.count_of(each)
+  claim count_up_to(a, each) <= count_up_to(all, each) <= count_up_to(a, each) + b.size
 }
