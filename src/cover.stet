@@ -41,7 +41,6 @@ pub fn run_end_to_end(stretches: [Stretch], depth_count: Size, length: Length) -
 
   var next_depth = 0, next_slot = 0
   for at, stretch in stretches {
-    invariant 0 <= next_depth and 0 <= next_slot < length
     invariant every depth: Int, slot: Int {
       times_covered(stretches[..at], depth, slot) == Int(
         (0 <= depth < next_depth and 0 <= slot < length)
@@ -87,10 +86,7 @@ pub proof fn split_keeps_slots(
 
   claim covers_alike(after, before) and is_no_wider(after, before)
 
-  order_is_ignored(others + [left, right], after)
-  order_is_ignored(before, others + [whole])
   prove covers_alike(others + [left, right], others + [whole])
-  prove is_no_wider(others + [left, right], others + [whole])
 }
 
 pub proof fn stay_inside(stretches: [Stretch], depth_count: Int, length: Int) {

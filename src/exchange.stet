@@ -68,6 +68,8 @@ pub fn refine(
   proof picture.refining_ends(before, period.readings(), focus, room)
   reply = try ask(now, try before.next_question(focus), allowance, token)
   if reply.kind is not :splits { return none }
+
+  // What arrived is the reply that the caller's own proof supposes.
   prove before.expects(period.readings(), focus, room, reply.body)
   before.refined(focus, reply.body) catch _ { none }
 }

@@ -141,16 +141,16 @@ pub fn Picture.exact_readings(self) -> List<List<Reading?>>? {
   for done, each in @stretches {
     invariant columns.size == @depths.size
       and every column in columns { column.size == @pin.length }
+
+    // Each slot that has been filled holds a reading that its stretch allows.
     invariant cover.allows_all(@stretches[..done], columns)
 
     spec before = columns
     span = each.span
     columns[span.depth][span.start..span.end()].fill(each.band.bounds()?.low)
     proof cover.fill_keeps_allowed(@stretches[..done], each, before, columns)
-    prove @stretches[..done + 1] == @stretches[..done] + [each]
   }
 
-  prove @stretches[..@stretches.size] == @stretches
   prove every readings: Readings {
     if @is_of(readings) { columns == readings.columns }
   } by {
@@ -295,7 +295,6 @@ fn place(edit settled: List<Stretch>, edit queue: Heap<Stretch>, focus: Focus, h
   claim is_sorted_out(settled, queue.items(), focus)
   claim is_permutation(settled + queue.items(), old settled + (old queue).items() + [half])
 
-  proof stretch.is_heap_order(queue.items() + [half])
   if focus.wants(half) { queue.push(half, is_worse) } else { settled.push(half) }
 }
 

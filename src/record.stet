@@ -133,15 +133,7 @@ fn Record.push(edit self, row: [Reading?]) {
 
   var encoded = List<u8>()
   for depth, reading in row {
-    invariant @columns.size == row.size
     invariant every other in depth..row.size { @columns[other] == (old @columns)[other] }
-    invariant every done in 0..depth {
-      @columns[done].size() == @size() + 1
-        and @columns[done].reading(@size()) == row[done]
-        and every slot in 0..@size() {
-          @columns[done].reading(slot) == (old @columns)[done].reading(slot)
-        }
-    }
 
     @columns[depth].push(reading)
     leb128.put(edit encoded, if reading is some(value) { leb128.zigzag(value) + 1 } else { 0 })
@@ -233,8 +225,6 @@ pub proof fn pin_lasts(period: Period, later: Record) {
   require later.extends(period.record)
 
   claim later.find(period.pin) is some(found) and found.readings() == period.readings()
-
-  prove later.has_pin(period.pin, period.first)
 }
 
 // And the times that gave a pin give it again.

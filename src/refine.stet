@@ -66,7 +66,6 @@ fn push_if_wanted(edit queue: Heap<Stretch>, focus: Focus, half: Stretch) {
   claim is_heap(queue.items(), is_worse)
   claim is_permutation(queue.items(), (old queue).items() + if_wanted(focus, half))
 
-  proof stretch.is_heap_order(queue.items() + [half])
   if focus.wants(half) { queue.push(half, is_worse) }
 }
 
@@ -123,7 +122,6 @@ fn keep_if_among_worst(edit worst: Heap<Stretch>, found: Stretch, limit: Size) {
   claim is_heap(worst.items(), is_better) and worst.size <= limit
   claim is_offered((old worst).items(), worst.items(), found, limit)
 
-  proof heap_root_is_minimum(worst.items(), is_better)
   if worst.size < limit {
     worst.push(found, is_better)
   } else if worst.peek() is some(best) and is_worse(found, best) {

@@ -58,8 +58,6 @@ pub proof fn is_heap_order(stretches: [Stretch]) {
   claim if is_heap(stretches, is_worse) {
     every other in stretches { not is_worse(other, stretches[0]) }
   }
-
-  heap_root_is_minimum(stretches, is_worse)
 }
 
 // A half never goes before its whole. So stretches are split in the order of their ranks, and the

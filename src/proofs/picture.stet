@@ -96,11 +96,8 @@ proof fn next_split_is_of_worst(
       queue.size > 0 and is_next(readings, focus, now, queue[0])
     }
   } by {
-    prove follows(readings, start.marks, focus, now, room - splits.size)
     first_in_queue_is_next(readings, start.marks, focus, now, room - splits.size, settled, queue)
   }
-
-  stretch.is_heap_order(queue)
 }
 
 proof fn first_in_queue_is_next(
@@ -118,17 +115,8 @@ proof fn first_in_queue_is_next(
   claim queue.size > 0 and is_next(readings, focus, now, queue[0])
 
   all = truth.picture(readings, now.marks)
-  stretch.is_heap_order(queue)
-  prove truth.worst_wanted(all, focus) is not none
-  prove every other in all {
-    if focus.wants(other) { queue.count_of(other) > 0 }
-  } by {
-    prove all.count_of(other) == settled.count_of(other) + queue.count_of(other)
-  }
 
-  prove queue.size > 0
   prove all.count_of(queue[0]) >= queue.count_of(queue[0])
-  prove truth.is_worst_wanted(queue[0], all, focus)
   truth.reply_begins_with_worst(readings, now.marks, focus, queue[0], unused + now.rest.size)
 }
 
@@ -188,8 +176,6 @@ proof fn split_stays_on_course(
       next.stretches.count_of(each) == truth.picture(readings, next.marks).count_of(each)
     } by {
       prove now.stretches.count_of(each) == truth.picture(readings, now.marks).count_of(each)
-      prove next.stretches.count_of(each)
-        == now.stretches.count_of(each) + truth.gain(readings, worst, each)
     }
 
     prove next.rest == truth.reply(readings, next.marks, focus, room - splits.size + next.rest.size)
@@ -219,12 +205,7 @@ proof fn marks_say_the_same(
       is_permutation(now.stretches, truth.picture(readings, kept))
     }
   } by {
-    prove follows(readings, start.marks, focus, now, room - splits.size)
     truth.same_splits_give_same_picture(readings, now.marks, kept)
-  }
-
-  prove every each: Stretch {
-    truth.is_split(kept, each) == (truth.is_split(start.marks, each) or newest.has_split(each))
   }
 }
 
@@ -245,7 +226,6 @@ proof fn only_the_truth_is_allowed(
     prove every slot in 0..readings.length {
       columns[depth][slot] == readings.columns[depth][slot]
     } by {
-      prove cover.times_covered(picture.stretches, depth, slot) == 1
       prove cover.allows(picture.stretches, depth, slot, columns[depth][slot])
       prove every each in picture.stretches {
         if each.span.has(depth, slot) { each.band.allows(readings.columns[depth][slot]) }

@@ -72,20 +72,6 @@ proof fn offer_keeps_worst(
     is_offered(before, after, found, limit)
 
   claim has_worst(after, seen + [found], focus, limit)
-
-  prove every each: Stretch { is_placed(each, after, seen + [found], focus, limit) } by {
-    prove is_placed(each, before, seen, focus, limit)
-    prove count_up_to(after, each) >= count_up_to(before, each)
-    if before.size < limit {
-      prove after.count_of(each) == before.count_of(each) + Int(each == found)
-    } else if before.size == 0 or not is_worse(found, before[0]) {
-      prove count_up_to(before, found) == before.size
-    } else {
-      prove count_up_to(before, before[0]) == before.size
-      prove after.count_of(each)
-        == before.count_of(each) + Int(each == found) - Int(each == before[0])
-    }
-  }
 }
 
 // ## Splitting them
@@ -100,11 +86,6 @@ proof fn reordering_keeps_worst(
   require has_worst(before, all, focus, limit), is_permutation(after, before)
 
   claim has_worst(after, all, focus, limit)
-
-  prove every each: Stretch { is_placed(each, after, all, focus, limit) } by {
-    prove is_placed(each, before, all, focus, limit)
-    prove count_up_to(after, each) == count_up_to(before, each)
-  }
 }
 
 // While there's room, the queue's first stretch is the picture's worst.
@@ -138,14 +119,11 @@ proof fn reply_follows_queue(
     prove every other in all {
       if focus.wants(other) { queue.size > 0 and not is_worse(other, queue[0]) }
     } by {
-      prove is_placed(other, queue, all, focus, room)
       prove queue.count_of(other) > 0 or count_up_to(queue, other) > 0
     }
   }
 
   if queue.size > 0 {
-    prove is_placed(queue[0], queue, all, focus, room)
-    prove queue.count_of(queue[0]) > 0
     truth.picture_is_true(readings, marks, queue[0])
     truth.halves_join(readings, queue[0].span)
     if room > 0 {
@@ -182,14 +160,10 @@ proof fn split_keeps_worst(
 
   truth.mark_splits_the_worst(readings, marks, focus, worst)
   prove every each: Stretch { is_placed(each, after, later, focus, room - used) } by {
-    prove is_placed(each, before, all, focus, room)
-    prove before.count_of(each) == others.count_of(each) + Int(each == worst)
     prove after.count_of(each)
       == others.count_of(each)
         + if_wanted(focus, left).count_of(each)
         + if_wanted(focus, right).count_of(each)
-    prove later.count_of(each)
-      == all.count_of(each) + Int(each == left) + Int(each == right) - Int(each == worst)
 
     // Without these two, the search is close to its limit.
     counts_add(before, others, [worst], each)

@@ -10,8 +10,6 @@ pub proof fn halves_join(readings: Readings, span: Span) {
 
   (left, right) = span.halves()
   column = readings.columns[span.depth]
-  prove column[span.start..span.end()]
-    == column[left.start..left.end()] + column[right.start..right.end()]
   band.true_bands_join(column[left.start..left.end()], column[right.start..right.end()])
 }
 
@@ -120,15 +118,7 @@ proof fn mark_splits_one_part(
   if is_split(marks, whole) {
     (left, right) = span.halves()
     prove before == parts(readings, marks, left) + parts(readings, marks, right)
-    prove is_split(later, whole)
     prove after == parts(readings, later, left) + parts(readings, later, right)
-    prove after.count_of(each)
-      == parts(readings, later, left).count_of(each) + parts(readings, later, right).count_of(each)
-    prove before.count_of(each)
-      == parts(readings, marks, left).count_of(each) + parts(readings, marks, right).count_of(each)
-    prove before.count_of(worst)
-      == parts(readings, marks, left).count_of(worst)
-        + parts(readings, marks, right).count_of(worst)
     parts_are_true(readings, marks, span, worst, focus)
     mark_splits_one_part(readings, marks, focus, worst, left, each)
     mark_splits_one_part(readings, marks, focus, worst, right, each)
@@ -139,9 +129,7 @@ proof fn mark_splits_one_part(
     prove not is_split(later, true_stretch(readings, left))
     prove not is_split(later, true_stretch(readings, right))
     prove is_split(later, whole)
-    prove after == [true_stretch(readings, left), true_stretch(readings, right)]
   } else {
-    prove before == [whole]
     prove not is_split(later, whole)
   }
 }
@@ -170,9 +158,6 @@ proof fn mark_splits_one_of_all(
       + if before.count_of(worst) > 0 { gain(readings, worst, each) } else { 0 }
 
   if depth_count > 0 {
-    prove before
-      == all_parts(readings, marks, depth_count - 1)
-        + parts(readings, marks, outline_span(readings, DepthIndex(depth_count - 1)))
     all_parts_are_true(readings, marks, depth_count, worst)
     mark_splits_one_of_all(readings, marks, focus, worst, depth_count - 1, each)
     mark_splits_one_part(
@@ -235,9 +220,7 @@ pub proof fn reply_begins_with_worst(
   picture_is_true(readings, marks, worst)
   halves_join(readings, worst.span)
   if worst_wanted(picture(readings, marks), focus) is some(found) {
-    picture_is_true(readings, marks, found)
     prove found.rank() == worst.rank()
-    prove found == worst
   }
 }
 
