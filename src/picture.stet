@@ -210,6 +210,7 @@ pub fn Picture.refined(take self, focus: Focus, splits: [u8]) -> Picture
     if @expects(readings, focus, room, splits) { succeeds and result.is_of(readings) }
   }
 
+  // It leaves room in a request for the marks.
   claim every readings: Readings, room: Size {
     if @expects(readings, focus, room, splits)
         and are_few(@marks)
@@ -224,31 +225,12 @@ pub fn Picture.refined(take self, focus: Focus, splits: [u8]) -> Picture
   proof stretch.is_heap_order(@stretches.filter(each => focus.wants(each)))
   var queue = Heap.of(@stretches.filter(stretch => focus.wants(stretch)), is_worse)
   var input = cursor.new(splits), last_split: Rank? = none
-  prove is_permutation(settled + queue.items(), @stretches)
-  proof cover.order_is_ignored(@stretches, settled + queue.items())
-  spec var progress = Progress {
-    stretches: settled + queue.items(),
-    marks: @marks,
-    last_split,
-    rest: splits,
-  }
-
+  spec var progress = beginning(settled + queue.items(), @marks, splits)
   proof begins_on_course(self, focus, splits, progress)
   while not input.is_at_end() {
     invariant is_sorted_out(settled, queue.items(), focus)
-    invariant covers_alike(progress.stretches, @stretches)
-      and is_no_wider(progress.stretches, @stretches)
-    invariant progress.stretches == settled + queue.items()
-      and progress.rest == input.rest
-      and progress.last_split == last_split
-    invariant if last_split is none {
-      input.rest == splits
-    } else {
-      progress.stretches.size > @stretches.size
-    }
-
-    invariant progress.stretches.size >= @stretches.size
-    invariant is_on_course(self, focus, splits, progress)
+    invariant progress.is_at(settled + queue.items(), last_split, input.rest)
+    invariant is_narrowing(self, splits, progress) and is_on_course(self, focus, splits, progress)
 
     proof next_split_is_of_worst(self, focus, splits, progress, settled, queue.items())
     worst = queue.pop(is_worse) else fail Malformed {}
@@ -257,16 +239,8 @@ pub fn Picture.refined(take self, focus: Focus, splits: [u8]) -> Picture
     spec others = settled + queue.items()
     place(edit settled, edit queue, focus, left)
     place(edit settled, edit queue, focus, right)
-    spec next = Progress {
-      stretches: settled + queue.items(),
-      marks: progress.marks + [Mark { focus, last: worst.rank() }],
-      last_split,
-      rest: input.rest,
-    }
-
-    prove is_permutation(progress.stretches, others + [worst])
-    prove is_permutation(next.stretches, others + [left, right])
-    proof cover.split_keeps_slots(progress.stretches, next.stretches, others, worst, left, right)
+    spec next = progress.after(focus, worst, settled + queue.items(), input.rest)
+    proof split_narrows(self, focus, splits, progress, next, others, worst, left, right)
     proof split_stays_on_course(self, focus, splits, progress, next, others, worst, left, right)
     spec progress = next
   }

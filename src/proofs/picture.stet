@@ -17,6 +17,34 @@ spec data Progress {
   rest: List<u8>,
 }
 
+spec fn beginning(stretches: [Stretch], marks: [Mark], splits: [u8]) -> Progress {
+  Progress { stretches, marks, last_split: none, rest: splits }
+}
+
+spec fn Progress.after(
+  self,
+  focus: Focus,
+  whole: Stretch,
+  stretches: [Stretch],
+  rest: [u8],
+) -> Progress {
+  last = whole.rank()
+  Progress { stretches, marks: @marks + [Mark { focus, last }], last_split: last, rest }
+}
+
+spec fn Progress.is_at(self, stretches: [Stretch], last_split: Rank?, rest: [u8]) -> Bool {
+  @stretches == stretches and @last_split == last_split and @rest == rest
+}
+
+// This holds whatever the bytes are.
+spec fn is_narrowing(start: Picture, splits: [u8], now: Progress) -> Bool {
+  covers_alike(now.stretches, start.stretches)
+    and is_no_wider(now.stretches, start.stretches)
+    and now.stretches.size >= start.stretches.size + Int(now.last_split is not none)
+    and if now.last_split is none { now.rest == splits }
+}
+
+// If the bytes are the server's reply, the caller is where the server was when it wrote the rest.
 spec fn is_on_course(start: Picture, focus: Focus, splits: [u8], now: Progress) -> Bool {
   every readings: Readings, room: Size {
     if start.expects(readings, focus, room, splits) {
@@ -71,7 +99,9 @@ proof fn begins_on_course(start: Picture, focus: Focus, splits: [u8], now: Progr
   require is_permutation(now.stretches, start.stretches)
   require now.marks == start.marks and now.last_split is none and now.rest == splits
 
-  claim is_on_course(start, focus, splits, now)
+  claim is_narrowing(start, splits, now) and is_on_course(start, focus, splits, now)
+
+  cover.order_is_ignored(start.stretches, now.stretches)
 }
 
 spec fn is_next(readings: Readings, focus: Focus, now: Progress, worst: Stretch) -> Bool {
@@ -133,6 +163,25 @@ spec fn is_step(
     and is_permutation(next.stretches, others + [left, right])
     and next.marks == now.marks + [Mark { focus, last: worst.rank() }]
     and next.last_split == worst.rank()
+}
+
+proof fn split_narrows(
+  start: Picture,
+  focus: Focus,
+  splits: [u8],
+  now: Progress,
+  next: Progress,
+  others: [Stretch],
+  worst: Stretch,
+  left: Stretch,
+  right: Stretch,
+) {
+  require is_narrowing(start, splits, now), is_step(focus, now, next, others, worst, left, right)
+  require divides(worst, left, right)
+
+  claim is_narrowing(start, splits, next)
+
+  cover.split_keeps_slots(now.stretches, next.stretches, others, worst, left, right)
 }
 
 proof fn split_stays_on_course(
