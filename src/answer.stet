@@ -9,6 +9,10 @@ import ./wire { Question, Reply, Request }
 
 // Returns the datagram to send back, if any. `token` is the one for the sender's address.
 pub fn answer(record: read Record?, datagram: [u8], token: u32) -> List<u8>? uses nothing {
+  // No datagram makes it panic, which the claims below would say nothing about. The only recursion
+  // is a few calls for each level of a column.
+  claim never panics except ["deep recursion"]
+
   // **The allowance.** No reply is over it.
   claim if result is some(reply) {
     datagram.be16(5) is some(allowance) and reply.size <= allowance

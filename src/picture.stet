@@ -179,7 +179,7 @@ pub proof fn refining_ends(picture: Picture, readings: Readings, focus: Focus, r
 // for the focus on everything, so the exact readings are never out of reach.
 pub fn Picture.next_question(self, focus: Focus) -> Question? {
   claim if result is some(question) { question == :refine(@pin, focus, @marks) }
-  claim if focus == Focus {} { result is not none }
+  claim if focus == Focus {} or @marks.size < max_marks - 1 { result is not none }
 
   others = @marks.count(mark => mark.focus != focus and mark.focus != Focus {})
   if focus != Focus {} and others >= max_marks - 1 { return none }
@@ -197,6 +197,8 @@ pub spec fn are_few(marks: [Mark]) -> Bool {
 // Returns the picture after the reply to `next_question`, whose body is `splits`.
 pub fn Picture.refined(take self, focus: Focus, splits: [u8]) -> Picture
     fails Malformed | cursor.Error {
+  claim never panics
+
   // **Never wider.** Whatever bytes arrive, it's a picture of the same period, which allows no
   // reading that was ruled out before.
   claim if succeeds {

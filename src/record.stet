@@ -32,9 +32,10 @@ pub type Record {
   pub readonly interval: Interval,
   pub readonly depths: List<Depth>,
   columns: List<Column>,
-  fingerprints: List<u32> = [],  // One for each slot, which covers all the slots up to it.
+  fingerprints: List<u32>,  // One for each slot, which covers all the slots up to it.
 } where 1 <= depths.size <= max_depths and columns.size == depths.size
   claim every column in @columns { column.size() == @fingerprints.size }
+  claim @fingerprints.size >= 1
   claim @fingerprints.size * @depths.size <= max_readings
   claim @start + (@fingerprints.size - 1) * @interval <= last_time
 
@@ -55,9 +56,9 @@ pub fn Record.new(
   claim result.start == start and result.interval == interval and result.depths == depths
   claim result.size() == 1 and result.has_row(0, first_row)
 
-  var record = Record { start, interval, depths, columns: depths.map(_ => Column()) }
-  record.push(first_row)
-  record
+  var columns = depths.map(_ => Column())
+  fingerprint = push_row(edit columns, first_row, crc.crc32(0, "{start} {interval} {depths}"))
+  Record { start, interval, depths, columns, fingerprints: [fingerprint] }
 }
 
 // The number of slots.
@@ -88,6 +89,9 @@ pub spec fn Record.extends(self, earlier: Record) -> Bool {
 // Adds the readings for one time. Any slots that were passed over stay empty for good.
 pub fn Record.add(edit self, at: Time, row: [Reading?]) fails RowError {
   require row.size == @depths.size
+
+  // A panic here would end the server, since the record is shared.
+  claim never panics
 
   // A row is accepted just if its time is that of a new slot, within the quota.
   claim succeeds
@@ -131,20 +135,31 @@ fn Record.push(edit self, row: [Reading?]) {
 
   claim @size() == old @size() + 1 and @has_row(old @size(), row) and @extends(old self)
 
+  @fingerprints.push(push_row(edit @columns, row, @fingerprints[@size() - 1]))
+}
+
+// Returns the new slot's fingerprint, which goes on from the `earlier` one.
+fn push_row(edit columns: [Column], row: [Reading?], earlier: u32) -> u32 {
+  proved require row.size == columns.size
+
+  claim every depth, column in columns { is_pushed(column, (old columns)[depth], row[depth]) }
+
   var encoded = List<u8>()
   for depth, reading in row {
-    invariant every other in depth..row.size { @columns[other] == (old @columns)[other] }
+    invariant every done in 0..depth { is_pushed(columns[done], (old columns)[done], row[done]) }
+    invariant every other in depth..row.size { columns[other] == (old columns)[other] }
 
-    @columns[depth].push(reading)
+    columns[depth].push(reading)
     leb128.put(edit encoded, if reading is some(value) { leb128.zigzag(value) + 1 } else { 0 })
   }
 
-  earlier = @fingerprints.last() else layout_fingerprint(@start, @interval, @depths)
-  @fingerprints.push(crc.crc32(earlier, encoded))
+  crc.crc32(earlier, encoded)
 }
 
-fn layout_fingerprint(start: Time, interval: Interval, depths: [Depth]) -> u32 {
-  crc.crc32(0, "{start} {interval} {depths}")
+spec fn is_pushed(after: Column, before: Column, reading: Reading?) -> Bool {
+  after.size() == before.size() + 1
+    and after.reading(before.size()) == reading
+    and every slot in 0..before.size() { after.reading(slot) == before.reading(slot) }
 }
 
 // Pins the slots from one time through another. They all have to be in the record already, or else
@@ -238,7 +253,7 @@ pub proof fn period_lasts(period: Period, later: Record, from: Time, through: Ti
 }
 
 pub fn Period.band(self, depth: Size, start: Size, end: Size) -> Band {
-  require start < end <= @pin.length
+  require depth < @record.depths.size, start < end <= @pin.length
 
   claim every slot in start..end { result.allows(@reading(depth, slot)) }
   claim result == true_band(@readings().columns[depth][start..end])

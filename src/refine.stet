@@ -132,21 +132,21 @@ fn keep_if_among_worst(edit worst: Heap<Stretch>, found: Stretch, limit: Size) {
 fn is_better(a: Stretch, b: Stretch) -> Bool { is_worse(b, a) }
 
 fn halves_of(period: Period, span: Span) -> (Stretch, Stretch) {
+  proved require span.length > 1 and truth.is_inside(period.readings(), span)
+
   claim (result.0.span, result.1.span) == span.halves()
   claim is_true_of(period, result.0) and is_true_of(period, result.1)
-  claim if truth.is_inside(period.readings(), span) {
-    truth.is_true(period.readings(), result.0) and truth.is_true(period.readings(), result.1)
-  }
+  claim truth.is_true(period.readings(), result.0) and truth.is_true(period.readings(), result.1)
 
   (left, right) = span.halves()
   (describe(period, left), describe(period, right))
 }
 
 fn describe(period: Period, span: Span) -> Stretch {
+  proved require truth.is_inside(period.readings(), span)
+
   claim result.span == span and is_true_of(period, result)
-  claim if truth.is_inside(period.readings(), span) {
-    result == truth.true_stretch(period.readings(), span)
-  }
+  claim result == truth.true_stretch(period.readings(), span)
 
   Stretch { span, band: period.band(span.depth, span.start, span.end()) }
 }
