@@ -1,12 +1,14 @@
 // These tests run the real main on a simulated network, disk and clock.
 import codec
 import tasks
+import time
 import server/scenarios {
   CommandResult, read_file_bytes, wait, write_file, checkpoint, run_command, send_sigterm,
   udp_connect_to, write_bytes,
 }
-import ./band { Bounds }
+import ./band { Bounds, Reading }
 import ./focus { Focus }
+import ./model
 import ./outline { Entry }
 import ./wire { Question, Reply, Request }
 
@@ -288,6 +290,88 @@ test "full refinement gives the log back" {
   })
 }
 
+// What a logger might write for one slot. Only `good` gives it any readings.
+type Line = good(Row) | skipped | torn(Row) | off_interval(Row) | dated_earlier(Row)
+type Row = [Reading?; 2]
+type Lines = List<Line> where it.size <= 40
+type Few = Int where 0 <= it <= 3
+
+// These logs have a slot each hour, from the start of 2026.
+fn hour(slot: Int, seconds: Int = 0) -> Text {
+  "{time.Timestamp.of(Moment.from_seconds(1_767_225_600 + slot * 3_600 + seconds))}"
+}
+
+fn cells(row: Row) -> Text {
+  row.map(cell => if cell is some(value) { "{value}" } else { "" }).join(",")
+}
+
+fn Line.written(self, slot: Int) -> Text {
+  match self {
+    :good(row) => "{hour(slot)},{cells(row)}\n"
+    :skipped => ""
+    :torn(row) => "{hour(slot)},{row[0] else 0}\n"
+    :off_interval(row) => "{hour(slot, 1)},{cells(row)}\n"
+    :dated_earlier(row) => "{hour(0)},{cells(row)}\n"
+  }
+}
+
+// `shown` has to cover the slots from `first` on, in order, with the true band of each stretch.
+fn expect_true_bounds(shown: Str, rows: [Row], first: Int) {
+  lines = shown.lines()
+  var at = 1
+  for depth, name in ["-5", "20"] {
+    var start = first
+    while start < rows.size {
+      through = lines[at].split(',').get(2) else panic("the line is cut short")
+      end = start
+        + 1
+        + (List.filled_by(rows.size - start, i => hour(start + i)).find(through)
+          else panic("that's no slot's time"))
+      band = match model.band_of(rows[start..end].map(row => row[depth])) {
+        :missing => ",,none"
+        :partial(bounds) => "{bounds.low},{bounds.high},some"
+        :complete(bounds) => "{bounds.low},{bounds.high},all"
+      }
+
+      expect lines[at] == "{name},{hour(start)},{through},{band}"
+      (at, start) = (at + 1, end)
+    }
+  }
+
+  expect at == lines.size
+}
+
+test "whatever the logger wrote, show's bounds are true, and export has the period's good rows" (
+  first: Row,
+  middle: Lines,
+  last: Row,
+  left_off_start: Few,
+  left_off_end: Few,
+) {
+  lines = [Line.good(first)] + middle + [Line.good(last)]
+  log = "time,-5,20\n" + List.filled_by(lines.size, slot => lines[slot].written(slot)).join("")
+  from = min(left_off_start, lines.size - 1)
+  through = max(lines.size - 1 - left_off_end, from)
+  rows = lines[..through + 1].map(line => if line is :good(row) { row } else { [none, none] })
+
+  settings = serve.replace("--interval 60", "--interval 3600")
+  scenarios.run(main, settings: settings.words().list(), files: [("log.csv", log)], () => {
+    steps = [
+      "open {buoy} --from {hour(from)} --through {hour(through)}",
+      "refine {buoy} --allowance 48 --replies 1",
+      "refine {buoy}",
+    ]
+    for command in steps {
+      expect run_command(command).exit_code == 0
+      expect_true_bounds(run_command("show --session s").stdout, rows, from)
+    }
+
+    var expected = "time,-5,20\n"
+    for slot in from..=through { expected.add("{hour(slot)},{cells(rows[slot])}\n") }
+    expect run_command("export --session s") == CommandResult { stdout: expected }
+  })
+}
+
 test "a row that was passed over or left out comes back as a gap" {
   with_server("{four_rows}1970-01-01T00:05:00Z,x,1\n1970-01-01T00:06:00Z,1,2\n", () => {
     for command in ["open {buoy} --from 1970-01-01T00:03:30Z", "refine {buoy}"] {
@@ -306,6 +390,8 @@ test "a row that was passed over or left out comes back as a gap" {
 test "an outline that needs several replies is put together" {
   with_server(log_of(40, 3), () => {
     expect run_command("open {buoy} --allowance 48").stdout.starts_with("40 stretches")
+    expect run_command("refine {buoy}").exit_code == 0
+    expect run_command("export --session s") == CommandResult { stdout: log_of(40, 3) }
   })
 }
 
