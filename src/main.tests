@@ -498,3 +498,62 @@ test "a caller gets past replies that are lost, damaged, repeated or late" {
     expect run_command("refine {buoy} --replies 0") == printed("7 stretches, all exact")
   })
 }
+
+// Starts a command whose datagrams come to the test, which plays the link.
+fn start_over_link(command: Str) -> scenarios.HostProcess {
+  scenarios.udp_listen_at("link", 9000)
+  scenarios.start_command("{command} --buoy 127.0.0.1:9000 --session s --timeout 2s")
+}
+
+// Gives the caller a datagram, unless it's empty, and returns the next one that it sends.
+fn to_caller(datagram: [u8]) -> List<u8> { write_bytes("link", datagram, 3s).bytes() }
+
+// Passes on the exchange that gets the token, and returns the request that has it.
+fn first_real_request() -> List<u8> { to_caller(send("relay", to_caller([]))) }
+
+test "a caller keeps each reply as it comes, and tries the next request six times" {
+  with_server(log_of(2, 100), () => {
+    expect run_command("open {buoy}").exit_code == 0
+    opened = read_file_bytes("s") else panic("there's no session")
+    expect run_command("refine {buoy} --allowance 48 --replies 1").exit_code == 0
+    after_one = read_file_bytes("s")
+    write_file("s", opened)
+
+    caller = start_over_link("refine --allowance 48")
+    reply = send("relay", first_real_request())
+    expect 40 < reply.size <= 48
+    unanswered = to_caller(reply)
+    expect read_file_bytes("s") == after_one
+
+    for _ in 0..5 { expect to_caller([]) == unanswered }
+    expect to_caller([]).is_empty() and caller.wait_for_exit(1s) == 1
+    expect read_file_bytes("s") == after_one
+  })
+}
+
+test "an outline is never put together from two records" {
+  with_server(log_of(40, 3), () => {
+    caller = start_over_link("open --allowance 48 --through 1970-01-01T00:02:00Z")
+    var request = to_caller(send("relay", first_real_request()))
+
+    // The caller asks again while the server reads the new log, and gets no answer.
+    write_file("log.csv", log_of(40, 3).replace("-200", "-2"))
+    expect to_caller([]) == request
+    while not request.is_empty() { request = to_caller(send("relay", request)) }
+    expect caller.wait_for_exit(1s) == 1 and read_file_bytes("s") is none
+  })
+}
+
+test "a caller stops at an intact reply that can't be right, and keeps its picture" {
+  with_server(four_rows, () => {
+    expect run_command("open {buoy}").exit_code == 0
+    opened = read_file_bytes("s")
+    caller = start_over_link("refine")
+    request = wire.decode_request(first_real_request()) else panic("that's a request")
+
+    // It has no splits, a good split and half of another, or bounds that cross.
+    body: List<u8> = each([], [33, 29, 0], [60, 59])
+    expect to_caller(Reply { kind: :splits, body }.encode(request)).is_empty()
+    expect caller.wait_for_exit(1s) == 1 and read_file_bytes("s") == opened
+  })
+}
