@@ -25,4 +25,4 @@
 - Rule 4 is about answers. From a new address, or after a restart, a repeat first gets a new token, and then the same bytes as before.
 - A session can have 63 different depths or thresholds in progress. After that, `refine` accepts only those, or no focus at all.
 - `open` never overwrites a file. `open` and `refine` give up after six tries at one request, and exit with 1.
-- A damaged session file is refused by every command, which exits with 1 and leaves it as it is.
+- `refine`, `show` and `export` refuse a damaged session file. They exit with 1, and leave it as it is.

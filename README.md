@@ -29,18 +29,29 @@ The buoy's logger appends to a CSV file, which the server reads as it grows. The
 The record may have 1,000 depths and 16,777,216 readings, counting missing ones. At that size the server takes about 350 MB, or twice that if a row arrives during a request. A request's work grows with the caller's picture, from milliseconds to about 1.5 s for the costliest.
 
 ## What's proved
-- **Bounds are true.** Every stored reading lies within the bounds that the server works out for its stretch, and a caller decodes a split to exactly the bounds that were encoded.
-- **Bounds never widen.** Whatever bytes arrive, neither half of a split allows a reading that the whole ruled out.
+The proofs begin with a row that has been parsed, and end with the picture in the caller's memory. src/truth.stet defines the right reply, and src/exchange.stet follows each kind of request from its bytes to what the caller reads.
+
+- **A row lands in the slot for its time, at the right depths.** The slots that it passed over are empty, and no later line changes an earlier reading. A pin has just the slots between its two times, and finds the same readings however the record has grown.
+- **Bounds are true.** Each page of the outline reaches the caller with the lowest and highest reading at each of its depths. A whole outline makes a true picture, and each exchange with the server leaves it true, whatever has been logged meanwhile.
+- **Bounds never widen.** Whatever bytes arrive, a picture never comes to allow a reading that it had ruled out. Every picture has each slot exactly once at each depth, even one from a file.
+- **A reply splits the worst stretches that its focus wants,** widest bounds first, until the next split wouldn't fit. The caller gives each split to the stretch that the server meant. No crossing is hidden inside a stretch that a threshold has finished with.
+- **Full refinement gives the record's readings exactly.** With no focus, the server never refuses a true picture of its record. Each reply adds a stretch until all are exact, and the columns that `export` prints from are then the record's.
+- **A repeat gets the same bytes,** whatever has been added to the record and whichever token the sender now has. That covers outlines and splits, and not refusals. The compiler also checks that working out a reply uses no clock, randomness or shared state.
 - **No reply is over its allowance,** and a request gets at most one reply.
 - **A sender without its address's token** gets no more bytes than it sent.
-- **Later readings don't change an earlier stretch's bounds.** The compiler also checks that working out a reply uses no clock, randomness or shared state.
-- **Splitting comes to an end, with one possible reading for each slot.** Halves are shorter and share out their stretch's slots, and exact bounds allow only one reading.
-- **No crossing is hidden** inside a stretch that a threshold has finished with.
+- **Working out a reply, applying one and adding a parsed row never panic.** Running out of memory or stack isn't covered.
 
 ## What's only tested
-- Reading the log into the record, and pinning a period.
-- The outline's encoding, and that the server and the caller pick the same stretch for each split, which is the worst one that was asked about.
-- So, from end to end, that the caller's bounds are true, that a repeat gets the same bytes, and that full refinement gives back the log. Whole sessions are compared with a slow model, and with a second caller in test/run.py.
-- Restarts, lost and damaged datagrams, that tokens differ by address, and that one address can't hold up the others.
+- Reading the log's file and parsing its lines, and that a restart reads it into the same record.
+- The commands around the proved steps: reading their options, putting the outline's pages together, asking again, and saving after each reply.
+- What `show` and `export` print from a picture, including each slot's time. It's compared with generated logs.
+- That a session's file reads back, and survives a crash during a save.
+- That the proofs' terms are PROTOCOL.md's. The claims and the code share the functions that say what a focus wants, how ties are broken and where a stretch is halved. So whole sessions are compared with a slow model, and with a second caller in test/run.py.
+- Lost and damaged datagrams, that the longest request fits in one, that tokens differ by address, port and run, and that one address can't hold up the others.
 
-Each `refine` request is checked against the readings that the server has in memory, by a 32-bit checksum. The log itself isn't checked: if an edit leaves its last line in place, the server goes on serving the readings from before, and only refuses the session once it has restarted.
+## What's checked as it runs
+Each of these uses a 32-bit checksum, which catches accidents but not forgery.
+
+- A reply is checked against its request, and ignored if it's damaged or answers another.
+- A session's file is checked each time that it's read, and refused if it's damaged. A file from the first release has no checksum. It's read with a warning, and a reading that's damaged in it isn't noticed.
+- Each `refine` request is checked against the readings that the server has in memory. The log itself isn't checked: if an edit leaves its last line in place, the server goes on serving the readings from before, and only refuses the session once it has restarted.
