@@ -85,8 +85,6 @@ pub proof fn split_keeps_slots(
   require divides(whole, left, right)
 
   claim covers_alike(after, before) and is_no_wider(after, before)
-
-  prove covers_alike(others + [left, right], others + [whole])
 }
 
 pub proof fn stay_inside(stretches: [Stretch], depth_count: Int, length: Int) {

@@ -147,7 +147,6 @@ fn push_row(edit columns: [Column], row: [Reading?], earlier: u32) -> u32 {
   var encoded = List<u8>()
   for depth, reading in row {
     invariant every done in 0..depth { is_pushed(columns[done], (old columns)[done], row[done]) }
-    invariant every other in depth..row.size { columns[other] == (old columns)[other] }
 
     columns[depth].push(reading)
     leb128.put(edit encoded, if reading is some(value) { leb128.zigzag(value) + 1 } else { 0 })

@@ -100,8 +100,6 @@ proof fn begins_on_course(start: Picture, focus: Focus, splits: [u8], now: Progr
   require now.marks == start.marks and now.last_split is none and now.rest == splits
 
   claim is_narrowing(start, splits, now) and is_on_course(start, focus, splits, now)
-
-  cover.order_is_ignored(start.stretches, now.stretches)
 }
 
 spec fn is_next(readings: Readings, focus: Focus, now: Progress, worst: Stretch) -> Bool {

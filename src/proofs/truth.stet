@@ -117,7 +117,6 @@ proof fn mark_splits_one_part(
   later = marks + [Mark { focus, last: worst.rank() }]
   if is_split(marks, whole) {
     (left, right) = span.halves()
-    prove before == parts(readings, marks, left) + parts(readings, marks, right)
     prove after == parts(readings, later, left) + parts(readings, later, right)
     parts_are_true(readings, marks, span, worst, focus)
     mark_splits_one_part(readings, marks, focus, worst, left, each)
