@@ -557,3 +557,17 @@ test "a caller stops at an intact reply that can't be right, and keeps its pictu
     expect caller.wait_for_exit(1s) == 1 and read_file_bytes("s") == opened
   })
 }
+
+test "a refine that was waiting for its reply doesn't undo one that finished meanwhile" {
+  log = log_of(2, 100)
+  with_server(log, () => {
+    expect run_command("open {buoy}").exit_code == 0
+    slow = start_over_link("refine --allowance 48 --replies 1")
+    reply = send("relay", first_real_request())
+    expect run_command("refine {buoy}").exit_code == 0
+
+    expect to_caller(reply).is_empty()
+    expect run_command("export --session s") == CommandResult { stdout: log }
+    expect slow.wait_for_exit(1s) == 1 and slow.stderr().contains("another command")
+  })
+}
