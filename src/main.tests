@@ -571,3 +571,36 @@ test "a refine that was waiting for its reply doesn't undo one that finished mea
     expect slow.wait_for_exit(1s) == 1 and slow.stderr().contains("another command")
   })
 }
+
+test "commands on one session end as if they'd run in turn, wherever one is held up" {
+  with_server(four_rows, () => {
+    expect run_command("open {buoy}").exit_code == 0
+    scenarios.check_concurrent(
+      "refine {buoy} --depth 0",
+      "refine {buoy} {each("--depth 250", "--threshold 0", "--replies 1")}",
+      reads: ["show --session s"],
+      busy: ["another command"],
+    )
+  })
+}
+
+test "a refine never saves over a file that isn't the one it read" {
+  with_server(four_rows, () => {
+    expect run_command("open {buoy}").exit_code == 0
+    slow = start_over_link("refine")
+    reply = send("relay", first_real_request())
+
+    scenarios.remove_file("s")
+    match each("removed", "opened again", "overwritten") {
+      "opened again" => {
+        _ = run_command("open {buoy} --through 1970-01-01T00:01:00Z")
+      }
+      "overwritten" => write_file("s", "my notes")
+      else => {}
+    }
+
+    meanwhile = read_file_bytes("s")
+    expect to_caller(reply).is_empty()
+    expect read_file_bytes("s") == meanwhile and slow.wait_for_exit(1s) == 1
+  })
+}
