@@ -45,7 +45,7 @@ The proofs begin with a row that has been parsed, and end with the picture in th
 - Reading the log's file, parsing its lines and handing each row to the record, and that a restart reads it into the same record. So is the server's loop, which takes each datagram and the latest record to the proved code.
 - The commands around the proved steps: reading their options, putting the outline's pages together, asking again, and saving after each reply.
 - What `show` and `export` print from a picture, including each slot's time. It's compared with generated logs.
-- That a session's file reads back, and survives a crash during a save.
+- That a session's file reads back, survives a crash during a save, and isn't set back by commands that overlap.
 - That the proofs' terms are PROTOCOL.md's. The claims and the code share the functions that say what a focus wants, how ties are broken and where a stretch is halved. So whole sessions are compared with a slow model, and with a second caller in test/run.py.
 - Lost and damaged datagrams, that the longest request fits in one, that tokens differ by address, port and run, and that one address can't hold up the others.
 

@@ -38,20 +38,19 @@ pub fn open(edit link: Link, file: Path, from: Time, through: Time?) {
 
 // Saves the picture after each reply, so it's safe to lose the link or to stop at any point.
 pub fn refine(edit link: Link, file: Path, depth: Depth?, threshold: Reading?, max_replies: Size?) {
-  var picture = session.load(file), replies = 0
-  focus = Focus { depth: depth.map(name => index_of(picture, name)), threshold }
-  while replies != max_replies and not picture.is_settled(focus) {
-    question = picture.next_question(focus) else fail error.other(
+  var saved = session.load(file), replies = 0
+  focus = Focus { depth: depth.map(name => index_of(saved.picture, name)), threshold }
+  while replies != max_replies and not saved.picture.is_settled(focus) {
+    question = saved.picture.next_question(focus) else fail error.other(
       "this session has too many focuses: refine it with none, or open another"
     )
     splits = body_of(link.ask(question))
     if splits.is_empty() { fail Malformed {} }
-    picture = picture.refined(focus, splits)
-    session.save(file, picture)
+    saved.save(file, saved.picture.refined(focus, splits))
     replies += 1
   }
 
-  Console.print(picture.summary())
+  Console.print(saved.picture.summary())
 }
 
 fn index_of(picture: Picture, depth: Depth) -> DepthIndex {

@@ -77,7 +77,7 @@ fn main() {
         options.replies,
       )
     }
-    :show(options) => report.print_stretches(session.load(options.session.path()))
-    :export(options) => report.print_readings(session.load(options.session.path()))
+    :show(options) => report.print_stretches(session.load(options.session.path()).picture)
+    :export(options) => report.print_readings(session.load(options.session.path()).picture)
   }
 }

@@ -9,20 +9,35 @@ import ./picture { Picture, Saved }
 
 const heading = "buoy session\n"
 
+// A picture, and the bytes that this command last saw in its file.
+pub type Session { pub readonly picture: Picture, file: List<u8> }
+
 // Fails if the file exists.
 pub fn create(path: Path, picture: Picture) { io.save_new(path, encode(picture)) }
 
-pub fn save(path: Path, picture: Picture) { io.save(path, encode(picture)) }
+// Fails if the file has changed meanwhile, since it may now have narrower bounds than this picture.
+pub fn Session.save(edit self, path: Path, take picture: Picture) {
+  file = encode(picture)
+  io.update(path, current => {
+    if current != @file {
+      fail error.other("another command has changed this session's file")
+    }
 
-pub fn load(path: Path) -> Picture {
+    file
+  })
+
+  self = Session { picture, file }
+}
+
+pub fn load(path: Path) -> Session {
   file = io.read(path)
-  if decode(file) is some(picture) { return picture }
+  if decode(file) is some(picture) { return Session { picture, file } }
 
   // The first release saved the picture alone. Such a session may have taken many contacts.
   unchecked =
     decode_picture(file) else fail error.other("that file isn't a session, or it's damaged")
   Log.line("this session was saved without a checksum, so damage to it may not be noticed")
-  unchecked
+  Session { picture: unchecked, file }
 }
 
 fn encode(picture: Picture) -> List<u8> {
