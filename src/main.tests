@@ -448,10 +448,8 @@ test "a crash or a failing disk never leaves half of a save" {
     _ = afloat.start_service(serve.replace("127.0.0.1", "0.0.0.0"))
     expect run_command("open --buoy buoy:8090 --session s").exit_code == 0
 
-    // After a sync has failed, a power cut may bring back the picture from before. That's still a
-    // true one, and can be refined again.
     refine = "refine --buoy buoy:8090 --session s"
-    scenarios.check_all_or_nothing(refine, reads: ["show --session s"], second_run_lasts: false)
+    scenarios.check_all_or_nothing(refine, reads: ["show --session s"])
   })
 }
 
