@@ -50,6 +50,8 @@ pub fn refine(edit link: Link, file: Path, depth: Depth?, threshold: Reading?, m
     replies += 1
   }
 
+  // An earlier run may have stopped between renaming the file and syncing its folder.
+  if replies == 0 { io.sync_parent(file) }
   Console.print(saved.picture.summary())
 }
 
