@@ -1,5 +1,6 @@
 // These tests run the real main on a simulated network, disk and clock.
 import codec
+import io
 import tasks
 import time
 import server/scenarios {
@@ -111,6 +112,31 @@ test "a repeat gets the same reply after new rows, a power loss and a year, from
     scenarios.move_clock(24h * 365)
     scenarios.start([])
     expect questions.map(question => ask("bo", question)) == replies
+  })
+}
+
+// Adds to the log as most loggers do, and leaves the system to put it on the disk some time.
+fn append_unsynced(text: Str) {
+  scenarios.main_host().run_function(() => {
+    add_to_log(text) catch e { panic("can't add to the log: {e}") }
+  })
+}
+
+fn add_to_log(text: Str) {
+  file = io.open_to_write("log.csv")
+  file.write_at(file.size(), text)
+}
+
+test "a session outlasts a power cut that comes before the logger's last row is synced" {
+  with_server(four_rows, () => {
+    append_unsynced("1970-01-01T00:04:00Z,-99,99\n")
+    wait(2s)
+    expect run_command("open {buoy}").exit_code == 0
+
+    scenarios.power_loss()
+    scenarios.start([])
+    expect run_command("refine {buoy}").exit_code == 0
+    expect run_command("export --session s").stdout.ends_with("00:04:00Z,-99,99\n")
   })
 }
 
