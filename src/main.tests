@@ -140,6 +140,45 @@ test "a session outlasts a power cut that comes before the logger's last row is 
   })
 }
 
+type Mishap = nothing | restart | power_cut
+type Minute { before_row_is_read: Mishap, after_row_is_read: Mishap }
+type Minutes = List<Minute> where it.size <= 6
+
+fn Mishap.happen(self) {
+  match self {
+    :nothing => return
+    :restart => scenarios.kill()
+    :power_cut => scenarios.power_loss()
+  }
+
+  scenarios.start([])
+}
+
+test "whatever the server has answered, it answers alike after any restarts and power cuts" (
+  minutes: Minutes,
+) {
+  with_server(four_rows, () => {
+    var questions = List<Question>(), replies = List<Reply>()
+    for at, minute in minutes {
+      now = (4 + at) * 60
+      append_unsynced("{record.time_text(now)},{at},1\n")
+      minute.before_row_is_read.happen()
+      wait(2s)
+
+      // Only a row that was never served may be lost.
+      reply = ask("ann", :open(0, now, 0))
+      expect reply.kind is :outline or minute.before_row_is_read is :power_cut
+      if reply.kind is :outline {
+        questions.push(:open(0, now, 0))
+        replies.push(reply)
+      }
+
+      minute.after_row_is_read.happen()
+      expect questions.map(question => ask("ann", question)) == replies
+    }
+  })
+}
+
 test "callers who ask at once, while rows arrive, all get the same reply" {
   with_server(four_rows, () => {
     question = first_refinement("ann")
