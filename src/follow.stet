@@ -11,7 +11,8 @@ pub shared port Live = Logbook { snapshot, last_line, add_line, replace }
 
 pub fn load(path: Path, interval: Interval) -> Logbook {
   var book = Logbook(interval)
-  each_whole_line(io.open(path), 0, line => book.add_line(line))
+  file = io.open(path)
+  each_whole_line(file, 0, sync_new_bytes(file, 0), line => book.add_line(line))
   book
 }
 
@@ -32,17 +33,37 @@ pub fn run(path: Path, interval: Interval) {
 fn catch_up(path: Path, interval: Interval) {
   file = io.open(path)
   last = Live.last_line()
+  new_bytes = sync_new_bytes(file, last.end())  // This waits, so it comes before the comparison.
   if file.read_exact(last.at, last.bytes.size) == last.bytes {
-    each_whole_line(file, last.end(), line => Live.add_line(line))
+    each_whole_line(file, last.end(), new_bytes, line => Live.add_line(line))
   } else {
     Live.replace(load(path, interval))
     Log.line("the log was rewritten, and has been read again")
   }
 }
 
+// Puts the bytes from `start` on onto the disk, and returns how many there are. If a power cut took
+// a row that had been served, it would end each session that reaches that row.
+fn sync_new_bytes(file: io.File, start: Size) -> Size {
+  count = file.size() - start
+  if count <= 0 { return 0 }
+
+  // Readings on a failing disk are the ones that most need fetching, so they're still served.
+  file.sync() catch e {
+    Log.line("can't sync the log, so a power cut may end sessions: {e}")
+  }
+
+  count
+}
+
 // A last line with no newline is left for later, since the logger may be partway through a number.
-fn each_whole_line<E>(file: io.File, start: Size, use: fn([u8]) fails E | io.Error) {
-  var reader = file.reader(at: start), at = start
+fn each_whole_line<E>(
+  file: io.File,
+  start: Size,
+  max_bytes: Size,
+  use: fn([u8]) fails E | io.Error,
+) {
+  var reader = file.reader(at: start, max_bytes: max_bytes), at = start
   while reader.read_until('\n') is some(line) {
     at += line.size + 1
     if reader.position() < at { return }

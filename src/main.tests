@@ -179,6 +179,17 @@ test "whatever the server has answered, it answers alike after any restarts and 
   })
 }
 
+test "a row is still served if the log can't be synced, and the server says so" {
+  with_server(four_rows, () => {
+    since = checkpoint()
+    append_unsynced("1970-01-01T00:04:00Z,-99,99\n")
+    scenarios.set_disk_fault(:error)
+    wait(2s)
+    expect ask("ann", :open(0, 240, 0)).kind is :outline
+    expect since.was_logged("can't sync the log")
+  })
+}
+
 test "callers who ask at once, while rows arrive, all get the same reply" {
   with_server(four_rows, () => {
     question = first_refinement("ann")
