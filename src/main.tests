@@ -463,6 +463,18 @@ test "a row that was passed over or left out comes back as a gap" {
   })
 }
 
+test "a row that's wrongly dated next year doesn't hide the rows after it" {
+  later = "1970-01-01T00:05:00Z,1,2\n1970-01-01T00:06:00Z,3,4\n"
+  with_server("{four_rows}1971-01-01T00:04:00Z,9,9\n{later}", () => {
+    period = "--from 1970-01-01T00:05:00Z --through 1970-01-01T00:06:00Z"
+    for command in ["open {buoy} {period}", "refine {buoy}"] {
+      expect run_command(command).exit_code == 0
+    }
+
+    expect run_command("export --session s") == CommandResult { stdout: "time,0,250\n{later}" }
+  })
+}
+
 test "an outline that needs several replies is put together" {
   with_server(log_of(40, 3), () => {
     expect run_command("open {buoy} --allowance 48").stdout.starts_with("40 stretches")
