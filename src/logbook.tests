@@ -1,3 +1,5 @@
+import ./model
+
 fn header_of(line: Str) -> List<Depth>? { parse_header(line.bytes.split(',').list()) }
 
 fn row_of(line: Str, depth_count: Size) -> Row {
@@ -19,4 +21,39 @@ test "a row has a time, and a reading or an empty cell for each depth" {
     1,
   ) fails :bad_time
   expect row_of("1970-01-01T00:01:00Z,{each("1.5", "2147483648")}", 1) fails :bad_reading
+}
+
+// What comes between one good row and the next, in a log that has a slot each second.
+type Between = nothing | outage(Slots) | clock_reset | dated_far_ahead(Slots)
+type Slots = Int where 1 <= it <= 200
+type History = List<Between> where it.size <= 20
+
+fn Logbook.write(edit self, at: Time, reading: Int) {
+  @add_line("{record.time_text(at)},{reading}".bytes)
+}
+
+test "whatever outages and lone misdated rows a log has, the record has just its good rows" (
+  history: History,
+) {
+  var book = Logbook(1), expected: List<Reading?> = [0]
+  book.add_line("time,0")
+  book.write(0, 0)
+  for between in history + [:nothing] {
+    match between {
+      :nothing => {}
+      :outage(slots) => expected.extend(List<Reading?>.filled(slots, none))
+      :clock_reset => book.write(0, -1)
+      :dated_far_ahead(slots) => book.write(expected.size + 48 + slots, -1)
+    }
+
+    book.write(expected.size, expected.size)
+    expected.push(Reading(expected.size))
+  }
+
+  known = book.snapshot() else panic("there are rows")
+  expect known.value.size() == expected.size
+  period = known.value.pin(0, expected.size - 1)
+  for slot, reading in expected {
+    expect period.band(0, slot, slot + 1) == model.band_of([reading])
+  }
 }
