@@ -3,6 +3,7 @@
 ## Open questions about the spec
 - **What if a period hasn't ended yet?** Cutting it at the newest reading would give a repeated request a different outline. So it's refused, with the time of the newest reading, and the caller asks again up to that time. That refusal is expected to change as the record grows.
 - **Where do readings come from?** The spec doesn't say. The buoy's logger appends them to a CSV file at a fixed interval, and the server only reads that file.
+- **What if the logger's clock is wrong?** One row that's dated far ahead is left out, by the rule below. But the first row is trusted, and so are two rows in a row, and a row that's at most 48 slots ahead. Each hides the rows before its date until it's removed from the log, and a first row that's off the logger's usual times hides them all. Checking rows against the server's clock would catch more, but a restart could then give a different record.
 - **Which stretch is "worst described"?** The one whose bounds are furthest apart, since that's the largest error that the caller could make. It's split in the middle.
 - **Who may ask?** The spec has no sign-in, so anyone who can reach the port may read the record. Nobody can change it.
 - **What about session files from before they had a checksum?** Refusing them would throw away what many contacts have fetched. So they're still read, with a warning, and get a checksum at their next save. A reading that was damaged in one before that isn't noticed.
@@ -17,8 +18,9 @@
 7. Nobody can use the buoy's link to flood someone else.
 
 ## Other rules
-- A row that can't be parsed, is off the interval, isn't after the last row or is over the quota is left out, and the server logs its line number. Callers see a gap. A gap is never filled in later, so a row that's wrongly dated in the future hides the rows before that date until it's removed from the log.
-- A row is served about a second after its newline is written. The server syncs the log first, so that a power cut can't take back a row that a session has. If the sync fails, it logs that and serves the row anyway.
+- A row that can't be parsed, is off the interval, isn't after the last row or is over the quota is left out, and the server logs its line number. Callers see a gap, which is never filled in later.
+- A row that passes over more than 48 slots isn't served until the next usable row. If that one is later, both are kept. If it's earlier, the first is taken to be misdated, and is left out.
+- Any other row is served about a second after its newline is written. The server syncs the log first, so that a power cut can't take back a row that a session has. If the sync fails, it logs that and serves the row anyway.
 - The server doesn't start if the log is missing or has a bad header. If that happens later, it goes on serving what it has read.
 - A rewritten log is read again as soon as its last line has changed or moved. Any other edit is seen at the next restart.
 - Changing a reading, the depths or the interval ends each session whose period reaches that far. It gets a refusal, and never a mix of two records.

@@ -42,7 +42,7 @@ The proofs begin with a row that has been parsed, and end with the picture in th
 - **Working out a reply, applying one and adding a parsed row never panic.** Running out of memory or stack isn't covered.
 
 ## What's only tested
-- Reading the log's file, parsing its lines and handing each row to the record, and that a restart or a power cut leaves the same record. So is the server's loop, which takes each datagram and the latest record to the proved code.
+- Reading the log's file, parsing its lines, holding back a row that may be misdated, handing each row to the record, and that a restart or a power cut leaves the same record. So is the server's loop, which takes each datagram and the latest record to the proved code.
 - The commands around the proved steps: reading their options, putting the outline's pages together, asking again, and saving after each reply.
 - What `show` and `export` print from a picture, including each slot's time. It's compared with generated logs.
 - That a session's file reads back, survives a crash during a save, and isn't set back by commands that overlap.

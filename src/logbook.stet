@@ -4,6 +4,9 @@ import time
 import ./band { Reading }
 import ./record { Depth, Interval, Record, Time }
 
+// A row that passes over more slots than this may be misdated, and would hide all of their rows.
+const max_trusted_gap = 48
+
 type LineError = bad_time | bad_reading | wrong_cell_count
 
 pub type BadHeader {}
@@ -16,6 +19,9 @@ pub BadHeader is Shown {
 
 data Row { time: Time, readings: List<Reading?> }
 
+// A row after a long gap, which waits for the next row to show whether its date is right.
+data Doubted { row: Row, line_number: Size }
+
 // A line of the file, with its newline, and its offset.
 pub data Line { at: Size = 0, bytes: List<u8> = [] }
 
@@ -26,6 +32,7 @@ pub type Logbook {
   interval: Interval,
   depths: List<Depth>? = none,
   record: Frozen<Record>? = none,
+  doubted: Doubted? = none,
   lines_read: Size = 0,
   latest: Line = Line {},
 }
@@ -60,18 +67,39 @@ pub fn Logbook.add_line(edit self, line: [u8]) fails BadHeader {
       record.RowError(error) => error.name
     }
 
-    Log.line("left out line {@lines_read} of the log: {reason}")
+    log_left_out(@lines_read, reason)
   }
 }
 
 fn Logbook.add_row(edit self, cells: [[u8]]) {
   depths = @depths else panic("the header comes first")
   row = parse_row(cells, depths.size)
-  if edit @record is some(grown) {
-    grown.edit_value(record => record.add(row.time, row.readings))
-  } else {
+  edit grown = @record else {
     @record = Frozen.of(Record(depths, @interval, row.time, row.readings))
+    return
   }
+
+  slot = grown.value.new_slot(row.time)
+  if @doubted is some(doubted) {
+    if row.time == doubted.row.time { fail record.RowError.out_of_order }
+    if row.time < doubted.row.time {
+      log_left_out(doubted.line_number, "dated_ahead")
+    } else {
+      grown.edit_value(record => record.add(doubted.row.time, doubted.row.readings))
+    }
+
+    @doubted = none
+  }
+
+  if slot - grown.value.size() > max_trusted_gap {
+    @doubted = Doubted { row, line_number: @lines_read }
+  } else {
+    grown.edit_value(record => record.add(row.time, row.readings))
+  }
+}
+
+fn log_left_out(line_number: Size, reason: Str) {
+  Log.line("left out line {line_number} of the log: {reason}")
 }
 
 fn parse_header(cells: [[u8]]) -> List<Depth>? {

@@ -475,6 +475,23 @@ test "a row that's wrongly dated next year doesn't hide the rows after it" {
   })
 }
 
+test "a row after more than 48 empty slots is served once a later row follows it" {
+  with_server("{four_rows}1970-01-01T00:52:00Z,1,1\n1970-01-01T01:42:00Z,2,2\n", () => {
+    expect ask("ann", :open(52 * 60, 52 * 60, 0)).kind is :outline
+    leap = Question.open(102 * 60, 102 * 60, 1)
+    for line in ["", "torn\n", "1970-01-01T00:00:00Z,3,3\n", "1970-01-01T01:42:00Z,4,4\n"] {
+      append_unsynced(line)
+      wait(2s)
+      expect ask("ann", leap).kind is :unfinished_period
+    }
+
+    append_unsynced("1970-01-01T01:43:00Z,5,5\n")
+    wait(2s)
+    expect outline.decode(ask("ann", leap).body).entries
+      == [Entry { depth: 250, band: :complete(Bounds { low: 2, high: 2 }) }]
+  })
+}
+
 test "an outline that needs several replies is put together" {
   with_server(log_of(40, 3), () => {
     expect run_command("open {buoy} --allowance 48").stdout.starts_with("40 stretches")

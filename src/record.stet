@@ -86,6 +86,15 @@ pub spec fn Record.extends(self, earlier: Record) -> Bool {
     }
 }
 
+// The slot that a row with this time would be added to.
+pub fn Record.new_slot(self, at: Time) -> Int fails RowError {
+  if (at - @start) % @interval != 0 { fail :off_interval }
+  slot = (at - @start) / @interval
+  if slot < @size() { fail :out_of_order }
+  if (slot + 1) * @depths.size > max_readings { fail :record_full }
+  slot
+}
+
 // Adds the readings for one time. Any slots that were passed over stay empty for good.
 pub fn Record.add(edit self, at: Time, row: [Reading?]) fails RowError {
   require row.size == @depths.size
@@ -111,11 +120,7 @@ pub fn Record.add(edit self, at: Time, row: [Reading?]) fails RowError {
   claim @extends(old self)
   claim if fails { identical(self, old self) }
 
-  if (at - @start) % @interval != 0 { fail :off_interval }
-  slot = (at - @start) / @interval
-  if slot < @size() { fail :out_of_order }
-  if (slot + 1) * @depths.size > max_readings { fail :record_full }
-
+  slot = @new_slot(at)
   for next in @size()..slot {
     invariant @size() == next and @extends(old self)
     invariant every depth in 0..@depths.size {
