@@ -1,0 +1,46 @@
+import addr
+import system
+import ./record { Record }
+import ./turns { Holders, Turn, Turns }
+
+with Live = Logbook(1), Turns = Holders()
+with Fs, Disk, FileInfo, FileControl = system.FakeDisk.new()
+
+// What a request holds while it's worked on.
+type Busy { turn: Turn?, record: Frozen<Record>? }
+
+fn start_request(caller: Int) -> Busy {
+  address = addr.parse("10.0.0.{caller}") else panic("that's an address")
+  Busy { turn: Turns.take_turn(address), record: Live.snapshot() }
+}
+
+fn served_rows() -> Size { Live.snapshot()?.value.size() else 0 }
+
+// Records of different sizes are separate copies.
+fn copies_in_memory(requests: [Busy]) -> Size {
+  var sizes = Set<Size>()
+  _ = sizes.add(served_rows())
+  for request in requests { _ = sizes.add(request.record?.value.size() else 0) }
+  sizes.size
+}
+
+// Writes a log with this many rows, and has the server look at it.
+fn grow_to(row_count: Size) {
+  rows = List.filled_by(row_count, slot => "{record.time_text(slot)},1\n")
+  io.save("log.csv", "time,0\n{rows.join("")}")
+  catch_up("log.csv", 1)
+}
+
+test "slow requests don't each keep a copy of the record" {
+  var requests = List<Busy>()
+  for row_count in 1..=10 {
+    grow_to(row_count)
+    requests.push(start_request(row_count))
+  }
+
+  expect copies_in_memory(requests) <= 2
+
+  requests.clear()
+  grow_to(10)
+  expect served_rows() == 10
+}
