@@ -44,3 +44,30 @@ test "slow requests don't each keep a copy of the record" {
   grow_to(10)
   expect served_rows() == 10
 }
+
+type Event = row | poll | start | finish(Size)
+type Events = List<Event> where it.size <= 40
+
+test "however requests and rows overlap, there are at most two copies, and no row is lost" (
+  events: Events,
+) {
+  var requests = List<Busy>(), row_count = 1
+  grow_to(row_count)
+  for at, event in events {
+    match event {
+      :row => row_count += 1
+      :poll => {}
+      :start => requests.push(start_request(at))
+      :finish(which) => if not requests.is_empty() { _ = requests.remove(which % requests.size) }
+    }
+
+    if event is (:row | :poll) {
+      // Rows only wait while an earlier copy is in use.
+      may_wait = copies_in_memory(requests) > 1
+      grow_to(row_count)
+      expect served_rows() == row_count or may_wait
+    }
+
+    expect copies_in_memory(requests) <= 2
+  }
+}
