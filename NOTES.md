@@ -20,7 +20,7 @@
 ## Other rules
 - A row that can't be parsed, is off the interval, isn't after the last row or is over the quota is left out, and the server logs its line number. Callers see a gap, which is never filled in later.
 - A row that passes over more than 48 slots isn't served until the next usable row. If that one is later, both are kept. If it's earlier, the first is taken to be misdated, and is left out.
-- Any other row is served about a second after its newline is written. The server syncs the log first, so that a power cut can't take back a row that a session has. If the sync fails, it logs that and serves the row anyway.
+- Any other row is served about a second after its newline is written, or later if slow requests are still using both copies of the record. The server syncs the log first, so that a power cut can't take back a row that a session has. If the sync fails, it logs that and serves the row anyway.
 - The server doesn't start if the log is missing or has a bad header. If that happens later, it goes on serving what it has read.
 - A rewritten log is read again as soon as its last line has changed or moved. Any other edit is seen at the next restart.
 - Changing a reading, the depths or the interval ends each session whose period reaches that far. It gets a refusal, and never a mix of two records.

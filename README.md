@@ -26,7 +26,7 @@ The buoy's logger appends to a CSV file, which the server reads as it grows. The
     2026-06-01T00:00:00Z,-1894,-1770,-1747
     2026-06-01T01:00:00Z,-1914,,-1750
 
-The record may have 1,000 depths and 16,777,216 readings, counting missing ones. At that size the server takes about 350 MB, or twice that if a row arrives during a request. A request's work grows with the caller's picture, from milliseconds to about 1.5 s for the costliest.
+The record may have 1,000 depths and 16,777,216 readings, counting missing ones. At that size the server takes about 350 MB. It keeps a second copy if rows arrive during requests, and another while it reads a rewritten log. A flood of the costliest requests, with a row each second, takes it to about 1.1 GB. A request's work grows with the caller's picture, from milliseconds to about 1.5 s for the costliest.
 
 ## What's proved
 The proofs begin with a row that has been parsed, and end with the picture in the caller's memory. src/truth.stet defines the right reply, and src/exchange.stet follows each kind of request from its bytes to what the caller reads.
@@ -47,7 +47,7 @@ The proofs begin with a row that has been parsed, and end with the picture in th
 - What `show` and `export` print from a picture, including each slot's time. It's compared with generated logs.
 - That a session's file reads back, survives a crash during a save, and isn't set back by commands that overlap.
 - That the proofs' terms are PROTOCOL.md's. The claims and the code share the functions that say what a focus wants, how ties are broken and where a stretch is halved. So whole sessions are compared with a slow model, and with a second caller in test/run.py.
-- Lost and damaged datagrams, that the longest request fits in one, that tokens differ by address, port and run, and that one address can't hold up the others.
+- Lost and damaged datagrams, that the longest request fits in one, that tokens differ by address, port and run, that one address can't hold up the others, and that new rows leave at most two copies of the record.
 
 ## What's checked as it runs
 Each of these uses a 32-bit checksum, which catches accidents but not forgery.

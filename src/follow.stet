@@ -3,6 +3,7 @@ import io
 import tasks
 import ./logbook { Logbook }
 import ./record { Interval }
+import ./turns { Turns }
 
 const poll_interval = 1s
 
@@ -12,7 +13,11 @@ pub shared port Live = Logbook { snapshot, last_line, add_line, replace }
 pub fn load(path: Path, interval: Interval) -> Logbook {
   var book = Logbook(interval)
   file = io.open(path)
-  each_whole_line(file, 0, sync_new_bytes(file, 0), line => book.add_line(line))
+  each_whole_line(file, 0, sync_new_bytes(file, 0), line => {
+    book.add_line(line)
+    true
+  })
+
   book
 }
 
@@ -35,7 +40,11 @@ fn catch_up(path: Path, interval: Interval) {
   last = Live.last_line()
   new_bytes = sync_new_bytes(file, last.end())  // This waits, so it comes before the comparison.
   if file.read_exact(last.at, last.bytes.size) == last.bytes {
-    each_whole_line(file, last.end(), new_bytes, line => Live.add_line(line))
+    each_whole_line(file, last.end(), new_bytes, line => {
+      if not Turns.begin_change() { return false }  // The next poll goes on from this line.
+      Live.add_line(line)
+      true
+    })
   } else {
     Live.replace(load(path, interval))
     Log.line("the log was rewritten, and has been read again")
@@ -57,16 +66,16 @@ fn sync_new_bytes(file: io.File, start: Size) -> Size {
 }
 
 // A last line with no newline is left for later, since the logger may be partway through a number.
+// `use` returns whether to go on.
 fn each_whole_line<E>(
   file: io.File,
   start: Size,
   max_bytes: Size,
-  use: fn([u8]) fails E | io.Error,
+  use: fn([u8]) -> Bool fails E | io.Error,
 ) {
   var reader = file.reader(at: start, max_bytes: max_bytes), at = start
   while reader.read_until('\n') is some(line) {
     at += line.size + 1
-    if reader.position() < at { return }
-    use(line)
+    if reader.position() < at or not use(line) { return }
   }
 }

@@ -82,13 +82,13 @@ fn handle(socket: net.Socket, secret: Secret, datagram: Datagram) {
 fn reply_for(secret: Secret, datagram: Datagram) -> List<u8>? {
   sender = datagram.sender.endpoint() else panic("a UDP sender has an address")
   token = token_for(secret, sender)
-  record = Live.snapshot()
 
   // This is quick. It takes no turn, or a forger could use up someone else's.
   if wire.decode_request(datagram.bytes)?.token != token {
-    return answer(record?.value, datagram.bytes, token)
+    return answer(none, datagram.bytes, token)
   }
 
   _turn = try Turns.take_turn(sender.address)
+  record = Live.snapshot()
   try cores.compute(() => answer(record?.value, datagram.bytes, token))
 }
