@@ -707,3 +707,14 @@ test "a refine never saves over a file that isn't the one it read" {
     expect read_file_bytes("s") == meanwhile and slow.wait_for_exit(1s) == 1
   })
 }
+
+test "a caller goes on if the buoy's first answer, on the sixth try, is a token" {
+  with_server(four_rows, () => {
+    expect run_command("open {buoy}").exit_code == 0
+    caller = start_over_link("refine")
+    for _ in 0..5 { _ = to_caller([]) }
+    request = first_real_request()
+    expect not request.is_empty()
+    expect to_caller(send("relay", request)).is_empty() and caller.wait_for_exit(1s) == 0
+  })
+}
