@@ -718,3 +718,32 @@ test "a caller goes on if the buoy's first answer, on the sixth try, is a token"
     expect to_caller(send("relay", request)).is_empty() and caller.wait_for_exit(1s) == 0
   })
 }
+
+// What a server that has restarted would reply.
+fn new_token_for(datagram: [u8]) -> List<u8> {
+  request = wire.decode_request(datagram) else panic("that's a request")
+  Reply { kind: :token, body: u32(request.token + 1).be_bytes() }.encode(request)
+}
+
+type Losses = Int where 0 <= it <= 5
+type LossesByToken = List<Losses> where 1 <= it.size <= 5
+
+test "a caller never gives up before six tries in a row are unanswered, as its token changes" (
+  before_tokens: LossesByToken,
+  before_reply: Losses,
+) {
+  with_server(four_rows, () => {
+    expect run_command("open {buoy}").exit_code == 0
+    caller = start_over_link("refine")
+    var request = to_caller([])
+    for at, losses in before_tokens {
+      for _ in 0..losses { expect to_caller([]) == request }
+      is_last = at == before_tokens.size - 1
+      request = to_caller(if is_last { send("relay", request) } else { new_token_for(request) })
+      expect not request.is_empty()
+    }
+
+    for _ in 0..before_reply { expect to_caller([]) == request }
+    expect to_caller(send("relay", request)).is_empty() and caller.wait_for_exit(1s) == 0
+  })
+}
