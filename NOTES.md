@@ -26,6 +26,6 @@
 - Changing a reading, the depths or the interval ends each session whose period reaches that far. It gets a refusal, and never a mix of two records.
 - Rule 4 is about answers. From a new address, or after a restart, a repeat first gets a new token, and then the same bytes as before.
 - A session can have 63 different depths or thresholds in progress. After that, `refine` accepts only those, or no focus at all.
-- `open` never overwrites a file. `open` and `refine` give up after six tries at one request, and exit with 1.
+- `open` never overwrites a file. `open` and `refine` give up after six unanswered tries in a row, or six new tokens in a row, and exit with 1.
 - `refine` never saves over a file that has changed since it read it, as when two run at once. The one that was overtaken exits with 1, and can be run again.
 - `refine`, `show` and `export` refuse a damaged session file. They exit with 1, and leave it as it is.

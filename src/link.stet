@@ -17,14 +17,22 @@ pub fn connect(server: settings.Peer, allowance: Allowance, timeout: Duration) -
   Link { socket, allowance, timeout }
 }
 
-// Sends the question until its reply comes, or the link seems to have gone.
+// Gets the reply to a question, and first a token if the buoy wants one.
 pub fn Link.ask(edit self, question: Question) -> Reply {
   for _ in 0..max_attempts {
-    request = Request { token: @token, allowance: @allowance, question: question.encode() }
-    _ = Udp.write(@socket, request.encode())  // One that isn't sent is as good as lost.
-    reply = @wait_for_reply(request) else continue
+    reply = @send(Request { token: @token, allowance: @allowance, question: question.encode() })
     if reply.kind is not :token { return reply }
     @token = reply.body.be32(0) else fail wire.Malformed {}
+  }
+
+  fail error.other("the buoy keeps asking for a new token")
+}
+
+// Sends the request until its reply comes, or the link seems to have gone.
+fn Link.send(self, request: Request) -> Reply {
+  for _ in 0..max_attempts {
+    _ = Udp.write(@socket, request.encode())  // One that isn't sent is as good as lost.
+    if @wait_for_reply(request) is some(reply) { return reply }
   }
 
   fail error.other("the buoy isn't answering")

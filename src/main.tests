@@ -747,3 +747,13 @@ test "a caller never gives up before six tries in a row are unanswered, as its t
     expect to_caller(send("relay", request)).is_empty() and caller.wait_for_exit(1s) == 0
   })
 }
+
+test "a caller gives up if every answer is a new token" {
+  with_server(four_rows, () => {
+    caller = start_over_link("open")
+    var request = to_caller([])
+    for _ in 0..6 { request = to_caller(new_token_for(request)) }
+    expect request.is_empty() and caller.wait_for_exit(1s) == 1
+    expect caller.stderr().contains("keeps asking for a new token")
+  })
+}
