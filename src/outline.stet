@@ -88,6 +88,7 @@ pub fn encode(period: Period, first_depth: Size, room: Size) -> List<u8> {
 }
 
 pub fn decode(body: [u8]) -> Page fails Malformed | cursor.Error {
+  claim never panics
   claim every page: Page {
     if body == page.bytes() { succeeds and result == page }
   }

@@ -72,6 +72,7 @@ fn ends_in_time(pin: Pin, interval: Interval) -> Bool {
 
 // `entries` is the whole outline.
 pub fn Picture.new(pin: Pin, interval: Interval, entries: [Entry]) -> Picture fails Malformed {
+  claim never panics
   claim if succeeds {
     result.pin == pin
       and result.interval == interval

@@ -53,6 +53,7 @@ pub fn Record.new(
 ) -> Record {
   require 1 <= depths.size <= max_depths, first_row.size == depths.size
 
+  claim never panics
   claim result.start == start and result.interval == interval and result.depths == depths
   claim result.size() == 1 and result.has_row(0, first_row)
 

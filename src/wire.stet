@@ -144,6 +144,8 @@ fn reply_check(request: Request, reply: [u8]) -> u32 {
 
 // Returns none unless the datagram is an intact reply to this request.
 pub fn decode_reply(datagram: [u8], request: Request) -> Reply? {
+  claim never panics
+
   if datagram.size < reply_overhead { return none }
   end = datagram.size - 4
   if datagram.be32(end) != reply_check(request, datagram[..end]) { return none }
