@@ -341,6 +341,16 @@ test "a session is opened, and refined by depth, by threshold and then in full" 
   })
 }
 
+test "a period ends where it was asked to, and not at the newest reading" {
+  with_server(four_rows, () => {
+    for command in ["open {buoy} --through 1970-01-01T00:01:00Z", "refine {buoy}"] {
+      expect run_command(command).exit_code == 0
+    }
+
+    expect run_command("export --session s").stdout.lines() == four_rows.lines()[..3]
+  })
+}
+
 test "a picture can be shown at any point, but not exported until it's exact" {
   with_server(four_rows, () => {
     for command in ["open {buoy}", "refine {buoy} --depth 250"] {
