@@ -5,7 +5,11 @@
 - **Where do readings come from?** The spec doesn't say. The buoy's logger appends them to a CSV file at a fixed interval, and the server only reads that file.
 - **What if the logger's clock is wrong?** One row that's dated far ahead is left out, by the rule below. But the first row is trusted, and so are two rows in a row, and a row that's at most 48 slots ahead. Each hides the rows before its date until it's removed from the log, and a first row that's off the logger's usual times hides them all. Checking rows against the server's clock would catch more, but a restart could then give a different record.
 - **Which stretch is "worst described"?** The one whose bounds are furthest apart, since that's the largest error that the caller could make. It's split in the middle.
-- **Who may ask?** The spec has no sign-in, so anyone who can reach the port may read the record. Nobody can change it.
+- **Who may ask?** The spec has no sign-in, so anyone who can reach the port may read the record. Nobody can change it. Someone with many addresses gets four turns at each, and shares the server's time with everyone else. A shared key would shut them out.
+- **Should a token expire?** It lasts until the server restarts, which saves a round trip. So someone who once had an address and port can still aim replies at it, up to 1,452 bytes for a request of about 20. Changing tokens hourly would end that, and would now and then cost a caller one round trip.
+- **Is 63 focuses enough for a session?** A request has a mark for each depth or threshold that has been refined, even one that's finished, and has to fit in a datagram. So a buoy with more depths can't be refined one depth at a time to the end. Lifting the limit needs a change to the protocol.
+- **May the log be edited?** It's taken to be only appended to. An edit that leaves the last line in place isn't seen until a restart, so even new sessions get the earlier readings, and are refused afterward. Reading the whole log again now and then would see it sooner. A second header is left out as a bad row, so if it reorders the depths, later readings are served at the wrong ones. The server could stop reading there instead.
+- **What if the record is full?** New rows are left out, and trimming old ones from the log ends every session. Serving several logs would avoid both.
 - **What about session files from before they had a checksum?** Refusing them would throw away what many contacts have fetched. So they're still read, with a warning, and get a checksum at their next save. A reading that was damaged in one before that isn't noticed.
 
 ## Rules that must always hold
@@ -15,7 +19,7 @@
 4. If I repeat a request, I get the same reply, however much later it is and whatever has been logged since.
 5. If I keep refining, I end up with exactly the integers that were logged.
 6. Each reply is spent on the worst-described stretches among those that I asked about.
-7. Nobody can use the buoy's link to flood someone else.
+7. Nobody can use the buoy's link to flood an address at which they've never had a token.
 
 ## Other rules
 - A row that can't be parsed, is off the interval, isn't after the last row or is over the quota is left out, and the server logs its line number. Callers see a gap, which is never filled in later.
@@ -25,7 +29,7 @@
 - A rewritten log is read again as soon as its last line has changed or moved. Any other edit is seen at the next restart.
 - Changing a reading, the depths or the interval ends each session whose period reaches that far. It gets a refusal, and never a mix of two records.
 - Rule 4 is about answers. From a new address, or after a restart, a repeat first gets a new token, and then the same bytes as before.
-- A session can have 63 different depths or thresholds in progress. After that, `refine` accepts only those, or no focus at all.
-- `open` never overwrites a file. `open` and `refine` give up after six unanswered tries in a row, or six new tokens in a row, and exit with 1.
+- A session can refine by 63 different depths or thresholds, counting those that it has finished. After that, `refine` accepts only those, or no focus at all.
+- `open` never overwrites a file. It saves nothing until it has the whole outline, so one that's cut off starts again. `open` and `refine` give up after six unanswered tries in a row, or six new tokens in a row, and exit with 1.
 - `refine` never saves over a file that has changed since it read it, as when two run at once. The one that was overtaken exits with 1, and can be run again.
 - `refine`, `show` and `export` refuse a damaged session file. They exit with 1, and leave it as it is.
