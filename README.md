@@ -39,7 +39,7 @@ The proofs begin with a row that has been parsed, and end with the picture in th
 - **A repeat gets the same bytes,** whatever has been added to the record and whichever token the sender now has. That covers outlines and splits, and not refusals. The compiler also checks that working out a reply uses no clock, randomness or shared state.
 - **No reply is over its allowance,** and a request gets at most one reply.
 - **A sender without its address's token** gets no more bytes than it sent.
-- **Working out a reply, reading and applying one, and adding a row to the record never panic,** given a row with a cell for each depth. Running out of memory or stack isn't covered.
+- **Working out a reply, reading and applying an outline or splits, and adding a row to the record never panic,** given a row with a cell for each depth. Running out of memory or stack isn't covered.
 
 ## What's only tested
 - Reading the log's file, parsing its lines, holding back a row that may be misdated, handing each row to the record, and that a restart or a power cut leaves the same record. So is the server's loop, which takes each datagram and the latest record to the proved code.
