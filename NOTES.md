@@ -1,16 +1,8 @@
 # Notes
 
 ## Open questions about the spec
-- **What if a period hasn't ended yet?** Cutting it at the newest reading would give a repeated request a different outline. So it's refused, with the time of the newest reading, and the caller asks again up to that time. That refusal is expected to change as the record grows.
-- **Where do readings come from?** The spec doesn't say. The buoy's logger appends them to a CSV file at a fixed interval, and the server only reads that file.
 - **What if the logger's clock is wrong?** One row that's dated far ahead is left out, by the rule below. But the first row is trusted, and so are two rows in a row, and a row that's at most 48 slots ahead. Each hides the rows before its date until it's removed from the log, and a first row that's off the logger's usual times hides them all. Checking rows against the server's clock would catch more, but a restart could then give a different record.
-- **Which stretch is "worst described"?** The one whose bounds are furthest apart, since that's the largest error that the caller could make. It's split in the middle.
-- **Who may ask?** The spec has no sign-in, so anyone who can reach the port may read the record. Nobody can change it. Someone with many addresses gets four turns at each, and shares the server's time with everyone else. A shared key would shut them out.
 - **Should a token expire?** It lasts until the server restarts, which saves a round trip. So someone who once had an address and port can still aim replies at it, up to 1,452 bytes for a request of about 20. Changing tokens hourly would end that, and would now and then cost a caller one round trip.
-- **Is 63 focuses enough for a session?** A request has a mark for each depth or threshold that has been refined, even one that's finished, and has to fit in a datagram. So a buoy with more depths can't be refined one depth at a time to the end. Lifting the limit needs a change to the protocol.
-- **May the log be edited?** It's taken to be only appended to. An edit that leaves the last line in place isn't seen until a restart, so even new sessions get the earlier readings, and are refused afterward. Reading the whole log again now and then would see it sooner. A second header is left out as a bad row, so if it reorders the depths, later readings are served at the wrong ones. The server could stop reading there instead.
-- **What if the record is full?** New rows are left out, and trimming old ones from the log ends every session. Serving several logs would avoid both.
-- **What about session files from before they had a checksum?** Refusing them would throw away what many contacts have fetched. So they're still read, with a warning, and get a checksum at their next save. A reading that was damaged in one before that isn't noticed.
 
 ## Rules that must always hold
 1. Every true reading lies within the bounds that I was given for its stretch.
@@ -22,14 +14,20 @@
 7. Nobody can use the buoy's link to flood an address at which they've never had a token.
 
 ## Other rules
+- The buoy's logger appends readings to a CSV file at a fixed interval, and the server only reads that file.
 - A row that can't be parsed, is off the interval, isn't after the last row or is over the quota is left out, and the server logs its line number. Callers see a gap, which is never filled in later.
 - A row that passes over more than 48 slots isn't served until the next usable row. If that one is later, both are kept. If it's earlier, the first is taken to be misdated, and is left out.
 - Any other row is served about a second after its newline is written, or later if slow requests are still using both copies of the record. The server syncs the log first, so that a power cut can't take back a row that a session has. If the sync fails, it logs that and serves the row anyway.
 - The server doesn't start if the log is missing or has a bad header. If that happens later, it goes on serving what it has read.
-- A rewritten log is read again as soon as its last line has changed or moved. Any other edit is seen at the next restart.
+- The log is taken to be only appended to. A rewritten one is read again as soon as its last line has changed or moved. Any other edit is seen at the next restart, so until then even new sessions get the earlier readings.
+- A full record takes no new rows, and trimming old ones from the log ends every session.
 - Changing a reading, the depths or the interval ends each session whose period reaches that far. It gets a refusal, and never a mix of two records.
+- There's no sign-in. Anyone who can reach the port may read the record, and nobody can change it. Someone with many addresses gets four turns at each.
+- A period that hasn't ended is refused, with the time of the newest reading, and the caller asks again up to that time. That refusal changes as the record grows.
+- The worst-described stretch is the one whose bounds are furthest apart. It's split in the middle.
 - Rule 4 is about answers. From a new address, or after a restart, a repeat first gets a new token, and then the same bytes as before.
 - A session can refine by 63 different depths or thresholds, counting those that it has finished. After that, `refine` accepts only those, or no focus at all.
 - `open` never overwrites a file. It saves nothing until it has the whole outline, so one that's cut off starts again. `open` and `refine` give up after six unanswered tries in a row, or six new tokens in a row, and exit with 1.
 - `refine` never saves over a file that has changed since it read it, as when two run at once. The one that was overtaken exits with 1, and can be run again.
 - `refine`, `show` and `export` refuse a damaged session file. They exit with 1, and leave it as it is.
+- A session file from before they had a checksum is still read, with a warning, and gets a checksum at its next save. A reading that was damaged in it before that isn't noticed.
