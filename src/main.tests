@@ -767,3 +767,75 @@ test "a caller gives up if every answer is a new token" {
     expect caller.stderr().contains("keeps asking for a new token")
   })
 }
+
+// ## Faults in the log
+
+// Writes out a log whose lines are given with slashes between them. A time such as 01:00 is on the
+// first of June 2026.
+fn june(lines: Str) -> Text {
+  lines.split_text(" / ")
+    .map(line => {
+      if line.find(':') == 2 { "2026-06-01T{line[..5]}:00Z{line[5..]}\n" } else { "{line}\n" }
+    })
+    .join("")
+}
+
+const serve_hourly = "serve --listen 127.0.0.1:8090 --log log.csv --interval 3600"
+
+fn with_hourly_server(log: Str, scenario: fn()) {
+  scenarios.run(main, settings: serve_hourly.words().list(), files: [("log.csv", log)], scenario)
+}
+
+fn append_and_wait(text: Str) {
+  append_unsynced(text)
+  wait(2s)
+}
+
+fn finish_session() -> Text {
+  expect run_command("refine {buoy}").exit_code == 0
+  run_command("export --session s").stdout
+}
+
+// What a new session on the whole record exports.
+fn exported() -> Text {
+  if read_file_bytes("s") is not none { scenarios.remove_file("s") }
+  expect run_command("open {buoy}").exit_code == 0
+  finish_session()
+}
+
+// The numbers of the log's lines that the server has said something about.
+fn logged_lines() -> List<Int> {
+  scenarios.Checkpoint {}.log_lines().filter_map(message => {
+    (before, after) = message.cut_text(" of the log")
+    if after is none { none } else { try before.words().last()?.to_int() }
+  })
+}
+
+test "a later header that reorders the depths governs the rows after it" {
+  (early, late) = (june("time,0,100 / 00:00,-20000,-1800"), june("time,100,0 / 01:00,-1801,-20001"))
+  is_read_at_once = each(true, false)
+  with_hourly_server(if is_read_at_once { early + late } else { early }, () => {
+    if not is_read_at_once { append_and_wait(late) }
+    expect exported() == june("time,0,100 / 00:00,-20000,-1800 / 01:00,-20001,-1801")
+    expect logged_lines() == []
+  })
+}
+
+test "a later header may add a depth, which is left out, or lack one, which is missing" {
+  log = "time,0,100 / 00:00,1,2 / time,0,50,100 / 01:00,3,4,5 / 02:00,6,7 / time,100 / 03:00,8"
+  with_hourly_server(june(log), () => {
+    expect exported() == june("time,0,100 / 00:00,1,2 / 01:00,3,5 / 02:00,, / 03:00,,8")
+    expect logged_lines() == [3, 5]
+  })
+}
+
+test "a row that's held back keeps the header that it was written under" {
+  with_hourly_server(june("time,0,100 / 00:00,1,2 / 2026-06-04T00:00:00Z,3,4 / time,100,0"), () => {
+    expect exported() == june("time,0,100 / 00:00,1,2")
+
+    append_and_wait("2026-06-04T01:00:00Z,6,5\n")
+    export = exported()
+    expect export.lines().size == 1 + 74
+    expect export.ends_with("2026-06-04T00:00:00Z,3,4\n2026-06-04T01:00:00Z,5,6\n")
+  })
+}
