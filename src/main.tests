@@ -387,9 +387,11 @@ fn hour(slot: Int, seconds: Int = 0) -> Text {
   "{time.Timestamp.of(Moment.from_seconds(1_767_225_600 + slot * 3_600 + seconds))}"
 }
 
-fn cells(row: Row) -> Text {
-  row.map(cell => if cell is some(value) { "{value}" } else { "" }).join(",")
+fn cell_text(cell: Reading?) -> Text {
+  if cell is some(value) { "{value}" } else { "" }
 }
+
+fn cells(row: Row) -> Text { row.map(cell_text).join(",") }
 
 fn Line.written(self, slot: Int) -> Text {
   match self {
@@ -837,5 +839,68 @@ test "a row that's held back keeps the header that it was written under" {
     export = exported()
     expect export.lines().size == 1 + 74
     expect export.ends_with("2026-06-04T00:00:00Z,3,4\n2026-06-04T01:00:00Z,5,6\n")
+  })
+}
+
+// A logger with four sensors, each named for its depth. Its header lists those that are wired up.
+type Sensor = Int where 0 <= it <= 3
+type Wiring = List<Sensor> where 1 <= it.size <= 6
+type Sample = [Reading?; 4]
+type Act = measure(Sample) | rewire(Wiring) | long_outage
+type Acts = List<Act> where it.size <= 12
+
+// `truth` has what each wired sensor measured in each slot.
+type Logger { wired: List<Sensor> = [], truth: List<[Reading?; 4]> = [] }
+
+// Returns what it adds to the log.
+fn Logger.act(edit self, act: Act) -> Text {
+  match act {
+    :measure(sample) => {
+      var line = hour(@truth.size), measured: [Reading?; 4] = [none; 4]
+      for sensor in @wired {
+        line.add(",{cell_text(sample[sensor])}")
+        measured[sensor] = sample[sensor]
+      }
+
+      @truth.push(measured)
+      "{line}\n"
+    }
+    :rewire(wiring) => {
+      @wired = Set.of(wiring).keys()
+      "time,{@wired.map(sensor => "{sensor}").join(",")}\n"
+    }
+    :long_outage => {
+      @truth.grow_by(49, [none; 4])
+      ""
+    }
+  }
+}
+
+fn Logger.true_export(self, sensors: [Sensor]) -> Text {
+  var export = "time,{sensors.map(sensor => "{sensor}").join(",")}\n"
+  for slot, measured in @truth {
+    export.add("{hour(slot)},{sensors.map(sensor => cell_text(measured[sensor])).join(",")}\n")
+  }
+
+  export
+}
+
+test "each depth has just what its own sensor measured, as the log grows and after a restart" (
+  first_wiring: Wiring,
+  sample: Sample,
+  acts: Acts,
+) {
+  var logger = Logger {}
+  header = logger.act(:rewire(first_wiring))
+  sensors = logger.wired
+
+  // The last two rows leave none held back.
+  row = Act.measure(sample)
+  with_hourly_server(header, () => {
+    for act in [row] + acts + [row, row] { append_and_wait(logger.act(act)) }
+    expect exported() == logger.true_export(sensors)
+
+    scenarios.start([])
+    expect exported() == logger.true_export(sensors)
   })
 }
