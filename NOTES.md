@@ -12,13 +12,15 @@
 5. If I keep refining, I end up with exactly the integers that were logged.
 6. Each reply is spent on the worst-described stretches among those that I asked about.
 7. Nobody can use the buoy's link to flood an address at which they've never had a token.
+8. A reading is served only at the depth that its row's header names.
+9. A log gives the same record, whether it's read as it grows or after a restart.
 
 ## Other rules
 - The buoy's logger appends readings to a CSV file at a fixed interval, and the server only reads that file.
 - A row that can't be parsed, is off the interval, isn't after the last row or is over the quota is left out, and the server logs its line number. Callers see a gap, which is never filled in later.
 - A row that passes over more than 48 slots isn't served until the next usable row. If that one is later, both are kept. If it's earlier, the first is taken to be misdated, and is left out.
 - Any other row is served about a second after its newline is written, or later if slow requests are still using both copies of the record. The server syncs the log first, so that a power cut can't take back a row that a session has. If the sync fails, it logs that and serves the row anyway.
-- The server doesn't start if the log is missing or has a bad header. If that happens later, it goes on serving what it has read.
+- The server doesn't start if the log is missing or has a bad first header. If that happens later, it goes on serving what it has read.
 - The log is taken to be only appended to. A rewritten one is read again as soon as its last line has changed or moved. Any other edit is seen at the next restart, so until then even new sessions get the earlier readings.
 - A full record takes no new rows, and trimming old ones from the log ends every session.
 - Changing a reading, the depths or the interval ends each session whose period reaches that far. It gets a refusal, and never a mix of two records.

@@ -26,6 +26,8 @@ The buoy's logger appends to a CSV file, which the server reads as it grows. The
     2026-06-01T00:00:00Z,-1894,-1770,-1747
     2026-06-01T01:00:00Z,-1914,,-1750
 
+A later line that would be a valid first header governs the rows after it, until the next one. They need its number of cells, and each cell belongs to the depth that it names. The record's depths, and their order, stay the first header's. A depth that the later header lacks has missing readings. One that only the later header has is left out, and the server logs the header's line number. A damaged later header is just a bad row, so the rows after it are read by the header before it, and may be left out or served at the wrong depths.
+
 The record may have 1,000 depths and 16,777,216 readings, counting missing ones. At that size the server takes about 350 MB. It keeps a second copy if rows arrive during requests, and another while it reads a rewritten log. A flood of the costliest requests, with a row each second, takes it to about 1.1 GB. A request's work grows with the caller's picture, from milliseconds to about 1.5 s for the costliest.
 
 ## What's proved

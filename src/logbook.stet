@@ -17,6 +17,18 @@ pub BadHeader is Shown {
   }
 }
 
+// How to read the rows that follow a header.
+type Layout {
+  depths: List<Depth>,     // the record's, which are the first header's
+  named: List<Depth>,      // this header's
+  positions: List<Size?>,  // where each of the record's is among this header's
+}
+
+fn Layout.new(depths: List<Depth>, named: List<Depth>) -> Layout {
+  Layout { depths, named, positions: depths.map(depth => named.find(depth)) }
+}
+
+// The readings are in the order of the record's depths, whichever header the row was under.
 data Row { time: Time, readings: List<Reading?> }
 
 // A row after a long gap, which waits for the next row to show whether its date is right.
@@ -30,7 +42,7 @@ pub fn Line.end(self) -> Size { @at + @bytes.size }
 // What has been read of the log.
 pub type Logbook {
   interval: Interval,
-  depths: List<Depth>? = none,
+  layout: Layout? = none,
   record: Frozen<Record>? = none,
   doubted: Doubted? = none,
   lines_read: Size = 0,
@@ -55,11 +67,11 @@ pub fn Logbook.add_line(edit self, line: [u8]) fails BadHeader {
   }
 
   cells = line.trim_end().split(',').list()
-  is_header = @depths is none
-  if is_header { @depths = parse_header(cells) else fail BadHeader {} }
+  header = parse_header(cells)
+  if header is none and @layout is none { fail BadHeader {} }
   @lines_read += 1
   @latest = Line { at: @latest.end(), bytes: concat([line, "\n"]) }
-  if is_header { return }
+  if header is some(named) { return @add_header(named) }
 
   @add_row(cells) catch e {
     reason = match e {
@@ -71,11 +83,20 @@ pub fn Logbook.add_line(edit self, line: [u8]) fails BadHeader {
   }
 }
 
+fn Logbook.add_header(edit self, named: List<Depth>) {
+  depths = @layout?.depths else named
+  if named.any(depth => not depths.has(depth)) {
+    Log.line("left out the depths in line {@lines_read} of the log that the first header lacks")
+  }
+
+  @layout = Layout(depths, named)
+}
+
 fn Logbook.add_row(edit self, cells: [[u8]]) {
-  depths = @depths else panic("the header comes first")
-  row = parse_row(cells, depths.size)
+  layout = @layout else panic("the header comes first")
+  row = parse_row(cells, layout)
   edit grown = @record else {
-    @record = Frozen.of(Record(depths, @interval, row.time, row.readings))
+    @record = Frozen.of(Record(layout.depths, @interval, row.time, row.readings))
     return
   }
 
@@ -114,12 +135,12 @@ fn parse_header(cells: [[u8]]) -> List<Depth>? {
   depths
 }
 
-fn parse_row(cells: [[u8]], depth_count: Size) -> Row fails LineError {
-  if cells.size != depth_count + 1 { fail :wrong_cell_count }
+fn parse_row(cells: [[u8]], layout: Layout) -> Row fails LineError {
+  if cells.size != layout.named.size + 1 { fail :wrong_cell_count }
   moment = time.parse(cells[0]) else fail :bad_time
   Row {
     time: record.time_at(moment) else fail :bad_time,
-    readings: cells[1..].map(cell => parse_reading(cell)),
+    readings: layout.positions.map(position => parse_reading(cells[1 + try position])),
   }
 }
 

@@ -3,7 +3,8 @@ import ./model
 fn header_of(line: Str) -> List<Depth>? { parse_header(line.bytes.split(',').list()) }
 
 fn row_of(line: Str, depth_count: Size) -> Row {
-  parse_row(line.bytes.split(',').list(), depth_count)
+  depths = List.filled_by(depth_count, depth => Depth(depth))
+  parse_row(line.bytes.split(',').list(), Layout(depths, depths))
 }
 
 test "a header is `time` and then different depths" {
