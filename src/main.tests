@@ -904,3 +904,12 @@ test "each depth has just what its own sensor measured, as the log grows and aft
     expect exported() == logger.true_export(sensors)
   })
 }
+
+test "a cell that isn't a reading is missing, and the rest of its row is served" {
+  log = "time,0,100 / 00:00,NAN,-1750 / 01:00,7,2147483648 / 02:00,1.5,-1752 / 03:00,9 / 04:00,1,2"
+  with_hourly_server(june(log), () => {
+    expect exported()
+      == june("time,0,100 / 00:00,,-1750 / 01:00,7, / 02:00,,-1752 / 03:00,, / 04:00,1,2")
+    expect logged_lines() == [2, 3, 4, 5]
+  })
+}
