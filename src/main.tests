@@ -845,9 +845,21 @@ test "a row that's held back keeps the header that it was written under" {
 // A logger with four sensors, each named for its depth. Its header lists those that are wired up.
 type Sensor = Int where 0 <= it <= 3
 type Wiring = List<Sensor> where 1 <= it.size <= 6
-type Sample = [Reading?; 4]
+type Sample = [Output; 4]
 type Act = measure(Sample) | rewire(Wiring) | long_outage
 type Acts = List<Act> where it.size <= 12
+
+type Output = value(Reading) | silent | dead(Junk)
+
+table Junk     | text: Str {
+  not_a_number | "NAN"
+  fraction     | "1.5"
+  too_high     | "2147483648"
+  too_low      | "-2147483649"
+  too_long     | "99999999999999999999"
+  just_a_sign  | "-"
+  with_a_unit  | "7°C"
+}
 
 // `truth` has what each wired sensor measured in each slot.
 type Logger { wired: List<Sensor> = [], truth: List<[Reading?; 4]> = [] }
@@ -858,8 +870,13 @@ fn Logger.act(edit self, act: Act) -> Text {
     :measure(sample) => {
       var line = hour(@truth.size), measured: [Reading?; 4] = [none; 4]
       for sensor in @wired {
-        line.add(",{cell_text(sample[sensor])}")
-        measured[sensor] = sample[sensor]
+        line.add(match sample[sensor] {
+          :value(reading) => ",{reading}"
+          :silent => ","
+          :dead(junk) => ",{junk.text}"
+        })
+
+        if sample[sensor] is :value(reading) { measured[sensor] = reading }
       }
 
       @truth.push(measured)
