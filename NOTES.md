@@ -17,7 +17,8 @@
 
 ## Other rules
 - The buoy's logger appends readings to a CSV file at a fixed interval, and the server only reads that file.
-- A row that can't be parsed, is off the interval, isn't after the last row or is over the quota is left out, and the server logs its line number. Callers see a gap, which is never filled in later.
+- A row that has a bad time or the wrong number of cells, is off the interval, isn't after the last row or is over the quota is left out, and the server logs its line number. Callers see a gap, which is never filled in later.
+- A bad cell is logged even at a depth that's left out. A row whose readings are all bad still takes its slot.
 - A row that passes over more than 48 slots isn't served until the next usable row. If that one is later, both are kept. If it's earlier, the first is taken to be misdated, and is left out.
 - Any other row is served about a second after its newline is written, or later if slow requests are still using both copies of the record. The server syncs the log first, so that a power cut can't take back a row that a session has. If the sync fails, it logs that and serves the row anyway.
 - The server doesn't start if the log is missing or has a bad first header. If that happens later, it goes on serving what it has read.

@@ -20,7 +20,7 @@ On shore, where the file `june` holds the session:
 Without `--replies`, `refine` goes on until there's nothing more to learn about what you asked for. It saves after every reply. `show` prints each stretch with its bounds, and `export` prints the readings once they're all known. PROTOCOL.md has what you need to write a caller of your own.
 
 ## The log
-The buoy's logger appends to a CSV file, which the server reads as it grows. The header is `time` and the depths. Each row has an RFC 3339 time, a whole number of intervals after the first row's, and then a reading or an empty cell for each depth. Depths and readings are 32-bit integers, in whatever units the logger uses.
+The buoy's logger appends to a CSV file, which the server reads as it grows. The header is `time` and the depths. Each row has an RFC 3339 time, a whole number of intervals after the first row's, and then a reading or an empty cell for each depth. Depths and readings are 32-bit integers, in whatever units the logger uses. A reading's cell that holds anything else, such as `NAN`, counts as missing, and the server logs its line number. A row with a bad time or the wrong number of cells is left out whole.
 
     time,0,100,500
     2026-06-01T00:00:00Z,-1894,-1770,-1747

@@ -7,7 +7,7 @@ import ./record { Depth, Interval, Record, Time }
 // A row that passes over more slots than this may be misdated, and would hide all of their rows.
 const max_trusted_gap = 48
 
-type LineError = bad_time | bad_reading | wrong_cell_count
+type LineError = bad_time | wrong_cell_count
 
 pub type BadHeader {}
 
@@ -29,7 +29,7 @@ fn Layout.new(depths: List<Depth>, named: List<Depth>) -> Layout {
 }
 
 // The readings are in the order of the record's depths, whichever header the row was under.
-data Row { time: Time, readings: List<Reading?> }
+data Row { time: Time, readings: List<Reading?>, has_bad_cell: Bool = false }
 
 // A row after a long gap, which waits for the next row to show whether its date is right.
 data Doubted { row: Row, line_number: Size }
@@ -95,6 +95,10 @@ fn Logbook.add_header(edit self, named: List<Depth>) {
 fn Logbook.add_row(edit self, cells: [[u8]]) {
   layout = @layout else panic("the header comes first")
   row = parse_row(cells, layout)
+  if row.has_bad_cell {
+    Log.line("a bad cell in line {@lines_read} of the log counts as missing")
+  }
+
   edit grown = @record else {
     @record = Frozen.of(Record(layout.depths, @interval, row.time, row.readings))
     return
@@ -138,15 +142,13 @@ fn parse_header(cells: [[u8]]) -> List<Depth>? {
 fn parse_row(cells: [[u8]], layout: Layout) -> Row fails LineError {
   if cells.size != layout.named.size + 1 { fail :wrong_cell_count }
   moment = time.parse(cells[0]) else fail :bad_time
+  written = cells[1..].map(parse_reading)
   Row {
     time: record.time_at(moment) else fail :bad_time,
-    readings: layout.positions.map(position => parse_reading(cells[1 + try position])),
+    readings: layout.positions.map(position => written[try position]),
+    has_bad_cell: written.count(reading => reading is none) > cells.count(cell => cell.is_empty()),
   }
 }
 
-// An empty cell is a missing reading.
-fn parse_reading(cell: [u8]) -> Reading? fails LineError {
-  if cell.is_empty() { return none }
-  number = cell.to_int() else fail :bad_reading
-  Reading.of(number) else fail :bad_reading
-}
+// A cell that's empty, or that isn't a 32-bit integer, is a missing reading.
+fn parse_reading(cell: [u8]) -> Reading? { Reading.of(try cell.to_int()) }

@@ -21,7 +21,8 @@ test "a row has a time, and a reading or an empty cell for each depth" {
     each("noon,1", "1969-12-31T00:00:00Z,1", "1970-01-01T00:00:00.5Z,1"),
     1,
   ) fails :bad_time
-  expect row_of("1970-01-01T00:01:00Z,{each("1.5", "2147483648")}", 1) fails :bad_reading
+  expect row_of("1970-01-01T00:01:00Z,{each("1.5", "2147483648")}", 1)
+    == Row { time: 60, readings: [none], has_bad_cell: true }
 }
 
 // What comes between one good row and the next, in a log that has a slot each second.

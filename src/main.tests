@@ -461,7 +461,7 @@ test "whatever the logger wrote, show's bounds are true, and export has the peri
 }
 
 test "a row that was passed over or left out comes back as a gap" {
-  with_server("{four_rows}1970-01-01T00:05:00Z,x,1\n1970-01-01T00:06:00Z,1,2\n", () => {
+  with_server("{four_rows}1970-01-01T00:05:00Z,x,1,1\n1970-01-01T00:06:00Z,1,2\n", () => {
     for command in ["open {buoy} --from 1970-01-01T00:03:30Z", "refine {buoy}"] {
       expect run_command(command).exit_code == 0
     }
