@@ -788,6 +788,11 @@ fn with_hourly_server(log: Str, scenario: fn()) {
   scenarios.run(main, settings: serve_hourly.words().list(), files: [("log.csv", log)], scenario)
 }
 
+fn with_server_from(start: Str, log: Str, scenario: fn()) {
+  settings = "{serve_hourly} --start {start}"
+  scenarios.run(main, settings: settings.words().list(), files: [("log.csv", log)], scenario)
+}
+
 fn append_and_wait(text: Str) {
   append_unsynced(text)
   wait(2s)
@@ -928,5 +933,30 @@ test "a cell that isn't a reading is missing, and the rest of its row is served"
     expect exported()
       == june("time,0,100 / 00:00,,-1750 / 01:00,7, / 02:00,,-1752 / 03:00,, / 04:00,1,2")
     expect logged_lines() == [2, 3, 4, 5]
+  })
+}
+
+const midnight = "2026-06-01T00:00:00Z"
+
+test "without --start, the first row is trusted" {
+  misdated = june("time,0 / 2000-01-01T00:00:07Z,9 / 2000-01-01T01:00:07Z,9")
+  with_hourly_server(misdated + june("01:00,1 / 02:00,2"), () => { expect exported() == misdated })
+}
+
+test "with --start, first rows that are dated long ago hide nothing" {
+  log = june("time,0 / 2000-01-01T00:00:07Z,9 / 2000-01-01T01:00:07Z,9 / 01:00,1 / 02:00,2")
+  with_server_from(midnight, log, () => {
+    expect exported() == june("time,0 / 00:00, / 01:00,1 / 02:00,2")
+    expect logged_lines() == [2, 3]
+  })
+}
+
+test "with --start, a first row that's dated next year is held back, and then left out" {
+  with_server_from(midnight, june("time,0 / 2027-06-01T00:00:00Z,9"), () => {
+    expect_failure("open {buoy}", "the buoy hasn't logged anything yet")
+
+    append_and_wait(june("01:00,1 / 02:00,2"))
+    expect exported() == june("time,0 / 00:00, / 01:00,1 / 02:00,2")
+    expect logged_lines() == [2]
   })
 }
