@@ -960,3 +960,45 @@ test "with --start, a first row that's dated next year is held back, and then le
     expect logged_lines() == [2]
   })
 }
+
+// A row that a logger writes before its clock is right.
+type Misdated = early(Hours) | off_interval(Hours) | far_ahead | over_the_quota
+type Hours = Int where 1 <= it <= 100_000
+type FalseStarts = List<Misdated> where it.size <= 5
+type Delay = Int where 0 <= it <= 100
+
+test "with --start, no misdated first rows hide a good one, however the log is read" (
+  false_starts: FalseStarts,
+  delay: Delay,
+  sample: Sample,
+  acts: Acts,
+) {
+  var logger = Logger { truth: List.filled(delay, [none; 4]) }
+  header = logger.act(:rewire([0, 1]))
+  row = Act.measure(sample)
+  with_server_from(hour(0), header, () => {
+    for at, misdated in false_starts {
+      date = match misdated {
+        :early(hours) => hour(-hours)
+        :off_interval(hours) => hour(hours, 7)
+        :far_ahead => hour(10_000 - at)  // Two in rising order would be trusted.
+        :over_the_quota => hour(record.max_readings / 2)
+      }
+
+      append_and_wait("{date},9,9\n")
+      expect ask("ann", :open(0, record.last_time, 0)).kind is :no_record
+    }
+
+    var good_lines = ""
+    for act in acts + [row, row] { good_lines.add(logger.act(act)) }
+    append_and_wait(good_lines)
+    expect exported() == logger.true_export([0, 1])
+
+    scenarios.start([])
+    expect exported() == logger.true_export([0, 1])
+
+    write_file("log.csv", "{header}rewritten\n{good_lines}")
+    wait(2s)
+    expect exported() == logger.true_export([0, 1])
+  })
+}
