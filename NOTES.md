@@ -1,7 +1,6 @@
 # Notes
 
 ## Open questions about the spec
-- **What if the logger's clock is wrong?** One row that's dated far ahead is left out, by the rule below. But the first row is trusted, and so are two rows in a row, and a row that's at most 48 slots ahead. Each hides the rows before its date until it's removed from the log, and a first row that's off the logger's usual times hides them all. Checking rows against the server's clock would catch more, but a restart could then give a different record.
 - **Should a token expire?** It lasts until the server restarts, which saves a round trip. So someone who once had an address and port can still aim replies at it, up to 1,452 bytes for a request of about 20. Changing tokens hourly would end that, and would now and then cost a caller one round trip.
 
 ## Rules that must always hold
@@ -17,14 +16,14 @@
 
 ## Other rules
 - The buoy's logger appends readings to a CSV file at a fixed interval, and the server only reads that file.
-- A row that has a bad time or the wrong number of cells, is off the interval, isn't after the last row or is over the quota is left out, and the server logs its line number. Callers see a gap, which is never filled in later.
+- A row that has a bad time or the wrong number of cells, is before `--start` or off the interval, isn't after the last row or is over the quota is left out, and the server logs its line number. Callers see a gap, which is never filled in later.
 - A bad cell is logged even at a depth that's left out. A row whose readings are all bad still takes its slot.
-- A row that passes over more than 48 slots isn't served until the next usable row. If that one is later, both are kept. If it's earlier, the first is taken to be misdated, and is left out.
+- A row that passes over more than 48 slots isn't served until the next usable row. If that one is later, the first is kept, and the second is judged by its gap from the first. If it's earlier, the first is taken to be misdated, and is left out. The server's clock has no say in a row's date.
 - Any other row is served about a second after its newline is written, or later if slow requests are still using both copies of the record. The server syncs the log first, so that a power cut can't take back a row that a session has. If the sync fails, it logs that and serves the row anyway.
 - The server doesn't start if the log is missing or has a bad first header. If that happens later, it goes on serving what it has read.
 - The log is taken to be only appended to. A rewritten one is read again as soon as its last line has changed or moved. Any other edit is seen at the next restart, so until then even new sessions get the earlier readings.
 - A full record takes no new rows, and trimming old ones from the log ends every session.
-- Changing a reading, the depths or the interval ends each session whose period reaches that far. It gets a refusal, and never a mix of two records.
+- Changing a reading ends each session whose period reaches that far. Changing the depths, the interval or the time of the first slot ends them all. Such a session gets a refusal, and never a mix of two records. A `--start` at the first row's time changes nothing.
 - There's no sign-in. Anyone who can reach the port may read the record, and nobody can change it. Someone with many addresses gets four turns at each.
 - A period that hasn't ended is refused, with the time of the newest reading, and the caller asks again up to that time. That refusal changes as the record grows.
 - The worst-described stretch is the one whose bounds are furthest apart. It's split in the middle.

@@ -20,13 +20,17 @@ On shore, where the file `june` holds the session:
 Without `--replies`, `refine` goes on until there's nothing more to learn about what you asked for. It saves after every reply. `show` prints each stretch with its bounds, and `export` prints the readings once they're all known. PROTOCOL.md has what you need to write a caller of your own.
 
 ## The log
-The buoy's logger appends to a CSV file, which the server reads as it grows. The header is `time` and the depths. Each row has an RFC 3339 time, a whole number of intervals after the first row's, and then a reading or an empty cell for each depth. Depths and readings are 32-bit integers, in whatever units the logger uses. A reading's cell that holds anything else, such as `NAN`, counts as missing, and the server logs its line number. A row with a bad time or the wrong number of cells is left out whole.
+The buoy's logger appends to a CSV file, which the server reads as it grows. The header is `time` and the depths. Each row has an RFC 3339 time, a whole number of intervals after the record's first slot, and then a reading or an empty cell for each depth. Depths and readings are 32-bit integers, in whatever units the logger uses. A reading's cell that holds anything else, such as `NAN`, counts as missing, and the server logs its line number. A row with a bad time or the wrong number of cells is left out whole.
 
     time,0,100,500
     2026-06-01T00:00:00Z,-1894,-1770,-1747
     2026-06-01T01:00:00Z,-1914,,-1750
 
 A later line that would be a valid first header governs the rows after it, until the next one. They need its number of cells, and each cell belongs to the depth that it names. The record's depths, and their order, stay the first header's. A depth that the later header lacks has missing readings. One that only the later header has is left out, and the server logs the header's line number. A damaged later header is just a bad row, so the rows after it are read by the header before it, and may be left out or served at the wrong depths.
+
+The first row's date is trusted, unless `serve` is given `--start TIME`, the time of the record's first slot. Rows that are before that, or not a whole number of intervals after it, are then left out and logged. Slots before the first kept row have missing readings. A TIME that no row could have exits with 2.
+
+A row that passes over more than 48 slots is held back until the next row agrees with it. With `--start` that goes for the first row too, and until a row is served, callers hear that nothing has been logged. Two misdated rows running, or one that's at most 48 slots ahead, are still trusted, and hide the rows that follow until their date has passed.
 
 The record may have 1,000 depths and 16,777,216 readings, counting missing ones. At that size the server takes about 350 MB. It keeps a second copy if rows arrive during requests, and another while it reads a rewritten log. A flood of the costliest requests, with a row each second, takes it to about 1.1 GB. A request's work grows with the caller's picture, from milliseconds to about 1.5 s for the costliest.
 

@@ -1,8 +1,7 @@
 // Keeps the record up to date with the log's file.
 import io
 import tasks
-import ./logbook { Logbook }
-import ./record { Interval }
+import ./logbook { Logbook, Schedule }
 import ./turns { Turns }
 
 const poll_interval = 1s
@@ -10,8 +9,8 @@ const poll_interval = 1s
 // A request takes a snapshot of the record, so it never sees rows arrive partway through.
 pub shared port Live = Logbook { snapshot, last_line, add_line, replace }
 
-pub fn load(path: Path, interval: Interval) -> Logbook {
-  var book = Logbook(interval)
+pub fn load(path: Path, schedule: Schedule) -> Logbook {
+  var book = Logbook(schedule)
   file = io.open(path)
   each_whole_line(file, 0, sync_new_bytes(file, 0), line => {
     book.add_line(line)
@@ -22,10 +21,10 @@ pub fn load(path: Path, interval: Interval) -> Logbook {
 }
 
 // Runs until it's canceled. While the log can't be read, callers are served what was read before.
-pub fn run(path: Path, interval: Interval) {
+pub fn run(path: Path, schedule: Schedule) {
   var is_failing = false
   while tasks.sleep(poll_interval) is :woke {
-    catch_up(path, interval) catch e {
+    catch_up(path, schedule) catch e {
       if not is_failing { Log.line("can't read the log: {e}") }
       is_failing = true
       continue
@@ -35,7 +34,7 @@ pub fn run(path: Path, interval: Interval) {
   }
 }
 
-fn catch_up(path: Path, interval: Interval) {
+fn catch_up(path: Path, schedule: Schedule) {
   file = io.open(path)
   last = Live.last_line()
   new_bytes = sync_new_bytes(file, last.end())  // This waits, so it comes before the comparison.
@@ -46,7 +45,7 @@ fn catch_up(path: Path, interval: Interval) {
       true
     })
   } else {
-    Live.replace(load(path, interval))
+    Live.replace(load(path, schedule))
     Log.line("the log was rewritten, and has been read again")
   }
 }

@@ -3,7 +3,9 @@ import system
 import ./record { Record }
 import ./turns { Holders, Turn, Turns }
 
-with Live = Logbook(1), Turns = Holders()
+const each_second = Schedule { interval: 1 }
+
+with Live = Logbook(each_second), Turns = Holders()
 with Fs, Disk, FileInfo, FileControl = system.FakeDisk.new()
 
 // What a request holds while it's worked on.
@@ -28,7 +30,7 @@ fn copies_in_memory(requests: [Busy]) -> Size {
 fn grow_to(row_count: Size) {
   rows = List.filled_by(row_count, slot => "{record.time_text(slot)},1\n")
   io.save("log.csv", "time,0\n{rows.join("")}")
-  catch_up("log.csv", 1)
+  catch_up("log.csv", each_second)
 }
 
 test "slow requests don't each keep a copy of the record" {

@@ -39,9 +39,12 @@ pub data Line { at: Size = 0, bytes: List<u8> = [] }
 
 pub fn Line.end(self) -> Size { @at + @bytes.size }
 
+// When the record's slots are. With no `start`, the first is at the first row's time.
+pub data Schedule { interval: Interval, start: Time? = none }
+
 // What has been read of the log.
 pub type Logbook {
-  interval: Interval,
+  schedule: Schedule,
   layout: Layout? = none,
   record: Frozen<Record>? = none,
   doubted: Doubted? = none,
@@ -49,9 +52,9 @@ pub type Logbook {
   latest: Line = Line {},
 }
 
-pub fn Logbook.new(interval: Interval) -> Logbook { Logbook { interval } }
+pub fn Logbook.new(schedule: Schedule) -> Logbook { Logbook { schedule } }
 
-// This is none until there's a row.
+// This is none until a row has been kept.
 pub fn Logbook.snapshot(self) -> Frozen<Record>? { @record }
 
 pub fn Logbook.last_line(self) -> Line { @latest }
@@ -99,28 +102,48 @@ fn Logbook.add_row(edit self, cells: [[u8]]) {
     Log.line("a bad cell in line {@lines_read} of the log counts as missing")
   }
 
-  edit grown = @record else {
-    @record = Frozen.of(Record(layout.depths, @interval, row.time, row.readings))
-    return
-  }
-
-  slot = grown.value.new_slot(row.time)
+  start = @record?.value.start else @schedule.start else row.time
+  slot = record.new_slot(row.time, start, @schedule.interval, layout.depths.size, @size())
   if @doubted is some(doubted) {
     if row.time == doubted.row.time { fail record.RowError.out_of_order }
     if row.time < doubted.row.time {
       log_left_out(doubted.line_number, "dated_ahead")
     } else {
-      grown.edit_value(record => record.add(doubted.row.time, doubted.row.readings))
+      @keep(doubted.row)
     }
 
     @doubted = none
   }
 
-  if slot - grown.value.size() > max_trusted_gap {
+  if slot - @size() > max_trusted_gap {
     @doubted = Doubted { row, line_number: @lines_read }
   } else {
-    grown.edit_value(record => record.add(row.time, row.readings))
+    @keep(row)
   }
+}
+
+// The number of slots that are served.
+fn Logbook.size(self) -> Size { @record?.value.size() else 0 }
+
+fn Logbook.keep(edit self, row: Row) {
+  if edit @record is some(grown) {
+    return grown.edit_value(record => record.add(row.time, row.readings))
+  }
+
+  depths = @layout?.depths else panic("the header comes first")
+  @record = Frozen.of(first_record(@schedule, depths, row))
+}
+
+// Any slots before the first row are empty.
+fn first_record(schedule: Schedule, depths: List<Depth>, row: Row) -> Record {
+  start = schedule.start else row.time
+  if row.time == start {
+    return Record(depths, schedule.interval, start, row.readings)
+  }
+
+  var first = Record(depths, schedule.interval, start, List<Reading?>.filled(depths.size, none))
+  first.add(row.time, row.readings)
+  first
 }
 
 fn log_left_out(line_number: Size, reason: Str) {

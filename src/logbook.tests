@@ -37,7 +37,7 @@ fn Logbook.write(edit self, at: Time, reading: Int) {
 test "whatever outages and lone misdated rows a log has, the record has just its good rows" (
   history: History,
 ) {
-  var book = Logbook(1), expected: List<Reading?> = [0]
+  var book = Logbook(Schedule { interval: 1 }), expected: List<Reading?> = [0]
   book.add_line("time,0")
   book.write(0, 0)
   for between in history + [:nothing] {

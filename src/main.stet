@@ -6,6 +6,7 @@ import settings
 import ./band { Reading }
 import ./client
 import ./link { Allowance }
+import ./logbook { Schedule }
 import ./record { Depth, Interval, Time }
 import ./report
 import ./server
@@ -15,6 +16,7 @@ data Serve {
   listen: net.Address,  // where to listen
   log: cli.File,        // the CSV file that the logger appends to
   interval: Interval,   // the seconds between the log's rows
+  start: Moment?,       // the time of the record's first slot (the first row's by default)
 }
 
 type Timeout = Duration where it > 0s
@@ -60,7 +62,10 @@ fn time_of(moment: Moment) -> Time {
 // The exit code is 2 for a bad option, and 1 for any other failure.
 fn main() {
   match cli.read<Command>("buoy") {
-    :serve(options) => server.run(options.listen, options.log.path(), options.interval)
+    :serve(options) => {
+      start = options.start.map(moment => time_of(moment))
+      server.run(options.listen, options.log.path(), Schedule { interval: options.interval, start })
+    }
     :open(options) => {
       from = time_of(options.from else Moment.epoch())
       through = options.through.map(moment => time_of(moment))

@@ -961,6 +961,41 @@ test "with --start, a first row that's dated next year is held back, and then le
   })
 }
 
+test "with --start, a first row is served at once unless it passes over more than 48 slots" {
+  delay = each(0, 1, 48, 49)
+  with_server_from(hour(0), "time,0\n{hour(delay)},1\n", () => {
+    expect ask("ann", :open(0, record.last_time, 0)).kind
+      == if delay <= 48 { :unfinished_period } else { :no_record }
+  })
+}
+
+test "a --start that no row could have is a bad option" {
+  scenarios.run(main, autostart: false, files: [("log.csv", four_rows)], () => {
+    start = each(
+      "noon",
+      "2026-06-01",
+      "2026-06-01T00:00:00",
+      "2026-06-01T00:00:00.5Z",
+      "1969-12-31T23:59:59Z",
+      "9999-12-31T23:59:59-01:00",
+    )
+    expect run_command("{serve} --start {start}").exit_code == 2
+  })
+}
+
+const example_log: Str = embed "../example/log.csv"
+
+test "a session goes on after a restart with --start at the first row's time" {
+  with_hourly_server(example_log, () => {
+    for command in ["open {buoy}", "refine {buoy} --allowance 64 --replies 2"] {
+      expect run_command(command).stdout.contains("not exact")
+    }
+
+    scenarios.start("{serve_hourly} --start {midnight}".words().map(word => "{word}"))
+    expect finish_session() == example_log
+  })
+}
+
 // A row that a logger writes before its clock is right.
 type Misdated = early(Hours) | off_interval(Hours) | far_ahead | over_the_quota
 type Hours = Int where 1 <= it <= 100_000

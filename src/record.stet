@@ -87,12 +87,13 @@ pub spec fn Record.extends(self, earlier: Record) -> Bool {
     }
 }
 
-// The slot that a row with this time would be added to.
-pub fn Record.new_slot(self, at: Time) -> Int fails RowError {
-  if (at - @start) % @interval != 0 { fail :off_interval }
-  slot = (at - @start) / @interval
-  if slot < @size() { fail :out_of_order }
-  if (slot + 1) * @depths.size > max_readings { fail :record_full }
+// The slot that a row with this time would be added to, after the `size` that are filled so far.
+pub fn new_slot(at: Time, start: Time, interval: Interval, depth_count: Size, size: Size) -> Int
+    fails RowError {
+  if (at - start) % interval != 0 { fail :off_interval }
+  slot = (at - start) / interval
+  if slot < size { fail :out_of_order }
+  if (slot + 1) * depth_count > max_readings { fail :record_full }
   slot
 }
 
@@ -121,7 +122,7 @@ pub fn Record.add(edit self, at: Time, row: [Reading?]) fails RowError {
   claim @extends(old self)
   claim if fails { identical(self, old self) }
 
-  slot = @new_slot(at)
+  slot = new_slot(at, @start, @interval, @depths.size, @size())
   for next in @size()..slot {
     invariant @size() == next and @extends(old self)
     invariant every depth in 0..@depths.size {

@@ -8,7 +8,7 @@ import siphash
 import tasks
 import ./answer { answer }
 import ./follow { Live }
-import ./record { Interval }
+import ./logbook { Schedule }
 import ./turns { Turns }
 import ./wire
 
@@ -19,15 +19,15 @@ type Secret = [u8; 16]
 data Datagram { sender: net.Peer, bytes: List<u8> }
 
 // Serves the log until SIGTERM.
-pub fn run(address: net.Address, log: Path, interval: Interval) {
+pub fn run(address: net.Address, log: Path, schedule: Schedule) {
   claim never uses Udp.reply except [handle]
 
-  with Live = follow.load(log, interval), Turns = turns.Holders() {
+  with Live = follow.load(log, schedule), Turns = turns.Holders() {
     _serving = serving.begin()
     socket = net.listen_udp(address.host, address.port)
     Console.line("listening on {address}")
     was_told_to_stop = tasks.cancel_when(
-      () => tasks.cancel_when(() => serve(socket), () => follow.run(log, interval)),
+      () => tasks.cancel_when(() => serve(socket), () => follow.run(log, schedule)),
       () => { _ = Signal.wait_for_term() },
     )
     if not was_told_to_stop { fail error.other("the socket failed") }
