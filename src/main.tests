@@ -1037,3 +1037,27 @@ test "with --start, no misdated first rows hide a good one, however the log is r
     expect exported() == logger.true_export([0, 1])
   })
 }
+
+// ## A token's life
+
+test "a token works 59 minutes later, and at 121 minutes gets only another token" {
+  with_server(four_rows, () => {
+    request = Request {
+      token: token_of("ann"),
+      allowance: 100,
+      question: Question.open(0, 180, 0).encode(),
+    }
+
+    expect exchange("ann", request).kind is :outline
+    first = send("ann", request.encode())
+    wait(59m)
+    expect send("ann", request.encode()) == first
+
+    wait(62m)
+    expect send("ann", request.encode()).size == 9
+    reply = exchange("ann", request)
+    token = reply.body.be32(0) else panic("the token is cut short")
+    expect reply.kind is :token and token != request.token
+    expect send("ann", Request { ..request, token }.encode()) == first
+  })
+}
