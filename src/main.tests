@@ -1061,3 +1061,37 @@ test "a token works 59 minutes later, and at 121 minutes gets only another token
     expect send("ann", Request { ..request, token }.encode()) == first
   })
 }
+
+type Pause = Int where 0 <= it <= 70
+type Setting = left_alone | put_back | put_forward
+type Visit { minutes_later: Pause, clock: Setting }
+type Visits = List<Visit> where it.size <= 8
+
+test "every token lasts from one hour to two, however it's used and the clock is set" (
+  visits: Visits,
+) {
+  question = Question.open(0, 180, 0).encode()
+  with_server(four_rows, () => {
+    var given = List<(u32, Int)>(), now = 0
+    for visit in visits {
+      match visit.clock {
+        :left_alone => {}
+        :put_back => scenarios.move_clock(-3h)
+        :put_forward => scenarios.move_clock(3h)
+      }
+
+      wait(1m * visit.minutes_later, jumps: 2)
+      now += visit.minutes_later
+      given.push((token_of("ann"), now))
+      for (token, at) in given {
+        request = Request { token, allowance: 1_000, question }
+        if now - at < 60 { expect exchange("ann", request).kind is :outline }
+        if now - at >= 120 {
+          expect send("ann", request.encode()).size <= request.encode().size
+        }
+
+        expect exchange("forger", request).kind is :token
+      }
+    }
+  })
+}
