@@ -1,7 +1,7 @@
 # Notes
 
 ## Open questions about the spec
-- **Should a token expire?** It lasts until the server restarts, which saves a round trip. So someone who once had an address and port can still aim replies at it, up to 1,452 bytes for a request of about 20. Changing tokens hourly would end that, and would now and then cost a caller one round trip.
+- **Does the buoy's computer sleep?** A token's age is measured by the system's monotonic clock, which stands still while the machine is suspended. The buoy is taken to stay awake. If it doesn't, restart the server on waking, or a token outlasts its two hours by the length of the sleep.
 
 ## Rules that must always hold
 1. Every true reading lies within the bounds that I was given for its stretch.
@@ -10,7 +10,7 @@
 4. If I repeat a request, I get the same reply, however much later it is and whatever has been logged since.
 5. If I keep refining, I end up with exactly the integers that were logged.
 6. Each reply is spent on the worst-described stretches among those that I asked about.
-7. Nobody can use the buoy's link to flood an address at which they've never had a token.
+7. Nobody can use the buoy's link to flood someone else. The only exception is for two hours after they were given a token at that address and port. A token given longer ago never earns more bytes than were sent.
 8. A reading is served only at the depth that its row's header names.
 9. A log gives the same record, whether it's read as it grows or after a restart.
 
@@ -27,7 +27,8 @@
 - There's no sign-in. Anyone who can reach the port may read the record, and nobody can change it. Someone with many addresses gets four turns at each.
 - A period that hasn't ended is refused, with the time of the newest reading, and the caller asks again up to that time. That refusal changes as the record grows.
 - The worst-described stretch is the one whose bounds are furthest apart. It's split in the middle.
-- Rule 4 is about answers. From a new address, or after a restart, a repeat first gets a new token, and then the same bytes as before.
+- Rule 4 is about answers. From a new address, after a restart or with an expired token, a repeat first gets a new token, and then the same bytes as before.
+- A token's age is judged when the server takes up the request, so a slow reply is still sent if its token expires meanwhile.
 - A session can refine by 63 different depths or thresholds, counting those that it has finished. After that, `refine` accepts only those, or no focus at all.
 - `open` never overwrites a file. It saves nothing until it has the whole outline, so one that's cut off starts again. `open` and `refine` give up after six unanswered tries in a row, or six new tokens in a row, and exit with 1.
 - `refine` never saves over a file that has changed since it read it, as when two run at once. The one that was overtaken exits with 1, and can be run again.

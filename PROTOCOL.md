@@ -8,6 +8,8 @@ A *number* is an unsigned LEB128 varint, and a *signed* is the zigzag form of on
 
 The **token** shows that the caller really is at its address and port, so that nobody can aim large replies at someone else. Send 0 at first. If the token is wrong, as it is after a restart, the reply has kind 3 and its body is the right one. Send the same question again with that. This reply has 9 bytes, and is left out if the request or its allowance is smaller.
 
+A token is good for at least one hour after the server gave it, and for at most two, however often it's used. That's elapsed time, so setting the buoy's clock changes nothing. An expired token is a wrong one.
+
 The **allowance** is the most bytes that the reply's datagram may have, not counting IP and UDP headers. It has to be at least 48. A smaller one is refused, in silence if it's under 5.
 
 The **check** is zlib's CRC-32 of the request from its allowance on, followed by the reply's kind and body. Ignore a reply whose check is wrong: it's damaged, or it answers another request.

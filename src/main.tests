@@ -1095,3 +1095,17 @@ test "every token lasts from one hour to two, however it's used and the clock is
     }
   })
 }
+
+test "a caller whose token expires partway through a command gets another, and goes on" {
+  with_server(four_rows, () => {
+    expect run_command("open {buoy}").exit_code == 0
+    scenarios.udp_listen_at("link", 9000)
+    caller = scenarios.start_command("refine --buoy 127.0.0.1:9000 --session s --timeout 3h")
+    delayed = first_real_request()
+    wait(121m)
+    renewed = to_caller(send("relay", delayed))
+    expect not renewed.is_empty() and renewed != delayed
+    expect to_caller(send("relay", renewed)).is_empty() and caller.wait_for_exit(1s) == 0
+    expect run_command("export --session s").stdout == four_rows
+  })
+}

@@ -39,11 +39,12 @@ pub fn run(address: net.Address, log: Path, schedule: Schedule) {
 fn serve(socket: net.Socket) -> Bool {
   var secret: Secret = [0; 16]
   for i, byte in Random.bytes(secret.size) { secret[i] = byte }
+  started = Clock.monotonic()
 
   tasks.workers<Datagram>(
     limits: tasks.request_limits,
     () => next_datagram(socket),
-    datagram => handle(socket, secret, datagram),
+    datagram => handle(socket, secret, Clock.monotonic() - started, datagram),
   )
   tasks.is_canceled()
 }
@@ -57,36 +58,48 @@ fn next_datagram(socket: net.Socket) -> tasks.Next<Datagram> {
   }
 }
 
-fn token_for(secret: Secret, sender: addr.Endpoint) -> u32 {
-  u32.wrap(siphash.siphash(secret, "{sender}"))
+// The token that a sender is given during this hour of the server's run.
+fn token_for(secret: Secret, sender: addr.Endpoint, hour: Int) -> u32 {
+  u32.wrap(siphash.siphash(secret, "{sender} {hour}"))
 }
 
-fn handle(socket: net.Socket, secret: Secret, datagram: Datagram) {
+// Returns the token that was shown if it's still good, or else the one to give. A token lasts for
+// the rest of its own hour, and all of the next.
+fn right_token(secret: Secret, sender: addr.Endpoint, uptime: Duration, shown: u32?) -> u32 {
+  hour = uptime / 1h
+  previous = token_for(secret, sender, hour - 1)
+  if shown == previous { previous } else { token_for(secret, sender, hour) }
+}
+
+fn handle(socket: net.Socket, secret: Secret, uptime: Duration, datagram: Datagram) {
   // A request gets at most one datagram, which goes to its sender and is within its allowance.
   claim Udp.reply.calls.size <= 1
   claim before Udp.reply(_, to, bytes) {
     to == datagram.sender and datagram.bytes.be16(5) is some(allowance) and bytes.size <= allowance
   }
 
-  // Without the token for its own address and port, a sender gets no more bytes than it sent.
+  // A sender gets no more bytes than it sent, unless it has the token for its own address and port,
+  // from an hour that began less than two hours ago.
   claim before Udp.reply(_, _, bytes) {
-    bytes.size <= datagram.bytes.size or any token_for(key, sender) returned token {
-      key == secret and datagram.sender.endpoint() == sender and datagram.bytes.be32(1) == token
+    bytes.size <= datagram.bytes.size or any token_for(key, sender, hour) returned token {
+      key == secret
+        and datagram.sender.endpoint() == sender
+        and datagram.bytes.be32(1) == token
+        and 0s <= uptime - 1h * hour < 2h
     }
   }
 
-  reply = reply_for(secret, datagram) else return
+  reply = reply_for(secret, uptime, datagram) else return
   _ = Udp.reply(socket, datagram.sender, reply)  // If it's lost, the caller asks again.
 }
 
-fn reply_for(secret: Secret, datagram: Datagram) -> List<u8>? {
+fn reply_for(secret: Secret, uptime: Duration, datagram: Datagram) -> List<u8>? {
   sender = datagram.sender.endpoint() else panic("a UDP sender has an address")
-  token = token_for(secret, sender)
+  shown = wire.decode_request(datagram.bytes)?.token
+  token = right_token(secret, sender, uptime, shown)
 
   // This is quick. It takes no turn, or a forger could use up someone else's.
-  if wire.decode_request(datagram.bytes)?.token != token {
-    return answer(none, datagram.bytes, token)
-  }
+  if shown != token { return answer(none, datagram.bytes, token) }
 
   _turn = try Turns.take_turn(sender.address)
   record = Live.snapshot()
