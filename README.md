@@ -32,28 +32,29 @@ The first row's date is trusted, unless `serve` is given `--start TIME`, the tim
 
 A row that passes over more than 48 slots is held back until the next row agrees with it. With `--start` that goes for the first row too, and until a row is served, callers hear that nothing has been logged. Two misdated rows running, or one that's at most 48 slots ahead, are still trusted, and hide the rows that follow until their date has passed.
 
-The record may have 1,000 depths and 16,777,216 readings, counting missing ones. At that size the server takes about 350 MB. It keeps a second copy if rows arrive during requests, and another while it reads a rewritten log. A flood of the costliest requests, with a row each second, takes it to about 1.1 GB. A request's work grows with the caller's picture, from milliseconds to about 1.5 s for the costliest.
+The record may have 1,000 depths and 16,777,216 readings, counting missing ones. At that size the server takes 300 to 500 MB, depending on the number of depths. It keeps a second copy if rows arrive during requests, and another while it reads a rewritten log. A flood of the costliest requests, with a row each second, takes it to about 1.1 GB. A request's work grows with the caller's picture, from milliseconds to about 1.5 s for the costliest.
 
 ## What's proved
-The proofs begin with a row that has been parsed, and end with the picture in the caller's memory. src/truth.stet defines the right reply, and src/exchange.stet follows each kind of request from its bytes to what the caller reads.
+The proofs begin with a row's cells and its header's depths, and end with the picture in the caller's memory. src/truth.stet defines the right reply, and src/exchange.stet follows each kind of request from its bytes to what the caller reads.
 
-- **A row lands in the slot for its time, at the right depths.** The slots that it passed over are empty, and no later line changes an earlier reading. A pin has just the slots between its two times, and finds the same readings however the record has grown.
+- **Each depth gets the cell that the row's header names for it,** or no reading if it names none. A row is parsed whatever its other readings' cells hold. Choosing the header, and reading a cell as a number, are only tested.
+- **A row lands in the slot for its time, at the right depths.** The slots that it passed over are empty, including those before a first row, and no later line changes an earlier reading. A pin has just the slots between its two times, and finds the same readings however the record has grown.
 - **Bounds are true.** Each page of the outline reaches the caller with the lowest and highest reading at each of its depths. A whole outline makes a true picture, and each exchange with the server leaves it true, whatever has been logged meanwhile.
 - **Bounds never widen.** Whatever bytes arrive, a picture never comes to allow a reading that it had ruled out. Every picture has each slot exactly once at each depth, even one from a file.
 - **A reply splits the worst stretches that its focus wants,** widest bounds first, until the next split wouldn't fit. The caller gives each split to the stretch that the server meant. No crossing is hidden inside a stretch that a threshold has finished with.
 - **Full refinement gives the record's readings exactly.** With no focus, the server never refuses a true picture of its record. Each reply adds a stretch until all are exact, and the columns that `export` prints from are then the record's.
 - **A repeat gets the same bytes,** whatever has been added to the record and whichever token the sender now has. That covers outlines and splits, and not refusals. The compiler also checks that working out a reply uses no clock, randomness or shared state.
 - **No reply is over its allowance,** and a request gets at most one reply.
-- **A sender without its address's token** gets no more bytes than it sent.
+- **A sender gets no more bytes than it sent,** unless it has its address's token from this hour of the server's run or the one before. The check of a token accepts any that was given in the last hour. Measuring that time is only tested.
 - **Working out a reply, reading and applying an outline or splits, and adding a row to the record never panic,** given a row with a cell for each depth. Running out of memory or stack isn't covered.
 
 ## What's only tested
-- Reading the log's file, parsing its lines, holding back a row that may be misdated, handing each row to the record, and that a restart or a power cut leaves the same record. So is the server's loop, which takes each datagram and the latest record to the proved code.
+- Reading the log's file, parsing its lines, keeping track of the latest header, holding back a row that may be misdated, handing each row to the record, and that a restart or a power cut leaves the same record. So is the server's loop, which takes each datagram, the elapsed time and the latest record to the proved code.
 - The commands around the proved steps: reading their options, putting the outline's pages together, asking again, and saving after each reply.
 - What `show` and `export` print from a picture, including each slot's time. It's compared with generated logs.
 - That a session's file reads back, survives a crash during a save, and isn't set back by commands that overlap.
 - That the proofs' terms are PROTOCOL.md's. The claims and the code share the functions that say what a focus wants, how ties are broken and where a stretch is halved. So whole sessions are compared with a slow model, and with a second caller in test/run.py.
-- Lost and damaged datagrams, that the longest request fits in one, that tokens differ by address, port and run, that one address can't hold up the others, and that new rows leave at most two copies of the record.
+- Lost and damaged datagrams, that the longest request fits in one, that tokens differ by address, port, hour and run, that one address can't hold up the others, and that new rows leave at most two copies of the record.
 
 ## What's checked as it runs
 Each of these uses a 32-bit checksum, which catches accidents but not forgery.

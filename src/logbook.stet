@@ -23,6 +23,8 @@ type Layout {
   named: List<Depth>,      // this header's
   positions: List<Size?>,  // where each of the record's is among this header's
 }
+  claim @positions.size == @depths.size
+  claim every at, depth in @depths { @positions[at] == @named.find(depth) }
 
 fn Layout.new(depths: List<Depth>, named: List<Depth>) -> Layout {
   Layout { depths, named, positions: depths.map(depth => named.find(depth)) }
@@ -136,6 +138,18 @@ fn Logbook.keep(edit self, row: Row) {
 
 // Any slots before the first row are empty.
 fn first_record(schedule: Schedule, depths: List<Depth>, row: Row) -> Record {
+  require 1 <= depths.size <= record.max_depths, row.readings.size == depths.size
+
+  claim never panics
+  claim if succeeds {
+    result.start == (schedule.start else row.time)
+      and result.start + (result.size() - 1) * schedule.interval == row.time
+      and result.has_row(result.size() - 1, row.readings)
+      and every depth in 0..depths.size {
+        every gap in 0..result.size() - 1 { result.reading(depth, gap) is none }
+      }
+  }
+
   start = schedule.start else row.time
   if row.time == start {
     return Record(depths, schedule.interval, start, row.readings)
@@ -163,6 +177,23 @@ fn parse_header(cells: [[u8]]) -> List<Depth>? {
 }
 
 fn parse_row(cells: [[u8]], layout: Layout) -> Row fails LineError {
+  // Only its time or its number of cells can cost a row its readings.
+  claim succeeds
+    == (cells.size == layout.named.size + 1
+      and time.parse(cells[0]) is some(moment)
+      and record.time_at(moment) is not none)
+
+  // Each depth has what's in the cell that the header names for it, whatever the others hold.
+  claim if succeeds {
+    result.readings.size == layout.depths.size and every at, depth in layout.depths {
+      if layout.named.find(depth) is some(column) {
+        result.readings[at] == parse_reading(cells[1 + column])
+      } else {
+        result.readings[at] is none
+      }
+    }
+  }
+
   if cells.size != layout.named.size + 1 { fail :wrong_cell_count }
   moment = time.parse(cells[0]) else fail :bad_time
   written = cells[1..].map(parse_reading)

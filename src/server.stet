@@ -66,6 +66,18 @@ fn token_for(secret: Secret, sender: addr.Endpoint, hour: Int) -> u32 {
 // Returns the token that was shown if it's still good, or else the one to give. A token lasts for
 // the rest of its own hour, and all of the next.
 fn right_token(secret: Secret, sender: addr.Endpoint, uptime: Duration, shown: u32?) -> u32 {
+  // A token is good for at least an hour after it was given.
+  claim every given: Duration {
+    if 0s <= given <= uptime
+        and uptime - given <= 1h
+        and shown == token_for(secret, sender, given / 1h) {
+      shown == result
+    }
+  }
+
+  // A new token is always this hour's, so that it has that long to run.
+  claim shown == result or result == token_for(secret, sender, uptime / 1h)
+
   hour = uptime / 1h
   previous = token_for(secret, sender, hour - 1)
   if shown == previous { previous } else { token_for(secret, sender, hour) }
@@ -85,7 +97,8 @@ fn handle(socket: net.Socket, secret: Secret, uptime: Duration, datagram: Datagr
       key == secret
         and datagram.sender.endpoint() == sender
         and datagram.bytes.be32(1) == token
-        and 0s <= uptime - 1h * hour < 2h
+        and hour <= uptime / 1h
+        and uptime - 1h * hour < 2h
     }
   }
 
