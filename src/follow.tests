@@ -1,6 +1,6 @@
 import addr
 import system
-import ./record { Record }
+import ./record { Record, Time }
 import ./turns { Holders, Turn, Turns }
 
 const each_second = Schedule { interval: 1 }
@@ -71,5 +71,48 @@ test "however requests and rows overlap, there are at most two copies, and no ro
     }
 
     expect copies_in_memory(requests) <= 2
+  }
+}
+
+// Any line that a logger might write, with few enough values that they often clash.
+type Written = header(Cells) | row(Second, Cells) | torn(Second)
+type Cells = List<Cell> where it.size <= 3
+type Cell = Int where 0 <= it <= 4
+type Second = Int where 0 <= it <= 200
+type Writes = List<Written> where it.size <= 30
+type PieceSize = Int where 1 <= it <= 60
+type Spacing = Int where 1 <= it <= 2
+
+fn cells_text(cells: Cells) -> Text {
+  cells.map(cell => ",{["0", "1", "2", "", "NAN"][cell]}").join("")
+}
+
+fn Written.text(self) -> Text {
+  match self {
+    :header(cells) => "time{cells_text(cells)}\n"
+    :row(at, cells) => "{record.time_text(at)}{cells_text(cells)}\n"
+    :torn(at) => "{record.time_text(at)},1"
+  }
+}
+
+// A pin of the whole record, whose fingerprint covers its start, its depths and every reading.
+fn whole_pin(snapshot: Frozen<Record>?) -> record.Pin? {
+  known = (try snapshot).value
+  known.pin(0, known.start + (known.size() - 1) * known.interval).pin
+}
+
+test "any log gives the same record, whether it's read piece by piece or after a restart" (
+  writes: Writes,
+  piece_size: PieceSize,
+  interval: Spacing,
+  start: Second?,
+) {
+  schedule = Schedule { interval, start: start.map(at => Time(at)) }
+  Live.replace(Logbook(schedule))
+  log = "time,0,1\n{writes.map(written => written.text()).join("")}"
+  for end in 0..log.size + piece_size by piece_size {
+    io.save("log.csv", log.first_bytes(end))
+    catch_up("log.csv", schedule)
+    expect whole_pin(Live.snapshot()) == whole_pin(load("log.csv", schedule).snapshot())
   }
 }

@@ -847,6 +847,14 @@ test "a row that's held back keeps the header that it was written under" {
   })
 }
 
+test "a damaged later header is just a bad row" {
+  damaged = each("time,100,O", "time,100,100", "tim,100,0", "time,100,", "time")
+  with_hourly_server(june("time,0,100 / 00:00,1,2 / {damaged} / 01:00,3,4"), () => {
+    expect exported() == june("time,0,100 / 00:00,1,2 / 01:00,3,4")
+    expect logged_lines() == [3]
+  })
+}
+
 // A logger with four sensors, each named for its depth. Its header lists those that are wired up.
 type Sensor = Int where 0 <= it <= 3
 type Wiring = List<Sensor> where 1 <= it.size <= 6
