@@ -1,8 +1,8 @@
 #!/usr/bin/env python3
 """Runs the built server on real sockets, against a caller that's written from PROTOCOL.md alone.
 
-It covers a whole session on a year of readings, stray datagrams, and a flood on the largest record.
-The test runner sets PROGRAM and PORT.
+It covers a whole session on a year of readings, stray datagrams, a flood on the largest record,
+and a log of that size with faults in it. The test runner sets PROGRAM and PORT.
 """
 import contextlib
 import heapq
@@ -129,17 +129,21 @@ def read_halves(body, whole):
     return (depth, start, half, left, *left_bounds), (depth, start + half, length - half, right, *right_bounds)
 
 
+def time_of(slot):
+    return time.strftime("%Y-%m-%dT%H:%M:%SZ", time.gmtime(START + slot * INTERVAL))
+
+
 def write_log(depth_count, rows):
     with open("log.csv", "w") as log:
         log.write(",".join(["time"] + [str(100 * depth) for depth in range(depth_count)]) + "\n")
         for slot, cells in enumerate(rows):
-            log.write(time.strftime("%Y-%m-%dT%H:%M:%SZ,", time.gmtime(START + slot * INTERVAL)) + cells + "\n")
+            log.write(f"{time_of(slot)},{cells}\n")
 
 
 @contextlib.contextmanager
-def server():
+def server(*more_options):
     options = ["--listen", f"127.0.0.1:{PORT}", "--log", "log.csv", "--interval", str(INTERVAL)]
-    process = subprocess.Popen([PROGRAM, "serve", *options], stdout=subprocess.PIPE)
+    process = subprocess.Popen([PROGRAM, "serve", *options, *more_options], stdout=subprocess.PIPE)
     try:
         assert process.stdout.readline().startswith(b"listening on")
         yield
@@ -222,5 +226,29 @@ def check_the_largest_record(rng):
         assert Caller(slots, "127.0.0.2").refine(EVERYTHING, 100)
 
 
+def check_the_largest_record_with_faults():
+    depths, slots = [str(depth) for depth in range(1000)], (1 << 24) // 1000
+
+    def lines(*rows):
+        return "".join(",".join([first, *cells]) + "\n" for first, cells in rows)
+
+    # Each sensor reads its own depth. The first good row is held back, and the last is over the quota.
+    with open("log.csv", "w") as log:
+        log.write(lines(("time", depths), (time_of(-1), depths), (time_of(slots - 2), ["NAN"] + depths[1:])))
+        log.write(lines(*((first, depths[::-1]) for first in ["time", time_of(slots - 1), time_of(slots)])))
+
+    os.remove("session")
+    with server("--start", time_of(0)):
+        command("open", "--buoy", f"127.0.0.1:{PORT}", "--from", time_of(slots - 3))
+        command("refine", "--buoy", f"127.0.0.1:{PORT}", "--allowance", "1452")
+        assert command("export").decode() == lines(
+            ("time", depths),
+            (time_of(slots - 3), [""] * len(depths)),
+            (time_of(slots - 2), [""] + depths[1:]),
+            (time_of(slots - 1), depths),
+        )
+
+
 check_a_year(random.Random(1))
 check_the_largest_record(random.Random(2))
+check_the_largest_record_with_faults()
