@@ -178,6 +178,7 @@ fn parse_header(cells: [[u8]]) -> List<Depth>? {
 
 fn parse_row(cells: [[u8]], layout: Layout) -> Row fails LineError {
   // Only its time or its number of cells can cost a row its readings.
+  claim never panics
   claim succeeds
     == (cells.size == layout.named.size + 1
       and time.parse(cells[0]) is some(moment)
