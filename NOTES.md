@@ -1,7 +1,7 @@
 # Notes
 
 ## Open questions about the spec
-- **Does the buoy's computer sleep?** A token's age is measured by the system's monotonic clock, which stands still while the machine is suspended. The buoy is taken to stay awake. If it doesn't, restart the server on waking, or a token outlasts its two hours by the length of the sleep.
+None.
 
 ## Rules that must always hold
 1. Every true reading lies within the bounds that I was given for its stretch.
@@ -13,6 +13,10 @@
 7. Nobody can use the buoy's link to flood someone else. The only exception is for two hours after they were given a token at that address and port. A token given longer ago never earns more bytes than were sent.
 8. A reading is served only at the depth that its row's header names.
 9. A log gives the same record, whether it's read as it grows or after a restart.
+10. Every exported number is within my tolerance of the reading logged at that time and depth. A cell is empty exactly where the reading is missing.
+11. A request is one datagram of at most 1,452 bytes, and the server keeps nothing about my session.
+12. These rules hold for any mix and order of focuses, and I never pay for a split twice.
+13. A request with no window or tolerance has the same bytes, and gets the same reply, as before there were any. A server from before then refuses any other.
 
 ## Other rules
 - The buoy's logger appends readings to a CSV file at a fixed interval, and the server only reads that file.
@@ -28,8 +32,12 @@
 - A period that hasn't ended is refused, with the time of the newest reading, and the caller asks again up to that time. That refusal changes as the record grows.
 - The worst-described stretch is the one whose bounds are furthest apart. It's split in the middle.
 - Rule 4 is about answers. From a new address, after a restart or with an expired token, a repeat first gets a new token, and then the same bytes as before.
+- The buoy stays awake while the server runs, so the system's monotonic clock gives a token's true age.
 - A token's age is judged when the server takes up the request, so a slow reply is still sent if its token expires meanwhile.
-- A session can refine by 63 different depths or thresholds, counting those that it has finished. After that, `refine` accepts only those, or no focus at all.
+- A focus only counts toward README.md's limit once it has split something. So a `refine` that sends nothing, because it's finished or has `--replies 0`, succeeds even past the limit.
+- Two windows with the same slots are the same focus, however their times were written.
+- An older build forgot a focus once a wider one had got as far, even if it wasn't finished. In a file from that build, such a focus counts as new.
+- `refine` prints its summary and `still wanted` only if it succeeds. `export` takes no threshold, and `show` takes no threshold or tolerance.
 - `open` never overwrites a file. It saves nothing until it has the whole outline, so one that's cut off starts again. `open` and `refine` give up after six unanswered tries in a row, or six new tokens in a row, and exit with 1.
 - `refine` never saves over a file that has changed since it read it, as when two run at once. The one that was overtaken exits with 1, and can be run again.
 - `refine`, `show` and `export` refuse a damaged session file. They exit with 1, and leave it as it is.
