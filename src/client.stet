@@ -53,6 +53,7 @@ pub fn refine(edit link: Link, file: Path, depth: Depth?, threshold: Reading?, m
   // An earlier run may have stopped between renaming the file and syncing its folder.
   if replies == 0 { io.sync_parent(file) }
   Console.print(saved.picture.summary())
+  Console.print("still wanted: {saved.picture.count_wanted(focus)}")
 }
 
 fn index_of(picture: Picture, depth: Depth) -> DepthIndex {

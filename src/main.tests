@@ -311,6 +311,9 @@ const buoy = "--buoy 127.0.0.1:8090 --session s"
 
 fn printed(line: Str) -> CommandResult { CommandResult { stdout: "{line}\n" } }
 
+// What `refine` prints once its focus wants nothing more.
+fn finished(summary: Str) -> CommandResult { printed("{summary}\nstill wanted: 0") }
+
 fn expect_failure(command: Str, message: Str) {
   result = run_command(command)
   expect result.exit_code == 1 and result.stderr.contains(message)
@@ -334,10 +337,20 @@ test "a session is opened, and refined by depth, by threshold and then in full" 
   with_server(four_rows, () => {
     expect run_command("open {buoy}") == printed("2 stretches, 2 not exact, widest bounds 19 apart")
     expect run_command("refine {buoy} --depth 250")
-      == printed("4 stretches, 1 not exact, widest bounds 19 apart")
+      == finished("4 stretches, 1 not exact, widest bounds 19 apart")
     expect run_command("refine {buoy} --threshold 0")
-      == printed("5 stretches, 2 not exact, widest bounds 4 apart")
-    expect run_command("refine {buoy}") == printed("7 stretches, all exact")
+      == finished("5 stretches, 2 not exact, widest bounds 4 apart")
+    expect run_command("refine {buoy}") == finished("7 stretches, all exact")
+  })
+}
+
+test "refine says how many stretches its focus still wants, in plain digits" {
+  with_server(log_of(1_000, 2), () => {
+    expect run_command("open {buoy} --allowance 1452").exit_code == 0
+    for (focus, count) in [("", "1000"), ("--depth 50", "1"), ("--threshold 999", "0")] {
+      expect run_command("refine {buoy} --replies 0 {focus}").stdout.lines()[1..]
+        == ["still wanted: {count}"]
+    }
   })
 }
 
@@ -610,7 +623,7 @@ test "a caller gets past replies that are lost, damaged, repeated or late" {
     expect write_bytes("link", [], 3s).bytes() == request
     _ = write_bytes("link", reply, 100ms)
     expect caller.wait_for_exit(1s) == 0
-    expect run_command("refine {buoy} --replies 0") == printed("7 stretches, all exact")
+    expect run_command("refine {buoy} --replies 0") == finished("7 stretches, all exact")
   })
 }
 

@@ -118,6 +118,13 @@ pub fn Picture.summary(self) -> Text {
   "{size}, {inexact.size} not exact, widest bounds {widest} apart"
 }
 
+// The number of stretches that this focus wants.
+pub fn Picture.count_wanted(self, focus: Focus) -> Size {
+  claim (result == 0) == @is_settled(focus)
+
+  @stretches.count(stretch => focus.wants(stretch))
+}
+
 // Whether there's nothing more to learn with this focus.
 pub fn Picture.is_settled(self, focus: Focus) -> Bool {
   not @stretches.any(stretch => focus.wants(stretch))
