@@ -51,7 +51,7 @@ A reply has as many splits as fit. It has none only if no stretch is wanted.
 
 The **marks** tell the server what the picture is. For each focus that has split anything, send that focus and the rank of the last stretch that it split. The server takes a stretch to have been split if some mark's focus wants it, and it ranks at or before that mark.
 
-A request may have 64 marks. A mark can be left out once another has got as far, with a focus that wants all that its own does. Keep a place for the focus on everything, which in the end replaces all the others.
+A request may have 64 marks. A mark can be left out once another has got as far, with a focus that wants all that its own does. Keep a place for the focus on everything, which in the end replaces all the others, and for any unfinished focus that you mean to come back to.
 
 ## Refusals
 | Kind | Meaning | Body |

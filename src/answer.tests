@@ -140,15 +140,33 @@ test "so does one that changes its focus partway through each" (steps: List<Step
   session.follow(steps)
 }
 
+// Each threshold is crossed in a run of its own, which takes more than one reply to settle.
+fn rows_in_runs() -> List<Row> {
+  List<Row>.filled_by(64 * 32, i => [:wild(Reading(i / 32 * 10 + i % 2)), :gap, :gap])
+}
+
+fn threshold_in(run: Int) -> Focus { Focus { threshold: Reading(run * 10 + 1) } }
+
+fn refine_once(edit picture: Picture, record: Record, focus: Focus) {
+  picture = picture.refined(focus, ask(record, question_for(picture, focus), 48).body)
+}
+
+test "an unfinished focus keeps its place, even after a wider one has got further" {
+  record = record_of(rows_in_runs())
+  var picture = open_picture(record, 0, record.size() - 1)
+  early = Focus { depth: 0 }
+  for focus in [early, Focus {}] { refine_once(edit picture, record, focus) }
+  for run in 0..62 { refine_once(edit picture, record, threshold_in(run)) }
+
+  expect picture.next_question(threshold_in(62)) is none
+  expect picture.next_question(early) is not none
+}
+
 test "a session that has run out of marks can still be finished" {
-  // Each threshold is crossed in a run of its own, which takes more than one reply to settle.
-  rows = List<Row>.filled_by(64 * 32, i => [:wild(Reading(i / 32 * 10 + i % 2)), :gap, :gap])
+  rows = rows_in_runs()
   record = record_of(rows)
   var picture = open_picture(record, 0, rows.size - 1)
-  for run in 0..63 {
-    focus = Focus { threshold: Reading(run * 10 + 1) }
-    picture = picture.refined(focus, ask(record, question_for(picture, focus), 48).body)
-  }
+  for run in 0..63 { refine_once(edit picture, record, threshold_in(run)) }
 
   expect picture.next_question(Focus { threshold: 631 }) is none
   expect picture.next_question(Focus { threshold: 621 }) is not none

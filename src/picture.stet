@@ -256,10 +256,18 @@ pub fn Picture.refined(take self, focus: Focus, splits: [u8]) -> Picture
   }
 
   newest = Mark { focus, last: last_split else return self }
-  marks = @marks.filter(mark => not newest.replaces(mark)) + [newest]
+  stretches = settled + queue.into_list()
+  marks = @marks.filter(mark => not is_dropped(mark, newest, stretches)) + [newest]
   proof marks_say_the_same(self, focus, splits, progress, newest, marks)
   proof marks_stay_few(self, focus, splits, progress, newest, marks)
-  Picture { ..self, stretches: settled + queue.into_list(), marks }
+  Picture { ..self, stretches, marks }
+}
+
+// A mark also holds its focus's place in the session. So even if another focus has got further, it
+// stays until its own has finished.
+fn is_dropped(mark: Mark, newest: Mark, stretches: [Stretch]) -> Bool {
+  newest.replaces(mark)
+    and (mark.focus == newest.focus or not stretches.any(stretch => mark.focus.wants(stretch)))
 }
 
 // Whether `splits` is what the server sends to this picture's next question.

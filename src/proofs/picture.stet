@@ -245,7 +245,7 @@ proof fn marks_say_the_same(
 ) {
   require is_on_course(start, focus, splits, now),
     newest.focus == focus and now.last_split == newest.last
-  require kept == start.marks.filter(mark => not newest.replaces(mark)) + [newest]
+  require kept == start.marks.filter(mark => not is_dropped(mark, newest, now.stretches)) + [newest]
 
   claim every readings: Readings, room: Size {
     if start.expects(readings, focus, room, splits) {
@@ -294,7 +294,7 @@ proof fn marks_stay_few(
 ) {
   require is_on_course(start, focus, splits, now),
     newest.focus == focus and now.last_split == newest.last
-  require kept == start.marks.filter(mark => not newest.replaces(mark)) + [newest]
+  require kept == start.marks.filter(mark => not is_dropped(mark, newest, now.stretches)) + [newest]
 
   claim every readings: Readings, room: Size {
     if start.expects(readings, focus, room, splits)
