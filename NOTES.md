@@ -42,3 +42,4 @@ None.
 - `refine` never saves over a file that has changed since it read it, as when two run at once. The one that was overtaken exits with 1, and can be run again.
 - `refine`, `show` and `export` refuse a damaged session file. They exit with 1, and leave it as it is.
 - A session file from before they had a checksum is still read, with a warning, and gets a checksum at its next save. A reading that was damaged in it before that isn't noticed.
+- Once this build's `refine` has saved a session, an older build's commands refuse the file. An older server still serves it, unless it has used a window or a tolerance.

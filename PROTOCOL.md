@@ -32,7 +32,8 @@ The outline has one stretch for each depth, which covers the whole period. An en
 
 ## Refining
     question = 0x02  pin  focus  mark...
-    focus    = code:number  [threshold:signed]
+    focus    = code:number  [threshold:signed]  [window]  [tolerance:number]
+    window   = first:number  last:number
     mark     = focus  rank
     rank     = spread:number  length:number  depth:number  start:number
     body     = split...                                                   (kind 2)
@@ -41,17 +42,29 @@ The outline has one stretch for each depth, which covers the whole period. An en
 The server keeps nothing about a session. The caller has a *picture*, which is a set of stretches that begins as the outline. Both ends follow the same rules, so a reply needn't say which stretches it splits.
 
 - A stretch is **exact** if it has no readings, or if every slot has one and its low equals its high. An exact stretch is never split.
-- A **focus** says which of the other stretches are *wanted*. Half of its code, rounded down, is 0 for every depth, or else one more than the chosen depth. If the code is odd, a threshold follows, and a stretch is wanted only if `low < threshold <= high`.
+- A **focus** says which of the other stretches are *wanted*. Its code is the sum of the terms in the table below for the parts that it has, so 0 is the focus on everything.
+- With no threshold, a stretch is wanted if `high - low > 2 * tolerance`, or its coverage is 1. With one, it's wanted if `high - low > 2 * tolerance` and `low < threshold <= high`. Either way it has to be at the focus's depth and have a slot in its window, if the focus has those. A window doesn't change a stretch's rank or its halves.
 - A stretch's **rank** is its spread (high minus low), its length, its depth and its start, which counts slots from the pin's. The **worst** stretch has the greatest spread. Ties go to the greatest length, then the least depth, and then the least start.
 - Each split in the body replaces the picture's worst wanted stretch with two **halves**. The left one has half of the slots, rounded down. The next split may be of one of those halves.
 - `coverages` is there only if the stretch's coverage is 1. It's three times the left half's coverage, plus the right half's. Otherwise both are 2.
 - The differences are there only if both halves have readings. Each is the left half's bound minus the right half's. The lower of the two lows is the stretch's own, and so is the higher of the two highs. If only one half has readings, it has the stretch's bounds.
 
+| Part of a focus | Term in its code | |
+|-|-|-|
+| threshold | 1 | |
+| depth | 2 * (depth + 1) | A depth is at most 999. |
+| window | 2048 | The slots from `first` through `last`, counted from the pin's start, where `first <= last < 16777216`. Any that are past the period are ignored. |
+| tolerance | 4096 | It's at most 2147483647, and 0 if it's left out. |
+
+A server from before there were windows and tolerances takes either term for a depth that can't exist, and refuses the request with kind 4, whether the term is in its focus or in a mark. So leave out a tolerance of 0, and a window that has the whole period.
+
 A reply has as many splits as fit. It has none only if no stretch is wanted.
 
 The **marks** tell the server what the picture is. For each focus that has split anything, send that focus and the rank of the last stretch that it split. The server takes a stretch to have been split if some mark's focus wants it, and it ranks at or before that mark.
 
-A request may have 64 marks. A mark can be left out once another has got as far, with a focus that wants all that its own does. Keep a place for the focus on everything, which in the end replaces all the others, and for any unfinished focus that you mean to come back to.
+A request may have 64 marks, so long as it fits in a datagram. It always does if its focuses take at most 63 *places*, where one with a window or a tolerance takes two, the focus on everything takes none, and any other takes one.
+
+A mark can be left out once another has got as far, with a focus that wants all that its own does. Keep room for the focus on everything, which in the end replaces all the others, and for any unfinished focus that you mean to come back to.
 
 ## Refusals
 | Kind | Meaning | Body |

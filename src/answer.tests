@@ -1,7 +1,7 @@
 // Whole sessions, from the bytes of each request to the caller's picture, checked against the
 // model.
 import ./band { Reading }
-import ./focus { Focus }
+import ./focus { Focus, Window }
 import ./model { Model, Piece }
 import ./picture { Picture }
 import ./split
@@ -11,7 +11,17 @@ import ./wire { Question }
 type Mild = Int where -3 <= it <= 3
 type Cell = gap | mild(Mild) | wild(Reading)
 type Row = [Cell; 3]
-type Step { depth: Depth?, threshold: Mild?, allowance: Allowance }
+
+type Step {
+  depth: Depth?,
+  threshold: Mild?,
+  window: (Edge, Edge)?,
+  tolerance: Slack?,
+  allowance: Allowance,
+}
+
+type Edge = Int where 0 <= it < 90
+type Slack = Int where 1 <= it <= 3
 type Depth = Int where 0 <= it <= 2
 type Allowance = u16 where wire.min_allowance <= it <= 60
 
@@ -90,11 +100,17 @@ fn Session.refine(edit self, focus: Focus, allowance: u16) {
     or reply.body.size + wire.reply_overhead + split.max_size > allowance
 }
 
+fn Step.focus(self, length: Int) -> Focus {
+  window = @window.map(((a, b)) => {
+    Window { first: min(a % length, b % length), last: max(a % length, b % length) }
+  })
+
+  threshold = @threshold.map(value => Reading(value))
+  Focus { depth: @depth, threshold, window, tolerance: @tolerance else 0 }
+}
+
 fn Session.follow(edit self, steps: [Step]) {
-  for step in steps {
-    threshold = step.threshold.map(value => Reading(value))
-    @refine(Focus { depth: step.depth, threshold }, step.allowance)
-  }
+  for step in steps { @refine(step.focus(@picture.pin.length), step.allowance) }
 }
 
 fn Session.finish(edit self, allowance: u16) {
@@ -177,6 +193,23 @@ test "a session that has run out of marks can still be finished" {
   expect pieces_of(picture).filter(piece => piece.depth == 0).map(piece => piece.band.bounds()?.low)
     == rows.map(row => row[0].reading())
   expect question_for(picture) is :refine(_, _, [_])
+}
+
+test "a focus with a window or a tolerance takes two of a session's 63 places" {
+  record = record_of(rows_in_runs())
+  var picture = open_picture(record, 0, record.size() - 1)
+  extra = each(Focus { window: Window { first: 1, last: 2_000 } }, Focus { tolerance: 1 })
+
+  // Each is crossed between two runs, where none of the others splits anything.
+  focuses = List.filled_by(32, i => Focus { ..extra, threshold: Reading(i * 20 + 5) })
+  for focus in focuses[..31] { refine_once(edit picture, record, focus) }
+  expect picture.next_question(focuses[31]) is none
+
+  refine_once(edit picture, record, threshold_in(0))
+  expect picture.next_question(threshold_in(1)) is none
+  for focus in focuses[..31] + [threshold_in(0), Focus {}] {
+    expect ask(record, question_for(picture, focus), 48).kind is :splits
+  }
 }
 
 test "a focus on a depth that isn't there is refused" {

@@ -42,7 +42,7 @@ pub fn refine(edit link: Link, file: Path, depth: Depth?, threshold: Reading?, m
   focus = Focus { depth: depth.map(name => index_of(saved.picture, name)), threshold }
   while replies != max_replies and not saved.picture.is_settled(focus) {
     question = saved.picture.next_question(focus) else fail error.other(
-      "this session has too many focuses: refine it with none, or open another"
+      "this session has too many focuses: use an earlier one or none, or open another"
     )
     splits = body_of(link.ask(question))
     if splits.is_empty() { fail Malformed {} }

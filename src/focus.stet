@@ -1,20 +1,49 @@
 // What a caller is concentrating on, and how far it has got with each thing that it has asked
 // about.
 import ./band { Reading }
-import ./stretch { DepthIndex, Rank, Stretch }
+import ./record { Slot }
+import ./stretch { DepthIndex, Rank, Span, Stretch }
 
-// This many of the longest marks still fit in one request.
+// The most marks that a request may have.
 pub const max_marks = 64
 
-// With neither field, the focus is on everything.
-pub data Focus { depth: DepthIndex? = none, threshold: Reading? = none }
+// A session's focuses share this many places, so that their marks always fit in one request.
+pub const max_places = max_marks - 1
 
-// Whether there's more to learn about a stretch, for a caller with this focus. With a threshold,
-// that's until all of its readings are known to be below it, or all at or above it.
+// How far a number may be from the reading that it stands for.
+pub type Tolerance = Int where 0 <= it <= 0x7fff_ffff
+
+// A period's slots from one through another.
+pub data Window { first: Slot, last: Slot } where first <= last
+
+// With every field left out, the focus is on everything.
+pub data Focus {
+  depth: DepthIndex? = none,
+  threshold: Reading? = none,
+  window: Window? = none,
+  tolerance: Tolerance = 0,
+}
+
+// A window or a tolerance makes a mark longer. There's always room for the focus on everything.
+pub fn Focus.places(self) -> Size {
+  if self == Focus {} { 0 } else if @window is none and @tolerance == 0 { 1 } else { 2 }
+}
+
+// Whether the span is at this focus's depth, and has a slot in its window.
+pub fn Focus.reaches(self, span: Span) -> Bool {
+  if @depth is some(depth) and depth != span.depth { return false }
+  window = @window else return true
+  span.start <= window.last and window.first < span.end()
+}
+
+// Whether there's more to learn about a stretch, for a caller with this focus. That's until its
+// midpoint is within the tolerance of all its readings, and its gaps are known. A threshold ignores
+// gaps, and any stretch whose readings are all below it, or all at or above it.
 pub fn Focus.wants(self, stretch: Stretch) -> Bool {
-  if @depth is some(depth) and depth != stretch.span.depth { return false }
-  threshold = @threshold else return not stretch.band.is_exact()
-  stretch.band.bounds() is some(bounds) and bounds.low < threshold <= bounds.high
+  if not @reaches(stretch.span) { return false }
+  is_too_wide = stretch.band.spread() > 2 * @tolerance
+  threshold = @threshold else return is_too_wide or stretch.band is :partial(_)
+  stretch.band.bounds() is some(bounds) and bounds.low < threshold <= bounds.high and is_too_wide
 }
 
 // Whether this focus wants all that the other does.
@@ -23,8 +52,14 @@ fn Focus.includes(self, other: Focus) -> Bool {
     if result and other.wants(stretch) { @wants(stretch) }
   }
 
+  if @window is some(outer) {
+    inner = other.window else return false
+    if inner.first < outer.first or inner.last > outer.last { return false }
+  }
+
   (@depth is none or @depth == other.depth)
     and (@threshold is none or @threshold == other.threshold)
+    and @tolerance <= other.tolerance
 }
 
 // Once a threshold doesn't want a stretch, no crossing is hidden inside it.

@@ -30,10 +30,16 @@ fn Model.add(edit self, depth: Int, start: Int, end: Int) {
 
 fn Model.is_wanted(self, piece: Piece, focus: Focus) -> Bool {
   if focus.depth is some(depth) and depth != piece.depth { return false }
+  if focus.window is some(window)
+      and max(piece.start, window.first) > min(piece.end - 1, window.last) {
+    return false
+  }
+
   slots = @slots(piece)
-  threshold = focus.threshold else return slots.any(slot => slot != slots[0])
   readings = slots.filter_map(slot => slot)
-  readings.any(value => value < threshold) and readings.any(value => value >= threshold)
+  is_wide = spread(piece) > 2 * focus.tolerance
+  threshold = focus.threshold else return is_wide or 0 < readings.size < slots.size
+  is_wide and readings.any(value => value < threshold) and readings.any(value => value >= threshold)
 }
 
 pub fn Model.is_settled(self, focus: Focus) -> Bool {

@@ -5,7 +5,7 @@ import bytes { Bytes }
 import cursor
 import ./band { Band, Reading, true_band }
 import ./cover { covers_alike, divides, has_each_slot_once, in_order, is_no_wider }
-import ./focus { Focus, Mark, max_marks }
+import ./focus { Focus, Mark, max_marks, max_places }
 import ./outline { Entry }
 import ./record { Depth, Interval, Pin, Readings, Time }
 import ./split
@@ -183,23 +183,33 @@ pub proof fn refining_ends(picture: Picture, readings: Readings, focus: Focus, r
   }
 }
 
-// Returns none if the focus would need a mark, and there's no room for another. One place is kept
-// for the focus on everything, so the exact readings are never out of reach.
+// Returns none if the focus would need a mark, and too few places are left. The focus on everything
+// takes none, so the exact readings are never out of reach.
 pub fn Picture.next_question(self, focus: Focus) -> Question? {
   claim if result is some(question) { question == :refine(@pin, focus, @marks) }
-  claim if focus == Focus {} or @marks.size < max_marks - 1 { result is not none }
 
-  others = @marks.count(mark => mark.focus != focus and mark.focus != Focus {})
-  if focus != Focus {} and others >= max_marks - 1 { return none }
+  // There's room for 31 focuses of any kind, or 63 that have no window or tolerance.
+  claim if focus == Focus {} or @marks.size < 31 { result is not none }
+  claim if @marks.size < 63 and is_short(focus) and @marks.all(mark => is_short(mark.focus)) {
+    result is not none
+  }
+
+  // A focus that has a place can always go on.
+  claim if are_few(@marks) and @marks.any(mark => mark.focus == focus) { result is not none }
+
+  taken = @marks.filter(mark => mark.focus != focus).sum(mark => mark.focus.places())
+  if focus != Focus {} and taken + focus.places() > max_places { return none }
   :refine(@pin, focus, @marks)
 }
 
-// Whether the marks fit in a request, with a place for the focus on everything.
+spec fn is_short(focus: Focus) -> Bool { focus.window is none and focus.tolerance == 0 }
+
+// Whether the marks fit in a request, with room for the focus on everything.
 pub spec fn are_few(marks: [Mark]) -> Bool {
   claim if result { marks.size <= max_marks }
 
   marks.count(mark => mark.focus == Focus {}) <= 1
-    and marks.count(mark => mark.focus != Focus {}) <= max_marks - 1
+    and marks.sum(mark => mark.focus.places()) <= max_places
 }
 
 // Returns the picture after the reply to `next_question`, whose body is `splits`.

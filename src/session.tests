@@ -1,3 +1,4 @@
+import codec
 import ./band { Band, Bounds }
 import ./focus { Focus }
 import ./outline { Entry }
@@ -14,6 +15,20 @@ fn sample() -> Picture {
 }
 
 test "a session reads back" { expect decode(encode(sample())) == sample() }
+
+// What was saved after `refine --depth 0 --threshold 0`, before there were windows or tolerances.
+const older_file = "62756f792073657373696f6e0a506fff5985a54bd569f3864ed85fe119100e83"
+  + "f461c5b5f7fe1b80cb1c6a081b7b7beebf420064a502d32dc0abc1d7b382d02520840507839f60f461c5b5010008"
+  + "c148b882d02520842926839f60f461c5b5000004c148b882d02520841828185a839f60f461c5b5000402c148b882"
+  + "d02520841414839f60f461c5b5000601c148b882d02520842222839f60f461c5b5000701a1023350f8bb829f60c1"
+  + "ba0000828449c0ab17839f60f461c5b5000602"
+
+test "a session from before there were windows or tolerances is read as having none" {
+  file = codec.from_hex(older_file) else panic("that's hex")
+  older = decode(file) else panic("it was refused")
+  expect older.marks.map(mark => mark.focus) == [Focus { depth: 0, threshold: 0 }]
+  expect older.summary() == "5 stretches, 3 not exact, widest bounds 50 apart"
+}
 
 // `load` tries both formats.
 fn is_refused(file: [u8]) -> Bool { decode(file) is none and decode_picture(file) is none }

@@ -3,7 +3,7 @@ import crc
 import cursor
 import leb128
 import ./band { Band }
-import ./focus { Focus, Mark, max_marks }
+import ./focus { Focus, Mark, Tolerance, Window, max_marks }
 import ./record { Length, Pin, Slot, Time }
 import ./stretch { DepthIndex, Rank, Span, Spread }
 
@@ -222,18 +222,33 @@ pub fn read_pin(edit input: cursor.Cursor) -> Pin {
   Pin { start, length, fingerprint: input.be32() }
 }
 
+// These are added to a focus's code. Each is over any depth's, so a server that doesn't know them
+// refuses the request.
+const window_flag = 2_048
+const tolerance_flag = 4_096
+
 spec fn focus_bytes(focus: Focus) -> [u8] {
-  code = if focus.depth is some(depth) { 2 * (depth + 1) } else { 0 }
-  threshold = focus.threshold else return number_bytes(code)
-  number_bytes(code + 1) + signed_bytes(threshold)
+  code = (if focus.depth is some(depth) { 2 * (depth + 1) } else { 0 })
+    + Int(focus.threshold is not none)
+    + 2_048 * Int(focus.window is not none)
+    + 4_096 * Int(focus.tolerance > 0)
+  threshold: [u8] = if focus.threshold is some(value) { signed_bytes(value) } else { [] }
+  window: [u8] = if focus.window is some(slots) { window_bytes(slots) } else { [] }
+  tolerance: [u8] = if focus.tolerance > 0 { number_bytes(focus.tolerance) } else { [] }
+  number_bytes(code) + threshold + window + tolerance
 }
 
 fn put_focus(edit out: List<u8>, focus: Focus) {
   claim out == old out + focus_bytes(focus)
 
-  depth_code = if focus.depth is some(depth) { depth + 1 } else { 0 }
-  put_number(edit out, 2 * depth_code + if focus.threshold is none { 0 } else { 1 })
+  var code = if focus.depth is some(depth) { 2 * (depth + 1) } else { 0 }
+  if focus.threshold is not none { code += 1 }
+  if focus.window is not none { code += window_flag }
+  if focus.tolerance > 0 { code += tolerance_flag }
+  put_number(edit out, code)
   if focus.threshold is some(threshold) { leb128.put_zigzag(edit out, threshold) }
+  if focus.window is some(window) { put_window(edit out, window) }
+  if focus.tolerance > 0 { put_number(edit out, focus.tolerance) }
 }
 
 fn read_focus(edit input: cursor.Cursor) -> Focus {
@@ -244,13 +259,44 @@ fn read_focus(edit input: cursor.Cursor) -> Focus {
   }
 
   code = read_number(edit input)
+  if code >= 2 * tolerance_flag { fail Malformed {} }
+  depth_code = code % window_flag / 2
   var focus = Focus {}
-  if code >= 2 {
-    focus.depth = DepthIndex.of(code / 2 - 1) else fail Malformed {}
+  if depth_code > 0 {
+    focus.depth = DepthIndex.of(depth_code - 1) else fail Malformed {}
   }
 
   if code % 2 == 1 { focus.threshold = read_i32(edit input) }
+  if code % tolerance_flag >= window_flag { focus.window = read_window(edit input) }
+  if code >= tolerance_flag {
+    focus.tolerance = Tolerance.of(read_number(edit input)) else fail Malformed {}
+  }
+
   focus
+}
+
+spec fn window_bytes(window: Window) -> [u8] {
+  number_bytes(window.first) + number_bytes(window.last)
+}
+
+fn put_window(edit out: List<u8>, window: Window) {
+  claim out == old out + window_bytes(window)
+
+  put_number(edit out, window.first)
+  put_number(edit out, window.last)
+}
+
+fn read_window(edit input: cursor.Cursor) -> Window {
+  claim every window: Window {
+    if (old input.rest).starts_with(window_bytes(window)) {
+      succeeds and result == window and old input.rest == window_bytes(window) + input.rest
+    }
+  }
+
+  first = Slot.of(read_number(edit input)) else fail Malformed {}
+  last = Slot.of(read_number(edit input)) else fail Malformed {}
+  if first > last { fail Malformed {} }
+  Window { first, last }
 }
 
 spec fn mark_bytes(mark: Mark) -> [u8] { focus_bytes(mark.focus) + rank_bytes(mark.last) }

@@ -19,6 +19,31 @@ test "the longest request fits in a datagram, and one more mark is refused" {
   ) fails Malformed {}
 }
 
+test "so does the longest with any mix of windows and tolerances" {
+  short = Focus { depth: record.max_depths - 1, threshold: i32.min_value() }
+  long = Focus { ..short, window: Window { first: 1 << 23, last: 1 << 23 }, tolerance: 0x7fff_ffff }
+  long_count = each(1..=31)
+  focuses = List.filled(long_count, long) + List.filled(63 - 2 * long_count, short) + [Focus {}]
+  span = Span { depth: record.max_depths - 1, start: 1 << 23, length: 1 << 23 }
+  marks = focuses.map(focus => Mark { focus, last: Rank { spread: 0xffff_ffff, span } })
+  pin = Pin { start: record.last_time, length: record.max_readings, fingerprint: 0 }
+  request = Request { allowance: 100, question: Question.refine(pin, long, marks).encode() }
+  expect request.encode().size <= max_datagram_size
+  expect decode_question(request.question) == :refine(pin, long, marks)
+}
+
+test "a window or a tolerance is refused if it's out of range, and so is an unknown code" {
+  head = numbers([2, 0, 1, 0, 0, 0, 0])
+  window = Window { first: 5, last: (1 << 24) - 1 }
+  expect decode_question(head + numbers([6_144 + 2_001, 3, 5, window.last, 0x7fff_ffff]))
+      is :refine(_, focus, [])
+    and focus == Focus { depth: 999, threshold: -2, window, tolerance: 0x7fff_ffff }
+
+  bad_focus: List<Size> =
+    each([2_048, 5, 4], [2_048, 0, 1 << 24], [2_048 + 2_002, 0, 0], [4_096, 1 << 31], [8_192, 1])
+  expect decode_question(head + numbers(bad_focus)) fails Malformed {}
+}
+
 test "a reply is ignored if it's damaged, or is for another request" {
   request = Request { allowance: 100, question: [1, 2, 3] }
   reply = Reply { kind: :splits, body: [4, 5] }
