@@ -2,14 +2,12 @@
 import cursor
 import error
 import io
-import ./focus { Focus }
-import ./band { Reading }
+import ./choice { Choice }
 import ./link { Link }
 import ./outline
 import ./picture { Picture }
-import ./record { Depth, Time }
+import ./record { Time }
 import ./session
-import ./stretch { DepthIndex }
 import ./wire { Malformed, Reply }
 
 // With no `through`, the period runs to the newest reading.
@@ -37,9 +35,9 @@ pub fn open(edit link: Link, file: Path, from: Time, through: Time?) {
 }
 
 // Saves the picture after each reply, so it's safe to lose the link or to stop at any point.
-pub fn refine(edit link: Link, file: Path, depth: Depth?, threshold: Reading?, max_replies: Size?) {
+pub fn refine(edit link: Link, file: Path, choice: Choice, max_replies: Size?) {
   var saved = session.load(file), replies = 0
-  focus = Focus { depth: depth.map(name => index_of(saved.picture, name)), threshold }
+  focus = choice.focus_in(saved.picture)
   while replies != max_replies and not saved.picture.is_settled(focus) {
     question = saved.picture.next_question(focus) else fail error.other(
       "this session has too many focuses: use an earlier one or none, or open another"
@@ -54,10 +52,6 @@ pub fn refine(edit link: Link, file: Path, depth: Depth?, threshold: Reading?, m
   if replies == 0 { io.sync_parent(file) }
   Console.print(saved.picture.summary())
   Console.print("still wanted: {saved.picture.count_wanted(focus)}")
-}
-
-fn index_of(picture: Picture, depth: Depth) -> DepthIndex {
-  DepthIndex(picture.depths.find(depth) else fail error.other("the buoy has no depth {depth}"))
 }
 
 const record_changed: LogLine = "the buoy's record has changed, so open a new session"

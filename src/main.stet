@@ -4,7 +4,9 @@ import cli
 import net
 import settings
 import ./band { Reading }
+import ./choice { Choice }
 import ./client
+import ./focus { Tolerance }
 import ./link { Allowance }
 import ./logbook { Schedule }
 import ./record { Depth, Interval, Time }
@@ -37,6 +39,9 @@ data Refine {
   timeout: Timeout = 10s,      // how long to wait before asking again
   depth: Depth?,               // refine only this depth
   threshold: Reading?,         // refine only where the readings cross this value
+  from: Moment?,               // refine only from this time on
+  through: Moment?,            // refine only up to this time, inclusive
+  tolerance: Tolerance = 0,    // refine only until each reading is known to within this
   replies: Size?,              // stop after this many, even if there's more to learn
 }
 
@@ -59,28 +64,32 @@ fn time_of(moment: Moment) -> Time {
     else fail cli.invalid("buoy", "a time has to be a whole second, from 1970 on")
 }
 
+fn time_if_given(moment: Moment?) -> Time? { time_of(try moment) }
+
 // The exit code is 2 for a bad option, and 1 for any other failure.
 fn main() {
   match cli.read<Command>("buoy") {
     :serve(options) => {
-      start = options.start.map(moment => time_of(moment))
+      start = time_if_given(options.start)
       server.run(options.listen, options.log.path(), Schedule { interval: options.interval, start })
     }
     :open(options) => {
       from = time_of(options.from else Moment.epoch())
-      through = options.through.map(moment => time_of(moment))
+      through = time_if_given(options.through)
       var buoy = link.connect(options.buoy, options.allowance, options.timeout)
       client.open(edit buoy, options.session.path(), from, through)
     }
     :refine(options) => {
+      choice = Choice {
+        depth: options.depth,
+        from: time_if_given(options.from),
+        through: time_if_given(options.through),
+        threshold: options.threshold,
+        tolerance: options.tolerance,
+      }
+
       var buoy = link.connect(options.buoy, options.allowance, options.timeout)
-      client.refine(
-        edit buoy,
-        options.session.path(),
-        options.depth,
-        options.threshold,
-        options.replies,
-      )
+      client.refine(edit buoy, options.session.path(), choice, options.replies)
     }
     :show(options) => report.print_stretches(session.load(options.session.path()).picture)
     :export(options) => report.print_readings(session.load(options.session.path()).picture)

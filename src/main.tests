@@ -1130,3 +1130,96 @@ test "a caller whose token expires partway through a command gets another, and g
     expect run_command("export --session s").stdout == four_rows
   })
 }
+
+// ## Windows and tolerances
+
+const storm = "time,0,100 / 00:00,-10,5 / 01:00,-7,5 / 02:00,-9, / 03:00,-8,5 / 04:00,40,6"
+  + " / 05:00,90,6 / 06:00,20,7 / 07:00,-3,6"
+
+// Runs a scenario that begins with a new session on all of `storm`.
+fn with_storm(scenario: fn()) {
+  with_hourly_server(june(storm), () => {
+    expect run_command("open {buoy}").exit_code == 0
+    scenario()
+  })
+}
+
+fn in_june(word: Str) -> Text {
+  if word.find(':') == 2 { "2026-06-01T{word}:00Z" } else { word }
+}
+
+// Runs a command on the session. A time such as 01:00 is on the first of June 2026.
+fn on_session(command: Str) -> CommandResult {
+  place = if command.starts_with("refine") { buoy } else { "--session s" }
+  run_command("{command.words().map(in_june).join(" ")} {place}")
+}
+
+test "what one focus learned serves the others, even after a restart" {
+  with_storm(() => {
+    expect on_session("refine --from 04:00 --through 05:00")
+      == finished("7 stretches, 4 not exact, widest bounds 23 apart")
+
+    scenarios.kill()
+    write_file("log.csv", june("{storm} / 08:00,1,1"))
+    scenarios.start([])
+    expect on_session("refine --tolerance 2")
+      == finished("10 stretches, 2 not exact, widest bounds 3 apart")
+    expect on_session("refine") == finished("14 stretches, all exact")
+    expect on_session("export") == CommandResult { stdout: june(storm) }
+  })
+}
+
+test "one plain refine takes as many splits" {
+  with_storm(() => {
+    expect on_session("refine") == finished("14 stretches, all exact")
+  })
+}
+
+test "a gap is wanted whatever the tolerance" {
+  with_storm(() => {
+    summary = "2 stretches, 2 not exact, widest bounds 100 apart"
+    for (tolerance, count) in [(2, 2), (49, 2), (50, 1), (2_147_483_647, 1)] {
+      expect on_session("refine --tolerance {tolerance} --replies 0")
+        == printed("{summary}\nstill wanted: {count}")
+    }
+  })
+}
+
+test "a tolerance of 0, or a window with the whole period, isn't sent" {
+  with_server(four_rows, () => {
+    expect run_command("open {buoy}").exit_code == 0
+    options = each(
+      "--tolerance 0",
+      "--from 1970-01-01T00:00:00Z --through 1970-01-01T00:03:00Z",
+      "--through 9999-01-01T00:00:00Z",
+    )
+    _ = start_over_link("refine {options}")
+    expect wire.decode_request(to_caller([]))?.question == first_refinement("ann").encode()
+  })
+}
+
+test "a bad window, depth or tolerance is refused without the buoy, and changes nothing" {
+  with_storm(() => {
+    opened = read_file_bytes("s")
+    scenarios.kill()
+    refusals: List<(Str, Int, Str)> = [
+      ("--from 04:10 --through 04:50", 1, "no slots"),
+      ("--from 05:00 --through 04:00", 1, "no slots"),
+      ("--from 08:00", 1, "no slots"),
+      ("--through 2026-05-31T23:59:59Z", 1, "no slots"),
+      ("--depth 50", 1, "no depth 50"),
+      ("--from 1969-01-01T00:00:00Z --depth 50", 2, "a time has to be"),
+      ("--through 2026-06-01T04:00:00.5Z", 2, "a time has to be"),
+      ("--from noon", 2, "--from"),
+      ("--tolerance -1", 2, "--tolerance"),
+      ("--tolerance 2147483648", 2, "--tolerance"),
+      ("--tolerance 1.5", 2, "--tolerance"),
+    ]
+    for (options, code, message) in refusals {
+      result = on_session("refine {options}")
+      expect result.exit_code == code and result.stderr.contains(message) and result.stdout == ""
+    }
+
+    expect read_file_bytes("s") == opened
+  })
+}

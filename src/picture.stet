@@ -5,7 +5,7 @@ import bytes { Bytes }
 import cursor
 import ./band { Band, Reading, true_band }
 import ./cover { covers_alike, divides, has_each_slot_once, in_order, is_no_wider }
-import ./focus { Focus, Mark, max_marks, max_places }
+import ./focus { Focus, Mark, Window, max_marks, max_places }
 import ./outline { Entry }
 import ./record { Depth, Interval, Pin, Readings, Time }
 import ./split
@@ -110,6 +110,21 @@ spec fn is_outline_of(readings: Readings, pin: Pin, entries: [Entry]) -> Bool {
 }
 
 pub fn Picture.time_of(self, slot: Size) -> Time { Time(@pin.start + slot * @interval) }
+
+pub fn Picture.whole_window(self) -> Window { Window { first: 0, last: @pin.length - 1 } }
+
+// The period's slots from one time through another. Returns none if there aren't any.
+pub fn Picture.window_between(self, from: Time, through: Time) -> Window? {
+  claim every slot: Size {
+    (result is some(window) and window.first <= slot <= window.last)
+      == (slot < @pin.length and from <= @pin.start + slot * @interval <= through)
+  }
+
+  first = max((from - @pin.start).ceil_div(@interval), 0)
+  last = min((through - @pin.start).floor_div(@interval), @pin.length - 1)
+  if first > last { return none }
+  Window { first, last }
+}
 
 pub fn Picture.summary(self) -> Text {
   inexact = @stretches.filter(stretch => not stretch.band.is_exact())
