@@ -45,7 +45,14 @@ data Refine {
   replies: Size?,              // stop after this many, even if there's more to learn
 }
 
-data Print {
+data Show {
+  session: cli.File,  // the file that has the picture
+  depth: Depth?,      // print only this depth
+  from: Moment?,      // leave out the stretches that end before this time
+  through: Moment?,   // leave out the stretches that begin after this time
+}
+
+data Export {
   session: cli.File,  // the file that has the picture
 }
 
@@ -54,8 +61,8 @@ type Command =
   | serve(Serve)    // answer requests, on the buoy
   | open(Open)      // pin a period, and get its outline
   | refine(Refine)  // improve a session's picture
-  | show(Print)     // print each stretch and its bounds
-  | export(Print)   // print the readings, once they're all known
+  | show(Show)      // print each stretch and its bounds
+  | export(Export)  // print the readings, once they're all known
 
 Command is cli.Cli
 
@@ -65,6 +72,10 @@ fn time_of(moment: Moment) -> Time {
 }
 
 fn time_if_given(moment: Moment?) -> Time? { time_of(try moment) }
+
+fn choice_of(depth: Depth?, from: Moment?, through: Moment?) -> Choice {
+  Choice { depth, from: time_if_given(from), through: time_if_given(through) }
+}
 
 // The exit code is 2 for a bad option, and 1 for any other failure.
 fn main() {
@@ -81,9 +92,7 @@ fn main() {
     }
     :refine(options) => {
       choice = Choice {
-        depth: options.depth,
-        from: time_if_given(options.from),
-        through: time_if_given(options.through),
+        ..choice_of(options.depth, options.from, options.through),
         threshold: options.threshold,
         tolerance: options.tolerance,
       }
@@ -91,7 +100,10 @@ fn main() {
       var buoy = link.connect(options.buoy, options.allowance, options.timeout)
       client.refine(edit buoy, options.session.path(), choice, options.replies)
     }
-    :show(options) => report.print_stretches(session.load(options.session.path()).picture)
+    :show(options) => {
+      choice = choice_of(options.depth, options.from, options.through)
+      report.print_stretches(session.load(options.session.path()).picture, choice)
+    }
     :export(options) => report.print_readings(session.load(options.session.path()).picture)
   }
 }

@@ -1215,11 +1215,44 @@ test "a bad window, depth or tolerance is refused without the buoy, and changes 
       ("--tolerance 2147483648", 2, "--tolerance"),
       ("--tolerance 1.5", 2, "--tolerance"),
     ]
+    command = each("refine", "show")
     for (options, code, message) in refusals {
-      result = on_session("refine {options}")
+      result = on_session("{command} {options}")
       expect result.exit_code == code and result.stderr.contains(message) and result.stdout == ""
     }
 
     expect read_file_bytes("s") == opened
+  })
+}
+
+// What `show` prints, given its lines after the header.
+fn shown(lines: [Str]) -> CommandResult {
+  rows = lines.map(line => line.split(',').map(in_june).join(","))
+  printed("depth,from,through,low,high,coverage\n{rows.join("\n")}")
+}
+
+test "show prints the whole of each stretch at its depth that has a slot in its window" {
+  with_storm(() => {
+    expect on_session("refine --from 04:00 --through 05:00").exit_code == 0
+    expect on_session("show --depth 0 --from 03:00 --through 04:00")
+      == shown(["0,00:00,03:00,-10,-7,all", "0,04:00,04:00,40,40,all"])
+    expect on_session("show --from 05:01")
+      == shown(["0,06:00,07:00,-3,20,all", "100,06:00,07:00,6,7,all"])
+  })
+}
+
+test "with a threshold, a tolerance wants only wide crossings, and no gaps" {
+  with_storm(() => {
+    early: List<Str> = ["0,00:00,03:00,-10,-7,all", "0,04:00,05:00,40,90,all"]
+    expect on_session("refine --depth 0 --threshold 0 --tolerance 12").exit_code == 0
+    expect on_session("show --depth 0") == shown(early + ["0,06:00,07:00,-3,20,all"])
+
+    expect on_session("refine --depth 0 --threshold 0 --tolerance 11").exit_code == 0
+    expect on_session("show --depth 0")
+      == shown(early + ["0,06:00,06:00,20,20,all", "0,07:00,07:00,-3,-3,all"])
+
+    scenarios.kill()
+    expect on_session("refine --depth 100 --threshold 6 --tolerance 1")
+      == finished("5 stretches, 3 not exact, widest bounds 50 apart")
   })
 }

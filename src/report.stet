@@ -1,18 +1,21 @@
 // Prints a picture as CSV.
 import error
 import io
+import ./choice { Choice }
 import ./cover { in_order }
 import ./record
 import ./picture { Picture }
 
 fn time_text(picture: Picture, slot: Size) -> Text { record.time_text(picture.time_of(slot)) }
 
-// A row for each stretch.
-pub fn print_stretches(picture: Picture) {
+// A row for each stretch that's at the chosen depth, and has a slot in the window.
+pub fn print_stretches(picture: Picture, choice: Choice) {
+  focus = choice.focus_in(picture)
   io.with_stdout(add => {
     add("depth,from,through,low,high,coverage\n")
     for stretch in in_order(picture.stretches) {
       span = stretch.span
+      if not focus.reaches(span) { continue }
       times = "{time_text(picture, span.start)},{time_text(picture, span.end() - 1)}"
       band = match stretch.band {
         :missing => ",,none"
