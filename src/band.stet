@@ -51,6 +51,18 @@ pub proof fn exact_band_allows_one_reading(band: Band, a: Reading?, b: Reading?)
   claim a == b
 }
 
+// Halfway between the bounds, rounded toward minus infinity.
+pub fn Band.midpoint(self) -> Reading? {
+  bounds = try @bounds()
+  Reading((Int(bounds.low) + bounds.high).floor_div(2))
+}
+
+// Whether a cell is within the tolerance of a reading, and is empty just if that's missing.
+pub spec fn is_close(cell: Reading?, reading: Reading?, tolerance: Int) -> Bool {
+  value = reading else return cell is none
+  cell is some(number) and value - tolerance <= number <= value + tolerance
+}
+
 // The band of two stretches together.
 pub fn join(a: Band, b: Band) -> Band {
   claim every reading: Reading? {

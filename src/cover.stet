@@ -1,6 +1,6 @@
 // How a list of stretches covers a period's slots.
 import ./band { Reading }
-import ./record { Length }
+import ./record { Length, Slot }
 import ./stretch { Stretch }
 
 pub spec fn has_each_slot_once(stretches: [Stretch], depth_count: Int, length: Int) -> Bool {
@@ -87,36 +87,69 @@ pub proof fn split_keeps_slots(
   claim covers_alike(after, before) and is_no_wider(after, before)
 }
 
-pub proof fn stay_inside(stretches: [Stretch], depth_count: Int, length: Int) {
-  require has_each_slot_once(stretches, depth_count, length)
+// A run of slots at each of a run of depths.
+pub data Area { first_depth: Size, depth_count: Size, start: Slot, length: Length }
 
-  claim every each in stretches { each.span.depth < depth_count and each.span.end() <= length } by {
-    prove times_covered(stretches, each.span.depth, each.span.end() - 1) > 0
-  }
+// Whether there's a column for each of the area's depths, with a cell for each of its slots.
+pub spec fn Area.fits(self, columns: [List<Reading?>]) -> Bool {
+  columns.size == @depth_count and every column in columns { column.size == @length }
 }
 
-// Whether the stretches allow what the columns have in each slot that they cover.
-pub spec fn allows_all(stretches: [Stretch], columns: [List<Reading?>]) -> Bool {
-  every depth, column in columns {
-    every slot, reading in column {
-      if times_covered(stretches, depth, slot) > 0 { allows(stretches, depth, slot, reading) }
+// Whether a slot is in one of the stretches, and the cell is that one's midpoint.
+pub spec fn is_midpoint(stretches: [Stretch], depth: Int, slot: Int, cell: Reading?) -> Bool {
+  stretches.count(stretch => stretch.span.has(depth, slot) and cell == stretch.band.midpoint()) > 0
+}
+
+// Whether each of the area's cells that the stretches cover has its stretch's midpoint.
+pub spec fn has_midpoints(stretches: [Stretch], area: Area, columns: [List<Reading?>]) -> Bool {
+  every at, column in columns {
+    every row, cell in column {
+      if times_covered(stretches, area.first_depth + at, area.start + row) > 0 {
+        is_midpoint(stretches, area.first_depth + at, area.start + row, cell)
+      }
     }
   }
 }
 
-pub proof fn fill_keeps_allowed(
+// Returns a column for each of the area's depths, in which each slot has its stretch's midpoint.
+pub fn midpoints(stretches: [Stretch], area: Area) -> List<List<Reading?>> {
+  claim area.fits(result) and has_midpoints(stretches, area, result)
+
+  var columns = List.filled(area.depth_count, List<Reading?>.filled(area.length, none))
+  for done, each in stretches {
+    invariant area.fits(columns) and has_midpoints(stretches[..done], area, columns)
+
+    spec before = columns
+    at = each.span.depth - area.first_depth
+    start = max(each.span.start - area.start, 0)
+    end = min(each.span.end() - area.start, area.length)
+    if 0 <= at < area.depth_count and start < end {
+      columns[at][start..end].fill(each.band.midpoint())
+    }
+
+    proof fill_keeps_midpoints(stretches[..done], each, area, before, columns)
+  }
+
+  columns
+}
+
+proof fn fill_keeps_midpoints(
   done: [Stretch],
   next: Stretch,
+  area: Area,
   before: [List<Reading?>],
   after: [List<Reading?>],
 ) {
-  require allows_all(done, before), next.band.is_exact(), after.size == before.size
-  require every depth, column in after {
-    column.size == before[depth].size and every slot, reading in column {
-      reading
-        == if next.span.has(depth, slot) { next.band.bounds()?.low } else { before[depth][slot] }
+  require has_midpoints(done, area, before), area.fits(before), area.fits(after)
+  require every at, column in after {
+    every row, cell in column {
+      if next.span.has(area.first_depth + at, area.start + row) {
+        cell == next.band.midpoint()
+      } else {
+        cell == before[at][row]
+      }
     }
   }
 
-  claim allows_all(done + [next], after)
+  claim has_midpoints(done + [next], area, after)
 }

@@ -13,5 +13,5 @@ test "the proved exchanges make a whole session" (first: Reading?, rest: List<Re
     now = refine(pinned.pin(0, rest.size), later, now, Focus {}, 48, 7) else panic("it was refused")
   }
 
-  expect now.exact_readings() is some([column]) and column == [first] + rest
+  expect now.estimates(Focus {}) is some([column]) and column == [first] + rest
 }

@@ -53,7 +53,11 @@ data Show {
 }
 
 data Export {
-  session: cli.File,  // the file that has the picture
+  session: cli.File,         // the file that has the picture
+  depth: Depth?,             // print only this depth
+  from: Moment?,             // print only from this time on
+  through: Moment?,          // print only up to this time, inclusive
+  tolerance: Tolerance = 0,  // how far a number may be from its reading
 }
 
 // Describes a buoy's temperature record over a slow link.
@@ -62,7 +66,7 @@ type Command =
   | open(Open)      // pin a period, and get its outline
   | refine(Refine)  // improve a session's picture
   | show(Show)      // print each stretch and its bounds
-  | export(Export)  // print the readings, once they're all known
+  | export(Export)  // print the readings, once they're known well enough
 
 Command is cli.Cli
 
@@ -104,6 +108,13 @@ fn main() {
       choice = choice_of(options.depth, options.from, options.through)
       report.print_stretches(session.load(options.session.path()).picture, choice)
     }
-    :export(options) => report.print_readings(session.load(options.session.path()).picture)
+    :export(options) => {
+      choice = Choice {
+        ..choice_of(options.depth, options.from, options.through),
+        tolerance: options.tolerance,
+      }
+
+      report.print_readings(session.load(options.session.path()).picture, choice)
+    }
   }
 }

@@ -8,7 +8,7 @@ import server/scenarios {
   udp_connect_to, write_bytes,
 }
 import ./band { Bounds, Reading }
-import ./focus { Focus }
+import ./focus { Focus, Tolerance }
 import ./model
 import ./outline { Entry }
 import ./wire { Question, Reply, Request }
@@ -1154,6 +1154,8 @@ fn on_session(command: Str) -> CommandResult {
   run_command("{command.words().map(in_june).join(" ")} {place}")
 }
 
+fn csv(lines: Str) -> CommandResult { CommandResult { stdout: june(lines) } }
+
 test "what one focus learned serves the others, even after a restart" {
   with_storm(() => {
     expect on_session("refine --from 04:00 --through 05:00")
@@ -1165,7 +1167,7 @@ test "what one focus learned serves the others, even after a restart" {
     expect on_session("refine --tolerance 2")
       == finished("10 stretches, 2 not exact, widest bounds 3 apart")
     expect on_session("refine") == finished("14 stretches, all exact")
-    expect on_session("export") == CommandResult { stdout: june(storm) }
+    expect on_session("export") == csv(storm)
   })
 }
 
@@ -1215,7 +1217,7 @@ test "a bad window, depth or tolerance is refused without the buoy, and changes 
       ("--tolerance 2147483648", 2, "--tolerance"),
       ("--tolerance 1.5", 2, "--tolerance"),
     ]
-    command = each("refine", "show")
+    command = each("refine", "show", "export")
     for (options, code, message) in refusals {
       result = on_session("{command} {options}")
       expect result.exit_code == code and result.stderr.contains(message) and result.stdout == ""
@@ -1254,5 +1256,126 @@ test "with a threshold, a tolerance wants only wide crossings, and no gaps" {
     scenarios.kill()
     expect on_session("refine --depth 100 --threshold 6 --tolerance 1")
       == finished("5 stretches, 3 not exact, widest bounds 50 apart")
+  })
+}
+
+fn expect_no_export(options: Str) {
+  result = on_session("export {options}")
+  expect result.exit_code == 1 and result.stdout == "" and result.stderr.contains("known yet")
+}
+
+test "a window is exported exactly, before the rest is known" {
+  with_storm(() => {
+    expect on_session("refine --from 04:00 --through 05:00").exit_code == 0
+    expect on_session("export --from 03:30 --through 05:30")
+      == csv("time,0,100 / 04:00,40,6 / 05:00,90,6")
+    expect_no_export("--from 04:00 --through 06:00")
+    expect_no_export("")
+  })
+}
+
+test "a tolerance exports midpoints, rounded down, with no need of the buoy" {
+  with_storm(() => {
+    expect on_session("refine --tolerance 2")
+      == finished("9 stretches, 2 not exact, widest bounds 3 apart")
+    refined = read_file_bytes("s")
+    scenarios.kill()
+
+    expect on_session("export --tolerance 2") == csv(
+      "time,0,100 / 00:00,-9,5 / 01:00,-9,5 / 02:00,-9, / 03:00,-9,5 / 04:00,40,6 / 05:00,90,6"
+        + " / 06:00,20,6 / 07:00,-3,6"
+    )
+    expect_no_export("--tolerance 1")
+    expect on_session("export --tolerance 1 --depth 100") == csv(
+      "time,100 / 00:00,5 / 01:00,5 / 02:00, / 03:00,5 / 04:00,6 / 05:00,6 / 06:00,6 / 07:00,6"
+    )
+    expect on_session("export --depth 0 --from 06:00 --through 23:00")
+      == csv("time,0 / 06:00,20 / 07:00,-3")
+    expect read_file_bytes("s") == refined
+  })
+}
+
+test "the largest tolerance covers all but the widest bounds" {
+  log = "time,0,100 / 00:00,-2147483648,-2147483648 / 01:00,2147483646,2147483647"
+  with_hourly_server(june(log), () => {
+    expect run_command("open {buoy}").exit_code == 0
+    expect on_session("export --tolerance 2147483647 --depth 0")
+      == csv("time,0 / 00:00,-1 / 01:00,-1")
+    expect_no_export("--tolerance 2147483647 --depth 100")
+  })
+}
+
+// One contact with the buoy. Its window is counted in half hours, so it may fall between slots.
+type Contact {
+  column: Side?,
+  from: HalfHours?,
+  through: HalfHours?,
+  tolerance: Tolerance?,
+  is_cut_short: Bool,
+  before: Mishap,
+}
+
+type Side = Int where 0 <= it <= 1
+type HalfHours = Int where -3 <= it <= 70
+type Contacts = List<Contact> where it.size <= 4
+type Rows = List<Row> where 1 <= it.size <= 32
+
+fn Contact.options(self) -> Text {
+  var options = ""
+  if @column is some(column) { options.add(" --depth {[-5, 20][column]}") }
+  if @from is some(from) { options.add(" --from {hour(0, from * 1_800)}") }
+  if @through is some(through) { options.add(" --through {hour(0, through * 1_800)}") }
+  if @tolerance is some(tolerance) { options.add(" --tolerance {tolerance}") }
+  options
+}
+
+fn Contact.slots(self, count: Int) -> List<Int> {
+  List
+    .filled_by(count, slot => slot)
+    .filter(slot => (@from else 0) <= 2 * slot <= (@through else (2 * count)))
+}
+
+fn Contact.expect_close(self, exported: Str, rows: [Row]) {
+  columns: List<Int> = if @column is some(column) { [column] } else { [0, 1] }
+  lines = exported.lines()
+  slots = @slots(rows.size)
+  expect lines[0] == "time,{columns.map(column => ["-5", "20"][column]).join(",")}"
+  expect lines.size == 1 + slots.size
+  for row, slot in slots {
+    fields = lines[1 + row].split(',').list()
+    expect fields[0] == hour(slot) and fields.size == 1 + columns.size
+    for at, column in columns {
+      if rows[slot][column] is some(reading) {
+        expect fields[1 + at].to_int() is some(number)
+          and (number - reading).abs() <= (@tolerance else 0)
+      } else {
+        expect fields[1 + at] == ""
+      }
+    }
+  }
+}
+
+test "after any focuses, export succeeds just if nothing is wanted, and is close to the log" (
+  rows: Rows,
+  contacts: Contacts,
+) {
+  written = List.filled_by(rows.size, slot => Line.good(rows[slot]).written(slot))
+  with_hourly_server("time,-5,20\n{written.join("")}", () => {
+    expect run_command("open {buoy}").exit_code == 0
+    for contact in contacts {
+      contact.before.happen()
+      limit = if contact.is_cut_short { "--allowance 48 --replies 1" } else { "" }
+      refined = on_session("refine {contact.options()} {limit}")
+      exported = on_session("export {contact.options()}")
+      expect refined.exit_code == Int(contact.slots(rows.size).is_empty())
+      if refined.stdout.ends_with("\nstill wanted: 0\n") {
+        expect exported.exit_code == 0
+        contact.expect_close(exported.stdout, rows)
+      } else {
+        expect exported.exit_code == 1 and exported.stdout == ""
+      }
+    }
+
+    expect_true_bounds(on_session("show").stdout, rows, 0)
   })
 }

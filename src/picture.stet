@@ -3,8 +3,8 @@ part proofs/picture
 
 import bytes { Bytes }
 import cursor
-import ./band { Band, Reading, true_band }
-import ./cover { covers_alike, divides, has_each_slot_once, in_order, is_no_wider }
+import ./band { Band, Reading, is_close, true_band }
+import ./cover { Area, covers_alike, divides, has_each_slot_once, in_order, is_no_wider }
 import ./focus { Focus, Mark, Window, max_marks, max_places }
 import ./outline { Entry }
 import ./record { Depth, Interval, Pin, Readings, Time }
@@ -145,42 +145,67 @@ pub fn Picture.is_settled(self, focus: Focus) -> Bool {
   not @stretches.any(stretch => focus.wants(stretch))
 }
 
-// Returns a column for each depth, or none while any reading is still unknown.
-pub fn Picture.exact_readings(self) -> List<List<Reading?>>? {
+// The depths and slots that a focus is on.
+pub fn Picture.area_of(self, focus: Focus) -> Area {
+  window = focus.window else @whole_window()
+  Area {
+    first_depth: focus.depth else 0,
+    depth_count: if focus.depth is none { @depths.size } else { 1 },
+    start: window.first,
+    length: window.last - window.first + 1,
+  }
+}
+
+// Returns a column for each depth in the focus's area, or none while the focus wants anything.
+pub fn Picture.estimates(self, focus: Focus) -> List<List<Reading?>>? {
+  require focus.threshold is none
+  require if focus.depth is some(depth) { depth < @depths.size }
+  require if focus.window is some(window) { window.last < @pin.length }
+
   claim never panics
-  claim (result is not none) == @is_settled(Focus {})
-  claim if result is some(columns) {
-    columns.size == @depths.size and every column in columns { column.size == @pin.length }
-  }
+  claim (result is not none) == @is_settled(focus)
+  claim if result is some(columns) { @area_of(focus).fits(columns) }
 
-  // **Exact readings.** They're the ones that were logged.
+  // **Within the tolerance.** Each number is that close to the reading that was logged for its slot
+  // and depth, and a cell is empty just where that's missing.
   claim every readings: Readings {
-    if @is_of(readings) and result is some(columns) { columns == readings.columns }
+    if @is_of(readings) and result is some(columns) {
+      are_close(columns, @area_of(focus), readings, focus.tolerance)
+    }
   }
 
-  if not @is_settled(Focus {}) { return none }
-  proof cover.stay_inside(@stretches, @depths.size, @pin.length)
-  var columns = List.filled(@depths.size, List<Reading?>.filled(@pin.length, none))
-  for done, each in @stretches {
-    invariant columns.size == @depths.size
-      and every column in columns { column.size == @pin.length }
-
-    // Each slot that has been filled holds a reading that its stretch allows.
-    invariant cover.allows_all(@stretches[..done], columns)
-
-    spec before = columns
-    span = each.span
-    columns[span.depth][span.start..span.end()].fill(each.band.bounds()?.low)
-    proof cover.fill_keeps_allowed(@stretches[..done], each, before, columns)
+  // **Exact readings.** With no focus, they're the ones that were logged.
+  claim every readings: Readings {
+    if focus == Focus {} and @is_of(readings) and result is some(columns) {
+      columns == readings.columns
+    }
   }
 
+  if not @is_settled(focus) { return none }
+  columns = cover.midpoints(@stretches, @area_of(focus))
   prove every readings: Readings {
-    if @is_of(readings) { columns == readings.columns }
+    if @is_of(readings) {
+      are_close(columns, @area_of(focus), readings, focus.tolerance)
+        and if focus == Focus {} { columns == readings.columns }
+    }
   } by {
-    only_the_truth_is_allowed(self, readings, columns)
+    midpoints_are_close(self, readings, focus, columns)
   }
 
   columns
+}
+
+spec fn are_close(
+  columns: [List<Reading?>],
+  area: Area,
+  readings: Readings,
+  tolerance: Int,
+) -> Bool {
+  area.first_depth + columns.size <= readings.columns.size and every at, column in columns {
+    area.start + column.size <= readings.length and every row, cell in column {
+      is_close(cell, readings.columns[area.first_depth + at][area.start + row], tolerance)
+    }
+  }
 }
 
 // **Refining comes to an end.** While anything is wanted a reply has a split, each split adds a

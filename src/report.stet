@@ -28,16 +28,19 @@ pub fn print_stretches(picture: Picture, choice: Choice) {
   })
 }
 
-// A row for each slot, in the log's own format.
-pub fn print_readings(picture: Picture) {
-  columns = picture.exact_readings()
+// A row for each slot in the window, in the log's own format.
+pub fn print_readings(picture: Picture, choice: Choice) {
+  focus = choice.focus_in(picture)
+  columns = picture.estimates(focus)
     else fail error.other("the readings aren't all known yet, so refine the session first")
+  area = picture.area_of(focus)
+  depths = picture.depths[area.first_depth..area.first_depth + area.depth_count]
   io.with_stdout(add => {
-    add("time,{picture.depths.map(depth => "{depth}").join(",")}\n")
-    for slot in 0..picture.pin.length {
-      add(time_text(picture, slot))
+    add("time,{depths.map(depth => "{depth}").join(",")}\n")
+    for row in 0..area.length {
+      add(time_text(picture, area.start + row))
       for column in columns {
-        add(if column[slot] is some(value) { ",{value}" } else { "," })
+        add(if column[row] is some(value) { ",{value}" } else { "," })
       }
 
       add("\n")

@@ -256,30 +256,43 @@ proof fn marks_say_the_same(
   }
 }
 
-// An exact picture allows one reading in each slot, and the true one is always allowed.
-proof fn only_the_truth_is_allowed(
+// A stretch that isn't wanted has no gaps among its readings, and they're all near its midpoint.
+proof fn midpoints_are_close(
   picture: Picture,
   readings: Readings,
+  focus: Focus,
   columns: [List<Reading?>],
 ) {
-  require picture.is_of(readings), picture.is_settled(Focus {})
-  require columns.size == picture.depths.size,
-    every column in columns { column.size == picture.pin.length }
-  require cover.allows_all(picture.stretches, columns)
+  spec area = picture.area_of(focus)
 
-  claim columns == readings.columns
+  require picture.is_of(readings), picture.is_settled(focus), focus.threshold is none
+  require area.first_depth + area.depth_count <= picture.depths.size
+  require area.start + area.length <= picture.pin.length
+  require area.fits(columns), cover.has_midpoints(picture.stretches, area, columns)
 
-  prove every depth in 0..columns.size { columns[depth] == readings.columns[depth] } by {
-    prove every slot in 0..readings.length {
-      columns[depth][slot] == readings.columns[depth][slot]
-    } by {
-      prove cover.allows(picture.stretches, depth, slot, columns[depth][slot])
-      prove every each in picture.stretches {
-        if each.span.has(depth, slot) { each.band.allows(readings.columns[depth][slot]) }
-      } by {
-        bounds_are_true(picture, readings, each, slot)
-      }
+  claim are_close(columns, area, readings, focus.tolerance)
+  claim if focus == Focus {} { columns == readings.columns }
+
+  prove every at in 0..columns.size {
+    every row in 0..area.length {
+      reading = readings.columns[area.first_depth + at][area.start + row]
+      is_close(columns[at][row], reading, focus.tolerance)
     }
+  } by {
+    depth = area.first_depth + at
+    slot = area.start + row
+    prove cover.is_midpoint(picture.stretches, depth, slot, columns[at][row])
+    prove every each in picture.stretches {
+      if each.span.has(depth, slot) {
+        is_close(each.band.midpoint(), readings.columns[depth][slot], focus.tolerance)
+      }
+    } by {
+      bounds_are_true(picture, readings, each, slot)
+    }
+  }
+
+  if focus == Focus {} {
+    prove every depth in 0..columns.size { columns[depth] == readings.columns[depth] }
   }
 }
 
