@@ -4,6 +4,7 @@
 It covers a whole session on a year of readings, stray datagrams, a flood on the largest record,
 and a log of that size with faults in it. The test runner sets PROGRAM and PORT.
 """
+import collections
 import contextlib
 import heapq
 import math
@@ -17,7 +18,8 @@ import zlib
 
 PROGRAM, PORT = os.environ["PROGRAM"], int(os.environ["PORT"])
 START, INTERVAL = 1_767_225_600, 3600
-EVERYTHING = (None, None)  # A focus is a depth and a threshold.
+Focus = collections.namedtuple("Focus", "depth threshold window tolerance", defaults=[None, None, None, 0])
+EVERYTHING = Focus()
 
 
 def number(n):
@@ -29,9 +31,23 @@ def signed(n):
 
 
 def focus_bytes(focus):
-    depth, threshold = focus
-    code = 0 if depth is None else 2 * (depth + 1)
-    return number(code) if threshold is None else number(code + 1) + signed(threshold)
+    code, rest = 0 if focus.depth is None else 2 * (focus.depth + 1), b""
+    if focus.threshold is not None:
+        code, rest = code + 1, rest + signed(focus.threshold)
+    if focus.window:
+        code, rest = code + 2048, rest + b"".join(map(number, focus.window))
+    if focus.tolerance:
+        code, rest = code + 4096, rest + number(focus.tolerance)
+    return number(code) + rest
+
+
+def is_wanted(stretch, focus):
+    depth, start, length, coverage, low, high = stretch
+    first, last = focus.window or (0, math.inf)
+    if focus.depth not in (None, depth) or start > last or start + length <= first:
+        return False
+    is_wide = high - low > 2 * focus.tolerance
+    return (is_wide or coverage == 1) if focus.threshold is None else (is_wide and low < focus.threshold <= high)
 
 
 class Body:
@@ -99,9 +115,8 @@ class Caller:
         queue, settled, splits = [], [], []
 
         def place(stretch):
-            depth, start, length, coverage, low, high = stretch
-            is_open = (coverage == 1 or low < high) if focus[1] is None else low < focus[1] <= high
-            if is_open and focus[0] in (None, depth):
+            depth, start, length, _, low, high = stretch
+            if is_wanted(stretch, focus):
                 heapq.heappush(queue, (low - high, -length, depth, start, stretch))
             else:
                 settled.append(stretch)
@@ -157,6 +172,14 @@ def command(*arguments):
     return subprocess.run([PROGRAM, *arguments, "--session", "session"], check=True, stdout=subprocess.PIPE).stdout
 
 
+def refine_and_export(*options):
+    """Returns a column of readings for each depth that's exported."""
+    summary = command("refine", "--buoy", f"127.0.0.1:{PORT}", "--allowance", "1452", *options)
+    assert summary.endswith(b"\nstill wanted: 0\n")
+    rows = [line.split(b",")[1:] for line in command("export", *options).splitlines()[1:]]
+    return [[int(cell) if cell else None for cell in column] for column in zip(*rows)]
+
+
 def check_a_year(rng):
     slots = 365 * 24
     columns = [
@@ -181,9 +204,14 @@ def check_a_year(rng):
 
     with server():
         caller = Caller(slots)
-        for _ in range(60):
-            focus = (rng.choice([None, 0, 5]), rng.choice([None, -1800, 0]))
-            refine_and_check(focus, rng.randint(48, 300))
+        focuses = [
+            Focus(depth, threshold, window, tolerance)
+            for depth in [None, 0, 5]
+            for threshold in [None, -1800, 0]
+            for window, tolerance in [(None, 0), (None, 100), ((2990, 3061), 0), ((2000, 7000), 30)]
+        ]
+        for _ in range(200):
+            refine_and_check(rng.choice(focuses), rng.randint(48, 300))
 
         with socket.socket(type=socket.SOCK_DGRAM) as stranger:
             for _ in range(300):
@@ -200,6 +228,12 @@ def check_a_year(rng):
         assert known == columns
 
         command("open", "--buoy", f"127.0.0.1:{PORT}")
+        for column, cells in zip(columns, refine_and_export("--tolerance", "100"), strict=True):
+            for reading, cell in zip(column, cells, strict=True):
+                assert cell is None if reading is None else abs(cell - reading) <= 100
+        storm = refine_and_export("--from", time_of(2990), "--through", time_of(3061))
+        assert storm == [column[2990:3062] for column in columns]
+
         command("refine", "--buoy", f"127.0.0.1:{PORT}", "--allowance", "1452")
         with open("log.csv", "rb") as log:
             assert command("export") == log.read()
@@ -208,13 +242,21 @@ def check_a_year(rng):
 def check_the_largest_record(rng):
     depth_count, slots = 64, (1 << 24) // 64
     patterns = [",".join(str(rng.randint(-999, 999)) for _ in range(depth_count)) for _ in range(1000)]
-    write_log(depth_count, (rng.choice(patterns) for _ in range(slots)))
+    rows = [rng.choice(patterns) for _ in range(slots)]
+    write_log(depth_count, rows)
+    os.remove("session")
     with server():
+        command("open", "--buoy", f"127.0.0.1:{PORT}")
+        last_days = refine_and_export("--from", time_of(slots - 72))
+        assert [",".join(map(str, row)) for row in zip(*last_days)] == rows[-72:]
+        assert command("export", "--tolerance", "999").count(b",") == (1 + slots) * depth_count
+        assert command("show", "--from", time_of(slots - 1)).count(b"\n") == 1 + depth_count
+
         caller = Caller(slots)
         assert len(caller.refine(EVERYTHING, 1452)) > 300
 
         # The costliest request has every mark, and only its last one says that everything is split.
-        marks = [focus_bytes((None, threshold)) + bytes([127, 1, 0, 0]) for threshold in range(2000, 2063)]
+        marks = [focus_bytes(Focus(None, threshold)) + bytes([127, 1, 0, 0]) for threshold in range(2000, 2063)]
         question = b"\x02" + caller.pin + b"\x00" + b"".join(marks) + bytes([0, 0, 1, 0, 0])
         began = time.monotonic()
         assert not caller.ask(question, 1452, kind=2).has_more()
