@@ -42,6 +42,11 @@ pub fn Band.spread(self) -> Int {
   Int(bounds.high) - bounds.low
 }
 
+// Whether there's a reading below the threshold, and another at or above it.
+pub fn Band.crosses(self, threshold: Reading) -> Bool {
+  @bounds() is some(bounds) and bounds.low < threshold <= bounds.high
+}
+
 // Whether the band says what's in each of its slots, so that there's nothing more to learn.
 pub fn Band.is_exact(self) -> Bool { self is not :partial(_) and @spread() == 0 }
 

@@ -29,9 +29,10 @@ pub fn Focus.places(self) -> Size {
   if self == Focus {} { 0 } else if @window is none and @tolerance == 0 { 1 } else { 2 }
 }
 
-// Whether the span is at this focus's depth, and has a slot in its window.
-pub fn Focus.reaches(self, span: Span) -> Bool {
-  if @depth is some(depth) and depth != span.depth { return false }
+pub fn Focus.is_at_depth_of(self, span: Span) -> Bool { @depth is none or @depth == span.depth }
+
+// Whether the span has a slot in this focus's window.
+pub fn Focus.overlaps(self, span: Span) -> Bool {
   window = @window else return true
   span.start <= window.last and window.first < span.end()
 }
@@ -40,10 +41,12 @@ pub fn Focus.reaches(self, span: Span) -> Bool {
 // midpoint is within the tolerance of all its readings, and its gaps are known. A threshold ignores
 // gaps, and any stretch whose readings are all below it, or all at or above it.
 pub fn Focus.wants(self, stretch: Stretch) -> Bool {
-  if not @reaches(stretch.span) { return false }
-  is_too_wide = stretch.band.spread() > 2 * @tolerance
-  threshold = @threshold else return is_too_wide or stretch.band is :partial(_)
-  stretch.band.bounds() is some(bounds) and bounds.low < threshold <= bounds.high and is_too_wide
+  // The server asks this of every mark, so the tests that rule out the most come first.
+  band = stretch.band
+  if not @is_at_depth_of(stretch.span) { return false }
+  if @threshold is some(threshold) and not band.crosses(threshold) { return false }
+  if not @overlaps(stretch.span) { return false }
+  band.spread() > 2 * @tolerance or (@threshold is none and band is :partial(_))
 }
 
 // Whether this focus wants all that the other does.

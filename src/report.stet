@@ -15,7 +15,7 @@ pub fn print_stretches(picture: Picture, choice: Choice) {
     add("depth,from,through,low,high,coverage\n")
     for stretch in in_order(picture.stretches) {
       span = stretch.span
-      if not focus.reaches(span) { continue }
+      if not (focus.is_at_depth_of(span) and focus.overlaps(span)) { continue }
       times = "{time_text(picture, span.start)},{time_text(picture, span.end() - 1)}"
       band = match stretch.band {
         :missing => ",,none"
