@@ -75,6 +75,7 @@ pub proof fn no_crossing_is_hidden(stretch: Stretch, threshold: Reading, a: Read
 // A focus that wants a half also wants the whole, so it can always get to that half.
 pub proof fn whole_is_wanted(focus: Focus, whole: Stretch, half: Stretch, other: Stretch) {
   require whole.span.depth == half.span.depth
+  require whole.span.start <= half.span.start, half.span.end() <= whole.span.end()
   require whole.band == band.join(half.band, other.band)
     or whole.band == band.join(other.band, half.band)
 
@@ -83,6 +84,12 @@ pub proof fn whole_is_wanted(focus: Focus, whole: Stretch, half: Stretch, other:
 
 // The last stretch that was split under a focus.
 pub data Mark { focus: Focus, last: Rank }
+
+pub spec fn places_of(marks: [Mark]) -> Int {
+  claim result >= marks.count(mark => mark.focus != Focus {})
+
+  marks.sum(mark => mark.focus.places())
+}
 
 // A focus splits the stretches that it wants in the order of their ranks.
 pub fn Mark.has_split(self, stretch: Stretch) -> Bool {

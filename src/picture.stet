@@ -5,7 +5,7 @@ import bytes { Bytes }
 import cursor
 import ./band { Band, Reading, is_close, true_band }
 import ./cover { Area, covers_alike, divides, has_each_slot_once, in_order, is_no_wider }
-import ./focus { Focus, Mark, Window, max_marks, max_places }
+import ./focus { Focus, Mark, Window, max_marks, max_places, places_of }
 import ./outline { Entry }
 import ./record { Depth, Interval, Pin, Readings, Time }
 import ./split
@@ -248,8 +248,7 @@ spec fn is_short(focus: Focus) -> Bool { focus.window is none and focus.toleranc
 pub spec fn are_few(marks: [Mark]) -> Bool {
   claim if result { marks.size <= max_marks }
 
-  marks.count(mark => mark.focus == Focus {}) <= 1
-    and marks.sum(mark => mark.focus.places()) <= max_places
+  marks.count(mark => mark.focus == Focus {}) <= 1 and places_of(marks) <= max_places
 }
 
 // Returns the picture after the reply to `next_question`, whose body is `splits`.

@@ -245,6 +245,7 @@ proof fn marks_say_the_same(
 ) {
   require is_on_course(start, focus, splits, now),
     newest.focus == focus and now.last_split == newest.last
+  require now.stretches.size <= Size.max_items()
   require kept == start.marks.filter(mark => not is_dropped(mark, newest, now.stretches)) + [newest]
 
   claim every readings: Readings, room: Size {
@@ -307,6 +308,7 @@ proof fn marks_stay_few(
 ) {
   require is_on_course(start, focus, splits, now),
     newest.focus == focus and now.last_split == newest.last
+  require now.stretches.size <= Size.max_items()
   require kept == start.marks.filter(mark => not is_dropped(mark, newest, now.stretches)) + [newest]
 
   claim every readings: Readings, room: Size {
@@ -320,5 +322,24 @@ proof fn marks_stay_few(
     prove every mark in start.marks {
       if mark.focus == focus { newest.replaces(mark) }
     }
+
+    dropping_frees_places(start.marks, newest, now.stretches)
+  }
+}
+
+proof fn dropping_frees_places(marks: [Mark], newest: Mark, stretches: [Stretch]) {
+  require stretches.size <= Size.max_items()
+  require every mark in marks {
+    if mark.focus == newest.focus { newest.replaces(mark) }
+  }
+
+  spec kept = marks.filter(mark => not is_dropped(mark, newest, stretches))
+  spec others = marks.filter(mark => mark.focus != newest.focus)
+  claim places_of(kept) <= places_of(others) <= places_of(marks)
+  claim kept.count(mark => mark.focus == Focus {})
+    <= if newest.focus == Focus {} { 0 } else { marks.count(mark => mark.focus == Focus {}) }
+
+  if marks.size > 0 {
+    dropping_frees_places(marks[..marks.size - 1], newest, stretches)
   }
 }
