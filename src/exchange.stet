@@ -74,6 +74,17 @@ pub fn refine(
   before.refined(focus, reply.body) catch _ { none }
 }
 
+// **One datagram.** Whatever focuses a session has had, its next request fits in one.
+pub fn next_request(picture: Picture, focus: Focus, allowance: Allowance, token: u32) -> List<u8>? {
+  proved require are_few(picture.marks)
+
+  claim if result is some(sent) { sent.size <= 1_452 }
+
+  question = try picture.next_question(focus)
+  proof wire.question_is_short(question)
+  Request { token, allowance, question: question.encode() }.encode()
+}
+
 fn ask(record: Record, question: Question, allowance: Allowance, token: u32) -> Reply? {
   spec room = min(Int(allowance), wire.max_datagram_size) - wire.reply_overhead
   claim result is some(read_back) and is_right(read_back, record, question, room)

@@ -1,9 +1,11 @@
 // The datagrams, which PROTOCOL.md describes.
+part proofs/wire
+
 import crc
 import cursor
 import leb128
 import ./band { Band }
-import ./focus { Focus, Mark, Tolerance, Window, max_marks }
+import ./focus { Focus, Mark, Tolerance, Window, max_marks, places_of }
 import ./record { Length, Pin, Slot, Time }
 import ./stretch { DepthIndex, Rank, Span, Spread }
 
