@@ -234,12 +234,17 @@ pub fn Picture.next_question(self, focus: Focus) -> Question? {
     result is not none
   }
 
-  // A focus that has a place can always go on.
-  claim if are_few(@marks) and @marks.any(mark => mark.focus == focus) { result is not none }
+  // An earlier focus can always go on.
+  claim if are_few(@marks) and @can_resume(focus) { @is_settled(focus) or result is not none }
 
   taken = @marks.filter(mark => mark.focus != focus).sum(mark => mark.focus.places())
   if focus != Focus {} and taken + focus.places() > max_places { return none }
   :refine(@pin, focus, @marks)
+}
+
+// Whether the focus has a place in the session, or has finished and needs none.
+pub spec fn Picture.can_resume(self, focus: Focus) -> Bool {
+  wants_none(focus, @stretches) or any mark in @marks { mark.focus == focus }
 }
 
 spec fn is_short(focus: Focus) -> Bool { focus.window is none and focus.tolerance == 0 }
@@ -279,6 +284,12 @@ pub fn Picture.refined(take self, focus: Focus, splits: [u8]) -> Picture
   }
 
   claim if succeeds and not splits.is_empty() { result.stretches.size > @stretches.size }
+
+  // Once a focus has split something, no later one can crowd it out.
+  claim if succeeds and not splits.is_empty() { result.can_resume(focus) }
+  claim every earlier: Focus {
+    if succeeds and @can_resume(earlier) { result.can_resume(earlier) }
+  }
 
   var settled = @stretches.filter(stretch => not focus.wants(stretch))
   proof stretch.is_heap_order(@stretches.filter(each => focus.wants(each)))

@@ -36,12 +36,19 @@ spec fn Progress.is_at(self, stretches: [Stretch], last_split: Rank?, rest: [u8]
   @stretches == stretches and @last_split == last_split and @rest == rest
 }
 
+spec fn wants_none(focus: Focus, stretches: [Stretch]) -> Bool {
+  stretches.count(each => focus.wants(each)) == 0
+}
+
 // This holds whatever the bytes are.
 spec fn is_narrowing(start: Picture, splits: [u8], now: Progress) -> Bool {
   covers_alike(now.stretches, start.stretches)
     and is_no_wider(now.stretches, start.stretches)
     and now.stretches.size >= start.stretches.size + Int(now.last_split is not none)
     and if now.last_split is none { now.rest == splits }
+    and every focus: Focus {
+      if wants_none(focus, start.stretches) { wants_none(focus, now.stretches) }
+    }
 }
 
 // If the bytes are the server's reply, the caller is where the server was when it wrote the rest.
@@ -180,6 +187,29 @@ proof fn split_narrows(
   claim is_narrowing(start, splits, next)
 
   cover.split_keeps_slots(now.stretches, next.stretches, others, worst, left, right)
+  prove every earlier: Focus {
+    if wants_none(earlier, now.stretches) { wants_none(earlier, next.stretches) }
+  } by {
+    half_stays_unwanted(earlier, worst, left, right, left)
+    half_stays_unwanted(earlier, worst, left, right, right)
+  }
+}
+
+proof fn half_stays_unwanted(
+  focus: Focus,
+  whole: Stretch,
+  left: Stretch,
+  right: Stretch,
+  half: Stretch,
+) {
+  require divides(whole, left, right), half == left or half == right
+
+  claim if focus.wants(half) { focus.wants(whole) }
+
+  if half.band.bounds() is some(bounds) {
+    prove whole.band.allows(bounds.low) and whole.band.allows(bounds.high)
+    prove if half.band.allows(none) { whole.band.allows(none) }
+  }
 }
 
 proof fn split_stays_on_course(
