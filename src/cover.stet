@@ -119,37 +119,13 @@ pub fn midpoints(stretches: [Stretch], area: Area) -> List<List<Reading?>> {
   for done, each in stretches {
     invariant area.fits(columns) and has_midpoints(stretches[..done], area, columns)
 
-    spec before = columns
     at = each.span.depth - area.first_depth
     start = max(each.span.start - area.start, 0)
     end = min(each.span.end() - area.start, area.length)
     if 0 <= at < area.depth_count and start < end {
       columns[at][start..end].fill(each.band.midpoint())
     }
-
-    proof fill_keeps_midpoints(stretches[..done], each, area, before, columns)
   }
 
   columns
-}
-
-proof fn fill_keeps_midpoints(
-  done: [Stretch],
-  next: Stretch,
-  area: Area,
-  before: [List<Reading?>],
-  after: [List<Reading?>],
-) {
-  require has_midpoints(done, area, before), area.fits(before), area.fits(after)
-  require every at, column in after {
-    every row, cell in column {
-      if next.span.has(area.first_depth + at, area.start + row) {
-        cell == next.band.midpoint()
-      } else {
-        cell == before[at][row]
-      }
-    }
-  }
-
-  claim has_midpoints(done + [next], area, after)
 }

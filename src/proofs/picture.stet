@@ -190,6 +190,7 @@ proof fn split_narrows(
   prove every earlier: Focus {
     if wants_none(earlier, now.stretches) { wants_none(earlier, next.stretches) }
   } by {
+    // A finished focus didn't want the whole, so it wants neither half.
     half_stays_unwanted(earlier, worst, left, right, left)
     half_stays_unwanted(earlier, worst, left, right, right)
   }
@@ -208,7 +209,6 @@ proof fn half_stays_unwanted(
 
   if half.band.bounds() is some(bounds) {
     prove whole.band.allows(bounds.low) and whole.band.allows(bounds.high)
-    prove if half.band.allows(none) { whole.band.allows(none) }
   }
 }
 
@@ -312,7 +312,6 @@ proof fn midpoints_are_close(
   } by {
     depth = area.first_depth + at
     slot = area.start + row
-    prove cover.is_midpoint(picture.stretches, depth, slot, columns[at][row])
     prove every each in picture.stretches {
       if each.span.has(depth, slot) {
         is_close(each.band.midpoint(), readings.columns[depth][slot], focus.tolerance)
@@ -320,10 +319,6 @@ proof fn midpoints_are_close(
     } by {
       bounds_are_true(picture, readings, each, slot)
     }
-  }
-
-  if focus == Focus {} {
-    prove every depth in 0..columns.size { columns[depth] == readings.columns[depth] }
   }
 }
 
