@@ -36,10 +36,10 @@ None.
 - A token's age is judged when the server takes up the request, so a slow reply is still sent if its token expires meanwhile.
 - A focus only counts toward README.md's limit once it has split something. So a `refine` that sends nothing, because it's finished or has `--replies 0`, succeeds even past the limit.
 - Two windows with the same slots are the same focus, however their times were written.
-- An older build forgot a focus once a wider one had got as far, even if it wasn't finished. In a file from that build, such a focus counts as new.
+- A build from before windows and tolerances forgot a focus once a wider one had got as far, even if it wasn't finished. In a file from that build, such a focus counts as new.
 - `refine` prints its summary and `still wanted` only if it succeeds. `export` takes no threshold, and `show` takes no threshold or tolerance.
 - `open` never overwrites a file. It saves nothing until it has the whole outline, so one that's cut off starts again. `open` and `refine` give up after six unanswered tries in a row, or six new tokens in a row, and exit with 1.
 - `refine` never saves over a file that has changed since it read it, as when two run at once. The one that was overtaken exits with 1, and can be run again.
 - `refine`, `show` and `export` refuse a damaged session file. They exit with 1, and leave it as it is.
 - A session file from before they had a checksum is still read, with a warning, and gets a checksum at its next save. A reading that was damaged in it before that isn't noticed.
-- Once this build's `refine` has saved a session, an older build's commands refuse the file. An older server still serves it, unless it has used a window or a tolerance.
+- Once `refine` has saved a session, the commands of a build from before windows and tolerances refuse the file. That build's server still serves it, unless it has used a window or a tolerance.

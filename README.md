@@ -1,7 +1,7 @@
 # Buoy history by refinement
 A UDP server that describes a buoy's long temperature record coarsely first, and then spends each small reply on the stretch that's least well described.
 
-A session pins a period, and gets the lowest and highest reading at each depth. Each later reply splits the stretches whose bounds are furthest apart, typically for two to four bytes a split. You can concentrate on one depth, or on where a threshold is crossed. The server keeps nothing about a session, so you can stop at any point and go on at any later contact, even after the buoy has restarted.
+A session pins a period, and gets the lowest and highest reading at each depth. Each later reply splits the stretches whose bounds are furthest apart, typically for two to four bytes a split. You can concentrate on one depth, on some hours or on where a threshold is crossed, and ask for only the precision that you need. The server keeps nothing about a session, so you can stop at any point and go on at any later contact, even after the buoy has restarted.
 
 ## Running it
 `stet build` writes the program to tmp/main. On the buoy:
@@ -14,10 +14,30 @@ On shore, where the file `june` holds the session:
     tmp/main refine --buoy 127.0.0.1:7400 --session june --allowance 64 --replies 1
     tmp/main refine --buoy 127.0.0.1:7400 --session june --depth 0 --threshold 0
     tmp/main show --session june
+    tmp/main refine --buoy 127.0.0.1:7400 --session june --tolerance 100
+    tmp/main export --session june --tolerance 100
+    tmp/main refine --buoy 127.0.0.1:7400 --session june --through 2026-06-02T12:00:00Z
+    tmp/main export --session june --through 2026-06-02T12:00:00Z
     tmp/main refine --buoy 127.0.0.1:7400 --session june
     tmp/main export --session june
 
-Without `--replies`, `refine` goes on until there's nothing more to learn about what you asked for. It saves after every reply. `show` prints each stretch with its bounds, and `export` prints the readings once they're all known. PROTOCOL.md has what you need to write a caller of your own.
+Without `--replies`, `refine` goes on until there's nothing more to learn about what you asked for. It saves after every reply, and ends with a summary and `still wanted: K`, the number of stretches that it would still split. `show` prints each stretch with its bounds, and `export` prints the readings once they're known well enough. Neither of those contacts the buoy or changes the session. PROTOCOL.md has what you need to write a caller of your own.
+
+## Focuses
+These options combine freely as one *focus*. You can change it between any two replies, and what one focus has learned serves all the others.
+
+| Option | `refine` wants a stretch only if | `show` prints | `export` prints |
+|-|-|-|-|
+| `--depth D` | it's at that depth | just those stretches | just that column |
+| `--from TIME`, `--through TIME` | it has a slot in that window, which includes both ends | just those stretches, whole | just the window's rows |
+| `--tolerance N` | its bounds are more than 2N apart, or just some of its slots have readings | | each reading to within N |
+| `--threshold T` | it has a reading below T and one at or above it, and its bounds are more than 2N apart | | |
+
+Either TIME may be left out, fall between slots or lie beyond the period. N is from 0, the default, to 2147483647. An unknown depth or a window with no slots exits with 1, and a bad TIME or N with 2.
+
+`export` succeeds just when `refine` with the same options would want nothing. Each number is the midpoint of its stretch's bounds, rounded down, and a cell is empty just where the reading is missing.
+
+**A session has 63 places for focuses.** One with a window or a tolerance takes two places, and any other takes one. So it has room for 63 without, or 31 with and one without, or any mix in between. A tolerance of 0 or a window with the whole period counts as none, and refining with no focus takes no place. A focus takes its places with its first reply, and only gives them back once it has finished and a focus that wants all that it does has got as far. A new focus that doesn't fit exits with 1. Earlier focuses, or none, still work.
 
 ## The log
 The buoy's logger appends to a CSV file, which the server reads as it grows. The header is `time` and the depths. Each row has an RFC 3339 time, a whole number of intervals after the record's first slot, and then a reading or an empty cell for each depth. Depths and readings are 32-bit integers, in whatever units the logger uses. A reading's cell that holds anything else, such as `NAN`, counts as missing, and the server logs its line number. A row with a bad time or the wrong number of cells is left out whole.
@@ -32,7 +52,7 @@ The first row's date is trusted, unless `serve` is given `--start TIME`, the tim
 
 A row that passes over more than 48 slots is held back until the next row agrees with it. With `--start` that goes for the first row too, and until a row is served, callers hear that nothing has been logged. Two misdated rows running, or one that's at most 48 slots ahead, are still trusted, and hide the rows that follow until their date has passed.
 
-The record may have 1,000 depths and 16,777,216 readings, counting missing ones. At that size the server takes 300 to 500 MB, depending on the number of depths. It keeps a second copy if rows arrive during requests, and another while it reads a rewritten log. A flood of the costliest requests, with a row each second, takes it to about 1.1 GB. A request's work grows with the caller's picture, from milliseconds to about 1.5 s for the costliest.
+The record may have 1,000 depths and 16,777,216 readings, counting missing ones. At that size the server takes 300 to 500 MB, depending on the number of depths. It keeps a second copy if rows arrive during requests, and another while it reads a rewritten log. A flood of the costliest requests, with a row each second, takes it to about 1.1 GB. A request's work grows with the caller's picture, from milliseconds to about 2.5 s for the costliest.
 
 ## What's proved
 The proofs begin with a row's cells and its header's depths, and end with the picture in the caller's memory. src/truth.stet defines the right reply, and src/exchange.stet follows each kind of request from its bytes to what the caller reads.
@@ -41,8 +61,10 @@ The proofs begin with a row's cells and its header's depths, and end with the pi
 - **A row lands in the slot for its time, at the right depths.** The slots that it passed over are empty, including those before a first row, and no later line changes an earlier reading. A pin has just the slots between its two times, and finds the same readings however the record has grown.
 - **Bounds are true.** Each page of the outline reaches the caller with the lowest and highest reading at each of its depths. A whole outline makes a true picture, and each exchange with the server leaves it true, whatever has been logged meanwhile.
 - **Bounds never widen.** Whatever bytes arrive, a picture never comes to allow a reading that it had ruled out. Every picture has each slot exactly once at each depth, even one from a file.
-- **A reply splits the worst stretches that its focus wants,** widest bounds first, until the next split wouldn't fit. The caller gives each split to the stretch that the server meant. No crossing is hidden inside a stretch that a threshold has finished with.
+- **A reply splits the worst stretches that its focus wants,** widest bounds first, until the next split wouldn't fit. The caller gives each split to the stretch that the server meant. No crossing is hidden inside a stretch that a threshold has finished with, unless the readings on either side are within twice the tolerance of each other.
 - **Full refinement gives the record's readings exactly.** With no focus, the server never refuses a true picture of its record. Each reply adds a stretch until all are exact, and the columns that `export` prints from are then the record's.
+- **An export is within its tolerance.** The columns that `export` prints from are given just when its focus wants nothing. From a true picture, each number is then within the tolerance of the record's reading, and a cell is empty just where that's missing. A window has just the period's slots between its two times.
+- **A request to refine fits in one datagram,** after any mix of focuses. There's room for 31 focuses of any kind, or 63 with no window or tolerance, and one that has split something can always go on until it has finished.
 - **A repeat gets the same bytes,** whatever has been added to the record and whichever token the sender now has. That covers outlines and splits, and not refusals. The compiler also checks that working out a reply uses no clock, randomness or shared state.
 - **No reply is over its allowance,** and a request gets at most one reply.
 - **A sender gets no more bytes than it sent,** unless it has its address's token from this hour of the server's run or the one before. The check of a token accepts any that was given in the last hour. Measuring that time is only tested.
@@ -50,11 +72,11 @@ The proofs begin with a row's cells and its header's depths, and end with the pi
 
 ## What's only tested
 - Reading the log's file, parsing its lines, keeping track of the latest header, holding back a row that may be misdated, handing each row to the record, and that a restart or a power cut leaves the same record. So is the server's loop, which takes each datagram, the elapsed time and the latest record to the proved code.
-- The commands around the proved steps: reading their options, putting the outline's pages together, asking again, and saving after each reply.
-- What `show` and `export` print from a picture, including each slot's time. It's compared with generated logs.
-- That a session's file reads back, survives a crash during a save, and isn't set back by commands that overlap.
+- The commands around the proved steps: reading their options and making a focus of them, putting the outline's pages together, asking again, and saving after each reply.
+- What `show` and `export` print from a picture, including each slot's time, and which depths, stretches and rows their options select. It's compared with generated logs.
+- That a session's file reads back, even from an earlier release, survives a crash during a save, and isn't set back by commands that overlap.
 - That the proofs' terms are PROTOCOL.md's. The claims and the code share the functions that say what a focus wants, how ties are broken and where a stretch is halved. So whole sessions are compared with a slow model, and with a second caller in test/run.py.
-- Lost and damaged datagrams, that the longest request fits in one, that tokens differ by address, port, hour and run, that one address can't hold up the others, and that new rows leave at most two copies of the record.
+- Lost and damaged datagrams, that tokens differ by address, port, hour and run, that one address can't hold up the others, and that new rows leave at most two copies of the record.
 
 ## What's checked as it runs
 Each of these uses a 32-bit checksum, which catches accidents but not forgery.
