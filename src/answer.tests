@@ -109,8 +109,26 @@ fn Step.focus(self, length: Int) -> Focus {
   Focus { depth: @depth, threshold, window, tolerance: @tolerance else 0 }
 }
 
+// README.md's count of the places that these focuses take.
+fn places_for(focuses: [Focus]) -> Int {
+  focuses.count(focus => focus != Focus {})
+    + focuses.count(focus => focus.window is not none or focus.tolerance > 0)
+}
+
 fn Session.follow(edit self, steps: [Step]) {
-  for step in steps { @refine(step.focus(@picture.pin.length), step.allowance) }
+  var used = List<Focus>()
+  for step in steps {
+    focus = step.focus(@picture.pin.length)
+    is_finished = @model.is_settled(focus)
+    if @picture.next_question(focus) is none {
+      expect is_finished or not used.has(focus)
+      expect places_for(used.filter(other => other != focus) + [focus]) > 63
+      continue
+    }
+
+    if not is_finished { used.push_unique(focus) }
+    @refine(focus, step.allowance)
+  }
 }
 
 fn Session.finish(edit self, allowance: u16) {
@@ -154,6 +172,23 @@ test "so does one that takes many replies" {
 test "so does one that changes its focus partway through each" (steps: List<Step>) {
   var session = Session(varied_rows(3), varied_rows(90), varied_rows(2))
   session.follow(steps)
+}
+
+test "so does one that tries more windows than it has room for, and comes back to each" {
+  var session = Session([], varied_rows(90), [])
+  steps = List.filled_by(40, i => {
+    Step {
+      depth: none,
+      threshold: none,
+      window: (Edge(2 * i), Edge(2 * i + 1)),
+      tolerance: none,
+      allowance: 48,
+    }
+  })
+
+  session.follow(steps + steps)
+  expect session.picture.next_question(steps[39].focus(90)) is none
+  session.finish(48)
 }
 
 // Each threshold is crossed in a run of its own, which takes more than one reply to settle.
