@@ -16,7 +16,8 @@ None.
 10. Every exported number is within my tolerance of the reading logged at that time and depth. A cell is empty exactly where the reading is missing.
 11. A request is one datagram of at most 1,452 bytes, and the server keeps nothing about my session.
 12. These rules hold for any mix and order of focuses, and I never pay for a split twice.
-13. A request with no window or tolerance has the same bytes, and gets the same reply, as before there were any. A server from before then refuses any other.
+13. Without `--at-once`, a request with no window or tolerance has the same bytes, and gets the same reply, as before there were any of the three. A server from before then refuses a window or a tolerance.
+14. `--at-once` never changes what a given number of replies teaches me, so I can use it at one contact and leave it out at the next.
 
 ## Other rules
 - The buoy's logger appends readings to a CSV file at a fixed interval, and the server only reads that file.
@@ -28,10 +29,12 @@ None.
 - The log is taken to be only appended to. A rewritten one is read again as soon as its last line has changed or moved. Any other edit is seen at the next restart, so until then even new sessions get the earlier readings.
 - A full record takes no new rows, and trimming old ones from the log ends every session.
 - Changing a reading ends each session whose period reaches that far. Changing the depths, the interval or the time of the first slot ends them all. Such a session gets a refusal, and never a mix of two records. A `--start` at the first row's time changes nothing.
-- There's no sign-in. Anyone who can reach the port may read the record, and nobody can change it. Someone with many addresses gets four turns at each.
+- There's no sign-in. Anyone who can reach the port may read the record, and nobody can change it. Someone with tokens for many addresses gets four turns at each.
+- An `--at-once` request may come from a forged address, so it never takes a turn from a caller who has a token. When the server has too many, it answers with a token, and the command goes on as without the flag. So a flood can spoil a brief contact, but not a longer one.
+- The 2,000 bytes that `--at-once` may add suppose that the first reply comes within `--timeout`. A late reply looks like a lost one, so the request is sent again, with its padding.
 - A period that hasn't ended is refused, with the time of the newest reading, and the caller asks again up to that time. That refusal changes as the record grows.
 - The worst-described stretch is the one whose bounds are furthest apart. It's split in the middle.
-- Rule 4 is about answers. From a new address, after a restart or with an expired token, a repeat first gets a new token, and then the same bytes as before.
+- Rule 4 is about answers. From a new address, after a restart or with an expired token, a repeat first gets a new token, unless it's padded for `--at-once`, and then the same bytes as before.
 - The buoy stays awake while the server runs, so the system's monotonic clock gives a token's true age.
 - A token's age is judged when the server takes up the request, so a slow reply is still sent if its token expires meanwhile.
 - A focus only counts toward README.md's limit once it has split something. So a `refine` that sends nothing, because it's finished or has `--replies 0`, succeeds even past the limit.
