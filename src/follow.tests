@@ -1,7 +1,7 @@
 import addr
 import system
 import ./record { Record, Time }
-import ./turns { Holders, Turn, Turns }
+import ./turns { Holders, Sender, Turn, Turns }
 
 const each_second = Schedule { interval: 1 }
 
@@ -13,7 +13,8 @@ type Busy { turn: Turn?, record: Frozen<Record>? }
 
 fn start_request(caller: Int) -> Busy {
   address = addr.parse("10.0.0.{caller}") else panic("that's an address")
-  Busy { turn: Turns.take_turn(address), record: Live.snapshot() }
+  sender = Sender { address, has_token: caller % 2 == 0 }
+  Busy { turn: Turns.take_turn(sender), record: Live.snapshot() }
 }
 
 fn served_rows() -> Size { Live.snapshot()?.value.size() else 0 }

@@ -9,7 +9,7 @@ import tasks
 import ./answer { answer }
 import ./follow { Live }
 import ./logbook { Schedule }
-import ./turns { Turns }
+import ./turns { Sender, Turns }
 import ./wire
 
 // Makes each address's token unguessable. A restart changes it, which costs a caller one round
@@ -114,7 +114,7 @@ fn reply_for(secret: Secret, uptime: Duration, datagram: Datagram) -> List<u8>? 
   // This is quick. It takes no turn, or a forger could use up someone else's.
   if shown != token { return answer(none, datagram.bytes, token) }
 
-  _turn = try Turns.take_turn(sender.address)
+  _turn = try Turns.take_turn(Sender { address: sender.address, has_token: true })
   record = Live.snapshot()
   try cores.compute(() => answer(record?.value, datagram.bytes, token))
 }
