@@ -3,10 +3,10 @@ A request is one datagram, and so is its reply. If no reply comes, send the same
 
 A *number* is an unsigned LEB128 varint, and a *signed* is the zigzag form of one (0, -1, 1, -2 and so on). `u8`, `u16` and `u32` are big-endian. A *time* is a number of seconds since the start of 1970.
 
-    request = 0xB1  token:u32  allowance:u16  question
+    request = 0xB1  token:u32  allowance:u16  [padding]  question
     reply   = kind:u8  body  check:u32
 
-The **token** shows that the caller really is at its address and port, so that nobody can aim large replies at someone else. Send 0 at first. If the token is wrong, as it is after a restart, the reply has kind 3 and its body is the right one. Send the same question again with that. This reply has 9 bytes, and is left out if the request or its allowance is smaller.
+The **token** shows that the caller really is at its address and port, so that nobody can aim large replies at someone else. Send 0 at first. If the token is wrong, as it is after a restart, the reply has kind 3 and its body is the right one. Send the same question again with that. This reply has 9 bytes, and is left out if the request or its allowance is smaller. A request with enough padding needs no token (see "Asking at once").
 
 A token is good for at least one hour after the server gave it, and for at most two, however often it's used. That's elapsed time, so setting the buoy's clock changes nothing. An expired token is a wrong one.
 
@@ -16,7 +16,7 @@ The **check** is zlib's CRC-32 of the request from its allowance on, followed by
 
 No datagram has over 1,452 bytes, whatever the allowance. One that does, or that doesn't begin as a request does, is ignored.
 
-The server works on at most four requests from one IP address at a time, and drops any others that come meanwhile.
+The server works on at most four requests with a good token from one IP address at a time, and drops any more of those that come meanwhile.
 
 ## Opening a session
     question = 0x01  from:time  through:time  first_depth:number
@@ -65,6 +65,19 @@ The **marks** tell the server what the picture is. For each focus that has split
 A request may have 64 marks, so long as it fits in a datagram. It always does if its focuses take at most 63 *places*, where one with a window or a tolerance takes two, the focus on everything takes none, and any other takes one.
 
 A mark can be left out once another has got as far, with a focus that wants all that its own does. Keep room for the focus on everything, which in the end replaces all the others, and for any unfinished focus that you mean to come back to.
+
+## Asking at once
+    padding = 0x03...
+
+To get an answer to your first datagram, put at least one byte of padding before the question. Use enough that the whole request has at least as many bytes as its allowance, or 1,452 if that's less. The reply then can't be larger than the request, so any token will do. With an allowance of 48, a request of 20 bytes takes 28 of padding, and one of 60 takes 1. A request whose focuses take at most 63 places always has room for that byte.
+
+The reply's kind and body are those that the request would get with a good token and no padding. Its check covers the padding too. It has no token in it, so either pad your next request as well, or send that without padding and be given one. `refine --at-once` pads until it gets its first reply.
+
+With too little padding, a request needs its token as usual.
+
+**Be ready for kind 3 all the same,** and then ask again with that token and no padding. It comes from:
+- A server from before there was padding, which would refuse a padded request with a good token, with kind 4.
+- A busy server. It holds at most 64 padded requests with wrong tokens, of which four may be from one IP address, and works on five at a time. They don't count toward the four with a good token.
 
 ## Refusals
 | Kind | Meaning | Body |

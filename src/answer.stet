@@ -35,13 +35,16 @@ pub fn answer(record: read Record?, datagram: [u8], token: u32) -> List<u8>? use
   }
 
   request = try wire.decode_request(datagram)
-  if request.token != token {
-    challenge = Reply { kind: :token, body: token.be_bytes() }.encode(request)
-    return if challenge.size <= min(datagram.size, request.allowance) { challenge } else { none }
-  }
-
+  if request.token != token and not request.is_padded() { return give_token(datagram, token) }
   if request.allowance < wire.reply_overhead { return none }
   reply_to(record, request).encode(request)
+}
+
+// Returns the datagram that tells a sender its token, if there's room for it.
+pub fn give_token(datagram: [u8], token: u32) -> List<u8>? {
+  request = try wire.decode_request(datagram)
+  reply = Reply { kind: :token, body: token.be_bytes() }.encode(request)
+  if reply.size <= min(datagram.size, request.allowance) { reply } else { none }
 }
 
 // Whether this is the reply that PROTOCOL.md gives, for a question that it doesn't refuse.
@@ -72,7 +75,10 @@ pub fn reply_to(record: read Record?, request: Request) -> Reply {
   }
 
   if request.allowance < wire.min_allowance { return Reply { kind: :bad_request } }
-  question = wire.decode_question(request.question) catch _ { return Reply { kind: :bad_request } }
+  question = wire.decode_question(request.unpadded_question()) catch _ {
+    return Reply { kind: :bad_request }
+  }
+
   known = record else return Reply { kind: :no_record }
   room = room_for(request)
   match question {
@@ -89,9 +95,7 @@ pub fn reply_to(record: read Record?, request: Request) -> Reply {
 }
 
 // The most bytes that a reply's body may have.
-fn room_for(request: Request) -> Int {
-  min(Int(request.allowance), wire.max_datagram_size) - wire.reply_overhead
-}
+fn room_for(request: Request) -> Int { request.max_reply_size() - wire.reply_overhead }
 
 fn open(record: Record, from: Time, through: Time, first_depth: Size, room: Size) -> Reply {
   if first_depth >= record.depths.size { return Reply { kind: :bad_request } }
@@ -116,7 +120,7 @@ pub fn repeats_alike(earlier: Record, later: Record, request: Request, token: u3
   first = reply_to(earlier, request)
   second = reply_to(later, repeat)
   if first.kind is not (:outline | :splits) { return true }
-  question = wire.decode_question(request.question) catch _ { return false }
+  question = wire.decode_question(request.unpadded_question()) catch _ { return false }
   match question {
     :open(from, through, _) => {
       period = earlier.pin(from, through) catch _ { return false }

@@ -272,3 +272,15 @@ test "any bytes get a reply within the allowance" (question: List<u8>, allowance
   reply = answer(record_of(varied_rows(9)), Request { allowance, question }.encode(), 0) else []
   expect reply.size <= allowance
 }
+
+type PaddingSize = Int where 0 <= it <= 60
+
+test "however a request is padded, a wrong token never earns more bytes than were sent" (
+  padding: PaddingSize,
+  allowance: Allowance,
+) {
+  record = record_of(varied_rows(90))
+  question = question_for(open_picture(record, 0, 89)).encode()
+  sent = Request { allowance, question: List.filled(padding, u8(3)) + question }.encode()
+  expect answer(record, sent, 1) is some(reply) and reply.size <= sent.size
+}

@@ -1379,3 +1379,34 @@ test "after any focuses, export succeeds just if nothing is wanted, and is close
     expect_true_bounds(on_session("show").stdout, rows, 0)
   })
 }
+
+// ## Asking at once
+
+test "a padded request needs no token, and gets the same answer in no more bytes than it has" {
+  with_server(log_of(20, 100), () => {
+    pin = outline.decode(ask("ann", :open(0, 99 * 60, 0)).body).pin
+    question: Question = each(:open(0, 180, 0), :open(1, 59, 0), :refine(pin, Focus {}, []))
+    allowance: u16 = each(48, 256, 1_451, 1_452, 1_453, 65_535)
+    request = Request { allowance, question: question.encode() }.padded()
+    reply = send("stranger", request.encode())
+    expect wire.decode_reply(reply, request) == ask("ann", question, allowance)
+    expect reply.size <= request.encode().size == min(Int(allowance), 1_452)
+    expect send("ann", Request { ..request, token: token_of("ann") }.encode()) == reply
+  })
+}
+
+test "a request needs its token if it has too little padding, or is large but has none" {
+  with_server(four_rows, () => {
+    :refine(pin, focus, _) = first_refinement("ann") else panic("that's a refinement")
+    bare = Question.refine(pin, focus, []).encode()
+    one_byte_short = List.filled(47 - 7 - bare.size, u8(3)) + bare
+
+    // Each of these marks is ahead of every stretch.
+    large = bare + List.filled(10, 0).flat_map(_ => [u8(0), 99, 1, 0, 0])
+    request = Request { allowance: 48, question: each(one_byte_short, large) }
+    expect exchange("ann", request).kind is :token
+    expect exchange("ann", Request { ..request, token: token_of("ann") }).kind is :splits
+    expect exchange("ann", request.padded()).kind is :splits
+    expect request.padded().encode().size == request.encode().size + 1
+  })
+}

@@ -3,13 +3,15 @@ import addr
 import cores
 import error
 import net
+import semaphore
 import serving
 import siphash
 import tasks
-import ./answer { answer }
+import ./answer { answer, give_token }
 import ./follow { Live }
 import ./logbook { Schedule }
-import ./turns { Sender, Turns }
+import ./record { Record }
+import ./turns { Sender, TokenlessWork, Turns }
 import ./wire
 
 // Makes each address's token unguessable. A restart changes it, which costs a caller one round
@@ -22,7 +24,9 @@ data Datagram { sender: net.Peer, bytes: List<u8> }
 pub fn run(address: net.Address, log: Path, schedule: Schedule) {
   claim never uses Udp.reply except [handle]
 
-  with Live = follow.load(log, schedule), Turns = turns.Holders() {
+  with Live = follow.load(log, schedule),
+      Turns = turns.Holders(),
+      TokenlessWork = turns.tokenless_work() {
     _serving = serving.begin()
     socket = net.listen_udp(address.host, address.port)
     Console.line("listening on {address}")
@@ -108,13 +112,25 @@ fn handle(socket: net.Socket, secret: Secret, uptime: Duration, datagram: Datagr
 
 fn reply_for(secret: Secret, uptime: Duration, datagram: Datagram) -> List<u8>? {
   sender = datagram.sender.endpoint() else panic("a UDP sender has an address")
-  shown = wire.decode_request(datagram.bytes)?.token
-  token = right_token(secret, sender, uptime, shown)
+  request = try wire.decode_request(datagram.bytes)
+  token = right_token(secret, sender, uptime, request.token)
+  has_token = request.token == token
 
-  // This is quick. It takes no turn, or a forger could use up someone else's.
-  if shown != token { return answer(none, datagram.bytes, token) }
+  // This is quick, so it takes no turn.
+  if not has_token and not request.is_padded() { return give_token(datagram.bytes, token) }
 
-  _turn = try Turns.take_turn(Sender { address: sender.address, has_token: true })
+  _turn = Turns.take_turn(Sender { address: sender.address, has_token }) else {
+    // Forgers may have taken this sender's turns. With its token, it gets turns that they can't.
+    return if has_token { none } else { give_token(datagram.bytes, token) }
+  }
+
   record = Live.snapshot()
+  if has_token { return compute_answer(record, datagram, token) }
+  semaphore.with_permit(TokenlessWork, () => compute_answer(record, datagram, token)) catch _ {
+    none  // The server is stopping.
+  }
+}
+
+fn compute_answer(record: Frozen<Record>?, datagram: Datagram, token: u32) -> List<u8>? {
   try cores.compute(() => answer(record?.value, datagram.bytes, token))
 }

@@ -1,6 +1,7 @@
 // Keeps costly requests from taking up the whole server: its time, if they're from one address or
 // from forged ones, or its memory, as the record grows under them.
 import addr { Addr }
+import semaphore { Semaphore }
 
 // Several callers may share an address, and each has one request open at a time.
 const max_turns = 4
@@ -13,6 +14,12 @@ const max_tokenless_turns = 64
 pub data Sender { address: Addr, has_token: Bool }
 
 pub shared port Turns = Holders { take_turn, end_turn, begin_change }
+
+// A request with no token waits here once it has its turn, so that forgers can't take every thread.
+pub shared port TokenlessWork = Semaphore
+
+// There's one more permit than an address has turns, so that it can't hold up the others.
+pub fn tokenless_work() -> Semaphore { Semaphore(max_turns + 1) }
 
 // Lets one request be worked on. It's given back when it's dropped, even if the request is stopped.
 pub unique type Turn { sender: Sender, id: Int } cleanup Turns.end_turn(sender, id)

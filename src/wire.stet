@@ -12,6 +12,12 @@ import ./stretch { DepthIndex, Rank, Span, Spread }
 // No reply begins with this, so two servers can't be made to answer each other.
 const request_mark: u8 = 0xb1
 
+// A request's mark, token and allowance.
+const request_overhead = 7
+
+// No question begins with this.
+const padding_byte: u8 = 3
+
 // This fits in one packet on nearly any link.
 pub const max_datagram_size = 1_452
 
@@ -45,7 +51,25 @@ pub Malformed is Shown {
 // ## Requests
 
 // The token shows that the sender can receive at its address. It has no part in the answer.
+// The question may have padding before it.
 pub data Request { token: u32 = 0, allowance: u16, question: List<u8> }
+
+pub fn Request.max_reply_size(self) -> Int { min(Int(@allowance), max_datagram_size) }
+
+// A padded request is as large as any reply to it, so it's no use for flooding, and needs no token.
+pub fn Request.is_padded(self) -> Bool {
+  @question.first() == padding_byte and request_overhead + @question.size >= @max_reply_size()
+}
+
+// Even a request that's large enough gets one byte, which says that it needs no token.
+pub fn Request.padded(self) -> Request {
+  count = max(@max_reply_size() - request_overhead - @question.size, 1)
+  Request { ..self, question: List.filled(count, padding_byte) + @question }
+}
+
+pub fn Request.unpadded_question(self) -> [u8] {
+  @question[(@question.find_where(byte => byte != padding_byte) else @question.size)..]
+}
 
 pub fn Request.encode(self) -> List<u8> {
   var out: List<u8> = [request_mark]
