@@ -9,18 +9,34 @@ const max_attempts = 6
 
 pub type Allowance = u16 where it >= wire.min_allowance
 
-pub type Link { socket: net.Socket, allowance: Allowance, timeout: Duration, token: u32 = 0 }
+pub type Link {
+  socket: net.Socket,
+  allowance: Allowance,
+  timeout: Duration,
+  should_pad: Bool,
+  token: u32 = 0,
+}
 
-pub fn connect(server: settings.Peer, allowance: Allowance, timeout: Duration) -> Link {
+// With `at_once`, the first question is padded, so that it's answered without a token.
+pub fn connect(
+  server: settings.Peer,
+  allowance: Allowance,
+  timeout: Duration,
+  at_once: Bool = false,
+) -> Link {
   :ok(socket) = Udp.connect(server.host, server.port)
     else fail error.other("the buoy's address can't be reached")
-  Link { socket, allowance, timeout }
+  Link { socket, allowance, timeout, should_pad: at_once }
 }
 
 // Gets the reply to a question, and first a token if the buoy wants one.
 pub fn Link.ask(edit self, question: Question) -> Reply {
   for _ in 0..max_attempts {
-    reply = @send(Request { token: @token, allowance: @allowance, question: question.encode() })
+    request = Request { token: @token, allowance: @allowance, question: question.encode() }
+    reply = @send(if @should_pad { request.padded() } else { request })
+
+    // A token costs fewer bytes from here on, and an old server would refuse it with padding.
+    @should_pad = false
     if reply.kind is not :token { return reply }
     @token = reply.body.be32(0) else fail wire.Malformed {}
   }

@@ -43,6 +43,7 @@ data Refine {
   through: Moment?,            // refine only up to this time, inclusive
   tolerance: Tolerance = 0,    // refine only until each reading is known to within this
   replies: Size?,              // stop after this many, even if there's more to learn
+  at_once: Bool,               // pad the first request, so that the first reply has splits
 }
 
 data Show {
@@ -101,7 +102,7 @@ fn main() {
         tolerance: options.tolerance,
       }
 
-      var buoy = link.connect(options.buoy, options.allowance, options.timeout)
+      var buoy = link.connect(options.buoy, options.allowance, options.timeout, options.at_once)
       client.refine(edit buoy, options.session.path(), choice, options.replies)
     }
     :show(options) => {
