@@ -1,7 +1,7 @@
 #!/usr/bin/env python3
 """Runs the built server on real sockets, against a caller that's written from PROTOCOL.md alone.
 
-It covers a whole session on a year of readings, stray datagrams, a flood on the largest record,
+It covers a whole session on a year of readings, stray datagrams, floods on the largest record,
 and a log of that size with faults in it. The test runner sets PROGRAM and PORT.
 """
 import collections
@@ -70,14 +70,36 @@ class Body:
         return -(n + 1) // 2 if n % 2 else n // 2
 
 
+def socket_at(address):
+    opened = socket.socket(type=socket.SOCK_DGRAM)
+    opened.bind((address, 0))
+    opened.connect(("127.0.0.1", PORT))
+    opened.settimeout(60)
+    return opened
+
+
+def send_padded(address, question, allowance):
+    """Sends a request with no token from a new port. Returns a function that waits for its reply."""
+    padding = b"\x03" * max(min(allowance, 1452) - 7 - len(question), 1)
+    checked = struct.pack(">H", allowance) + padding + question
+    sender = socket_at(address)
+    sent = sender.send(b"\xb1" + bytes(4) + checked)
+
+    def kind_and_body():
+        with sender:
+            reply = sender.recv(65536)
+        assert len(reply) <= min(sent, allowance)
+        assert reply[-4:] == struct.pack(">I", zlib.crc32(checked + reply[:-4]))
+        return reply[0], reply[1:-4]
+
+    return kind_and_body
+
+
 class Caller:
     """Opens a session. A stretch is (depth, start, length, coverage, low, high)."""
 
     def __init__(self, slots, address="127.0.0.1"):
-        self.socket = socket.socket(type=socket.SOCK_DGRAM)
-        self.socket.bind((address, 0))
-        self.socket.connect(("127.0.0.1", PORT))
-        self.socket.settimeout(60)
+        self.socket = socket_at(address)
         self.token, self.marks, self.picture = bytes(4), {}, []
         period = number(START) + number(START + (slots - 1) * INTERVAL)
         depth_count = 1
@@ -111,6 +133,7 @@ class Caller:
         question = b"\x02" + self.pin + focus_bytes(focus) + marks
         body = self.ask(question, allowance, kind=2)
         assert self.ask(question, allowance, kind=2).data == body.data
+        assert send_padded("127.0.0.3", question, allowance)() == (2, body.data)
 
         queue, settled, splits = [], [], []
 
@@ -261,11 +284,38 @@ def check_the_largest_record(rng):
         began = time.monotonic()
         assert not caller.ask(question, 1452, kind=2).has_more()
         print(f"the costliest request took {time.monotonic() - began:.1f} s")
+        assert send_padded("127.0.0.3", question, 65535)() == (2, b"")
 
         # Minutes' worth of those from one address don't hold up another.
         for _ in range(300):
             caller.socket.send(b"\xb1" + caller.token + struct.pack(">H", 1452) + question)
         assert Caller(slots, "127.0.0.2").refine(EVERYTHING, 100)
+
+    with server():
+        check_senders_with_no_token(Caller(slots), costly=question)
+
+
+def check_senders_with_no_token(caller, costly):
+    cheap = b"\x02" + caller.pin + b"\x00"
+    splits = caller.ask(cheap, 256, kind=2).data
+
+    # Many who ask together are all answered.
+    crowd = [send_padded(f"127.0.1.{1 + n // 4}", cheap, 256) for n in range(64)]
+    assert all(reply() == (2, splits) for reply in crowd)
+
+    # A forger uses up the turns for the caller's address, but not for another.
+    for _ in range(4):
+        send_padded("127.0.0.1", costly, 48)
+    assert send_padded("127.0.0.1", cheap, 256)()[0] == 3
+    assert send_padded("127.0.0.2", cheap, 256)() == (2, splits)
+
+    # Minutes' worth from many addresses don't hold up a caller who has a token, or who can get one.
+    for n in range(1000):
+        send_padded(f"127.0.0.{1 + n % 250}", costly, 48)
+        time.sleep(0.001)
+    caller.socket.settimeout(10)
+    assert caller.ask(cheap, 256, kind=2).data == splits
+    command("refine", "--buoy", f"127.0.0.1:{PORT}", "--at-once", "--replies", "1", "--timeout", "2s")
 
 
 def check_the_largest_record_with_faults():
