@@ -24,13 +24,15 @@ pub fn answer(record: read Record?, datagram: [u8], token: u32) -> List<u8>? use
   // Whatever the allowance, a reply fits in one packet.
   claim if result is some(reply) { reply.size <= wire.max_datagram_size }
 
-  // A request that has the token, and room for a reply, always gets one.
-  claim if wire.decode_request(datagram) is some(request) {
-    if request.token == token and request.allowance >= wire.reply_overhead { result is not none }
+  // A request that has the token or is padded, and has room for a reply, always gets one.
+  claim if wire.decode_request(datagram) is some(request)
+      and (request.token == token or request.is_padded()) {
+    if request.allowance >= wire.reply_overhead { result is not none }
   }
 
   // The token has no part in that reply.
-  claim if wire.decode_request(datagram) is some(request) and request.token == token {
+  claim if wire.decode_request(datagram) is some(request)
+      and (request.token == token or request.is_padded()) {
     if result is some(reply) { reply == reply_to(record, request).encode(request) }
   }
 
@@ -68,7 +70,7 @@ pub spec fn is_right(reply: Reply, record: Record, question: Question, room: Int
 pub fn reply_to(record: read Record?, request: Request) -> Reply {
   claim every question: Question {
     if record is some(known)
-        and request.question == question.bytes()
+        and request.unpadded_question() == question.bytes()
         and request.allowance >= wire.min_allowance {
       is_right(result, known, question, room_for(request))
     }

@@ -74,22 +74,56 @@ pub fn refine(
   before.refined(focus, reply.body) catch _ { none }
 }
 
-// **One datagram.** Whatever focuses a session has had, its next request fits in one.
-pub fn next_request(picture: Picture, focus: Focus, allowance: Allowance, token: u32) -> List<u8>? {
+// **One datagram.** Whatever focuses a session has had, its next request fits in one, padded or
+// not.
+pub fn next_request(
+  picture: Picture,
+  focus: Focus,
+  allowance: Allowance,
+  token: u32,
+  should_pad: Bool,
+) -> List<u8>? {
   proved require are_few(picture.marks)
 
   claim if result is some(sent) { sent.size <= 1_452 }
 
   question = try picture.next_question(focus)
   proof wire.question_is_short(question)
-  Request { token, allowance, question: question.encode() }.encode()
+  request = Request { token, allowance, question: question.encode() }
+  if should_pad { request.padded().encode() } else { request.encode() }
+}
+
+// **At once.** Whichever token a padded request shows, its caller reads just what it would have
+// with the right token and no padding. That goes for refusals too.
+pub fn answers_at_once(
+  record: read Record?,
+  question: Question,
+  allowance: Allowance,
+  token: u32,
+  shown: u32,
+) -> Bool {
+  claim result
+
+  plain = Request { token, allowance, question: question.encode() }
+  padded = Request { ..plain, token: shown }.padded()
+  reply = round_trip(record, padded, token)
+  reply is not none and reply == round_trip(record, plain, token)
 }
 
 fn ask(record: Record, question: Question, allowance: Allowance, token: u32) -> Reply? {
   spec room = min(Int(allowance), wire.max_datagram_size) - wire.reply_overhead
   claim result is some(read_back) and is_right(read_back, record, question, room)
 
-  request = Request { token, allowance, question: question.encode() }
+  round_trip(record, Request { token, allowance, question: question.encode() }, token)
+}
+
+// `token` is the one for the sender's address.
+fn round_trip(record: read Record?, request: Request, token: u32) -> Reply? {
+  proved require request.token == token or request.is_padded()
+  proved require request.allowance >= wire.min_allowance
+
+  claim result == reply_to(record, request)
+
   sent = request.encode()
   proof wire.request_reads_back(request)
   reply = reply_to(record, request)
