@@ -217,6 +217,8 @@ pub proof fn refining_ends(picture: Picture, readings: Readings, focus: Focus, r
   claim picture.stretches.size <= readings.columns.size * readings.length
 
   all = truth.picture(readings, picture.marks)
+
+  // So both ends agree on whether anything is wanted.
   permutation_has_same_items(picture.stretches, all)
   if truth.worst_wanted(all, focus) is some(worst) {
     truth.reply_begins_with_worst(readings, picture.marks, focus, worst, room)

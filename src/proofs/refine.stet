@@ -160,6 +160,7 @@ proof fn split_keeps_worst(
 
   truth.mark_splits_the_worst(readings, marks, focus, worst)
   prove every each: Stretch { is_placed(each, after, later, focus, room - used) } by {
+    // The queue now has the others, and the halves that are wanted.
     prove after.count_of(each)
       == others.count_of(each)
         + if_wanted(focus, left).count_of(each)
