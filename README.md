@@ -23,6 +23,13 @@ On shore, where the file `june` holds the session:
 
 Without `--replies`, `refine` goes on until there's nothing more to learn about what you asked for. It saves after every reply, and ends with a summary and `still wanted: K`, the number of stretches that it would still split. `show` prints each stretch with its bounds, and `export` prints the readings once they're known well enough. Neither of those contacts the buoy or changes the session. PROTOCOL.md has what you need to write a caller of your own.
 
+## Brief contacts
+A command's first exchange usually just gets it a token, which shows that its address is real. With `refine --at-once`, the first reply has splits, so a contact that lasts one exchange still teaches you something. They're the same splits, so you can use the flag at one contact and leave it out at the next.
+
+- **It costs bytes, and no exchange.** The first request is padded to your allowance, or to 1,452 bytes if that's less, so that nobody can use it to flood someone else. That adds about 250 bytes to the whole command at the default allowance, and under 1,500 at any. If no reply comes within `--timeout`, each further try of that request is padded too. The second exchange gets the token, so more splits come from the third on.
+- **With a server from before the flag, `refine` works as it does without it,** and the padding is wasted.
+- **The same goes for a server that's flooded with such requests.** It holds up to 64 at a time, of which four may be from one IP address, and answers any others with a token.
+
 ## Focuses
 These options combine freely as one *focus*. You can change it between any two replies, and what one focus has learned serves all the others.
 
@@ -64,7 +71,8 @@ The proofs begin with a row's cells and its header's depths, and end with the pi
 - **A reply splits the worst stretches that its focus wants,** widest bounds first, until the next split wouldn't fit. The caller gives each split to the stretch that the server meant. No crossing is hidden inside a stretch that a threshold has finished with, unless the readings on either side are within twice the tolerance of each other.
 - **Full refinement gives the record's readings exactly.** With no focus, the server never refuses a true picture of its record. Each reply adds a stretch until all are exact, and the columns that `export` prints from are then the record's.
 - **An export is within its tolerance.** The columns that `export` prints from are given just when its focus wants nothing. From a true picture, each number is then within the tolerance of the record's reading, and a cell is empty just where that's missing. A window has just the period's slots between its two times.
-- **A request to refine fits in one datagram,** after any mix of focuses. There's room for 31 focuses of any kind, or 63 with no window or tolerance, and one that has split something can always go on until it has finished.
+- **A request to refine fits in one datagram,** padded or not, after any mix of focuses. There's room for 31 focuses of any kind, or 63 with no window or tolerance, and one that has split something can always go on until it has finished.
+- **Padding changes no answer.** With any token, the reply that's worked out for a padded request reads as it would with the right token and no padding, even if it's a refusal. That `--at-once` pads just the first request, what that costs, and when the server is too busy to work out such a reply are only tested.
 - **A repeat gets the same bytes,** whatever has been added to the record and whichever token the sender now has. That covers outlines and splits, and not refusals. The compiler also checks that working out a reply uses no clock, randomness or shared state.
 - **No reply is over its allowance,** and a request gets at most one reply.
 - **A sender gets no more bytes than it sent,** unless it has its address's token from this hour of the server's run or the one before. The check of a token accepts any that was given in the last hour. Measuring that time is only tested.
@@ -76,7 +84,7 @@ The proofs begin with a row's cells and its header's depths, and end with the pi
 - What `show` and `export` print from a picture, including each slot's time, and which depths, stretches and rows their options select. It's compared with generated logs.
 - That a session's file reads back, even from an earlier release, survives a crash during a save, and isn't set back by commands that overlap.
 - That the proofs' terms are PROTOCOL.md's. The claims and the code share the functions that say what a focus wants, how ties are broken and where a stretch is halved. So whole sessions are compared with a slow model, and with a second caller in test/run.py.
-- Lost and damaged datagrams, that tokens differ by address, port, hour and run, that one address can't hold up the others, and that new rows leave at most two copies of the record.
+- Lost and damaged datagrams, that tokens differ by address, port, hour and run, that one address can't hold up the others, that forged addresses can't hold up a caller who has a token, and that new rows leave at most two copies of the record.
 
 ## What's checked as it runs
 Each of these uses a 32-bit checksum, which catches accidents but not forgery.
