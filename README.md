@@ -62,21 +62,25 @@ A row that passes over more than 48 slots is held back until the next row agrees
 The record may have 1,000 depths and 16,777,216 readings, counting missing ones. At that size the server takes 300 to 500 MB, depending on the number of depths. It keeps a second copy if rows arrive during requests, and another while it reads a rewritten log. A flood of the costliest requests, with a row each second, takes it to about 1.1 GB. A request's work grows with the caller's picture, from milliseconds to about 2.5 s for the costliest.
 
 ## What's proved
-The proofs begin with a row's cells and its header's depths, and end with the picture in the caller's memory. src/truth.stet defines the right reply, and src/exchange.stet follows each kind of request from its bytes to what the caller reads.
+The record has a *slot* at each interval. A *stretch* is a run of slots at one depth, and your *picture* is a session's stretches with their bounds. It begins as the *outline*, which has one stretch for each depth.
 
-- **Each depth gets the cell that the row's header names for it,** or no reading if it names none. A row is parsed whatever its other readings' cells hold. Choosing the header, and reading a cell as a number, are only tested.
-- **A row lands in the slot for its time, at the right depths.** The slots that it passed over are empty, including those before a first row, and no later line changes an earlier reading. A pin has just the slots between its two times, and finds the same readings however the record has grown.
-- **Bounds are true.** Each page of the outline reaches the caller with the lowest and highest reading at each of its depths. A whole outline makes a true picture, and each exchange with the server leaves it true, whatever has been logged meanwhile.
+The proofs begin with a row's cells, and end with the picture in the caller's memory. They suppose that the log is only appended to. They cover what an answer says, but **that the server sends it is only tested, and nothing is proved about how soon.** A request may get a token in its place, and a busy server may drop it or keep it waiting.
+
+- **Each depth gets the cell that the row's header names for it,** or no reading if it names none. A bad reading doesn't spoil the rest of its row. Choosing the header, and reading a cell as a number, are only tested.
+- **A row lands in the slot for its time, at the right depths.** The slots that it passed over are empty, including those before a first row, and no later line changes an earlier reading. A session's period has just the slots between its two times, and keeps the same readings however the record grows.
+- **Bounds are true.** The outline has the lowest and highest reading at each depth. After each later reply, every reading is still within its stretch's bounds, whatever has been logged meanwhile.
 - **Bounds never widen.** Whatever bytes arrive, a picture never comes to allow a reading that it had ruled out. Every picture has each slot exactly once at each depth, even one from a file.
 - **A reply splits the worst stretches that its focus wants,** widest bounds first, until the next split wouldn't fit. The caller gives each split to the stretch that the server meant. No crossing is hidden inside a stretch that a threshold has finished with, unless the readings on either side are within twice the tolerance of each other.
-- **Full refinement gives the record's readings exactly.** With no focus, the server never refuses a true picture of its record. Each reply adds a stretch until all are exact, and the columns that `export` prints from are then the record's.
-- **An export is within its tolerance.** The columns that `export` prints from are given just when its focus wants nothing. From a true picture, each number is then within the tolerance of the record's reading, and a cell is empty just where that's missing. A window has just the period's slots between its two times.
+- **Full refinement gives the record's readings exactly.** You can always go on with no focus. Each reply adds a stretch until all are exact, and the numbers that are worked out for `export` are then the record's.
+- **An export is within its tolerance.** Its numbers are worked out just when its focus wants nothing more. Each is then within the tolerance of the record's reading, and a cell is empty just where that's missing. A window has just the period's slots between its two times.
 - **A request to refine fits in one datagram,** padded or not, after any mix of focuses. There's room for 31 focuses of any kind, or 63 with no window or tolerance, and one that has split something can always go on until it has finished.
-- **Padding changes no answer.** With any token, the reply that's worked out for a padded request reads as it would with the right token and no padding, even if it's a refusal. That `--at-once` pads just the first request, what that costs, and when the server is too busy to work out such a reply are only tested.
-- **A repeat gets the same bytes,** whatever has been added to the record and whichever token the sender now has. That covers outlines and splits, and not refusals. The compiler also checks that working out a reply uses no clock, randomness or shared state.
+- **Padding changes no answer.** A padded request, with any token, has the same answer or refusal as a plain one with the right token. That `--at-once` pads just the first request, and what that costs, are only tested.
+- **A repeat has the same answer, byte for byte,** however the record has grown, and even if you've had to get a new token. That covers outlines and splits, and not refusals. The compiler also checks that working out an answer uses no clock, randomness or shared state.
 - **No reply is over its allowance,** and a request gets at most one reply.
-- **A sender gets no more bytes than it sent,** unless it has its address's token from this hour of the server's run or the one before. The check of a token accepts any that was given in the last hour. Measuring that time is only tested.
-- **Working out a reply, reading and applying an outline or splits, and adding a row to the record never panic,** given a row with a cell for each depth. Running out of memory or stack isn't covered.
+- **A sender gets no more bytes than it sent,** unless it has the token for its address and port, from this hour of the server's run or the one before. A token passes the server's check for at least an hour, unless the server restarts. Measuring that time is only tested.
+- **These steps never panic:** working out an answer, reading an outline or splits into a picture, and adding a row with a cell for each depth to the record. Running out of memory or stack isn't covered.
+
+src/truth.stet defines the right reply, and src/exchange.stet follows each kind of request from its bytes to what the caller reads.
 
 ## What's only tested
 - Reading the log's file, parsing its lines, keeping track of the latest header, holding back a row that may be misdated, handing each row to the record, and that a restart or a power cut leaves the same record. So is the server's loop, which takes each datagram, the elapsed time and the latest record to the proved code.
