@@ -868,6 +868,24 @@ test "a damaged later header is just a bad row" {
   })
 }
 
+test "a header that follows a cut row on its line governs the rows after it" {
+  log = june("time,0,100 / 00:00,1,2 / 01:00,3,4time,100,0 / 02:00,6,5")
+  at_start = each(log.size, log.size - june("time,100,0 / 02:00,6,5").size)
+  with_hourly_server(log[..at_start], () => {
+    append_and_wait(log[at_start..])
+    expect exported() == june("time,0,100 / 00:00,1,2 / 01:00,, / 02:00,5,6")
+    expect logged_lines() == [3]
+  })
+}
+
+test "such a header's depths aren't readings, and a word that ends in `time` isn't a header" {
+  log = "time,0,100 / 00:00,1,2 / 01:00,3time,100 / 02:00,8 / uptime,3600 / 03:00,9"
+  with_hourly_server(june(log), () => {
+    expect exported() == june("time,0,100 / 00:00,1,2 / 01:00,, / 02:00,,8 / 03:00,,9")
+    expect logged_lines() == [3, 5]
+  })
+}
+
 // A logger with four sensors, each named for its depth. Its header lists those that are wired up.
 type Sensor = Int where 0 <= it <= 3
 type Wiring = List<Sensor> where 1 <= it.size <= 6
