@@ -890,7 +890,7 @@ test "such a header's depths aren't readings, and a word that ends in `time` isn
 type Sensor = Int where 0 <= it <= 3
 type Wiring = List<Sensor> where 1 <= it.size <= 6
 type Sample = [Output; 4]
-type Act = measure(Sample) | rewire(Wiring) | long_outage
+type Act = measure(Sample) | rewire(Wiring) | long_outage | power_cut(Sample, Size, Wiring)
 type Acts = List<Act> where it.size <= 12
 
 type Output = value(Reading) | silent | dead(Junk)
@@ -933,6 +933,12 @@ fn Logger.act(edit self, act: Act) -> Text {
     :long_outage => {
       @truth.grow_by(49, [none; 4])
       ""
+    }
+    :power_cut(sample, lost, wiring) => {
+      // The row loses its newline and perhaps more, and the logger begins again with its header.
+      row = @act(:measure(sample))
+      @truth[@truth.size - 1] = [none; 4]
+      "{row.first_bytes(row.size - 1 - lost % row.size)}{@act(:rewire(wiring))}"
     }
   }
 }
