@@ -22,6 +22,7 @@ None.
 ## Other rules
 - The buoy's logger appends readings to a CSV file at a fixed interval, and the server only reads that file.
 - A row that has a bad time or the wrong number of cells, is before `--start` or off the interval, isn't after the last row or is over the quota is left out, and the server logs its line number. Callers see a gap, which is never filled in later.
+- A row that shares its line with a later header is left out even if it looks whole. Only the letters a to z, and no others, keep the `time` after them from beginning a header.
 - A bad cell is logged even at a depth that's left out. A row whose readings are all bad still takes its slot.
 - A row that passes over more than 48 slots isn't served until the next usable row. If that one is later, the first is kept, and the second is judged by its gap from the first. If it's earlier, the first is taken to be misdated, and is left out. The server's clock has no say in a row's date.
 - Any other row is served about a second after its newline is written, or later if slow requests are still using both copies of the record. The server syncs the log first, so that a power cut can't take back a row that a session has. If the sync fails, it logs that and serves the row anyway.

@@ -53,7 +53,13 @@ The buoy's logger appends to a CSV file, which the server reads as it grows. The
     2026-06-01T00:00:00Z,-1894,-1770,-1747
     2026-06-01T01:00:00Z,-1914,,-1750
 
-A later line that would be a valid first header governs the rows after it, until the next one. They need its number of cells, and each cell belongs to the depth that it names. The record's depths, and their order, stay the first header's. A depth that the later header lacks has missing readings. One that only the later header has is left out, and the server logs the header's line number. A damaged later header is just a bad row, so the rows after it are read by the header before it, and may be left out or served at the wrong depths.
+A later line that would be a valid first header governs the rows after it, until the next one. They need its number of cells, and each cell belongs to the depth that it names. The record's depths, and their order, stay the first header's. A depth that the later header lacks has missing readings. One that only the later header has is left out, and the server logs the header's line number.
+
+A power cut may take a row's newline, so that the logger's next header shares its line, as in `…,3,4time,100,0`. So a later line that *ends* with a valid header is that header, unless a letter from a to z comes just before its `time`, as in `uptime,3600`. Whatever comes before the header is left out, since it may be cut short, and the server logs the line number. The first line has to be a whole header. This rule has limits:
+
+- **A header is missed if it follows a lower-case letter,** as in `…,nantime,100` or `titime,100`, or if it's damaged itself. Its line is then read as a row, so a depth in it may be served as a reading. The rows after it are read by the header before it, and may be left out or served at the wrong depths.
+- **Any other line that happens to end like a header is taken for one,** such as `up time,3600` or `boot_time,12`. The rows after it are then left out or misread until the next header.
+- **A cut isn't noticed if the logger ends the line.** What's left of a number, such as -17 of -1750, is then taken as a reading or a depth.
 
 The first row's date is trusted, unless `serve` is given `--start TIME`, the time of the record's first slot. Rows that are before that, or not a whole number of intervals after it, are then left out and logged. Slots before the first kept row have missing readings. A TIME that no row could have exits with 2.
 

@@ -17,6 +17,9 @@ pub BadHeader is Shown {
   }
 }
 
+// A power cut may have left part of an earlier line before a header, with no newline between them.
+data Header { named: List<Depth>, is_whole_line: Bool }
+
 // How to read the rows that follow a header.
 type Layout {
   depths: List<Depth>,     // the record's, which are the first header's
@@ -73,10 +76,10 @@ pub fn Logbook.add_line(edit self, line: [u8]) fails BadHeader {
 
   cells = line.trim_end().split(',').list()
   header = parse_header(cells)
-  if header is none and @layout is none { fail BadHeader {} }
+  if @layout is none and header?.is_whole_line != true { fail BadHeader {} }
   @lines_read += 1
   @latest = Line { at: @latest.end(), bytes: concat([line, "\n"]) }
-  if header is some(named) { return @add_header(named) }
+  if header is some(found) { return @add_header(found) }
 
   @add_row(cells) catch e {
     reason = match e {
@@ -88,7 +91,12 @@ pub fn Logbook.add_line(edit self, line: [u8]) fails BadHeader {
   }
 }
 
-fn Logbook.add_header(edit self, named: List<Depth>) {
+fn Logbook.add_header(edit self, header: Header) {
+  Header { named, is_whole_line } = header
+  if not is_whole_line {
+    Log.line("left out what comes before the header in line {@lines_read} of the log")
+  }
+
   depths = @layout?.depths else named
   if named.any(depth => not depths.has(depth)) {
     Log.line("left out the depths in line {@lines_read} of the log that the first header lacks")
@@ -164,10 +172,18 @@ fn log_left_out(line_number: Size, reason: Str) {
   Log.line("left out line {line_number} of the log: {reason}")
 }
 
-fn parse_header(cells: [[u8]]) -> List<Depth>? {
-  if not (2 <= cells.size <= record.max_depths + 1) or cells[0] != "time" { return none }
+// The header that a line ends with. The end of a word such as `uptime` doesn't begin one.
+fn parse_header(cells: [[u8]]) -> Header? {
+  at = try cells.find_last_where(cell => cell.ends_with("time"))
+  before = try cells[at].strip_suffix("time")
+  if before.last() is some('a'..='z') { return none }
+  Header { named: try parse_depths(cells[at + 1..]), is_whole_line: at == 0 and before.is_empty() }
+}
+
+fn parse_depths(cells: [[u8]]) -> List<Depth>? {
+  if not (1 <= cells.size <= record.max_depths) { return none }
   var depths = List<Depth>()
-  for cell in cells[1..] {
+  for cell in cells {
     depth = try Depth.of(try cell.to_int())
     if depths.has(depth) { return none }
     depths.push(depth)

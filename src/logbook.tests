@@ -1,6 +1,6 @@
 import ./model
 
-fn header_of(line: Str) -> List<Depth>? { parse_header(line.bytes.split(',').list()) }
+fn header_of(line: Str) -> Header? { parse_header(line.bytes.split(',').list()) }
 
 fn row_of(line: Str, depth_count: Size) -> Row {
   depths = List.filled_by(depth_count, depth => Depth(depth))
@@ -8,8 +8,17 @@ fn row_of(line: Str, depth_count: Size) -> Row {
 }
 
 test "a header is `time` and then different depths" {
-  expect header_of("time,-50,0,250") == [-50, 0, 250]
+  expect header_of("time,-50,0,250") == Header { named: [-50, 0, 250], is_whole_line: true }
   expect header_of(each("", "time", "time,", "when,1", "time,1,1", "time,1.5")) is none
+}
+
+test "anything but a lower-case letter may come before a header, except in the first line" {
+  line = "{each("2026-06-01T", "noon,3", "noon,", ",", "NAN", "time,0,1", "up ")}time,5"
+  expect header_of(line) == Header { named: [5], is_whole_line: false }
+  expect header_of("{each("a", "z", "up", "noon,nan", "time")}time,5") is none
+
+  var book = Logbook(Schedule { interval: 1 })
+  expect book.add_line(line) fails BadHeader {}
 }
 
 test "a row has a time, and a reading or an empty cell for each depth" {
