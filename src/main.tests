@@ -292,7 +292,7 @@ test "a datagram that's over the limit is ignored" {
 test "the server doesn't start without a log, or with a bad header" {
   scenarios.run(main, autostart: false, () => {
     expect run_command(serve).exit_code == 1
-    write_file("log.csv", "0,250\n")
+    write_file("log.csv", each("0,250\n", "datetime,0,100\n", "3,4time,0,100\n"))
     expect run_command(serve).stderr.contains("the first line has to be")
   })
 }
@@ -883,6 +883,29 @@ test "such a header's depths aren't readings, and a word that ends in `time` isn
   with_hourly_server(june(log), () => {
     expect exported() == june("time,0,100 / 00:00,1,2 / 01:00,, / 02:00,,8 / 03:00,,9")
     expect logged_lines() == [3, 5]
+  })
+}
+
+const bom = "\u{feff}"
+
+test "spaces around a cell, and a byte order mark that begins a line, hide nothing" {
+  log = "{bom}time, 0, 100 / 00:00,    1,-1750 / 01:00 ,3 ,      / {bom}time, 100, 0 / 02:00,6,5"
+  with_hourly_server(june(log) + bom + june("03:00,1 2, -7"), () => {
+    expect exported() == june("time,0,100 / 00:00,1,-1750 / 01:00,3, / 02:00,5,6 / 03:00,-7,")
+    expect logged_lines() == [6]
+  })
+}
+
+test "a session is refused if it reaches a reading that was misread, and otherwise goes on" {
+  // An earlier build took the padded cell to be missing.
+  with_hourly_server(june("time,0 / 00:00,1 / 01:00,2 / 02:00, / 03:00,4"), () => {
+    (through, exit_code) = each(("01:00", 0), ("02:00", 1), ("03:00", 1))
+    expect run_command("open {buoy} --through {in_june(through)}").exit_code == 0
+
+    scenarios.kill()
+    write_file("log.csv", june("time,0 / 00:00,1 / 01:00,2 / 02:00, 3 / 03:00,4"))
+    scenarios.start([])
+    expect run_command("refine {buoy}").exit_code == exit_code
   })
 }
 
