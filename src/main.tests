@@ -913,8 +913,25 @@ test "a session is refused if it reaches a reading that was misread, and otherwi
 type Sensor = Int where 0 <= it <= 3
 type Wiring = List<Sensor> where 1 <= it.size <= 6
 type Sample = [Output; 4]
-type Act = measure(Sample) | rewire(Wiring) | long_outage | power_cut(Sample, Size, Wiring)
 type Acts = List<Act> where it.size <= 12
+
+type Act =
+  | measure(Sample)
+  | rewire(Wiring)
+  | long_outage
+  | power_cut(Sample, Size, Wiring)
+  | restyle(Style)
+
+// How the logger lays out each line. Its cells take these blanks in turn, before and after.
+type Style { has_bom: Bool = false, blanks: Blanks = [0] }
+type Blanks = List<Few> where 1 <= it.size <= 5
+
+fn Style.line(self, cells: [Text]) -> Text {
+  padded = List.filled_by(cells.size, at => "{@blank(2 * at)}{cells[at]}{@blank(2 * at + 1)}")
+  "{if @has_bom { bom } else { "" }}{padded.join(",")}\n"
+}
+
+fn Style.blank(self, at: Size) -> Text { ["", " ", "\t", "  \t "][@blanks[at % @blanks.size]] }
 
 type Output = value(Reading) | silent | dead(Junk)
 
@@ -926,32 +943,38 @@ table Junk     | text: Str {
   too_long     | "99999999999999999999"
   just_a_sign  | "-"
   with_a_unit  | "7°C"
+  two_numbers  | "1 2"
+  loose_sign   | "- 1"
 }
 
 // `truth` has what each wired sensor measured in each slot.
-type Logger { wired: List<Sensor> = [], truth: List<[Reading?; 4]> = [] }
+type Logger { wired: List<Sensor> = [], truth: List<[Reading?; 4]> = [], style: Style = Style {} }
 
 // Returns what it adds to the log.
 fn Logger.act(edit self, act: Act) -> Text {
   match act {
     :measure(sample) => {
-      var line = hour(@truth.size), measured: [Reading?; 4] = [none; 4]
+      var line: List<Text> = [hour(@truth.size)], measured: [Reading?; 4] = [none; 4]
       for sensor in @wired {
-        line.add(match sample[sensor] {
-          :value(reading) => ",{reading}"
-          :silent => ","
-          :dead(junk) => ",{junk.text}"
+        line.push(match sample[sensor] {
+          :value(reading) => "{reading}"
+          :silent => ""
+          :dead(junk) => "{junk.text}"
         })
 
         if sample[sensor] is :value(reading) { measured[sensor] = reading }
       }
 
       @truth.push(measured)
-      "{line}\n"
+      @style.line(line)
     }
     :rewire(wiring) => {
       @wired = Set.of(wiring).keys()
-      "time,{@wired.map(sensor => "{sensor}").join(",")}\n"
+      @style.line(["time"] + @wired.map(sensor => "{sensor}"))
+    }
+    :restyle(style) => {
+      @style = style
+      ""
     }
     :long_outage => {
       @truth.grow_by(49, [none; 4])
@@ -977,10 +1000,11 @@ fn Logger.true_export(self, sensors: [Sensor]) -> Text {
 
 test "each depth has just what its own sensor measured, as the log grows and after a restart" (
   first_wiring: Wiring,
+  style: Style,
   sample: Sample,
   acts: Acts,
 ) {
-  var logger = Logger {}
+  var logger = Logger { style }
   header = logger.act(:rewire(first_wiring))
   sensors = logger.wired
 
