@@ -29,7 +29,7 @@ None.
 - The server doesn't start if the log is missing or has a bad first header. If that happens later, it goes on serving what it has read.
 - The log is taken to be only appended to. A rewritten one is read again as soon as its last line has changed or moved. Any other edit is seen at the next restart, so until then even new sessions get the earlier readings.
 - A full record takes no new rows, and trimming old ones from the log ends every session.
-- Changing a reading ends each session whose period reaches that far. Changing the depths, the interval or the time of the first slot ends them all. Such a session gets a refusal, and never a mix of two records. A `--start` at the first row's time changes nothing.
+- Changing a reading ends each session whose period reaches that far. Changing the depths, the interval or the time of the first slot ends them all. Such a session gets a refusal, and never a mix of two records. The same goes where an earlier build misread a reading or the first slot. A `--start` at the first row's time changes nothing.
 - There's no sign-in. Anyone who can reach the port may read the record, and nobody can change it. Someone with tokens for many addresses gets four turns at each.
 - An `--at-once` request may come from a forged address, so it never takes a turn from a caller who has a token. When the server has too many, it answers with a token, and the command goes on as without the flag. So a flood can spoil a brief contact, but not a longer one.
 - The 2,000 bytes that `--at-once` may add suppose that the first reply comes within `--timeout`. A late reply looks like a lost one, so the request is sent again, with its padding.

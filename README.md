@@ -47,7 +47,7 @@ Either TIME may be left out, fall between slots or lie beyond the period. N is f
 **A session has 63 places for focuses.** One with a window or a tolerance takes two places, and any other takes one. So it has room for 63 without, or 31 with and one without, or any mix in between. A tolerance of 0 or a window with the whole period counts as none, and refining with no focus takes no place. A focus takes its places with its first reply, and only gives them back once it has finished and a focus that wants all that it does has got as far. A new focus that doesn't fit exits with 1. Earlier focuses, or none, still work.
 
 ## The log
-The buoy's logger appends to a CSV file, which the server reads as it grows. The header is `time` and the depths. Each row has an RFC 3339 time, a whole number of intervals after the record's first slot, and then a reading or an empty cell for each depth. Depths and readings are 32-bit integers, in whatever units the logger uses. A reading's cell that holds anything else, such as `NAN`, counts as missing, and the server logs its line number. A row with a bad time or the wrong number of cells is left out whole.
+The buoy's logger appends to a CSV file, which the server reads as it grows. The header is `time` and the depths. Each row has an RFC 3339 time, a whole number of intervals after the record's first slot, and then a reading or an empty cell for each depth. Depths and readings are 32-bit integers, in whatever units the logger uses. Spaces and tabs around any cell are ignored, and so is a byte order mark that begins a line. A cell with nothing else is empty. A reading's cell that holds anything else, such as `NAN` or `1 2`, counts as missing, and the server logs its line number. A row with a bad time or the wrong number of cells is left out whole.
 
     time,0,100,500
     2026-06-01T00:00:00Z,-1894,-1770,-1747

@@ -7,6 +7,9 @@ import ./record { Depth, Interval, Record, Time }
 // A row that passes over more slots than this may be misdated, and would hide all of their rows.
 const max_trusted_gap = 48
 
+const byte_order_mark = "\u{feff}"
+const blanks = ascii_set(" \t")
+
 type LineError = bad_time | wrong_cell_count
 
 pub type BadHeader {}
@@ -74,7 +77,7 @@ pub fn Logbook.add_line(edit self, line: [u8]) fails BadHeader {
     @record is some(after) and after.value.extends(before.value)
   }
 
-  cells = line.trim_end().split(',').list()
+  cells = cells_of(line)
   header = parse_header(cells)
   if @layout is none and header?.is_whole_line != true { fail BadHeader {} }
   @lines_read += 1
@@ -170,6 +173,11 @@ fn first_record(schedule: Schedule, depths: List<Depth>, row: Row) -> Record {
 
 fn log_left_out(line_number: Size, reason: Str) {
   Log.line("left out line {line_number} of the log: {reason}")
+}
+
+fn cells_of(line: [u8]) -> List<[u8]> {
+  text = line.strip_prefix(byte_order_mark) else line
+  text.trim_end().split(',').map(cell => cell.trim_chars(blanks))
 }
 
 // The header that a line ends with. The end of a word such as `uptime` doesn't begin one.

@@ -1,10 +1,10 @@
 import ./model
 
-fn header_of(line: Str) -> Header? { parse_header(line.bytes.split(',').list()) }
+fn header_of(line: Str) -> Header? { parse_header(cells_of(line)) }
 
 fn row_of(line: Str, depth_count: Size) -> Row {
   depths = List.filled_by(depth_count, depth => Depth(depth))
-  parse_row(line.bytes.split(',').list(), Layout(depths, depths))
+  parse_row(cells_of(line), Layout(depths, depths))
 }
 
 test "a header is `time` and then different depths" {
@@ -32,6 +32,11 @@ test "a row has a time, and a reading or an empty cell for each depth" {
   ) fails :bad_time
   expect row_of("1970-01-01T00:01:00Z,{each("1.5", "2147483648")}", 1)
     == Row { time: 60, readings: [none], has_bad_cell: true }
+}
+
+test "a cell with just spaces and tabs is empty, and not bad" {
+  expect row_of(" 1970-01-01T00:01:00Z\t, \t ,\t-3 , \r", 3)
+    == Row { time: 60, readings: [none, -3, none] }
 }
 
 // What comes between one good row and the next, in a log that has a slot each second.

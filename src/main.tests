@@ -923,8 +923,7 @@ type Act =
   | restyle(Style)
 
 // How the logger lays out each line. Its cells take these blanks in turn, before and after.
-type Style { has_bom: Bool = false, blanks: Blanks = [0] }
-type Blanks = List<Few> where 1 <= it.size <= 5
+type Style { has_bom: Bool = false, blanks: [Few; 5] = [0; 5] }
 
 fn Style.line(self, cells: [Text]) -> Text {
   padded = List.filled_by(cells.size, at => "{@blank(2 * at)}{cells[at]}{@blank(2 * at + 1)}")
