@@ -164,6 +164,12 @@ def read_halves(body, whole):
     return (depth, start, half, left, *left_bounds), (depth, start + half, length - half, right, *right_bounds)
 
 
+def costly_question(pin):
+    """It has every mark, and only its last one says that everything is split."""
+    marks = [focus_bytes(Focus(None, threshold)) + bytes([127, 1, 0, 0]) for threshold in range(2000, 2063)]
+    return b"\x02" + pin + b"\x00" + b"".join(marks) + bytes([0, 0, 1, 0, 0])
+
+
 def time_of(slot):
     return time.strftime("%Y-%m-%dT%H:%M:%SZ", time.gmtime(START + slot * INTERVAL))
 
@@ -176,9 +182,14 @@ def write_log(depth_count, rows):
 
 
 @contextlib.contextmanager
-def server(*more_options):
+def server(*more_options, core_count=None):
+    cores = sorted(os.sched_getaffinity(0))[:core_count]
     options = ["--listen", f"127.0.0.1:{PORT}", "--log", "log.csv", "--interval", str(INTERVAL)]
-    process = subprocess.Popen([PROGRAM, "serve", *options, *more_options], stdout=subprocess.PIPE)
+    process = subprocess.Popen(
+        [PROGRAM, "serve", *options, *more_options],
+        stdout=subprocess.PIPE,
+        preexec_fn=lambda: os.sched_setaffinity(0, cores),
+    )
     try:
         assert process.stdout.readline().startswith(b"listening on")
         yield

@@ -11,7 +11,7 @@ import socket
 import struct
 import time
 
-from harness import EVERYTHING, PORT, Caller, Focus, command, focus_bytes, send_padded, server, time_of, write_log
+from harness import EVERYTHING, PORT, Caller, Focus, command, costly_question, send_padded, server, time_of, write_log
 
 
 def refine_and_export(*options):
@@ -97,9 +97,7 @@ def check_the_largest_record(rng):
         caller = Caller(slots)
         assert len(caller.refine(EVERYTHING, 1452)) > 300
 
-        # The costliest request has every mark, and only its last one says that everything is split.
-        marks = [focus_bytes(Focus(None, threshold)) + bytes([127, 1, 0, 0]) for threshold in range(2000, 2063)]
-        question = b"\x02" + caller.pin + b"\x00" + b"".join(marks) + bytes([0, 0, 1, 0, 0])
+        question = costly_question(caller.pin)
         began = time.monotonic()
         assert not caller.ask(question, 1452, kind=2).has_more()
         print(f"the costliest request took {time.monotonic() - began:.1f} s")
