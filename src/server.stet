@@ -119,18 +119,29 @@ fn reply_for(secret: Secret, uptime: Duration, datagram: Datagram) -> List<u8>? 
   // This is quick, so it takes no turn.
   if not has_token and not request.is_padded() { return give_token(datagram.bytes, token) }
 
-  _turn = Turns.take_turn(Sender { address: sender.address, has_token }) else {
-    // Forgers may have taken this sender's turns. With its token, it gets turns that they can't.
-    return if has_token { none } else { give_token(datagram.bytes, token) }
-  }
+  outcome = in_turn(Sender { address: sender.address, has_token }, record => {
+    try cores.compute(() => answer(record?.value, datagram.bytes, token))
+  })
 
-  record = Live.snapshot()
-  if has_token { return compute_answer(record, datagram, token) }
-  semaphore.with_permit(TokenlessWork, () => compute_answer(record, datagram, token)) catch _ {
-    none  // The server is stopping.
+  match outcome {
+    :answered(reply) => reply
+    :dropped => none
+    :needs_token => give_token(datagram.bytes, token)
   }
 }
 
-fn compute_answer(record: Frozen<Record>?, datagram: Datagram, token: u32) -> List<u8>? {
-  try cores.compute(() => answer(record?.value, datagram.bytes, token))
+type Outcome = answered(List<u8>) | dropped | needs_token
+
+// Works on a request if there's a turn for it. `work` returns none if it has no reply, or was
+// canceled.
+fn in_turn(sender: Sender, work: fn(Frozen<Record>?) -> List<u8>?) -> Outcome {
+  // Forgers may have taken this sender's turns. With its token, it gets turns that they can't.
+  _turn = Turns.take_turn(sender) else return if sender.has_token { :dropped } else { :needs_token }
+  record = Live.snapshot()
+  if sender.has_token { return :answered(work(record) else return :dropped) }
+  reply = semaphore.with_permit(TokenlessWork, () => work(record)) catch _ {
+    none  // The server is stopping.
+  }
+
+  :answered(reply else return :dropped)
 }
