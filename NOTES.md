@@ -18,6 +18,8 @@ None.
 12. These rules hold for any mix and order of focuses, and I never pay for a split twice.
 13. Without `--at-once`, a request with no window or tolerance has the same bytes, and gets the same reply, as before there were any of the three. A server from before then refuses a window or a tolerance.
 14. `--at-once` never changes what a given number of replies teaches me, so I can use it at one contact and leave it out at the next.
+15. A short flood with no token can spoil a brief contact, but not a longer one. It adds at most 3 s to the ten replies that follow it, with or without `--at-once`, on one core or several.
+16. With no other callers, the first reply to `--at-once` has splits for any session.
 
 ## Other rules
 - The buoy's logger appends readings to a CSV file at a fixed interval, and the server only reads that file.
@@ -31,7 +33,7 @@ None.
 - A full record takes no new rows, and trimming old ones from the log ends every session.
 - Changing a reading ends each session whose period reaches that far. Changing the depths, the interval or the time of the first slot ends them all. Such a session gets a refusal, and never a mix of two records. The same goes where an earlier build misread a reading or the first slot. A `--start` at the first row's time changes nothing.
 - There's no sign-in. Anyone who can reach the port may read the record, and nobody can change it. Someone with tokens for many addresses gets four turns at each.
-- An `--at-once` request may come from a forged address, so it never takes a turn from a caller who has a token. When the server has too many, it answers with a token, and the command goes on as without the flag. So a flood can spoil a brief contact, but not a longer one.
+- An `--at-once` request may come from a forged address, so it never takes a turn from a caller who has a token. It gives way to other such requests too, and not only to those with tokens, since the server can't tell which are forged. Its own repeats don't count as other callers.
 - The 2,000 bytes that `--at-once` may add suppose that the first reply comes within `--timeout`. A late reply looks like a lost one, so the request is sent again, with its padding.
 - A period that hasn't ended is refused, with the time of the newest reading, and the caller asks again up to that time. That refusal changes as the record grows.
 - The worst-described stretch is the one whose bounds are furthest apart. It's split in the middle.

@@ -77,7 +77,9 @@ With too little padding, a request needs its token as usual.
 
 **Be ready for kind 3 all the same,** and then ask again with that token and no padding. It comes from:
 - A server from before there was padding, which would refuse a padded request with a good token, with kind 4.
-- A busy server. It holds at most 64 padded requests with wrong tokens, of which four may be from one IP address, and works on five at a time. They don't count toward the four with a good token.
+- A busy server. It holds at most 64 padded requests with wrong tokens, of which four may be from one IP address, and works on one at a time. They don't count toward the four with a good token. One that has been held for a second gets kind 3 as soon as the server has any other request to work on.
+
+A repeat, with the same bytes from the same address and port, doesn't count as another request. If four tries are all that the server holds, it drops a fifth, since the answer is on its way.
 
 ## Refusals
 | Kind | Meaning | Body |

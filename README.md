@@ -28,7 +28,15 @@ A command's first exchange usually just gets it a token, which shows that its ad
 
 - **It costs bytes, and no exchange.** The first request is padded to your allowance, or to 1,452 bytes if that's less, so that nobody can use it to flood someone else. That adds about 250 bytes to the whole command at the default allowance, and under 1,500 at any. If no reply comes within `--timeout`, each further try of that request is padded too. The second exchange gets the token, so more splits come from the third on.
 - **With a server from before the flag, `refine` works as it does without it,** and the padding is wasted.
-- **The same goes for a server that's flooded with such requests.** It holds up to 64 at a time, of which four may be from one IP address, and answers any others with a token.
+- **The same goes for a busy server,** which may answer with a token. It holds up to 64 such requests, of which four may be from one IP address, and works on one at a time. Any others get a token at once. So does one that has been held for a second, as soon as anyone else is asking. With no other callers, the first reply has splits however long they take.
+
+## Floods
+Anyone can send costly requests with no token, from forged addresses. They all give way after a second, so a short flood adds about that much to a `refine`, with or without `--at-once`, on one core or several. Here's what a flood can still do.
+
+- **Spoil a brief contact.** The first reply to `--at-once` may come a second late, and be a token. If a flood arrives while the server is working out that reply for a large session, the work so far may be lost too.
+- **Slow the buoy for as long as it goes on.** It keeps one core busy. If the buoy has no other, callers with tokens are served at about half speed. `--at-once` may get a token every time.
+- **Stall everyone, if its senders have tokens.** Anyone who can receive at an address can get one, and then has four requests worked on at a time, which never give way. Sixty costly ones from 15 addresses, sent once, made a partly refined session's ten replies take 30 s on four cores, in place of 1 s. On one core, four from a single address made them take 10 s. That can cost a long contact, and make new rows wait.
+- **Fill the link,** which the server can do nothing about.
 
 ## Focuses
 These options combine freely as one *focus*. You can change it between any two replies, and what one focus has learned serves all the others.
@@ -94,7 +102,7 @@ src/truth.stet defines the right reply, and src/exchange.stet follows each kind 
 - What `show` and `export` print from a picture, including each slot's time, and which depths, stretches and rows their options select. It's compared with generated logs.
 - That a session's file reads back, even from an earlier release, survives a crash during a save, and isn't set back by commands that overlap.
 - That the proofs' terms are PROTOCOL.md's. The claims and the code share the functions that say what a focus wants, how ties are broken and where a stretch is halved. So whole sessions are compared with a slow model, and with a second caller in test/run.py.
-- Lost and damaged datagrams, that tokens differ by address, port, hour and run, that one address can't hold up the others, that forged addresses can't hold up a caller who has a token, and that new rows leave at most two copies of the record.
+- Lost and damaged datagrams, that tokens differ by address, port, hour and run, that one address can't take all the turns, how little a flood with no token holds up a caller, and that new rows leave at most two copies of the record.
 
 ## What's checked as it runs
 Each of these uses a 32-bit checksum, which catches accidents but not forgery.

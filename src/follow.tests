@@ -14,7 +14,7 @@ type Busy { turn: Turn?, record: Frozen<Record>? }
 fn start_request(caller: Int) -> Busy {
   address = addr.parse("10.0.0.{caller}") else panic("that's an address")
   sender = Sender { address, has_token: caller % 2 == 0 }
-  Busy { turn: Turns.take_turn(sender), record: Live.snapshot() }
+  Busy { turn: Turns.take_turn(sender, request: 0), record: Live.snapshot() }
 }
 
 fn served_rows() -> Size { Live.snapshot()?.value.size() else 0 }

@@ -39,8 +39,10 @@ fn work_for(cost: Tenths) -> List<u8>? {
   if left == 0 { [1] } else { none }
 }
 
+// Requests that are alike in all three ways are repeats.
 fn ask_from(host: Host, has_token: Bool, cost: Tenths) -> Outcome {
-  in_turn(Sender { address: endpoint("10.0.0.{host}", 0).address, has_token }, _ => work_for(cost))
+  sender = Sender { address: endpoint("10.0.0.{host}", 0).address, has_token }
+  in_turn(sender, u64(1_000 * host + 2 * cost + Int(has_token)), _ => work_for(cost))
 }
 
 // How long `refine` takes to get ten replies.
@@ -74,4 +76,36 @@ test "whatever is sent at one time with no token adds at most 3 s to the next te
   )
 
   expect took <= 10 * (100ms * cost) + 3s
+}
+
+test "a lone caller with no token is answered, however long that takes and often it asks again" (
+  cost: Tenths,
+  timeout: Tenths,
+) {
+  tries = tasks.map_index(6, at => {
+    _ = tasks.sleep(100ms * timeout * at)
+    ask_from(0, has_token: false, cost)
+  })
+
+  expect tries[0] is :answered(_) and not tries.has(:needs_token)
+}
+
+test "a request with no token has a second, and is then given a token if anyone else is asking" {
+  (cost, expected) = each((4, Outcome.answered([1])), (6, Outcome.needs_token))
+  (without_token, with_token) =
+    tasks.all(() => ask_from(1, has_token: false, cost), () => ask_from(2, has_token: true, 60))
+  expect without_token == expected and with_token is :answered(_)
+}
+
+test "a flood that goes on takes no more than half of the core from a caller who has a token" (
+  cost: Tenths,
+) {
+  took = tasks.cancel_when(
+    () => time_ten_replies(at_once: false, 5),
+    () => tasks.each_index(200, at => {
+      if tasks.sleep(100ms * at) is :woke { _ = ask_from(1 + at % 20, has_token: false, cost) }
+    }),
+  )
+
+  expect took <= 2 * 5s
 }

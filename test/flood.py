@@ -1,10 +1,15 @@
 #!/usr/bin/env python3
-"""Times ten replies to `refine` just after a short flood of costly requests with no token."""
+"""Times ten replies to `refine` just after a short flood of costly requests with no token.
+
+It also checks that with no flood, a large session's first reply to --at-once still has splits.
+"""
 import random
 import shutil
+import socket
+import subprocess
 import time
 
-from harness import PORT, Caller, command, costly_question, send_padded, server, write_log
+from harness import PORT, PROGRAM, Caller, command, costly_question, send_padded, server, socket_at, write_log
 
 DEPTH_COUNT, SLOTS = 64, 262_000
 
@@ -31,6 +36,19 @@ def check_after_flood(session, *options):
     assert printed == expected and took <= usual + 3
 
 
+def check_one_exchange_is_enough(session):
+    shutil.copy(session, "session")
+    with socket.socket(type=socket.SOCK_DGRAM) as link, socket_at("127.0.0.1") as buoy:
+        link.bind(("127.0.0.1", 0))
+        link.settimeout(60)
+        options = ["--buoy", f"127.0.0.1:{link.getsockname()[1]}", "--at-once", "--replies", "1"]
+        with subprocess.Popen([PROGRAM, "refine", "--session", "session", *options]) as caller:
+            request, address = link.recvfrom(2000)
+            buoy.send(request)
+            link.sendto(buoy.recv(2000), address)
+            assert caller.wait(60) == 0
+
+
 rng = random.Random(3)
 patterns = [",".join(str(rng.randint(-999, 999)) for _ in range(DEPTH_COUNT)) for _ in range(1000)]
 write_log(DEPTH_COUNT, (rng.choice(patterns) for _ in range(SLOTS)))
@@ -44,6 +62,7 @@ with server(core_count=4):
     check_after_flood("new", "--at-once")
 
 with server(core_count=1):
+    check_one_exchange_is_enough("partly-refined")
     check_after_flood("partly-refined", "--timeout", "3s")
     check_after_flood("partly-refined", "--timeout", "3s", "--at-once")
     check_after_flood("new", "--at-once")

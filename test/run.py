@@ -120,10 +120,11 @@ def check_senders_with_no_token(caller, costly):
     crowd = [send_padded(f"127.0.1.{1 + n // 4}", cheap, 256) for n in range(64)]
     assert all(reply() == (2, splits) for reply in crowd)
 
-    # A forger uses up the turns for the caller's address, but not for another.
+    # A forger uses up the turns for the caller's address, but gives way to another within a second.
     for _ in range(4):
         send_padded("127.0.0.1", costly, 48)
     assert send_padded("127.0.0.1", cheap, 256)()[0] == 3
+    time.sleep(0.5)
     assert send_padded("127.0.0.2", cheap, 256)() == (2, splits)
 
     # Minutes' worth from many addresses don't hold up a caller who has a token, or who can get one.
