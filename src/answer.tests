@@ -3,7 +3,7 @@
 import ./band { Reading }
 import ./focus { Focus, Window }
 import ./model { Model, Piece }
-import ./picture { Picture }
+import ./picture { Picture, Refinement }
 import ./split
 import ./wire { Question }
 
@@ -191,6 +191,28 @@ test "so does one that tries more windows than it has room for, and comes back t
   session.finish(48)
 }
 
+test "a run of replies gives the same picture and marks, taken in turn, afresh or all together" (
+  earlier: List<Step>,
+  step: Step,
+) {
+  var session = Session([], varied_rows(90), [])
+  session.follow(earlier)
+  start = session.picture
+  focus = step.focus(90)
+
+  var kept = Refinement(start, focus), splits = List<u8>()
+  while not kept.is_settled() and kept.next_question() is some(question) {
+    body = ask(session.record, question, step.allowance).body
+    kept = kept.refined(body)
+    splits.extend(body)
+    session.refine(focus, step.allowance)
+    for picture in [kept.picture(), start.refined(focus, splits)] {
+      expect pieces_of(picture) == pieces_of(session.picture)
+      expect picture.marks == session.picture.marks
+    }
+  }
+}
+
 // Each threshold is crossed in a run of its own, which takes more than one reply to settle.
 fn rows_in_runs() -> List<Row> {
   List<Row>.filled_by(64 * 32, i => [:wild(Reading(i / 32 * 10 + i % 2)), :gap, :gap])
@@ -211,6 +233,20 @@ test "an unfinished focus keeps its place, even after a wider one has got furthe
 
   expect picture.next_question(threshold_in(62)) is none
   expect picture.next_question(early) is not none
+}
+
+test "it gives its place back with the reply that finishes it, if a wider one has got as far" {
+  record = record_of(varied_rows(300))
+  var picture = open_picture(record, 0, record.size() - 1)
+  early = Focus { depth: 0, tolerance: 20 }
+  refine_once(edit picture, record, early)
+
+  var wider = Refinement(picture, Focus {})
+  while not wider.is_settled() {
+    wider = wider.refined(ask(record, question_for(wider.picture()), 48).body)
+    now = wider.picture()
+    expect now.marks.any(mark => mark.focus == early) == not now.is_settled(early)
+  }
 }
 
 test "a session that has run out of marks can still be finished" {

@@ -5,7 +5,7 @@ import io
 import ./choice { Choice }
 import ./link { Link }
 import ./outline
-import ./picture { Picture }
+import ./picture { Picture, Refinement }
 import ./record { Time }
 import ./session
 import ./wire { Malformed, Reply }
@@ -38,13 +38,15 @@ pub fn open(edit link: Link, file: Path, from: Time, through: Time?) {
 pub fn refine(edit link: Link, file: Path, choice: Choice, max_replies: Size?) {
   var saved = session.load(file), replies = 0
   focus = choice.focus_in(saved.picture)
-  while replies != max_replies and not saved.picture.is_settled(focus) {
-    question = saved.picture.next_question(focus) else fail error.other(
+  var refinement = Refinement(saved.picture, focus)
+  while replies != max_replies and not refinement.is_settled() {
+    question = refinement.next_question() else fail error.other(
       "this session has too many focuses: use an earlier one or none, or open another"
     )
     splits = body_of(link.ask(question))
     if splits.is_empty() { fail Malformed {} }
-    saved.save(file, saved.picture.refined(focus, splits))
+    refinement = refinement.refined(splits)
+    saved.save(file, refinement.picture())
     replies += 1
   }
 

@@ -5,7 +5,7 @@ import ./answer { answer, is_right, reply_to }
 import ./focus { Focus }
 import ./link { Allowance }
 import ./outline { Page }
-import ./picture { Picture, are_few }
+import ./picture { Picture, Refinement, are_few }
 import ./record { Period, Record, Time }
 import ./wire { Question, Reply, Request }
 import ./band
@@ -43,11 +43,13 @@ pub fn open(
 pub fn refine(
   period: Period,
   now: Record,
-  before: Picture,
-  focus: Focus,
+  refinement: Refinement,
   allowance: Allowance,
   token: u32,
-) -> Picture? {
+) -> Refinement? {
+  spec before = refinement.picture()
+  spec focus = refinement.focus
+
   proved require now.extends(period.record)
   proved require before.pin == period.pin
     and before.is_of(period.readings())
@@ -55,23 +57,24 @@ pub fn refine(
   proved require if focus.depth is some(depth) { depth < before.depths.size }
 
   claim (result is not none) == (before.next_question(focus) is not none)
-  claim if result is some(after) {
+  claim if result is some(next) {
+    after = next.picture()
     after.pin == period.pin and after.is_of(period.readings()) and are_few(after.marks)
   }
 
-  claim if result is some(after) and not before.is_settled(focus) {
-    after.stretches.size > before.stretches.size
+  claim if result is some(next) and not before.is_settled(focus) {
+    next.picture().stretches.size > before.stretches.size
   }
 
   proof record.pin_lasts(period, now)
   spec room = min(Int(allowance), wire.max_datagram_size) - wire.reply_overhead
   proof picture.refining_ends(before, period.readings(), focus, room)
-  reply = try ask(now, try before.next_question(focus), allowance, token)
+  reply = try ask(now, try refinement.next_question(), allowance, token)
   if reply.kind is not :splits { return none }
 
   // What arrived is the reply that the caller's own proof supposes.
   prove before.expects(period.readings(), focus, room, reply.body)
-  before.refined(focus, reply.body) catch _ { none }
+  refinement.refined(reply.body) catch _ { none }
 }
 
 // **One datagram.** Whatever focuses a session has had, its next request fits in one, padded or

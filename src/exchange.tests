@@ -8,10 +8,10 @@ test "the proved exchanges make a whole session" (first: Reading?, rest: List<Re
   later.add(rest.size + 5, [1])
 
   page = open(pinned, 0, rest.size, 0, 48, 7) else panic("the period has ended")
-  var now = Picture(page.pin, page.interval, page.entries)
-  while not now.is_settled(Focus {}) {
-    now = refine(pinned.pin(0, rest.size), later, now, Focus {}, 48, 7) else panic("it was refused")
+  var now = Refinement(Picture(page.pin, page.interval, page.entries), Focus {})
+  while not now.is_settled() {
+    now = refine(pinned.pin(0, rest.size), later, now, 48, 7) else panic("it was refused")
   }
 
-  expect now.estimates(Focus {}) is some([column]) and column == [first] + rest
+  expect now.picture().estimates(Focus {}) is some([column]) and column == [first] + rest
 }

@@ -50,7 +50,7 @@ pub fn Focus.wants(self, stretch: Stretch) -> Bool {
 }
 
 // Whether this focus wants all that the other does.
-fn Focus.includes(self, other: Focus) -> Bool {
+pub fn Focus.includes(self, other: Focus) -> Bool {
   claim every stretch: Stretch {
     if result and other.wants(stretch) { @wants(stretch) }
   }

@@ -1,5 +1,5 @@
 // What a caller knows about a period. It's all of a session's state.
-part proofs/picture
+part refinement, proofs/picture
 
 import bytes { Bytes }
 import cursor
@@ -239,9 +239,13 @@ pub fn Picture.next_question(self, focus: Focus) -> Question? {
   // An earlier focus can always go on.
   claim if are_few(@marks) and @can_resume(focus) { @is_settled(focus) or result is not none }
 
-  taken = @marks.filter(mark => mark.focus != focus).sum(mark => mark.focus.places())
+  question_for(@pin, focus, @marks)
+}
+
+fn question_for(pin: Pin, focus: Focus, marks: [Mark]) -> Question? {
+  taken = marks.filter(mark => mark.focus != focus).sum(mark => mark.focus.places())
   if focus != Focus {} and taken + focus.places() > max_places { return none }
-  :refine(@pin, focus, @marks)
+  :refine(pin, focus, marks)
 }
 
 // Whether the focus has a place in the session, or has finished and needs none.
@@ -258,78 +262,10 @@ pub spec fn are_few(marks: [Mark]) -> Bool {
   marks.count(mark => mark.focus == Focus {}) <= 1 and places_of(marks) <= max_places
 }
 
-// Returns the picture after the reply to `next_question`, whose body is `splits`.
+// Returns the picture after one or more replies with this focus, whose bodies make up `splits`.
 pub fn Picture.refined(take self, focus: Focus, splits: [u8]) -> Picture
     fails Malformed | cursor.Error {
-  claim never panics
-
-  // **Never wider.** Whatever bytes arrive, it's a picture of the same period, which allows no
-  // reading that was ruled out before.
-  claim if succeeds {
-    result.pin == @pin and result.interval == @interval and result.depths == @depths
-  }
-
-  claim if succeeds { is_no_wider(result.stretches, @stretches) }
-
-  // The server's reply is always accepted, and leaves both ends with the same picture.
-  claim every readings: Readings, room: Size {
-    if @expects(readings, focus, room, splits) { succeeds and result.is_of(readings) }
-  }
-
-  // It leaves room in a request for the marks.
-  claim every readings: Readings, room: Size {
-    if @expects(readings, focus, room, splits)
-        and are_few(@marks)
-        and @next_question(focus) is not none {
-      succeeds and are_few(result.marks)
-    }
-  }
-
-  claim if succeeds and not splits.is_empty() { result.stretches.size > @stretches.size }
-
-  // Once a focus has split something, no later one can crowd it out.
-  claim if succeeds and not splits.is_empty() { result.can_resume(focus) }
-  claim every earlier: Focus {
-    if succeeds and @can_resume(earlier) { result.can_resume(earlier) }
-  }
-
-  var settled = @stretches.filter(stretch => not focus.wants(stretch))
-  proof stretch.is_heap_order(@stretches.filter(each => focus.wants(each)))
-  var queue = Heap.of(@stretches.filter(stretch => focus.wants(stretch)), is_worse)
-  var input = cursor.new(splits), last_split: Rank? = none
-  spec var progress = beginning(settled + queue.items(), @marks, splits)
-  proof begins_on_course(self, focus, splits, progress)
-  while not input.is_at_end() {
-    invariant is_sorted_out(settled, queue.items(), focus)
-    invariant progress.is_at(settled + queue.items(), last_split, input.rest)
-    invariant is_narrowing(self, splits, progress) and is_on_course(self, focus, splits, progress)
-
-    proof next_split_is_of_worst(self, focus, splits, progress, settled, queue.items())
-    worst = queue.pop(is_worse) else fail Malformed {}
-    last_split = worst.rank()
-    (left, right) = read_halves(edit input, worst)
-    spec others = settled + queue.items()
-    place(edit settled, edit queue, focus, left)
-    place(edit settled, edit queue, focus, right)
-    spec next = progress.after(focus, worst, settled + queue.items(), input.rest)
-    proof split_narrows(self, focus, splits, progress, next, others, worst, left, right)
-    proof split_stays_on_course(self, focus, splits, progress, next, others, worst, left, right)
-    spec progress = next
-  }
-
-  newest = Mark { focus, last: last_split else return self }
-  stretches = settled + queue.into_list()
-  marks = @marks.filter(mark => not is_dropped(mark, newest, stretches)) + [newest]
-  proof marks_say_the_same(self, focus, splits, progress, newest, marks)
-  proof marks_stay_few(self, focus, splits, progress, newest, marks)
-  Picture { ..self, stretches, marks }
-}
-
-// A mark also holds its focus's place in the session. So even if another focus has got further, it
-// stays until its own has finished.
-fn is_dropped(mark: Mark, newest: Mark, stretches: [Stretch]) -> Bool {
-  newest.replaces(mark)
-    and (mark.focus == newest.focus or not stretches.any(stretch => mark.focus.wants(stretch)))
+  Refinement(self, focus).refined(splits).picture()
 }
 
 // Whether `splits` is what the server sends to this picture's next question.
@@ -341,39 +277,6 @@ pub spec fn Picture.expects(
   splits: [u8],
 ) -> Bool {
   @is_of(readings) and splits == truth.reply(readings, @marks, focus, room)
-}
-
-fn place(edit settled: List<Stretch>, edit queue: Heap<Stretch>, focus: Focus, half: Stretch) {
-  proved require is_sorted_out(settled, queue.items(), focus)
-
-  claim is_sorted_out(settled, queue.items(), focus)
-  claim is_permutation(settled + queue.items(), old settled + (old queue).items() + [half])
-
-  if focus.wants(half) { queue.push(half, is_worse) } else { settled.push(half) }
-}
-
-fn read_halves(edit input: cursor.Cursor, whole: Stretch) -> (Stretch, Stretch) {
-  claim if succeeds { divides(whole, result.0, result.1) }
-  claim every readings: Readings {
-    if begins_with_split(readings, whole, old input.rest) {
-      succeeds and has_read_split(readings, whole, old input.rest, result.0, result.1, input.rest)
-    }
-  }
-
-  prove every readings: Readings {
-    if begins_with_split(readings, whole, input.rest) {
-      whole.band == band.join(
-        truth.true_halves(readings, whole.span).left,
-        truth.true_halves(readings, whole.span).right,
-      )
-    }
-  } by {
-    truth.halves_join(readings, whole.span)
-  }
-
-  bands = split.read(edit input, whole.band)
-  (left, right) = whole.span.halves()
-  (checked_stretch(left, bands.left), checked_stretch(right, bands.right))
 }
 
 fn checked_stretch(span: Span, band: Band) -> Stretch fails Malformed {

@@ -8,6 +8,12 @@ spec fn is_sorted_out(settled: [Stretch], queue: [Stretch], focus: Focus) -> Boo
     and every each in settled { not focus.wants(each) }
 }
 
+spec fn are_true_tallies(tallies: [Tally], stretches: [Stretch]) -> Bool {
+  every tally in tallies {
+    tally.wanted == stretches.count(each => tally.focus.wants(each))
+  }
+}
+
 // A picture partway through a reply, with a mark for every split so far, and the bytes that are
 // left.
 spec data Progress {
@@ -271,12 +277,13 @@ proof fn marks_say_the_same(
   splits: [u8],
   now: Progress,
   newest: Mark,
+  tallies: [Tally],
   kept: [Mark],
 ) {
   require is_on_course(start, focus, splits, now),
     newest.focus == focus and now.last_split == newest.last
-  require now.stretches.size <= Size.max_items()
-  require kept == start.marks.filter(mark => not is_dropped(mark, newest, now.stretches)) + [newest]
+  require tallies.size <= Size.max_items()
+  require kept == start.marks.filter(mark => not is_dropped(mark, newest, tallies)) + [newest]
 
   claim every readings: Readings, room: Size {
     if start.expects(readings, focus, room, splits) {
@@ -329,12 +336,13 @@ proof fn marks_stay_few(
   splits: [u8],
   now: Progress,
   newest: Mark,
+  tallies: [Tally],
   kept: [Mark],
 ) {
   require is_on_course(start, focus, splits, now),
     newest.focus == focus and now.last_split == newest.last
-  require now.stretches.size <= Size.max_items()
-  require kept == start.marks.filter(mark => not is_dropped(mark, newest, now.stretches)) + [newest]
+  require tallies.size <= Size.max_items()
+  require kept == start.marks.filter(mark => not is_dropped(mark, newest, tallies)) + [newest]
 
   claim every readings: Readings, room: Size {
     if start.expects(readings, focus, room, splits)
@@ -348,23 +356,23 @@ proof fn marks_stay_few(
       if mark.focus == focus { newest.replaces(mark) }
     }
 
-    dropping_frees_places(start.marks, newest, now.stretches)
+    dropping_frees_places(start.marks, newest, tallies)
   }
 }
 
-proof fn dropping_frees_places(marks: [Mark], newest: Mark, stretches: [Stretch]) {
-  require stretches.size <= Size.max_items()
+proof fn dropping_frees_places(marks: [Mark], newest: Mark, tallies: [Tally]) {
+  require tallies.size <= Size.max_items()
   require every mark in marks {
     if mark.focus == newest.focus { newest.replaces(mark) }
   }
 
-  spec kept = marks.filter(mark => not is_dropped(mark, newest, stretches))
+  spec kept = marks.filter(mark => not is_dropped(mark, newest, tallies))
   spec others = marks.filter(mark => mark.focus != newest.focus)
   claim places_of(kept) <= places_of(others) <= places_of(marks)
   claim kept.count(mark => mark.focus == Focus {})
     <= if newest.focus == Focus {} { 0 } else { marks.count(mark => mark.focus == Focus {}) }
 
   if marks.size > 0 {
-    dropping_frees_places(marks[..marks.size - 1], newest, stretches)
+    dropping_frees_places(marks[..marks.size - 1], newest, tallies)
   }
 }
