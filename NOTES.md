@@ -20,6 +20,8 @@ None.
 14. `--at-once` never changes what a given number of replies teaches me, so I can use it at one contact and leave it out at the next.
 15. A short flood with no token can spoil a brief contact, but not a longer one. It adds at most 3 s to the ten replies that follow it, with or without `--at-once`, on one core or several.
 16. With no other callers, the first reply to `--at-once` has splits for any session.
+17. However `refine` is stopped, I keep every reply before the last one that it received.
+18. Twice the readings cost `refine` about twice the writes and CPU time. A year of ten-minute readings at eight depths takes at most 100 MB and 10 s.
 
 ## Other rules
 - The buoy's logger appends readings to a CSV file at a fixed interval, and the server only reads that file.
@@ -48,4 +50,5 @@ None.
 - `refine` never saves over a file that has changed since it read it, as when two run at once. The one that was overtaken exits with 1, and can be run again.
 - `refine`, `show` and `export` refuse a damaged session file. They exit with 1, and leave it as it is.
 - A session file from before they had a checksum is still read, with a warning, and gets a checksum at its next save. A reading that was damaged in it before that isn't noticed.
-- Once `refine` has saved a session, the commands of a build from before windows and tolerances refuse the file. That build's server still serves it, unless it has used a window or a tolerance.
+- Once `open` or `refine` has saved a session, the commands of a build from before replies were added to its file refuse it. An earlier server still serves it, unless it's from before windows and tolerances and the session has used one.
+- A session's file is changed in place. A copy that another program makes in the middle of a save may be refused as damaged, and a hard link to the file changes with it.

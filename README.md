@@ -73,7 +73,20 @@ The first row's date is trusted, unless `serve` is given `--start TIME`, the tim
 
 A row that passes over more than 48 slots is held back until the next row agrees with it. With `--start` that goes for the first row too, and until a row is served, callers hear that nothing has been logged. Two misdated rows running, or one that's at most 48 slots ahead, are still trusted, and hide the rows that follow until their date has passed.
 
-The record may have 1,000 depths and 16,777,216 readings, counting missing ones. At that size the server takes 300 to 500 MB, depending on the number of depths. It keeps a second copy if rows arrive during requests, and another while it reads a rewritten log. A flood of the costliest requests, with a row each second, takes it to about 1.1 GB. A request's work grows with the caller's picture, from milliseconds to about 2.5 s for the costliest.
+The record may have 1,000 depths and 16,777,216 readings, counting missing ones. At that size the server takes 300 to 500 MB, depending on the number of depths. It keeps a second copy if rows arrive during requests, and another while it reads a rewritten log. A flood of the costliest requests, with a row each second, takes it to about 1.1 GB.
+
+## What a long session costs
+**On shore, the cost grows in step with the readings.** `refine` adds each reply to the end of the session's file, which takes three syncs and about 12 KB of writes. The whole picture is only written again after eight changes of focus, or to convert a file from an earlier release, whose commands then refuse it. Each command begins by going through the saved replies, which takes about 0.2 s for the year below.
+
+**On the buoy, it grows with their square.** The server works out the caller's picture for each request, which takes from milliseconds to about 6 s for the costliest. So over a full refinement, twice the readings take four times the CPU time. **A larger `--allowance` lessens that,** since it takes fewer requests. These figures are for ten-minute readings at eight depths, with the default allowance and then with 1452.
+
+| Period | Readings | Exchanges | The server's CPU time | `refine`'s CPU time | `refine`'s writes |
+|-|-|-|-|-|-|
+| Six months | 210,240 | 1,701 or 295 | 11 s or 2 s | 0.9 s or 0.4 s | 21 MB or 4 MB |
+| A year | 420,480 | 3,401 or 589 | 40 s or 8 s | 2 s or 0.8 s | 43 MB or 8 MB |
+| Two years | 840,960 | 6,805 or 1,178 | 167 s or 32 s | 5 s or 2 s | 85 MB or 16 MB |
+
+At that rate, all of a full record would take the server about 18 hours, or 3.5 with the larger allowance. Shorter sessions cost less in all, and so does a depth or a window at a time.
 
 ## What's proved
 The record has a *slot* at each interval. A *stretch* is a run of slots at one depth, and your *picture* is a session's stretches with their bounds. It begins as the *outline*, which has one stretch for each depth.
@@ -100,7 +113,8 @@ src/truth.stet defines the right reply, and src/exchange.stet follows each kind 
 - Reading the log's file, parsing its lines, keeping track of the latest header, holding back a row that may be misdated, handing each row to the record, and that a restart or a power cut leaves the same record. So is the server's loop, which takes each datagram, the elapsed time and the latest record to the proved code.
 - The commands around the proved steps: reading their options and making a focus of them, putting the outline's pages together, asking again, and saving after each reply.
 - What `show` and `export` print from a picture, including each slot's time, and which depths, stretches and rows their options select. It's compared with generated logs.
-- That a session's file reads back, even from an earlier release, survives a crash during a save, and isn't set back by commands that overlap.
+- That a session's file reads back, even from an earlier release, survives a crash during a save, and isn't set back by commands that overlap. A power cut is taken to leave each of the disk's sectors either old or new.
+- What a reply costs `refine` in writes and CPU time.
 - That the proofs' terms are PROTOCOL.md's. The claims and the code share the functions that say what a focus wants, how ties are broken and where a stretch is halved. So whole sessions are compared with a slow model, and with a second caller in test/run.py.
 - Lost and damaged datagrams, that tokens differ by address, port, hour and run, that one address can't take all the turns, how little a flood with no token holds up a caller, and that new rows leave at most two copies of the record.
 
@@ -108,5 +122,5 @@ src/truth.stet defines the right reply, and src/exchange.stet follows each kind 
 Each of these uses a 32-bit checksum, which catches accidents but not forgery.
 
 - A reply is checked against its request, and ignored if it's damaged or answers another.
-- A session's file is checked each time that it's read, and refused if it's damaged. A file from the first release has no checksum. It's read with a warning, and a reading that's damaged in it isn't noticed.
+- A session's file is checked each time that it's read, and refused if it's damaged, cut short or added to. After a crash during a save, whatever follows the last whole reply is ignored. A file from the first release has no checksum. It's read with a warning, and a reading that's damaged in it isn't noticed.
 - Each `refine` request is checked against the readings that the server has in memory. The log itself isn't checked: if an edit leaves its last line in place, the server goes on serving the readings from before, and only refuses the session once it has restarted.

@@ -36,9 +36,14 @@ pub fn open(edit link: Link, file: Path, from: Time, through: Time?) {
 
 // Saves the picture after each reply, so it's safe to lose the link or to stop at any point.
 pub fn refine(edit link: Link, file: Path, choice: Choice, max_replies: Size?) {
-  var saved = session.load(file), replies = 0
-  focus = choice.focus_in(saved.picture)
-  var refinement = Refinement(saved.picture, focus)
+  var (start, saved) = session.load(file)
+  focus = choice.focus_in(start)
+
+  // An earlier run may have stopped before its last save was all on the disk.
+  io.sync(file)
+  io.sync_parent(file)
+
+  var refinement = Refinement(start, focus), replies = 0
   while replies != max_replies and not refinement.is_settled() {
     question = refinement.next_question() else fail error.other(
       "this session has too many focuses: use an earlier one or none, or open another"
@@ -46,14 +51,13 @@ pub fn refine(edit link: Link, file: Path, choice: Choice, max_replies: Size?) {
     splits = body_of(link.ask(question))
     if splits.is_empty() { fail Malformed {} }
     refinement = refinement.refined(splits)
-    saved.save(file, refinement.picture())
+    saved.save(refinement, splits)
     replies += 1
   }
 
-  // An earlier run may have stopped between renaming the file and syncing its folder.
-  if replies == 0 { io.sync_parent(file) }
-  Console.print(saved.picture.summary())
-  Console.print("still wanted: {saved.picture.count_wanted(focus)}")
+  picture = refinement.picture()
+  Console.print(picture.summary())
+  Console.print("still wanted: {picture.count_wanted(focus)}")
 }
 
 const record_changed: LogLine = "the buoy's record has changed, so open a new session"

@@ -107,7 +107,7 @@ fn main() {
     }
     :show(options) => {
       choice = choice_of(options.depth, options.from, options.through)
-      report.print_stretches(session.load(options.session.path()).picture, choice)
+      report.print_stretches(session.load(options.session.path()).0, choice)
     }
     :export(options) => {
       choice = Choice {
@@ -115,7 +115,7 @@ fn main() {
         tolerance: options.tolerance,
       }
 
-      report.print_readings(session.load(options.session.path()).picture, choice)
+      report.print_readings(session.load(options.session.path()).0, choice)
     }
   }
 }

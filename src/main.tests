@@ -563,9 +563,34 @@ const unchecked_session = "85a54bd569f3864ed85fe1183c83f461c5b5f7fe00041b555fe22
 
 test "a session from before there were checksums goes on, with a warning until it's saved" {
   with_server(four_rows, () => {
-    write_file("s", codec.from_hex(unchecked_session) else panic("that's hex"))
+    write_session(unchecked_session)
     result = run_command("refine {buoy}")
     expect result.exit_code == 0 and result.stderr.contains("saved without a checksum")
+    expect run_command("export --session s") == CommandResult { stdout: four_rows }
+  })
+}
+
+// What the last release before journals saved for the same session, and what's saved now.
+const checked_session = "62756f792073657373696f6e0a4c80d2e585a54bd569f3864ed85fe1183c83f461c5b5f7fe"
+  + "00041b555fe2244200faa402d32dc0abc148b882d02520842d05839f60f461c5b5000004c148b882d0252084070783"
+  + "9f60f461c5b5010002c0f3b4839f60f461c5b5010201c148b882d02520840707839f60f461c5b5010301a1023350f8"
+  + "bb84af163a5e9f60c1bae00001e0828449c0ab00839f60f461c5b5010202"
+
+const journal_session = "62756f792073657373696f6e20320a4d85a54bd569f3864ed85fe1183c83f461c5b5f7fe"
+  + "00041b555fe2244200faa202d32dc0abc148b882d02520842d05839f60f461c5b5000004c1d7b382d0252084070783"
+  + "9f60f461c5b5010004600000002719e0660504070000020000a8bbe533"
+
+fn write_session(hex: Str) {
+  write_file("s", codec.from_hex(hex) else panic("that's hex"))
+}
+
+test "a session that was saved with a checksum goes on from where it was, with no warning" {
+  with_server(four_rows, () => {
+    write_session(each(checked_session, journal_session))
+    expect run_command("refine {buoy} --depth 250 --replies 0")
+      == finished("4 stretches, 1 not exact, widest bounds 19 apart")
+    expect run_command("refine {buoy} --threshold 0").exit_code == 0
+    expect run_command("refine {buoy}") == finished("7 stretches, all exact")
     expect run_command("export --session s") == CommandResult { stdout: four_rows }
   })
 }
@@ -578,6 +603,8 @@ test "a crash or a failing disk never leaves half of a save" {
     _ = afloat.start_service(serve.replace("127.0.0.1", "0.0.0.0"))
     expect run_command("open --buoy buoy:8090 --session s").exit_code == 0
 
+    // A file from an earlier release is replaced, and any other is added to.
+    if each(false, true) { write_session(checked_session) }
     refine = "refine --buoy buoy:8090 --session s"
     scenarios.check_all_or_nothing(refine, reads: ["show --session s"])
   })
@@ -709,6 +736,27 @@ test "commands on one session end as if they'd run in turn, wherever one is held
       reads: ["show --session s"],
       busy: ["another command"],
     )
+  })
+}
+
+test "so do they on a file from an earlier release" {
+  with_server(four_rows, () => {
+    write_session(checked_session)
+    scenarios.check_concurrent(
+      "refine {buoy} --threshold 0",
+      "refine {buoy}",
+      reads: ["show --session s"],
+      busy: ["another command"],
+    )
+  })
+}
+
+test "a session can be shown while it's being saved, wherever either command is held up" {
+  with_server(four_rows, () => {
+    expect run_command("open {buoy}").exit_code == 0
+    commands: List<Text> = ["refine {buoy}", "show --session s"]
+    first = each(0, 1)
+    scenarios.check_concurrent(commands[first], commands[1 - first], reads: ["show --session s"])
   })
 }
 

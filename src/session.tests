@@ -1,20 +1,41 @@
 import codec
+import system
 import ./band { Band, Bounds }
-import ./focus { Focus }
+import ./cover { in_order }
 import ./outline { Entry }
-import ./record { Pin }
+import ./record { Length, Pin }
 
-// It has exact stretches, inexact ones and a mark.
-fn sample() -> Picture {
+with Fs, Disk, FileInfo, FileControl = system.FakeDisk.new()
+
+fn outline_of(length: Length) -> Picture {
   entries = [
     Entry { depth: 0, band: :complete(Bounds { low: -14, high: 5 }) },
     Entry { depth: 250, band: Band.of(7) },
   ]
 
-  Picture(Pin { start: 0, length: 4, fingerprint: 9 }, 60, entries).refined(Focus {}, [33, 29])
+  Picture(Pin { start: 0, length, fingerprint: 9 }, 60, entries)
 }
 
-test "a session reads back" { expect decode(encode(sample())) == sample() }
+// It has exact stretches, inexact ones and a mark.
+fn sample() -> Picture { outline_of(4).refined(Focus {}, [33, 29]) }
+
+// As a command would, with one reply.
+fn refine_once(focus: Focus, splits: [u8]) {
+  var (picture, saved) = load("s")
+  saved.save(Refinement(picture, focus).refined(splits), splits)
+}
+
+// A file that has an outline and a reply, which together make `sample`.
+fn sample_file() -> List<u8> {
+  create("s", outline_of(4))
+  refine_once(Focus {}, [33, 29])
+  io.read("s")
+}
+
+test "a session reads back" {
+  expect decode(sample_file()) == (sample(), [Focus {}])
+  expect decode(journal.file_with(encode(sample()))) == (sample(), [])
+}
 
 // What was saved after `refine --depth 0 --threshold 0`, before there were windows or tolerances.
 const older_file = "62756f792073657373696f6e0a506fff5985a54bd569f3864ed85fe119100e83"
@@ -25,16 +46,18 @@ const older_file = "62756f792073657373696f6e0a506fff5985a54bd569f3864ed85fe11910
 
 test "a session from before there were windows or tolerances is read as having none" {
   file = codec.from_hex(older_file) else panic("that's hex")
-  older = decode(file) else panic("it was refused")
+  older = decode_checked(file) else panic("it was refused")
   expect older.marks.map(mark => mark.focus) == [Focus { depth: 0, threshold: 0 }]
   expect older.summary() == "5 stretches, 3 not exact, widest bounds 50 apart"
 }
 
-// `load` tries both formats.
-fn is_refused(file: [u8]) -> Bool { decode(file) is none and decode_picture(file) is none }
+// `load` tries every format.
+fn is_refused(file: [u8]) -> Bool {
+  decode(file) is none and decode_checked(file) is none and decode_picture(file) is none
+}
 
 test "a file is refused if any byte has changed, or it's cut short or added to" {
-  file = encode(sample())
+  file = each(sample_file(), codec.from_hex(older_file) else panic("that's hex"))
   for at in 0..file.size {
     for change in 1..=255 {
       var damaged = copy file
@@ -58,4 +81,69 @@ test "so is one whose stretches leave a slot out or have one twice, even with no
   expect is_refused(bytes.encode(Saved { ..saved, stretches }))
   expect is_refused(bytes.encode(Saved { ..saved, stretches: saved.stretches + [stretch] }))
   expect is_refused(bytes.encode(Saved { ..saved, stretches: stretches + [stretches[each(0, 1)]] }))
+}
+
+test "so is an intact journal with a reply that can't be right" {
+  splits: List<u8> = each([33], [60, 59])
+  create("s", outline_of(4))
+  var file = journal.read("s")
+  file.add(SavedReply { focus: Focus {}, splits }.encode())
+  expect is_refused(io.read("s"))
+}
+
+// One command, and how many replies it gets. Each reply's split leaves the bounds as they were.
+type Contact { tolerance: Few, replies: Few }
+type Few = Int where 0 <= it <= 3
+type Contacts = List<Contact> where it.size <= 20
+
+fn is_same(a: Picture, b: Picture) -> Bool {
+  in_order(a.stretches) == in_order(b.stretches) and a.marks == b.marks
+}
+
+// Adds each reply's picture to `received` before saving it.
+fn make_contacts(contacts: [Contact], edit received: List<Picture>) {
+  for contact in contacts {
+    var (picture, saved) = load("s")
+    var refinement = Refinement(picture, Focus { tolerance: contact.tolerance })
+    for _ in 0..contact.replies {
+      refinement = refinement.refined([0, 0])
+      received.push(refinement.picture())
+      saved.save(refinement, [0, 0])
+    }
+  }
+}
+
+type Changes = Int where 0 <= it <= 400
+
+test "whenever the power fails, a session keeps every reply before the last, and goes on" (
+  contacts: Contacts,
+  changes: Changes,
+  seed: u8,
+) {
+  var received: List<Picture> = [outline_of(1_000)]
+  create("s", received[0])
+  Disk.power_loss_after = changes
+  was_saved = {
+    make_contacts(contacts, edit received)
+    true
+  } catch io.Error(_) {
+    false
+  }
+
+  Disk.restart(seed)
+  Disk.power_loss_after = -1
+  expect received.last_items(if was_saved { 1 } else { 2 }).any(kept => is_same(kept, load("s").0))
+
+  make_contacts([Contact { tolerance: 0, replies: 1 }], edit received)
+  expect is_same(received[received.size - 1], load("s").0)
+}
+
+test "the picture is only written again after eight runs of replies" {
+  var received = List<Picture>()
+  create("s", outline_of(1_000))
+  for run in 0..20 {
+    make_contacts(List.filled(2, Contact { tolerance: run % 2, replies: 3 }), edit received)
+    (picture, saved) = load("s")
+    expect saved.runs?.size == run % 8 + 1 and is_same(picture, received[received.size - 1])
+  }
 }

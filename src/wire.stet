@@ -264,7 +264,7 @@ spec fn focus_bytes(focus: Focus) -> [u8] {
   number_bytes(code) + threshold + window + tolerance
 }
 
-fn put_focus(edit out: List<u8>, focus: Focus) {
+pub fn put_focus(edit out: List<u8>, focus: Focus) {
   claim out == old out + focus_bytes(focus)
 
   var code = if focus.depth is some(depth) { 2 * (depth + 1) } else { 0 }
@@ -277,7 +277,7 @@ fn put_focus(edit out: List<u8>, focus: Focus) {
   if focus.tolerance > 0 { put_number(edit out, focus.tolerance) }
 }
 
-fn read_focus(edit input: cursor.Cursor) -> Focus {
+pub fn read_focus(edit input: cursor.Cursor) -> Focus {
   claim every asked: Focus {
     if (old input.rest).starts_with(focus_bytes(asked)) {
       succeeds and result == asked and old input.rest == focus_bytes(asked) + input.rest
