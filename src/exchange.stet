@@ -57,15 +57,15 @@ pub fn refine(
   proved require if focus.depth is some(depth) { depth < before.depths.size }
 
   claim (result is not none) == (before.next_question(focus) is not none)
-  claim if result is some(next) {
-    after = next.picture()
+  claim if result is some(next) and next.picture() returns after {
     after.pin == period.pin and after.is_of(period.readings()) and are_few(after.marks)
   }
 
-  claim if result is some(next) and not before.is_settled(focus) {
-    next.picture().stretches.size > before.stretches.size
+  claim if result is some(next) and next.picture() returns after and not before.is_settled(focus) {
+    after.stretches.size > before.stretches.size
   }
 
+  _picture = refinement.picture()  // A proof only knows about a call that has returned.
   proof record.pin_lasts(period, now)
   spec room = min(Int(allowance), wire.max_datagram_size) - wire.reply_overhead
   proof picture.refining_ends(before, period.readings(), focus, room)
@@ -73,7 +73,7 @@ pub fn refine(
   if reply.kind is not :splits { return none }
 
   // What arrived is the reply that the caller's own proof supposes.
-  prove before.expects(period.readings(), focus, room, reply.body)
+  prove refinement.expects(period.readings(), room, reply.body)
   refinement.refined(reply.body) catch _ { none }
 }
 

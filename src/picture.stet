@@ -25,9 +25,19 @@ pub type Picture {
 
 // Whether this is the picture that the server works out from its marks, if these are the readings.
 pub spec fn Picture.is_of(self, readings: Readings) -> Bool {
-  @pin.length == readings.length
-    and @depths.size == readings.columns.size
-    and is_permutation(@stretches, truth.picture(readings, @marks))
+  is_picture_of(readings, @pin, @depths, @stretches, @marks)
+}
+
+spec fn is_picture_of(
+  readings: Readings,
+  pin: Pin,
+  depths: [Depth],
+  stretches: [Stretch],
+  marks: [Mark],
+) -> Bool {
+  pin.length == readings.length
+    and depths.size == readings.columns.size
+    and is_permutation(stretches, truth.picture(readings, marks))
 }
 
 // **True bounds.** Every reading lies within the bounds that the picture has for its stretch.
@@ -266,17 +276,6 @@ pub spec fn are_few(marks: [Mark]) -> Bool {
 pub fn Picture.refined(take self, focus: Focus, splits: [u8]) -> Picture
     fails Malformed | cursor.Error {
   Refinement(self, focus).refined(splits).picture()
-}
-
-// Whether `splits` is what the server sends to this picture's next question.
-pub spec fn Picture.expects(
-  self,
-  readings: Readings,
-  focus: Focus,
-  room: Int,
-  splits: [u8],
-) -> Bool {
-  @is_of(readings) and splits == truth.reply(readings, @marks, focus, room)
 }
 
 fn checked_stretch(span: Span, band: Band) -> Stretch fails Malformed {

@@ -26,13 +26,16 @@ pub fn Refinement.new(take picture: Picture, focus: Focus) -> Refinement {
   Picture { pin, interval, depths, stretches, marks } = take picture
   wanted = stretches.filter(stretch => focus.wants(stretch))
   proof stretch.is_heap_order(wanted)
+  queue = Heap.of(wanted, is_worse)
+  settled = stretches.filter(stretch => not focus.wants(stretch))
+  proof cover.order_is_ignored(stretches, settled + queue.items())
   Refinement {
     focus,
     pin,
     interval,
     depths,
-    settled: stretches.filter(stretch => not focus.wants(stretch)),
-    queue: Heap.of(wanted, is_worse),
+    settled,
+    queue,
     tallies: marks.filter(mark => focus.includes(mark.focus)).map(mark => {
       Tally { focus: mark.focus, wanted: stretches.count(stretch => mark.focus.wants(stretch)) }
     }),
@@ -48,6 +51,8 @@ pub spec fn Picture.is_like(self, other: Picture) -> Bool {
     and @marks == other.marks
     and is_permutation(@stretches, other.stretches)
 }
+
+spec fn Refinement.stretches(self) -> [Stretch] { @settled + @queue.items() }
 
 // This copies every stretch.
 pub fn Refinement.picture(self) -> Picture {
@@ -65,6 +70,12 @@ pub fn Refinement.next_question(self) -> Question? {
   claim result == @picture().next_question(@focus)
 
   question_for(@pin, @focus, @marks)
+}
+
+// Whether `splits` is what the server sends to the next question, if these are the readings.
+pub spec fn Refinement.expects(self, readings: Readings, room: Int, splits: [u8]) -> Bool {
+  is_picture_of(readings, @pin, @depths, @stretches(), @marks)
+    and splits == truth.reply(readings, @marks, @focus, room)
 }
 
 // Takes in the reply to `next_question`, whose body is `splits`.
@@ -86,14 +97,12 @@ pub fn Refinement.refined(take self, splits: [u8]) -> Refinement fails Malformed
 
   // The server's reply is always accepted, and leaves both ends with the same picture.
   claim every readings: Readings, room: Size {
-    if before.expects(readings, old @focus, room, splits) {
-      succeeds and result.picture().is_of(readings)
-    }
+    if (old self).expects(readings, room, splits) { succeeds and result.picture().is_of(readings) }
   }
 
   // It leaves room in a request for the marks.
   claim every readings: Readings, room: Size {
-    if before.expects(readings, old @focus, room, splits)
+    if (old self).expects(readings, room, splits)
         and are_few(before.marks)
         and before.next_question(old @focus) is not none {
       succeeds and are_few(result.picture().marks)
@@ -110,43 +119,56 @@ pub fn Refinement.refined(take self, splits: [u8]) -> Refinement fails Malformed
     if succeeds and before.can_resume(earlier) { result.picture().can_resume(earlier) }
   }
 
-  spec start = @picture()
+  spec start = self
   var input = cursor.new(splits), last_split: Rank? = none
   spec var progress = beginning(@settled + @queue.items(), @marks, splits)
-  proof begins_on_course(start, @focus, splits, progress)
+  proof begins_on_course(start, splits, progress)
   while not input.is_at_end() {
     invariant is_sorted_out(@settled, @queue.items(), @focus)
     invariant progress.is_at(@settled + @queue.items(), last_split, input.rest)
-    invariant is_narrowing(start, splits, progress)
-      and is_on_course(start, @focus, splits, progress)
+    invariant is_narrowing(start, splits, progress) and is_on_course(start, splits, progress)
     invariant are_true_tallies(@tallies, @settled + @queue.items())
 
-    proof next_split_is_of_worst(start, @focus, splits, progress, @settled, @queue.items())
+    proof next_split_is_of_worst(start, splits, progress, @settled, @queue.items())
     worst = @queue.pop(is_worse) else fail Malformed {}
     last_split = worst.rank()
     (left, right) = read_halves(edit input, worst)
     spec others = @settled + @queue.items()
     place(edit @settled, edit @queue, @focus, left)
     place(edit @settled, edit @queue, @focus, right)
-    for edit tally in @tallies { tally.count_split(worst, left, right) }
     spec next = progress.after(@focus, worst, @settled + @queue.items(), input.rest)
-    proof split_narrows(start, @focus, splits, progress, next, others, worst, left, right)
-    proof split_stays_on_course(start, @focus, splits, progress, next, others, worst, left, right)
+    proof tallies_follow(@tallies, progress.stretches, next.stretches, others, worst, left, right)
+    count_split(edit @tallies, worst, left, right)
+    proof split_narrows(start, splits, progress, next, others, worst, left, right)
+    proof split_stays_on_course(start, splits, progress, next, others, worst, left, right)
     spec progress = next
   }
 
   if last_split is some(last) {
     newest = Mark { focus: @focus, last }
     @marks = @marks.filter(mark => not is_dropped(mark, newest, @tallies)) + [newest]
-    proof marks_say_the_same(start, @focus, splits, progress, newest, @tallies, @marks)
-    proof marks_stay_few(start, @focus, splits, progress, newest, @tallies, @marks)
+    proof marks_say_the_same(start, splits, progress, newest, @tallies, @marks)
+    proof marks_stay_few(start, splits, progress, newest, @tallies, @marks)
   }
 
   self
 }
 
-fn Tally.count_split(edit self, whole: Stretch, left: Stretch, right: Stretch) {
-  @wanted += Int(@focus.wants(left)) + Int(@focus.wants(right)) - Int(@focus.wants(whole))
+fn count_split(edit tallies: [Tally], whole: Stretch, left: Stretch, right: Stretch) {
+  proved require every tally in tallies { Size.of(tally.after(whole, left, right)) is not none }
+
+  claim never panics
+  claim every at, tally in tallies {
+    earlier = (old tallies)[at]
+    tally.focus == earlier.focus and tally.wanted == earlier.after(whole, left, right)
+  }
+
+  for edit tally in tallies { tally.wanted = tally.after(whole, left, right) }
+}
+
+// The count once a stretch has been split.
+fn Tally.after(self, whole: Stretch, left: Stretch, right: Stretch) -> Int {
+  @wanted - Int(@focus.wants(whole)) + Int(@focus.wants(left)) + Int(@focus.wants(right))
 }
 
 // A mark also holds its focus's place in the session. So even if another focus has got further, it

@@ -14,6 +14,23 @@ spec fn are_true_tallies(tallies: [Tally], stretches: [Stretch]) -> Bool {
   }
 }
 
+proof fn tallies_follow(
+  tallies: [Tally],
+  before: [Stretch],
+  after: [Stretch],
+  others: [Stretch],
+  whole: Stretch,
+  left: Stretch,
+  right: Stretch,
+) {
+  require are_true_tallies(tallies, before)
+  require is_permutation(before, others + [whole]), is_permutation(after, others + [left, right])
+
+  claim every tally in tallies {
+    tally.after(whole, left, right) == after.count(each => tally.focus.wants(each))
+  }
+}
+
 // A picture partway through a reply, with a mark for every split so far, and the bytes that are
 // left.
 spec data Progress {
@@ -47,21 +64,21 @@ spec fn wants_none(focus: Focus, stretches: [Stretch]) -> Bool {
 }
 
 // This holds whatever the bytes are.
-spec fn is_narrowing(start: Picture, splits: [u8], now: Progress) -> Bool {
-  covers_alike(now.stretches, start.stretches)
-    and is_no_wider(now.stretches, start.stretches)
-    and now.stretches.size >= start.stretches.size + Int(now.last_split is not none)
+spec fn is_narrowing(start: Refinement, splits: [u8], now: Progress) -> Bool {
+  covers_alike(now.stretches, start.stretches())
+    and is_no_wider(now.stretches, start.stretches())
+    and now.stretches.size >= start.stretches().size + Int(now.last_split is not none)
     and if now.last_split is none { now.rest == splits }
     and every focus: Focus {
-      if wants_none(focus, start.stretches) { wants_none(focus, now.stretches) }
+      if wants_none(focus, start.stretches()) { wants_none(focus, now.stretches) }
     }
 }
 
 // If the bytes are the server's reply, the caller is where the server was when it wrote the rest.
-spec fn is_on_course(start: Picture, focus: Focus, splits: [u8], now: Progress) -> Bool {
+spec fn is_on_course(start: Refinement, splits: [u8], now: Progress) -> Bool {
   every readings: Readings, room: Size {
-    if start.expects(readings, focus, room, splits) {
-      follows(readings, start.marks, focus, now, room - splits.size)
+    if start.expects(readings, room, splits) {
+      follows(readings, start.marks, start.focus, now, room - splits.size)
     }
   }
 }
@@ -108,11 +125,11 @@ spec fn has_read_split(
     and bytes == truth.true_halves(readings, whole.span).bytes() + rest
 }
 
-proof fn begins_on_course(start: Picture, focus: Focus, splits: [u8], now: Progress) {
-  require is_permutation(now.stretches, start.stretches)
+proof fn begins_on_course(start: Refinement, splits: [u8], now: Progress) {
+  require is_permutation(now.stretches, start.stretches())
   require now.marks == start.marks and now.last_split is none and now.rest == splits
 
-  claim is_narrowing(start, splits, now) and is_on_course(start, focus, splits, now)
+  claim is_narrowing(start, splits, now) and is_on_course(start, splits, now)
 }
 
 spec fn is_next(readings: Readings, focus: Focus, now: Progress, worst: Stretch) -> Bool {
@@ -121,23 +138,30 @@ spec fn is_next(readings: Readings, focus: Focus, now: Progress, worst: Stretch)
 }
 
 proof fn next_split_is_of_worst(
-  start: Picture,
-  focus: Focus,
+  start: Refinement,
   splits: [u8],
   now: Progress,
   settled: [Stretch],
   queue: [Stretch],
 ) {
-  require is_on_course(start, focus, splits, now), now.rest.size > 0
-  require now.stretches == settled + queue, is_sorted_out(settled, queue, focus)
+  require is_on_course(start, splits, now), now.rest.size > 0
+  require now.stretches == settled + queue, is_sorted_out(settled, queue, start.focus)
 
   claim is_strict_weak_order(queue, is_worse)
   claim every readings: Readings, room: Size {
-    if start.expects(readings, focus, room, splits) {
-      queue.size > 0 and is_next(readings, focus, now, queue[0])
+    if start.expects(readings, room, splits) {
+      queue.size > 0 and is_next(readings, start.focus, now, queue[0])
     }
   } by {
-    first_in_queue_is_next(readings, start.marks, focus, now, room - splits.size, settled, queue)
+    first_in_queue_is_next(
+      readings,
+      start.marks,
+      start.focus,
+      now,
+      room - splits.size,
+      settled,
+      queue,
+    )
   }
 }
 
@@ -177,8 +201,7 @@ spec fn is_step(
 }
 
 proof fn split_narrows(
-  start: Picture,
-  focus: Focus,
+  start: Refinement,
   splits: [u8],
   now: Progress,
   next: Progress,
@@ -187,7 +210,8 @@ proof fn split_narrows(
   left: Stretch,
   right: Stretch,
 ) {
-  require is_narrowing(start, splits, now), is_step(focus, now, next, others, worst, left, right)
+  require is_narrowing(start, splits, now),
+    is_step(start.focus, now, next, others, worst, left, right)
   require divides(worst, left, right)
 
   claim is_narrowing(start, splits, next)
@@ -219,8 +243,7 @@ proof fn half_stays_unwanted(
 }
 
 proof fn split_stays_on_course(
-  start: Picture,
-  focus: Focus,
+  start: Refinement,
   splits: [u8],
   now: Progress,
   next: Progress,
@@ -229,29 +252,29 @@ proof fn split_stays_on_course(
   left: Stretch,
   right: Stretch,
 ) {
-  require is_on_course(start, focus, splits, now),
-    is_step(focus, now, next, others, worst, left, right)
+  require is_on_course(start, splits, now),
+    is_step(start.focus, now, next, others, worst, left, right)
   require every readings: Readings, room: Size {
-    if start.expects(readings, focus, room, splits) {
-      is_next(readings, focus, now, worst)
+    if start.expects(readings, room, splits) {
+      is_next(readings, start.focus, now, worst)
         and has_read_split(readings, worst, now.rest, left, right, next.rest)
     }
   }
 
-  claim is_on_course(start, focus, splits, next)
+  claim is_on_course(start, splits, next)
 
   prove every readings: Readings, room: Size {
-    if start.expects(readings, focus, room, splits) {
-      follows(readings, start.marks, focus, next, room - splits.size)
+    if start.expects(readings, room, splits) {
+      follows(readings, start.marks, start.focus, next, room - splits.size)
     }
   } by {
-    prove follows(readings, start.marks, focus, now, room - splits.size)
-    truth.mark_splits_the_worst(readings, now.marks, focus, worst)
+    prove follows(readings, start.marks, start.focus, now, room - splits.size)
+    truth.mark_splits_the_worst(readings, now.marks, start.focus, worst)
     truth.picture_is_true(readings, now.marks, worst)
     truth.reply_begins_with_worst(
       readings,
       now.marks,
-      focus,
+      start.focus,
       worst,
       room - splits.size + now.rest.size,
     )
@@ -261,32 +284,33 @@ proof fn split_stays_on_course(
       prove now.stretches.count_of(each) == truth.picture(readings, now.marks).count_of(each)
     }
 
-    prove next.rest == truth.reply(readings, next.marks, focus, room - splits.size + next.rest.size)
+    prove next.rest
+      == truth.reply(readings, next.marks, start.focus, room - splits.size + next.rest.size)
     prove if now.last_split is some(last) { last.is_before(worst.rank()) }
     prove every each: Stretch {
       truth.is_split(next.marks, each)
-        == (truth.is_split(now.marks, each) or Mark { focus, last: worst.rank() }.has_split(each))
+        == (truth.is_split(now.marks, each)
+          or Mark { focus: start.focus, last: worst.rank() }.has_split(each))
     }
   }
 }
 
 // The newest mark stands for all of the reply's, and for those that it replaces.
 proof fn marks_say_the_same(
-  start: Picture,
-  focus: Focus,
+  start: Refinement,
   splits: [u8],
   now: Progress,
   newest: Mark,
   tallies: [Tally],
   kept: [Mark],
 ) {
-  require is_on_course(start, focus, splits, now),
-    newest.focus == focus and now.last_split == newest.last
+  require is_on_course(start, splits, now),
+    newest.focus == start.focus and now.last_split == newest.last
   require tallies.size <= Size.max_items()
   require kept == start.marks.filter(mark => not is_dropped(mark, newest, tallies)) + [newest]
 
   claim every readings: Readings, room: Size {
-    if start.expects(readings, focus, room, splits) {
+    if start.expects(readings, room, splits) {
       is_permutation(now.stretches, truth.picture(readings, kept))
     }
   } by {
@@ -331,29 +355,28 @@ proof fn midpoints_are_close(
 
 // The newest mark replaces any other that has its focus.
 proof fn marks_stay_few(
-  start: Picture,
-  focus: Focus,
+  start: Refinement,
   splits: [u8],
   now: Progress,
   newest: Mark,
   tallies: [Tally],
   kept: [Mark],
 ) {
-  require is_on_course(start, focus, splits, now),
-    newest.focus == focus and now.last_split == newest.last
+  require is_on_course(start, splits, now),
+    newest.focus == start.focus and now.last_split == newest.last
   require tallies.size <= Size.max_items()
   require kept == start.marks.filter(mark => not is_dropped(mark, newest, tallies)) + [newest]
 
   claim every readings: Readings, room: Size {
-    if start.expects(readings, focus, room, splits)
+    if start.expects(readings, room, splits)
         and are_few(start.marks)
-        and start.next_question(focus) is not none {
+        and start.next_question() is not none {
       are_few(kept)
     }
   } by {
-    prove follows(readings, start.marks, focus, now, room - splits.size)
+    prove follows(readings, start.marks, start.focus, now, room - splits.size)
     prove every mark in start.marks {
-      if mark.focus == focus { newest.replaces(mark) }
+      if mark.focus == start.focus { newest.replaces(mark) }
     }
 
     dropping_frees_places(start.marks, newest, tallies)
