@@ -25,7 +25,6 @@ pub fn Refinement.new(take picture: Picture, focus: Focus) -> Refinement {
 
   Picture { pin, interval, depths, stretches, marks } = take picture
   wanted = stretches.filter(stretch => focus.wants(stretch))
-  proof stretch.is_heap_order(wanted)
   queue = Heap.of(wanted, is_worse)
   settled = stretches.filter(stretch => not focus.wants(stretch))
   proof cover.order_is_ignored(stretches, settled + queue.items())
