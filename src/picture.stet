@@ -275,6 +275,8 @@ pub spec fn are_few(marks: [Mark]) -> Bool {
 // Returns the picture after one or more replies with this focus, whose bodies make up `splits`.
 pub fn Picture.refined(take self, focus: Focus, splits: [u8]) -> Picture
     fails Malformed | cursor.Error {
+  claim never panics
+
   Refinement(self, focus).refined(splits).picture()
 }
 

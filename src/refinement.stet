@@ -55,6 +55,8 @@ spec fn Refinement.stretches(self) -> [Stretch] { @settled + @queue.items() }
 
 // This copies every stretch.
 pub fn Refinement.picture(self) -> Picture {
+  claim never panics
+
   stretches = @settled + @queue.unordered()
   Picture { pin: @pin, interval: @interval, depths: @depths, stretches, marks: @marks }
 }
