@@ -30,7 +30,7 @@ None.
 - A bad cell is logged even at a depth that's left out. A row whose readings are all bad still takes its slot.
 - A row that passes over more than 48 slots isn't served until the next usable row. If that one is later, the first is kept, and the second is judged by its gap from the first. If it's earlier, the first is taken to be misdated, and is left out. The server's clock has no say in a row's date.
 - Any other row is served about a second after its newline is written, or later if slow requests are still using both copies of the record. The server syncs the log first, so that a power cut can't take back a row that a session has. If the sync fails, it logs that and serves the row anyway.
-- The server doesn't start if the log is missing or has a bad first header. If that happens later, it goes on serving what it has read.
+- The server doesn't start if the log is missing or has a bad first header. If the log later goes missing, or has a whole first line that's a bad header, the server goes on serving what it has read. That doesn't go for a log that's emptied, zeroed or partly copied, which is read as it stands.
 - The log is taken to be only appended to. A rewritten one is read again as soon as its last line has changed or moved. Any other edit is seen at the next restart, so until then even new sessions get the earlier readings.
 - A full record takes no new rows, and trimming old ones from the log ends every session.
 - Changing a reading ends each session whose period reaches that far. Changing the depths, the interval or the time of the first slot ends them all. Such a session gets a refusal, and never a mix of two records. The same goes where an earlier build misread a reading or the first slot. A `--start` at the first row's time changes nothing.

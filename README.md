@@ -30,6 +30,10 @@ A command's first exchange usually just gets it a token, which shows that its ad
 - **With a server from before the flag, `refine` works as it does without it,** and the padding is wasted.
 - **The same goes for a busy server,** which may answer with a token. It holds up to 64 such requests, of which four may be from one IP address, and works on one at a time. Any others get a token at once. So does one that has been held for a second, as soon as anyone else is asking. With no other callers, the first reply has splits however long they take.
 
+## Limits of the link
+- **A fifth caller at one address may wait out a timeout.** The server works on four requests from an IP address at a time, and drops any more, so that caller has to ask again.
+- **A link that gives each datagram a new port defeats `refine`.** A token is only good at one address and port, so the command gives up after six of them. It has then saved nothing, or one reply with `--at-once`.
+
 ## Floods
 Anyone can send costly requests with no token, from forged addresses. They all give way after a second, so a short flood adds about that much to a `refine`, with or without `--at-once`, on one core or several. Here's what a flood can still do.
 
@@ -72,6 +76,13 @@ A power cut may take a row's newline, so that the logger's next header shares it
 The first row's date is trusted, unless `serve` is given `--start TIME`, the time of the record's first slot. Rows that are before that, or not a whole number of intervals after it, are then left out and logged. Slots before the first kept row have missing readings. A TIME that no row could have exits with 2.
 
 A row that passes over more than 48 slots is held back until the next row agrees with it. With `--start` that goes for the first row too, and until a row is served, callers hear that nothing has been logged. Two misdated rows running, or one that's at most 48 slots ahead, are still trusted, and hide the rows that follow until their date has passed.
+
+These faults in a log aren't mended either:
+
+- **A leap second takes the next second's slot.** A row at `23:59:60` is served as the one for `00:00:00`, and the true row for that time is left out.
+- **A clock that slips off the interval hides every later row,** until it's back on the interval. The server logs each one, but nobody on shore is told why the record has stopped growing.
+- **A log that's emptied, zeroed or partly copied gets sessions refused until it's whole again.** `refine` says that nothing has been logged, or that the record has changed. Keep the session's file, since it goes on once the log is back.
+- **A log whose lines end in CR alone serves nothing.** Each line has to end in LF or CR LF.
 
 The record may have 1,000 depths and 16,777,216 readings, counting missing ones. At that size the server takes 300 to 500 MB, depending on the number of depths. It keeps a second copy if rows arrive during requests, and another while it reads a rewritten log. A flood of the costliest requests, with a row each second, takes it to about 1.1 GB.
 
