@@ -25,11 +25,53 @@ const four_rows = """
 
   """
 
-const serve = "serve --listen 127.0.0.1:8090 --log log.csv --interval 60"
-
-fn with_server(log: Str, scenario: fn()) {
-  scenarios.run(main, settings: serve.words().list(), files: [("log.csv", log)], scenario)
+// The time that's this long after the start of June 2026, which is where hourly logs begin.
+fn hour(hours: Int, seconds: Int = 0) -> Text {
+  "{time.Timestamp.of(Moment.from_seconds(1_780_272_000 + hours * 3_600 + seconds))}"
 }
+
+// In a log or a command, a time such as 01:00 stands for that time on the first of June 2026.
+fn spelled_out(word: Str) -> Text {
+  if word.find(':') == 2 { "2026-06-01T{word[..5]}:00Z{word[5..]}" } else { word }
+}
+
+// Writes out lines that are given with slashes between them.
+fn csv(lines: Str) -> Text {
+  lines.split_text(" / ").map(line => "{line.split(',').map(spelled_out).join(",")}\n").join("")
+}
+
+// Adds the options that say where the buoy, its log and the session are.
+fn in_full(command: Str, buoy: Str = "127.0.0.1:8090") -> Text {
+  words = command.words().map(spelled_out)
+  places = match words[0] {
+    "serve" => "--listen {buoy} --log log.csv"
+    "open" | "refine" => "--buoy {buoy} --session s"
+    else => "--session s"
+  }
+
+  "{words.join(" ")} {places}"
+}
+
+fn run(command: Str) -> CommandResult { run_command(in_full(command)) }
+
+const by_minute = "--interval 60"
+const hourly = "--interval 3600"
+
+// Runs a scene that begins with this log being served. `options` are for `serve`.
+fn with_server(log: Str, options: Str, scene: fn()) {
+  serve = in_full("serve {options}")
+  scenarios.run(main, settings: serve.words().list(), files: [("log.csv", log)], scene)
+}
+
+// The same, with a new session on the whole record.
+fn with_session(log: Str, options: Str, scene: fn()) {
+  with_server(log, options, () => {
+    expect run("open").exit_code == 0
+    scene()
+  })
+}
+
+fn without_server(scene: fn()) { scenarios.run(main, autostart: false, scene) }
 
 // Returns the datagram that comes back, which is empty if there's none.
 fn send(client: Str, datagram: [u8]) -> List<u8> {
@@ -52,7 +94,7 @@ fn ask(client: Str, question: Question, allowance: u16 = 100) -> Reply {
 }
 
 test "opening a period pins its slots" {
-  with_server(four_rows, () => {
+  with_server(four_rows, by_minute, () => {
     reply = ask("ann", :open(1, 180, 0))
     expect reply.kind is :outline and reply.body.starts_with([60, 3])
     expect ask("ann", :open(1, 59, 0)) == Reply { kind: :empty_period }
@@ -61,7 +103,7 @@ test "opening a period pins its slots" {
 }
 
 test "the outline has each depth's bounds" {
-  with_server(four_rows, () => {
+  with_server(four_rows, by_minute, () => {
     page = outline.decode(ask("ann", :open(0, 180, 0)).body)
     expect page.interval == 60 and page.depth_count == 2
     expect page.entries == [
@@ -76,7 +118,7 @@ test "the outline has each depth's bounds" {
 }
 
 test "a bad line doesn't hide the lines after it" {
-  with_server("{four_rows}1970-01-01T00:04\n1970-01-01T00:05:00Z,1,1\n", () => {
+  with_server("{four_rows}1970-01-01T00:04\n1970-01-01T00:05:00Z,1,1\n", by_minute, () => {
     expect ask("ann", :open(0, 300, 0)).body.starts_with([0, 6])
   })
 }
@@ -86,26 +128,23 @@ fn first_refinement(client: Str) -> Question {
 }
 
 test "a row is served once its line is whole" {
-  with_server(each("", "time,0,2", four_rows), () => {
-    write_file("log.csv", "{four_rows}1970-01-01T00:04:00Z,1,2")
-    wait(2s)
+  with_server(each("", "time,0,2", four_rows), by_minute, () => {
+    rewrite_and_wait("{four_rows}1970-01-01T00:04:00Z,1,2")
     expect ask("ann", :open(240, 240, 1)).kind is :unfinished_period
 
-    write_file("log.csv", "{four_rows}1970-01-01T00:04:00Z,1,25\r\n")
-    wait(2s)
+    rewrite_and_wait("{four_rows}1970-01-01T00:04:00Z,1,25\r\n")
     expect outline.decode(ask("ann", :open(240, 240, 1)).body).entries
       == [Entry { depth: 250, band: :complete(Bounds { low: 25, high: 25 }) }]
   })
 }
 
 test "a repeat gets the same reply after new rows, a power loss and a year, from anywhere" {
-  with_server(four_rows, () => {
+  with_server(four_rows, by_minute, () => {
     questions: List<Question> = [:open(0, 180, 0), first_refinement("ann")]
     replies = questions.map(question => ask("ann", question))
     expect replies.map(reply => reply.kind) == [:outline, :splits]
 
-    write_file("log.csv", "{four_rows}1970-01-01T00:04:00Z,-99,99\n")
-    wait(2s)
+    rewrite_and_wait("{four_rows}1970-01-01T00:04:00Z,-99,99\n")
     expect questions.map(question => ask("ann", question)) == replies
 
     scenarios.power_loss()
@@ -128,15 +167,14 @@ fn add_to_log(text: Str) {
 }
 
 test "a session outlasts a power cut that comes before the logger's last row is synced" {
-  with_server(four_rows, () => {
-    append_unsynced("1970-01-01T00:04:00Z,-99,99\n")
-    wait(2s)
-    expect run_command("open {buoy}").exit_code == 0
+  with_server(four_rows, by_minute, () => {
+    append_and_wait("1970-01-01T00:04:00Z,-99,99\n")
+    expect run("open").exit_code == 0
 
     scenarios.power_loss()
     scenarios.start([])
-    expect run_command("refine {buoy}").exit_code == 0
-    expect run_command("export --session s").stdout.ends_with("00:04:00Z,-99,99\n")
+    expect run("refine").exit_code == 0
+    expect run("export").stdout.ends_with("00:04:00Z,-99,99\n")
   })
 }
 
@@ -157,7 +195,7 @@ fn Mishap.happen(self) {
 test "whatever the server has answered, it answers alike after any restarts and power cuts" (
   minutes: Minutes,
 ) {
-  with_server(four_rows, () => {
+  with_server(four_rows, by_minute, () => {
     var questions = List<Question>(), replies = List<Reply>()
     for at, minute in minutes {
       now = (4 + at) * 60
@@ -180,7 +218,7 @@ test "whatever the server has answered, it answers alike after any restarts and 
 }
 
 test "a row is still served if the log can't be synced, and the server says so" {
-  with_server(four_rows, () => {
+  with_server(four_rows, by_minute, () => {
     since = checkpoint()
     append_unsynced("1970-01-01T00:04:00Z,-99,99\n")
     scenarios.set_disk_fault(:error)
@@ -191,7 +229,7 @@ test "a row is still served if the log can't be synced, and the server says so" 
 }
 
 test "callers who ask at once, while rows arrive, all get the same reply" {
-  with_server(four_rows, () => {
+  with_server(four_rows, by_minute, () => {
     question = first_refinement("ann")
     expected = ask("ann", question)
     write_file("log.csv", "{four_rows}1970-01-01T00:04:00Z,-99,99\n")
@@ -208,33 +246,29 @@ test "callers who ask at once, while rows arrive, all get the same reply" {
 }
 
 test "a session outlasts a log that can't be read, but not one whose readings were changed" {
-  with_server(four_rows, () => {
+  with_server(four_rows, by_minute, () => {
     question = first_refinement("ann")
     expected = ask("ann", question)
     scenarios.remove_file("log.csv")
     wait(2s)
     expect ask("ann", question) == expected
 
-    write_file("log.csv", "not a header\n")
-    wait(2s)
+    rewrite_and_wait("not a header\n")
     expect ask("ann", question) == expected
 
-    write_file("log.csv", four_rows.replace("-14", "-4"))
-    wait(2s)
+    rewrite_and_wait(four_rows.replace("-14", "-4"))
     expect ask("ann", question).kind is :record_changed
 
-    write_file("log.csv", four_rows)
-    wait(2s)
+    rewrite_and_wait(four_rows)
     expect ask("ann", question) == expected
   })
 }
 
 test "an edit that leaves the last line in place is seen at the next restart, and not before" {
-  with_server(four_rows, () => {
+  with_server(four_rows, by_minute, () => {
     question = first_refinement("ann")
     expected = ask("ann", question)
-    write_file("log.csv", four_rows.replace("-14", "-15"))
-    wait(2s)
+    rewrite_and_wait(four_rows.replace("-14", "-15"))
     expect ask("ann", question) == expected
 
     scenarios.kill()
@@ -244,11 +278,13 @@ test "an edit that leaves the last line in place is seen at the next restart, an
 }
 
 test "a log with no rows has no record" {
-  with_server(each("", "time,0\n"), () => { expect ask("ann", :open(0, 0, 0)).kind is :no_record })
+  with_server(each("", "time,0\n"), by_minute, () => {
+    expect ask("ann", :open(0, 0, 0)).kind is :no_record
+  })
 }
 
 test "a bad request is refused if the allowance has room, and any other datagram is ignored" {
-  with_server(four_rows, () => {
+  with_server(four_rows, by_minute, () => {
     expect ask("ann", :open(0, 0, 0), allowance: each(5, 47)).kind is :bad_request
     token = token_of("ann")
     expect exchange("ann", Request { token, allowance: 100, question: [9] }).kind is :bad_request
@@ -258,7 +294,7 @@ test "a bad request is refused if the allowance has room, and any other datagram
 }
 
 test "a sender gets nothing but a token until it has shown its own" {
-  with_server(four_rows, () => {
+  with_server(four_rows, by_minute, () => {
     question = Question.open(0, 180, 0).encode()
     request = Request { token: token_of("ann"), allowance: 1_000, question }
     expect exchange("forger", request)
@@ -272,7 +308,7 @@ test "a sender gets nothing but a token until it has shown its own" {
 }
 
 test "a token can't be worked out from the program, since each run has its own" {
-  with_server(four_rows, () => {
+  with_server(four_rows, by_minute, () => {
     before = token_of("ann")
     expect token_of("ann") == before
     scenarios.kill()
@@ -282,7 +318,7 @@ test "a token can't be worked out from the program, since each run has its own" 
 }
 
 test "a datagram that's over the limit is ignored" {
-  with_server(four_rows, () => {
+  with_server(four_rows, by_minute, () => {
     longest = Request { allowance: 100, question: List.filled(1_452 - 7, u8(0)) }
     expect exchange("ann", longest).kind is :token
     expect send("ann", longest.encode() + [0]).is_empty()
@@ -290,15 +326,15 @@ test "a datagram that's over the limit is ignored" {
 }
 
 test "the server doesn't start without a log, or with a bad header" {
-  scenarios.run(main, autostart: false, () => {
-    expect run_command(serve).exit_code == 1
+  without_server(() => {
+    expect run("serve {by_minute}").exit_code == 1
     write_file("log.csv", each("0,250\n", "datetime,0,100\n", "3,4time,0,100\n"))
-    expect run_command(serve).stderr.contains("the first line has to be")
+    expect run("serve {by_minute}").stderr.contains("the first line has to be")
   })
 }
 
 test "SIGTERM stops the server" {
-  with_server(four_rows, () => {
+  with_server(four_rows, by_minute, () => {
     since = checkpoint()
     send_sigterm()
     expect since.exit_codes() == [0]
@@ -307,15 +343,15 @@ test "SIGTERM stops the server" {
 
 // ## The scientist's commands
 
-const buoy = "--buoy 127.0.0.1:8090 --session s"
-
 fn printed(line: Str) -> CommandResult { CommandResult { stdout: "{line}\n" } }
+
+fn printed_csv(lines: Str) -> CommandResult { CommandResult { stdout: csv(lines) } }
 
 // What `refine` prints once its focus wants nothing more.
 fn finished(summary: Str) -> CommandResult { printed("{summary}\nstill wanted: 0") }
 
 fn expect_failure(command: Str, message: Str) {
-  result = run_command(command)
+  result = run(command)
   expect result.exit_code == 1 and result.stderr.contains(message)
 }
 
@@ -334,58 +370,54 @@ fn log_of(depth_count: Int, row_count: Int) -> Text {
 }
 
 test "a session is opened, and refined by depth, by threshold and then in full" {
-  with_server(four_rows, () => {
-    expect run_command("open {buoy}") == printed("2 stretches, 2 not exact, widest bounds 19 apart")
-    expect run_command("refine {buoy} --depth 250")
-      == finished("4 stretches, 1 not exact, widest bounds 19 apart")
-    expect run_command("refine {buoy} --threshold 0")
+  with_server(four_rows, by_minute, () => {
+    expect run("open") == printed("2 stretches, 2 not exact, widest bounds 19 apart")
+    expect run("refine --depth 250") == finished("4 stretches, 1 not exact, widest bounds 19 apart")
+    expect run("refine --threshold 0")
       == finished("5 stretches, 2 not exact, widest bounds 4 apart")
-    expect run_command("refine {buoy}") == finished("7 stretches, all exact")
+    expect run("refine") == finished("7 stretches, all exact")
   })
 }
 
 test "refine says how many stretches its focus still wants, in plain digits" {
-  with_server(log_of(1_000, 2), () => {
-    expect run_command("open {buoy} --allowance 1452").exit_code == 0
+  with_server(log_of(1_000, 2), by_minute, () => {
+    expect run("open --allowance 1452").exit_code == 0
     for (focus, count) in [("", "1000"), ("--depth 50", "1"), ("--threshold 999", "0")] {
-      expect run_command("refine {buoy} --replies 0 {focus}").stdout.lines()[1..]
-        == ["still wanted: {count}"]
+      expect run("refine --replies 0 {focus}").stdout.lines()[1..] == ["still wanted: {count}"]
     }
   })
 }
 
 test "a period ends where it was asked to, and not at the newest reading" {
-  with_server(four_rows, () => {
-    for command in ["open {buoy} --through 1970-01-01T00:01:00Z", "refine {buoy}"] {
-      expect run_command(command).exit_code == 0
+  with_server(four_rows, by_minute, () => {
+    for command in ["open --through 1970-01-01T00:01:00Z", "refine"] {
+      expect run(command).exit_code == 0
     }
 
-    expect run_command("export --session s").stdout.lines() == four_rows.lines()[..3]
+    expect run("export").stdout.lines() == four_rows.lines()[..3]
   })
 }
 
 test "a picture can be shown at any point, but not exported until it's exact" {
-  with_server(four_rows, () => {
-    for command in ["open {buoy}", "refine {buoy} --depth 250"] {
-      expect run_command(command).exit_code == 0
-    }
+  with_session(four_rows, by_minute, () => {
+    expect run("refine --depth 250").exit_code == 0
 
-    expect run_command("show --session s") == printed("""
+    expect run("show") == printed("""
       depth,from,through,low,high,coverage
       0,1970-01-01T00:00:00Z,1970-01-01T00:03:00Z,-14,5,all
       250,1970-01-01T00:00:00Z,1970-01-01T00:01:00Z,7,7,all
       250,1970-01-01T00:02:00Z,1970-01-01T00:02:00Z,,,none
       250,1970-01-01T00:03:00Z,1970-01-01T00:03:00Z,7,7,all
       """)
-    expect_failure("export --session s", "aren't all known yet")
+    expect_failure("export", "aren't all known yet")
   })
 }
 
 test "full refinement gives the log back" {
   log = log_of(3, 200)
-  with_server(log, () => {
-    for command in ["open {buoy}", "refine {buoy}"] { expect run_command(command).exit_code == 0 }
-    expect run_command("export --session s") == CommandResult { stdout: log }
+  with_session(log, by_minute, () => {
+    expect run("refine").exit_code == 0
+    expect run("export") == CommandResult { stdout: log }
   })
 }
 
@@ -394,11 +426,6 @@ type Line = good(Row) | skipped | torn(Row) | off_interval(Row) | dated_earlier(
 type Row = [Reading?; 2]
 type Lines = List<Line> where it.size <= 40
 type Few = Int where 0 <= it <= 3
-
-// These logs have a slot each hour, from the start of 2026.
-fn hour(slot: Int, seconds: Int = 0) -> Text {
-  "{time.Timestamp.of(Moment.from_seconds(1_767_225_600 + slot * 3_600 + seconds))}"
-}
 
 fn cell_text(cell: Reading?) -> Text {
   if cell is some(value) { "{value}" } else { "" }
@@ -455,31 +482,31 @@ test "whatever the logger wrote, show's bounds are true, and export has the peri
   through = max(lines.size - 1 - left_off_end, from)
   rows = lines[..through + 1].map(line => if line is :good(row) { row } else { [none, none] })
 
-  settings = serve.replace("--interval 60", "--interval 3600")
-  scenarios.run(main, settings: settings.words().list(), files: [("log.csv", log)], () => {
+  with_server(log, hourly, () => {
     steps = [
-      "open {buoy} --from {hour(from)} --through {hour(through)}",
-      "refine {buoy} --allowance 48 --replies 1",
-      "refine {buoy}",
+      "open --from {hour(from)} --through {hour(through)}",
+      "refine --allowance 48 --replies 1",
+      "refine",
     ]
     for command in steps {
-      expect run_command(command).exit_code == 0
-      expect_true_bounds(run_command("show --session s").stdout, rows, from)
+      expect run(command).exit_code == 0
+      expect_true_bounds(run("show").stdout, rows, from)
     }
 
     var expected = "time,-5,20\n"
     for slot in from..=through { expected.add("{hour(slot)},{cells(rows[slot])}\n") }
-    expect run_command("export --session s") == CommandResult { stdout: expected }
+    expect run("export") == CommandResult { stdout: expected }
   })
 }
 
 test "a row that was passed over or left out comes back as a gap" {
-  with_server("{four_rows}1970-01-01T00:05:00Z,x,1,1\n1970-01-01T00:06:00Z,1,2\n", () => {
-    for command in ["open {buoy} --from 1970-01-01T00:03:30Z", "refine {buoy}"] {
-      expect run_command(command).exit_code == 0
+  log = "{four_rows}1970-01-01T00:05:00Z,x,1,1\n1970-01-01T00:06:00Z,1,2\n"
+  with_server(log, by_minute, () => {
+    for command in ["open --from 1970-01-01T00:03:30Z", "refine"] {
+      expect run(command).exit_code == 0
     }
 
-    expect run_command("export --session s") == printed("""
+    expect run("export") == printed("""
       time,0,250
       1970-01-01T00:04:00Z,,
       1970-01-01T00:05:00Z,,
@@ -490,66 +517,60 @@ test "a row that was passed over or left out comes back as a gap" {
 
 test "a row that's wrongly dated next year doesn't hide the rows after it" {
   later = "1970-01-01T00:05:00Z,1,2\n1970-01-01T00:06:00Z,3,4\n"
-  with_server("{four_rows}1971-01-01T00:04:00Z,9,9\n{later}", () => {
+  with_server("{four_rows}1971-01-01T00:04:00Z,9,9\n{later}", by_minute, () => {
     period = "--from 1970-01-01T00:05:00Z --through 1970-01-01T00:06:00Z"
-    for command in ["open {buoy} {period}", "refine {buoy}"] {
-      expect run_command(command).exit_code == 0
-    }
+    for command in ["open {period}", "refine"] { expect run(command).exit_code == 0 }
 
-    expect run_command("export --session s") == CommandResult { stdout: "time,0,250\n{later}" }
+    expect run("export") == CommandResult { stdout: "time,0,250\n{later}" }
   })
 }
 
 test "a row after more than 48 empty slots is served once a later row follows it" {
-  with_server("{four_rows}1970-01-01T00:52:00Z,1,1\n1970-01-01T01:42:00Z,2,2\n", () => {
+  with_server("{four_rows}1970-01-01T00:52:00Z,1,1\n1970-01-01T01:42:00Z,2,2\n", by_minute, () => {
     expect ask("ann", :open(52 * 60, 52 * 60, 0)).kind is :outline
     leap = Question.open(102 * 60, 102 * 60, 1)
     for line in ["", "torn\n", "1970-01-01T00:00:00Z,3,3\n", "1970-01-01T01:42:00Z,4,4\n"] {
-      append_unsynced(line)
-      wait(2s)
+      append_and_wait(line)
       expect ask("ann", leap).kind is :unfinished_period
     }
 
-    append_unsynced("1970-01-01T01:43:00Z,5,5\n")
-    wait(2s)
+    append_and_wait("1970-01-01T01:43:00Z,5,5\n")
     expect outline.decode(ask("ann", leap).body).entries
       == [Entry { depth: 250, band: :complete(Bounds { low: 2, high: 2 }) }]
   })
 }
 
 test "an outline that needs several replies is put together" {
-  with_server(log_of(40, 3), () => {
-    expect run_command("open {buoy} --allowance 48").stdout.starts_with("40 stretches")
-    expect run_command("refine {buoy}").exit_code == 0
-    expect run_command("export --session s") == CommandResult { stdout: log_of(40, 3) }
+  with_server(log_of(40, 3), by_minute, () => {
+    expect run("open --allowance 48").stdout.starts_with("40 stretches")
+    expect run("refine").exit_code == 0
+    expect run("export") == CommandResult { stdout: log_of(40, 3) }
   })
 }
 
 test "a session goes on from where it was after the buoy has been out of reach" {
-  with_server(log_of(2, 100), () => {
-    refine = "refine {buoy} --allowance 48 --replies 2"
-    for command in ["open {buoy}", refine] { expect run_command(command).exit_code == 0 }
+  with_session(log_of(2, 100), by_minute, () => {
+    refine = "refine --allowance 48 --replies 2"
+    expect run(refine).exit_code == 0
     saved = read_file_bytes("s") else panic("there's no session")
-    unbroken = run_command(refine)
+    unbroken = run(refine)
     write_file("s", saved)
 
     scenarios.kill()
     expect_failure(refine, "the buoy isn't answering")
     scenarios.start([])
-    expect run_command(refine) == unbroken
+    expect run(refine) == unbroken
   })
 }
 
 test "every command refuses a damaged session, and leaves it alone" {
-  with_server(four_rows, () => {
-    for command in ["open {buoy}", "refine {buoy}"] { expect run_command(command).exit_code == 0 }
+  with_session(four_rows, by_minute, () => {
+    expect run("refine").exit_code == 0
     var damaged = read_file_bytes("s") else panic("there's no session")
     reading = damaged.find_bytes([7, 7]) else panic("a stretch has those bounds")
     damaged[reading] = 6
     write_file("s", damaged)
-    for command in ["show --session s", "export --session s", "refine {buoy}"] {
-      expect_failure(command, "it's damaged")
-    }
+    for command in ["show", "export", "refine"] { expect_failure(command, "it's damaged") }
 
     expect read_file_bytes("s") == damaged
   })
@@ -562,11 +583,11 @@ const unchecked_session = "85a54bd569f3864ed85fe1183c83f461c5b5f7fe00041b555fe22
   + "9f60f461c5b5010202"
 
 test "a session from before there were checksums goes on, with a warning until it's saved" {
-  with_server(four_rows, () => {
+  with_server(four_rows, by_minute, () => {
     write_session(unchecked_session)
-    result = run_command("refine {buoy}")
+    result = run("refine")
     expect result.exit_code == 0 and result.stderr.contains("saved without a checksum")
-    expect run_command("export --session s") == CommandResult { stdout: four_rows }
+    expect run("export") == CommandResult { stdout: four_rows }
   })
 }
 
@@ -585,54 +606,51 @@ fn write_session(hex: Str) {
 }
 
 test "a session that was saved with a checksum goes on from where it was, with no warning" {
-  with_server(four_rows, () => {
+  with_server(four_rows, by_minute, () => {
     write_session(each(checked_session, journal_session))
-    expect run_command("refine {buoy} --depth 250 --replies 0")
+    expect run("refine --depth 250 --replies 0")
       == finished("4 stretches, 1 not exact, widest bounds 19 apart")
-    expect run_command("refine {buoy} --threshold 0").exit_code == 0
-    expect run_command("refine {buoy}") == finished("7 stretches, all exact")
-    expect run_command("export --session s") == CommandResult { stdout: four_rows }
+    expect run("refine --threshold 0").exit_code == 0
+    expect run("refine") == finished("7 stretches, all exact")
+    expect run("export") == CommandResult { stdout: four_rows }
   })
 }
 
 test "a crash or a failing disk never leaves half of a save" {
-  scenarios.run(main, autostart: false, () => {
+  without_server(() => {
     // The server has a machine of its own, which keeps its power.
     afloat = scenarios.host("buoy")
     afloat.write_file("log.csv", four_rows)
-    _ = afloat.start_service(serve.replace("127.0.0.1", "0.0.0.0"))
-    expect run_command("open --buoy buoy:8090 --session s").exit_code == 0
+    _ = afloat.start_service(in_full("serve {by_minute}", buoy: "0.0.0.0:8090"))
+    expect run_command(in_full("open", buoy: "buoy:8090")).exit_code == 0
 
     // A file from an earlier release is replaced, and any other is added to.
     if each(false, true) { write_session(checked_session) }
-    refine = "refine --buoy buoy:8090 --session s"
-    scenarios.check_all_or_nothing(refine, reads: ["show --session s"])
+    refine = in_full("refine", buoy: "buoy:8090")
+    scenarios.check_all_or_nothing(refine, reads: [in_full("show")])
   })
 }
 
 test "each refusal is explained" {
-  with_server(four_rows, () => {
-    expect_failure("open {buoy} --through 1970-01-01T00:04:00Z", "1970-01-01T00:03:00Z")
-    expect_failure("open {buoy} --from 1971-01-01T00:00:00Z", "nothing in that period")
-    expect run_command("open {buoy} --from 1969-01-01T00:00:00Z").exit_code == 2
-    expect run_command("open {buoy} --allowance 47").exit_code == 2
+  with_server(four_rows, by_minute, () => {
+    expect_failure("open --through 1970-01-01T00:04:00Z", "1970-01-01T00:03:00Z")
+    expect_failure("open --from 1971-01-01T00:00:00Z", "nothing in that period")
+    expect run("open --from 1969-01-01T00:00:00Z").exit_code == 2
+    expect run("open --allowance 47").exit_code == 2
 
-    expect run_command("open {buoy}").exit_code == 0
-    expect_failure("open {buoy}", "exists")
-    expect_failure("refine {buoy} --depth 1", "no depth 1")
-    write_file("log.csv", log_of(2, 4))
-    wait(2s)
-    expect_failure("refine {buoy}", "record has changed")
+    expect run("open").exit_code == 0
+    expect_failure("open", "exists")
+    expect_failure("refine --depth 1", "no depth 1")
+    rewrite_and_wait(log_of(2, 4))
+    expect_failure("refine", "record has changed")
     write_file("s", "x")
-    expect_failure("refine {buoy}", "isn't a session")
+    expect_failure("refine", "isn't a session")
   })
 }
 
 test "a caller gets past replies that are lost, damaged, repeated or late" {
-  with_server(four_rows, () => {
-    expect run_command("open {buoy}").exit_code == 0
-    scenarios.udp_listen_at("link", 9000)
-    caller = scenarios.start_command("refine --buoy 127.0.0.1:9000 --session s --timeout 2s")
+  with_session(four_rows, by_minute, () => {
+    caller = start_over_link("refine")
 
     // The test is the link. It loses the first request, and passes on the second.
     first = write_bytes("link", [], 1s).bytes()
@@ -650,14 +668,14 @@ test "a caller gets past replies that are lost, damaged, repeated or late" {
     expect write_bytes("link", [], 3s).bytes() == request
     _ = write_bytes("link", reply, 100ms)
     expect caller.wait_for_exit(1s) == 0
-    expect run_command("refine {buoy} --replies 0") == finished("7 stretches, all exact")
+    expect run("refine --replies 0") == finished("7 stretches, all exact")
   })
 }
 
 // Starts a command whose datagrams come to the test, which plays the link.
-fn start_over_link(command: Str) -> scenarios.HostProcess {
+fn start_over_link(command: Str, timeout: Duration = 2s) -> scenarios.HostProcess {
   scenarios.udp_listen_at("link", 9000)
-  scenarios.start_command("{command} --buoy 127.0.0.1:9000 --session s --timeout 2s")
+  scenarios.start_command(in_full("{command} --timeout {timeout}", buoy: "127.0.0.1:9000"))
 }
 
 // Gives the caller a datagram, unless it's empty, and returns the next one that it sends.
@@ -667,10 +685,9 @@ fn to_caller(datagram: [u8]) -> List<u8> { write_bytes("link", datagram, 3s).byt
 fn first_real_request() -> List<u8> { to_caller(send("relay", to_caller([]))) }
 
 test "a caller keeps each reply as it comes, and tries the next request six times" {
-  with_server(log_of(2, 100), () => {
-    expect run_command("open {buoy}").exit_code == 0
+  with_session(log_of(2, 100), by_minute, () => {
     opened = read_file_bytes("s") else panic("there's no session")
-    expect run_command("refine {buoy} --allowance 48 --replies 1").exit_code == 0
+    expect run("refine --allowance 48 --replies 1").exit_code == 0
     after_one = read_file_bytes("s")
     write_file("s", opened)
 
@@ -687,7 +704,7 @@ test "a caller keeps each reply as it comes, and tries the next request six time
 }
 
 test "an outline is never put together from two records" {
-  with_server(log_of(40, 3), () => {
+  with_server(log_of(40, 3), by_minute, () => {
     caller = start_over_link("open --allowance 48 --through 1970-01-01T00:02:00Z")
     var request = to_caller(send("relay", first_real_request()))
 
@@ -700,8 +717,7 @@ test "an outline is never put together from two records" {
 }
 
 test "a caller stops at an intact reply that can't be right, and keeps its picture" {
-  with_server(four_rows, () => {
-    expect run_command("open {buoy}").exit_code == 0
+  with_session(four_rows, by_minute, () => {
     opened = read_file_bytes("s")
     caller = start_over_link("refine")
     request = wire.decode_request(first_real_request()) else panic("that's a request")
@@ -715,62 +731,56 @@ test "a caller stops at an intact reply that can't be right, and keeps its pictu
 
 test "a refine that was waiting for its reply doesn't undo one that finished meanwhile" {
   log = log_of(2, 100)
-  with_server(log, () => {
-    expect run_command("open {buoy}").exit_code == 0
+  with_session(log, by_minute, () => {
     slow = start_over_link("refine --allowance 48 --replies 1")
     reply = send("relay", first_real_request())
-    expect run_command("refine {buoy}").exit_code == 0
+    expect run("refine").exit_code == 0
 
     expect to_caller(reply).is_empty()
-    expect run_command("export --session s") == CommandResult { stdout: log }
+    expect run("export") == CommandResult { stdout: log }
     expect slow.wait_for_exit(1s) == 1 and slow.stderr().contains("another command")
   })
 }
 
 test "commands on one session end as if they'd run in turn, wherever one is held up" {
-  with_server(four_rows, () => {
-    expect run_command("open {buoy}").exit_code == 0
+  with_session(four_rows, by_minute, () => {
     scenarios.check_concurrent(
-      "refine {buoy} --depth 0",
-      "refine {buoy} {each("--depth 250", "--threshold 0", "--replies 1")}",
-      reads: ["show --session s"],
+      in_full("refine --depth 0"),
+      in_full("refine {each("--depth 250", "--threshold 0", "--replies 1")}"),
+      reads: [in_full("show")],
       busy: ["another command"],
     )
   })
 }
 
 test "so do they on a file from an earlier release" {
-  with_server(four_rows, () => {
+  with_server(four_rows, by_minute, () => {
     write_session(checked_session)
     scenarios.check_concurrent(
-      "refine {buoy} --threshold 0",
-      "refine {buoy}",
-      reads: ["show --session s"],
+      in_full("refine --threshold 0"),
+      in_full("refine"),
+      reads: [in_full("show")],
       busy: ["another command"],
     )
   })
 }
 
 test "a session can be shown while it's being saved, wherever either command is held up" {
-  with_server(four_rows, () => {
-    expect run_command("open {buoy}").exit_code == 0
-    commands: List<Text> = ["refine {buoy}", "show --session s"]
+  with_session(four_rows, by_minute, () => {
+    commands = [in_full("refine"), in_full("show")]
     first = each(0, 1)
-    scenarios.check_concurrent(commands[first], commands[1 - first], reads: ["show --session s"])
+    scenarios.check_concurrent(commands[first], commands[1 - first], reads: [in_full("show")])
   })
 }
 
 test "a refine never saves over a file that isn't the one it read" {
-  with_server(four_rows, () => {
-    expect run_command("open {buoy}").exit_code == 0
+  with_session(four_rows, by_minute, () => {
     slow = start_over_link("refine")
     reply = send("relay", first_real_request())
 
     scenarios.remove_file("s")
     match each("removed", "opened again", "overwritten") {
-      "opened again" => {
-        _ = run_command("open {buoy} --through 1970-01-01T00:01:00Z")
-      }
+      "opened again" => { _ = run("open --through 1970-01-01T00:01:00Z") }
       "overwritten" => write_file("s", "my notes")
       else => {}
     }
@@ -782,8 +792,7 @@ test "a refine never saves over a file that isn't the one it read" {
 }
 
 test "a caller goes on if the buoy's first answer, on the sixth try, is a token" {
-  with_server(four_rows, () => {
-    expect run_command("open {buoy}").exit_code == 0
+  with_session(four_rows, by_minute, () => {
     caller = start_over_link("refine")
     for _ in 0..5 { _ = to_caller([]) }
     request = first_real_request()
@@ -805,8 +814,7 @@ test "a caller never gives up before six tries in a row are unanswered, as its t
   before_tokens: LossesByToken,
   before_reply: Losses,
 ) {
-  with_server(four_rows, () => {
-    expect run_command("open {buoy}").exit_code == 0
+  with_session(four_rows, by_minute, () => {
     caller = start_over_link("refine")
     var request = to_caller([])
     for at, losses in before_tokens {
@@ -822,7 +830,7 @@ test "a caller never gives up before six tries in a row are unanswered, as its t
 }
 
 test "a caller gives up if every answer is a new token" {
-  with_server(four_rows, () => {
+  with_server(four_rows, by_minute, () => {
     caller = start_over_link("open")
     var request = to_caller([])
     for _ in 0..6 { request = to_caller(new_token_for(request)) }
@@ -833,41 +841,31 @@ test "a caller gives up if every answer is a new token" {
 
 // ## Faults in the log
 
-// Writes out a log whose lines are given with slashes between them. A time such as 01:00 is on the
-// first of June 2026.
-fn june(lines: Str) -> Text {
-  lines.split_text(" / ")
-    .map(line => {
-      if line.find(':') == 2 { "2026-06-01T{line[..5]}:00Z{line[5..]}\n" } else { "{line}\n" }
-    })
-    .join("")
-}
-
-const serve_hourly = "serve --listen 127.0.0.1:8090 --log log.csv --interval 3600"
-
-fn with_hourly_server(log: Str, scenario: fn()) {
-  scenarios.run(main, settings: serve_hourly.words().list(), files: [("log.csv", log)], scenario)
-}
-
-fn with_server_from(start: Str, log: Str, scenario: fn()) {
-  settings = "{serve_hourly} --start {start}"
-  scenarios.run(main, settings: settings.words().list(), files: [("log.csv", log)], scenario)
-}
-
 fn append_and_wait(text: Str) {
   append_unsynced(text)
   wait(2s)
 }
 
+fn rewrite_and_wait(log: Str) {
+  write_file("log.csv", log)
+  wait(2s)
+}
+
+fn restart_with(log: Str) {
+  scenarios.kill()
+  write_file("log.csv", log)
+  scenarios.start([])
+}
+
 fn finish_session() -> Text {
-  expect run_command("refine {buoy}").exit_code == 0
-  run_command("export --session s").stdout
+  expect run("refine").exit_code == 0
+  run("export").stdout
 }
 
 // What a new session on the whole record exports.
 fn exported() -> Text {
   if read_file_bytes("s") is not none { scenarios.remove_file("s") }
-  expect run_command("open {buoy}").exit_code == 0
+  expect run("open").exit_code == 0
   finish_session()
 }
 
@@ -880,26 +878,26 @@ fn logged_lines() -> List<Int> {
 }
 
 test "a later header that reorders the depths governs the rows after it" {
-  (early, late) = (june("time,0,100 / 00:00,-20000,-1800"), june("time,100,0 / 01:00,-1801,-20001"))
+  (early, late) = (csv("time,0,100 / 00:00,-20000,-1800"), csv("time,100,0 / 01:00,-1801,-20001"))
   is_read_at_once = each(true, false)
-  with_hourly_server(if is_read_at_once { early + late } else { early }, () => {
+  with_server(if is_read_at_once { early + late } else { early }, hourly, () => {
     if not is_read_at_once { append_and_wait(late) }
-    expect exported() == june("time,0,100 / 00:00,-20000,-1800 / 01:00,-20001,-1801")
+    expect exported() == csv("time,0,100 / 00:00,-20000,-1800 / 01:00,-20001,-1801")
     expect logged_lines() == []
   })
 }
 
 test "a later header may add a depth, which is left out, or lack one, which is missing" {
   log = "time,0,100 / 00:00,1,2 / time,0,50,100 / 01:00,3,4,5 / 02:00,6,7 / time,100 / 03:00,8"
-  with_hourly_server(june(log), () => {
-    expect exported() == june("time,0,100 / 00:00,1,2 / 01:00,3,5 / 02:00,, / 03:00,,8")
+  with_server(csv(log), hourly, () => {
+    expect exported() == csv("time,0,100 / 00:00,1,2 / 01:00,3,5 / 02:00,, / 03:00,,8")
     expect logged_lines() == [3, 5]
   })
 }
 
 test "a row that's held back keeps the header that it was written under" {
-  with_hourly_server(june("time,0,100 / 00:00,1,2 / 2026-06-04T00:00:00Z,3,4 / time,100,0"), () => {
-    expect exported() == june("time,0,100 / 00:00,1,2")
+  with_server(csv("time,0,100 / 00:00,1,2 / 2026-06-04T00:00:00Z,3,4 / time,100,0"), hourly, () => {
+    expect exported() == csv("time,0,100 / 00:00,1,2")
 
     append_and_wait("2026-06-04T01:00:00Z,6,5\n")
     export = exported()
@@ -910,26 +908,26 @@ test "a row that's held back keeps the header that it was written under" {
 
 test "a damaged later header is just a bad row" {
   damaged = each("time,100,O", "time,100,100", "tim,100,0", "time,100,", "time")
-  with_hourly_server(june("time,0,100 / 00:00,1,2 / {damaged} / 01:00,3,4"), () => {
-    expect exported() == june("time,0,100 / 00:00,1,2 / 01:00,3,4")
+  with_server(csv("time,0,100 / 00:00,1,2 / {damaged} / 01:00,3,4"), hourly, () => {
+    expect exported() == csv("time,0,100 / 00:00,1,2 / 01:00,3,4")
     expect logged_lines() == [3]
   })
 }
 
 test "a header that follows a cut row on its line governs the rows after it" {
-  log = june("time,0,100 / 00:00,1,2 / 01:00,3,4time,100,0 / 02:00,6,5")
-  at_start = each(log.size, log.size - june("time,100,0 / 02:00,6,5").size)
-  with_hourly_server(log[..at_start], () => {
+  log = csv("time,0,100 / 00:00,1,2 / 01:00,3,4time,100,0 / 02:00,6,5")
+  at_start = each(log.size, log.size - csv("time,100,0 / 02:00,6,5").size)
+  with_server(log[..at_start], hourly, () => {
     append_and_wait(log[at_start..])
-    expect exported() == june("time,0,100 / 00:00,1,2 / 01:00,, / 02:00,5,6")
+    expect exported() == csv("time,0,100 / 00:00,1,2 / 01:00,, / 02:00,5,6")
     expect logged_lines() == [3]
   })
 }
 
 test "such a header's depths aren't readings, and a word that ends in `time` isn't a header" {
   log = "time,0,100 / 00:00,1,2 / 01:00,3time,100 / 02:00,8 / uptime,3600 / 03:00,9"
-  with_hourly_server(june(log), () => {
-    expect exported() == june("time,0,100 / 00:00,1,2 / 01:00,, / 02:00,,8 / 03:00,,9")
+  with_server(csv(log), hourly, () => {
+    expect exported() == csv("time,0,100 / 00:00,1,2 / 01:00,, / 02:00,,8 / 03:00,,9")
     expect logged_lines() == [3, 5]
   })
 }
@@ -938,22 +936,20 @@ const bom = "\u{feff}"
 
 test "spaces around a cell, and a byte order mark that begins a line, hide nothing" {
   log = "{bom}time, 0, 100 / 00:00,    1,-1750 / 01:00 ,3 ,      / {bom}time, 100, 0 / 02:00,6,5"
-  with_hourly_server(june(log) + bom + june("03:00,1 2, -7"), () => {
-    expect exported() == june("time,0,100 / 00:00,1,-1750 / 01:00,3, / 02:00,5,6 / 03:00,-7,")
+  with_server(csv(log) + bom + csv("03:00,1 2, -7"), hourly, () => {
+    expect exported() == csv("time,0,100 / 00:00,1,-1750 / 01:00,3, / 02:00,5,6 / 03:00,-7,")
     expect logged_lines() == [6]
   })
 }
 
 test "a session is refused if it reaches a reading that was misread, and otherwise goes on" {
   // An earlier build took the padded cell to be missing.
-  with_hourly_server(june("time,0 / 00:00,1 / 01:00,2 / 02:00, / 03:00,4"), () => {
+  with_server(csv("time,0 / 00:00,1 / 01:00,2 / 02:00, / 03:00,4"), hourly, () => {
     (through, exit_code) = each(("01:00", 0), ("02:00", 1), ("03:00", 1))
-    expect run_command("open {buoy} --through {in_june(through)}").exit_code == 0
+    expect run("open --through {through}").exit_code == 0
 
-    scenarios.kill()
-    write_file("log.csv", june("time,0 / 00:00,1 / 01:00,2 / 02:00, 3 / 03:00,4"))
-    scenarios.start([])
-    expect run_command("refine {buoy}").exit_code == exit_code
+    restart_with(csv("time,0 / 00:00,1 / 01:00,2 / 02:00, 3 / 03:00,4"))
+    expect run("refine").exit_code == exit_code
   })
 }
 
@@ -1057,7 +1053,7 @@ test "each depth has just what its own sensor measured, as the log grows and aft
 
   // The last two rows leave none held back.
   row = Act.measure(sample)
-  with_hourly_server(header, () => {
+  with_server(header, hourly, () => {
     for act in [row] + acts + [row, row] { append_and_wait(logger.act(act)) }
     expect exported() == logger.true_export(sensors)
 
@@ -1068,48 +1064,47 @@ test "each depth has just what its own sensor measured, as the log grows and aft
 
 test "a cell that isn't a reading is missing, and the rest of its row is served" {
   log = "time,0,100 / 00:00,NAN,-1750 / 01:00,7,2147483648 / 02:00,1.5,-1752 / 03:00,9 / 04:00,1,2"
-  with_hourly_server(june(log), () => {
+  with_server(csv(log), hourly, () => {
     expect exported()
-      == june("time,0,100 / 00:00,,-1750 / 01:00,7, / 02:00,,-1752 / 03:00,, / 04:00,1,2")
+      == csv("time,0,100 / 00:00,,-1750 / 01:00,7, / 02:00,,-1752 / 03:00,, / 04:00,1,2")
     expect logged_lines() == [2, 3, 4, 5]
   })
 }
 
-const midnight = "2026-06-01T00:00:00Z"
-
 test "without --start, the first row is trusted" {
-  misdated = june("time,0 / 2000-01-01T00:00:07Z,9 / 2000-01-01T01:00:07Z,9")
-  with_hourly_server(misdated + june("01:00,1 / 02:00,2"), () => { expect exported() == misdated })
+  misdated = csv("time,0 / 2000-01-01T00:00:07Z,9 / 2000-01-01T01:00:07Z,9")
+  with_server(misdated + csv("01:00,1 / 02:00,2"), hourly, () => { expect exported() == misdated })
 }
 
 test "with --start, first rows that are dated long ago hide nothing" {
-  log = june("time,0 / 2000-01-01T00:00:07Z,9 / 2000-01-01T01:00:07Z,9 / 01:00,1 / 02:00,2")
-  with_server_from(midnight, log, () => {
-    expect exported() == june("time,0 / 00:00, / 01:00,1 / 02:00,2")
+  log = csv("time,0 / 2000-01-01T00:00:07Z,9 / 2000-01-01T01:00:07Z,9 / 01:00,1 / 02:00,2")
+  with_server(log, "{hourly} --start 00:00", () => {
+    expect exported() == csv("time,0 / 00:00, / 01:00,1 / 02:00,2")
     expect logged_lines() == [2, 3]
   })
 }
 
 test "with --start, a first row that's dated next year is held back, and then left out" {
-  with_server_from(midnight, june("time,0 / 2027-06-01T00:00:00Z,9"), () => {
-    expect_failure("open {buoy}", "the buoy hasn't logged anything yet")
+  with_server(csv("time,0 / 2027-06-01T00:00:00Z,9"), "{hourly} --start 00:00", () => {
+    expect_failure("open", "the buoy hasn't logged anything yet")
 
-    append_and_wait(june("01:00,1 / 02:00,2"))
-    expect exported() == june("time,0 / 00:00, / 01:00,1 / 02:00,2")
+    append_and_wait(csv("01:00,1 / 02:00,2"))
+    expect exported() == csv("time,0 / 00:00, / 01:00,1 / 02:00,2")
     expect logged_lines() == [2]
   })
 }
 
 test "with --start, a first row is served at once unless it passes over more than 48 slots" {
   delay = each(0, 1, 48, 49)
-  with_server_from(hour(0), "time,0\n{hour(delay)},1\n", () => {
+  with_server("time,0\n{hour(delay)},1\n", "{hourly} --start 00:00", () => {
     expect ask("ann", :open(0, record.last_time, 0)).kind
       == if delay <= 48 { :unfinished_period } else { :no_record }
   })
 }
 
 test "a --start that no row could have is a bad option" {
-  scenarios.run(main, autostart: false, files: [("log.csv", four_rows)], () => {
+  without_server(() => {
+    write_file("log.csv", four_rows)
     start = each(
       "noon",
       "2026-06-01",
@@ -1118,19 +1113,19 @@ test "a --start that no row could have is a bad option" {
       "1969-12-31T23:59:59Z",
       "9999-12-31T23:59:59-01:00",
     )
-    expect run_command("{serve} --start {start}").exit_code == 2
+    expect run("serve {by_minute} --start {start}").exit_code == 2
   })
 }
 
 const example_log: Str = embed "../example/log.csv"
 
 test "a session goes on after a restart with --start at the first row's time" {
-  with_hourly_server(example_log, () => {
-    for command in ["open {buoy}", "refine {buoy} --allowance 64 --replies 2"] {
-      expect run_command(command).stdout.contains("not exact")
+  with_server(example_log, hourly, () => {
+    for command in ["open", "refine --allowance 64 --replies 2"] {
+      expect run(command).stdout.contains("not exact")
     }
 
-    scenarios.start("{serve_hourly} --start {midnight}".words().map(word => "{word}"))
+    scenarios.start(in_full("serve {hourly} --start 00:00").words().map(word => "{word}"))
     expect finish_session() == example_log
   })
 }
@@ -1150,7 +1145,7 @@ test "with --start, no misdated first rows hide a good one, however the log is r
   var logger = Logger { truth: List.filled(delay, [none; 4]) }
   header = logger.act(:rewire([0, 1]))
   row = Act.measure(sample)
-  with_server_from(hour(0), header, () => {
+  with_server(header, "{hourly} --start 00:00", () => {
     for at, misdated in false_starts {
       date = match misdated {
         :early(hours) => hour(-hours)
@@ -1171,8 +1166,7 @@ test "with --start, no misdated first rows hide a good one, however the log is r
     scenarios.start([])
     expect exported() == logger.true_export([0, 1])
 
-    write_file("log.csv", "{header}rewritten\n{good_lines}")
-    wait(2s)
+    rewrite_and_wait("{header}rewritten\n{good_lines}")
     expect exported() == logger.true_export([0, 1])
   })
 }
@@ -1180,7 +1174,7 @@ test "with --start, no misdated first rows hide a good one, however the log is r
 // ## A token's life
 
 test "a token works 59 minutes later, and at 121 minutes gets only another token" {
-  with_server(four_rows, () => {
+  with_server(four_rows, by_minute, () => {
     request = Request {
       token: token_of("ann"),
       allowance: 100,
@@ -1210,7 +1204,7 @@ test "every token lasts from one hour to two, however it's used and the clock is
   visits: Visits,
 ) {
   question = Question.open(0, 180, 0).encode()
-  with_server(four_rows, () => {
+  with_server(four_rows, by_minute, () => {
     var given = List<(u32, Int)>(), now = 0
     for visit in visits {
       match visit.clock {
@@ -1236,16 +1230,14 @@ test "every token lasts from one hour to two, however it's used and the clock is
 }
 
 test "a caller whose token expires partway through a command gets another, and goes on" {
-  with_server(four_rows, () => {
-    expect run_command("open {buoy}").exit_code == 0
-    scenarios.udp_listen_at("link", 9000)
-    caller = scenarios.start_command("refine --buoy 127.0.0.1:9000 --session s --timeout 3h")
+  with_session(four_rows, by_minute, () => {
+    caller = start_over_link("refine", timeout: 3h)
     delayed = first_real_request()
     wait(121m)
     renewed = to_caller(send("relay", delayed))
     expect not renewed.is_empty() and renewed != delayed
     expect to_caller(send("relay", renewed)).is_empty() and caller.wait_for_exit(1s) == 0
-    expect run_command("export --session s").stdout == four_rows
+    expect run("export").stdout == four_rows
   })
 }
 
@@ -1254,60 +1246,37 @@ test "a caller whose token expires partway through a command gets another, and g
 const storm = "time,0,100 / 00:00,-10,5 / 01:00,-7,5 / 02:00,-9, / 03:00,-8,5 / 04:00,40,6"
   + " / 05:00,90,6 / 06:00,20,7 / 07:00,-3,6"
 
-// Runs a scenario that begins with a new session on all of `storm`.
-fn with_storm(scenario: fn()) {
-  with_hourly_server(june(storm), () => {
-    expect run_command("open {buoy}").exit_code == 0
-    scenario()
-  })
-}
-
-fn in_june(word: Str) -> Text {
-  if word.find(':') == 2 { "2026-06-01T{word}:00Z" } else { word }
-}
-
-// Runs a command on the session. A time such as 01:00 is on the first of June 2026.
-fn on_session(command: Str) -> CommandResult {
-  place = if command.starts_with("refine") { buoy } else { "--session s" }
-  run_command("{command.words().map(in_june).join(" ")} {place}")
-}
-
-fn csv(lines: Str) -> CommandResult { CommandResult { stdout: june(lines) } }
-
 test "what one focus learned serves the others, even after a restart" {
-  with_storm(() => {
-    expect on_session("refine --from 04:00 --through 05:00")
+  with_session(csv(storm), hourly, () => {
+    expect run("refine --from 04:00 --through 05:00")
       == finished("7 stretches, 4 not exact, widest bounds 23 apart")
 
-    scenarios.kill()
-    write_file("log.csv", june("{storm} / 08:00,1,1"))
-    scenarios.start([])
-    expect on_session("refine --tolerance 2")
+    restart_with(csv("{storm} / 08:00,1,1"))
+    expect run("refine --tolerance 2")
       == finished("10 stretches, 2 not exact, widest bounds 3 apart")
-    expect on_session("refine") == finished("14 stretches, all exact")
-    expect on_session("export") == csv(storm)
+    expect run("refine") == finished("14 stretches, all exact")
+    expect run("export") == printed_csv(storm)
   })
 }
 
 test "one plain refine takes as many splits" {
-  with_storm(() => {
-    expect on_session("refine") == finished("14 stretches, all exact")
+  with_session(csv(storm), hourly, () => {
+    expect run("refine") == finished("14 stretches, all exact")
   })
 }
 
 test "a gap is wanted whatever the tolerance" {
-  with_storm(() => {
+  with_session(csv(storm), hourly, () => {
     summary = "2 stretches, 2 not exact, widest bounds 100 apart"
     for (tolerance, count) in [(2, 2), (49, 2), (50, 1), (2_147_483_647, 1)] {
-      expect on_session("refine --tolerance {tolerance} --replies 0")
+      expect run("refine --tolerance {tolerance} --replies 0")
         == printed("{summary}\nstill wanted: {count}")
     }
   })
 }
 
 test "a tolerance of 0, or a window with the whole period, isn't sent" {
-  with_server(four_rows, () => {
-    expect run_command("open {buoy}").exit_code == 0
+  with_session(four_rows, by_minute, () => {
     options = each(
       "--tolerance 0",
       "--from 1970-01-01T00:00:00Z --through 1970-01-01T00:03:00Z",
@@ -1319,7 +1288,7 @@ test "a tolerance of 0, or a window with the whole period, isn't sent" {
 }
 
 test "a bad window, depth or tolerance is refused without the buoy, and changes nothing" {
-  with_storm(() => {
+  with_session(csv(storm), hourly, () => {
     opened = read_file_bytes("s")
     scenarios.kill()
     refusals: List<(Str, Int, Str)> = [
@@ -1337,7 +1306,7 @@ test "a bad window, depth or tolerance is refused without the buoy, and changes 
     ]
     command = each("refine", "show", "export")
     for (options, code, message) in refusals {
-      result = on_session("{command} {options}")
+      result = run("{command} {options}")
       expect result.exit_code == code and result.stderr.contains(message) and result.stdout == ""
     }
 
@@ -1347,78 +1316,75 @@ test "a bad window, depth or tolerance is refused without the buoy, and changes 
 
 // What `show` prints, given its lines after the header.
 fn shown(lines: [Str]) -> CommandResult {
-  rows = lines.map(line => line.split(',').map(in_june).join(","))
-  printed("depth,from,through,low,high,coverage\n{rows.join("\n")}")
+  printed_csv("depth,from,through,low,high,coverage / {lines.join(" / ")}")
 }
 
 test "show prints the whole of each stretch at its depth that has a slot in its window" {
-  with_storm(() => {
-    expect on_session("refine --from 04:00 --through 05:00").exit_code == 0
-    expect on_session("show --depth 0 --from 03:00 --through 04:00")
+  with_session(csv(storm), hourly, () => {
+    expect run("refine --from 04:00 --through 05:00").exit_code == 0
+    expect run("show --depth 0 --from 03:00 --through 04:00")
       == shown(["0,00:00,03:00,-10,-7,all", "0,04:00,04:00,40,40,all"])
-    expect on_session("show --from 05:01")
-      == shown(["0,06:00,07:00,-3,20,all", "100,06:00,07:00,6,7,all"])
+    expect run("show --from 05:01") == shown(["0,06:00,07:00,-3,20,all", "100,06:00,07:00,6,7,all"])
   })
 }
 
 test "with a threshold, a tolerance wants only wide crossings, and no gaps" {
-  with_storm(() => {
+  with_session(csv(storm), hourly, () => {
     early: List<Str> = ["0,00:00,03:00,-10,-7,all", "0,04:00,05:00,40,90,all"]
-    expect on_session("refine --depth 0 --threshold 0 --tolerance 12").exit_code == 0
-    expect on_session("show --depth 0") == shown(early + ["0,06:00,07:00,-3,20,all"])
+    expect run("refine --depth 0 --threshold 0 --tolerance 12").exit_code == 0
+    expect run("show --depth 0") == shown(early + ["0,06:00,07:00,-3,20,all"])
 
-    expect on_session("refine --depth 0 --threshold 0 --tolerance 11").exit_code == 0
-    expect on_session("show --depth 0")
+    expect run("refine --depth 0 --threshold 0 --tolerance 11").exit_code == 0
+    expect run("show --depth 0")
       == shown(early + ["0,06:00,06:00,20,20,all", "0,07:00,07:00,-3,-3,all"])
 
     scenarios.kill()
-    expect on_session("refine --depth 100 --threshold 6 --tolerance 1")
+    expect run("refine --depth 100 --threshold 6 --tolerance 1")
       == finished("5 stretches, 3 not exact, widest bounds 50 apart")
   })
 }
 
 fn expect_no_export(options: Str) {
-  result = on_session("export {options}")
+  result = run("export {options}")
   expect result.exit_code == 1 and result.stdout == "" and result.stderr.contains("known yet")
 }
 
 test "a window is exported exactly, before the rest is known" {
-  with_storm(() => {
-    expect on_session("refine --from 04:00 --through 05:00").exit_code == 0
-    expect on_session("export --from 03:30 --through 05:30")
-      == csv("time,0,100 / 04:00,40,6 / 05:00,90,6")
+  with_session(csv(storm), hourly, () => {
+    expect run("refine --from 04:00 --through 05:00").exit_code == 0
+    expect run("export --from 03:30 --through 05:30")
+      == printed_csv("time,0,100 / 04:00,40,6 / 05:00,90,6")
     expect_no_export("--from 04:00 --through 06:00")
     expect_no_export("")
   })
 }
 
 test "a tolerance exports midpoints, rounded down, with no need of the buoy" {
-  with_storm(() => {
-    expect on_session("refine --tolerance 2")
+  with_session(csv(storm), hourly, () => {
+    expect run("refine --tolerance 2")
       == finished("9 stretches, 2 not exact, widest bounds 3 apart")
     refined = read_file_bytes("s")
     scenarios.kill()
 
-    expect on_session("export --tolerance 2") == csv(
+    expect run("export --tolerance 2") == printed_csv(
       "time,0,100 / 00:00,-9,5 / 01:00,-9,5 / 02:00,-9, / 03:00,-9,5 / 04:00,40,6 / 05:00,90,6"
         + " / 06:00,20,6 / 07:00,-3,6"
     )
     expect_no_export("--tolerance 1")
-    expect on_session("export --tolerance 1 --depth 100") == csv(
+    expect run("export --tolerance 1 --depth 100") == printed_csv(
       "time,100 / 00:00,5 / 01:00,5 / 02:00, / 03:00,5 / 04:00,6 / 05:00,6 / 06:00,6 / 07:00,6"
     )
-    expect on_session("export --depth 0 --from 06:00 --through 23:00")
-      == csv("time,0 / 06:00,20 / 07:00,-3")
+    expect run("export --depth 0 --from 06:00 --through 23:00")
+      == printed_csv("time,0 / 06:00,20 / 07:00,-3")
     expect read_file_bytes("s") == refined
   })
 }
 
 test "the largest tolerance covers all but the widest bounds" {
   log = "time,0,100 / 00:00,-2147483648,-2147483648 / 01:00,2147483646,2147483647"
-  with_hourly_server(june(log), () => {
-    expect run_command("open {buoy}").exit_code == 0
-    expect on_session("export --tolerance 2147483647 --depth 0")
-      == csv("time,0 / 00:00,-1 / 01:00,-1")
+  with_session(csv(log), hourly, () => {
+    expect run("export --tolerance 2147483647 --depth 0")
+      == printed_csv("time,0 / 00:00,-1 / 01:00,-1")
     expect_no_export("--tolerance 2147483647 --depth 100")
   })
 }
@@ -1478,13 +1444,12 @@ test "after any focuses, export succeeds just if nothing is wanted, and is close
   contacts: Contacts,
 ) {
   written = List.filled_by(rows.size, slot => Line.good(rows[slot]).written(slot))
-  with_hourly_server("time,-5,20\n{written.join("")}", () => {
-    expect run_command("open {buoy}").exit_code == 0
+  with_session("time,-5,20\n{written.join("")}", hourly, () => {
     for contact in contacts {
       contact.before.happen()
       limit = if contact.is_cut_short { "--allowance 48 --replies 1" } else { "" }
-      refined = on_session("refine {contact.options()} {limit}")
-      exported = on_session("export {contact.options()}")
+      refined = run("refine {contact.options()} {limit}")
+      exported = run("export {contact.options()}")
       expect refined.exit_code == Int(contact.slots(rows.size).is_empty())
       if refined.stdout.ends_with("\nstill wanted: 0\n") {
         expect exported.exit_code == 0
@@ -1494,14 +1459,14 @@ test "after any focuses, export succeeds just if nothing is wanted, and is close
       }
     }
 
-    expect_true_bounds(on_session("show").stdout, rows, 0)
+    expect_true_bounds(run("show").stdout, rows, 0)
   })
 }
 
 // ## Asking at once
 
 test "a padded request needs no token, and gets the same answer in no more bytes than it has" {
-  with_server(log_of(20, 100), () => {
+  with_server(log_of(20, 100), by_minute, () => {
     pin = outline.decode(ask("ann", :open(0, 99 * 60, 0)).body).pin
     question: Question = each(:open(0, 180, 0), :open(1, 59, 0), :refine(pin, Focus {}, []))
     allowance: u16 = each(48, 256, 1_451, 1_452, 1_453, 65_535)
@@ -1514,7 +1479,7 @@ test "a padded request needs no token, and gets the same answer in no more bytes
 }
 
 test "a request needs its token if it has too little padding, or is large but has none" {
-  with_server(four_rows, () => {
+  with_server(four_rows, by_minute, () => {
     :refine(pin, focus, _) = first_refinement("ann") else panic("that's a refinement")
     bare = Question.refine(pin, focus, []).encode()
     one_byte_short = List.filled(47 - 7 - bare.size, u8(3)) + bare
@@ -1541,7 +1506,7 @@ fn result_of(caller: scenarios.HostProcess) -> CommandResult {
 
 // Runs a command over a link that vanishes after some exchanges. Each name has a port of its own.
 fn contact_from(name: Str, command: Str, max_exchanges: Int? = none) -> Traffic {
-  caller = start_over_link(command.words().map(in_june).join(" "))
+  caller = start_over_link(command)
   var requests = List<List<u8>>(), replies = List<List<u8>>(), request = to_caller([])
   while not request.is_empty() and requests.size != max_exchanges {
     reply = send(name, request)
@@ -1560,45 +1525,36 @@ fn brief_contact(name: Str, command: Str) -> CommandResult {
 }
 
 test "a brief contact teaches nothing, unless refine is given --at-once" {
-  with_storm(() => {
+  with_session(csv(storm), hourly, () => {
     opened = read_file_bytes("s")
     expect brief_contact("first", "refine").exit_code == 1 and read_file_bytes("s") == opened
     expect brief_contact("second", "refine --at-once") == finished("14 stretches, all exact")
-    expect on_session("export") == csv(storm)
+    expect run("export") == printed_csv(storm)
   })
 }
 
 test "a brief contact serves any focus, even just after a restart" {
-  with_storm(() => {
+  with_session(csv(storm), hourly, () => {
     expect brief_contact("first", "refine --at-once --from 04:00 --through 05:00")
       == finished("7 stretches, 4 not exact, widest bounds 23 apart")
 
-    scenarios.kill()
-    write_file("log.csv", june("{storm} / 08:00,1,1"))
-    scenarios.start([])
+    restart_with(csv("{storm} / 08:00,1,1"))
     expect brief_contact("second", "refine --at-once --tolerance 2")
       == finished("10 stretches, 2 not exact, widest bounds 3 apart")
   })
 }
 
 fn squares() -> Text {
-  "time,0\n" + List.filled_by(1_000, n => "{hour(151 * 24 + n)},{n * n}\n").join("")
-}
-
-fn with_squares(scenario: fn()) {
-  with_hourly_server(squares(), () => {
-    expect run_command("open {buoy}").exit_code == 0
-    scenario()
-  })
+  "time,0\n" + List.filled_by(1_000, n => "{hour(n)},{n * n}\n").join("")
 }
 
 test "brief contacts add up, and a plain refine goes on from them" {
-  with_squares(() => {
+  with_session(squares(), hourly, () => {
     for count in [42, 84, 146] {
       result = brief_contact("port-{count}", "refine --at-once")
       expect result.exit_code == 1 and result.stdout == ""
       expect result.stderr.contains("the buoy isn't answering")
-      expect on_session("show").stdout.lines().size == 1 + count
+      expect run("show").stdout.lines().size == 1 + count
     }
 
     expect finish_session() == squares()
@@ -1610,7 +1566,7 @@ test "the first reply fills its allowance, and counts toward --replies" {
     (48, "8 stretches, 8 not exact, widest bounds 186501 apart\nstill wanted: 8"),
     (65_535, "321 stretches, 318 not exact, widest bounds 3333 apart\nstill wanted: 318"),
   )
-  with_squares(() => {
+  with_session(squares(), hourly, () => {
     expect brief_contact("first", "refine --at-once --replies 1 --allowance {allowance}")
       == printed(summary)
   })
@@ -1631,7 +1587,7 @@ fn expect_alike_at_once(options: Str) -> (Traffic, Traffic) {
 }
 
 test "a long contact pays for padding once, and takes no more exchanges" {
-  with_squares(() => {
+  with_session(squares(), hourly, () => {
     (plain, at_once) = expect_alike_at_once("")
     expect at_once.result == finished("1,000 stretches, all exact")
     expect (plain.requests.size, plain.size()) == (18, 4_682)
@@ -1640,7 +1596,7 @@ test "a long contact pays for padding once, and takes no more exchanges" {
 }
 
 test "so does one with the largest allowance" {
-  with_squares(() => { _ = expect_alike_at_once("--allowance 65535") })
+  with_session(squares(), hourly, () => { _ = expect_alike_at_once("--allowance 65535") })
 }
 
 test "after any focuses, --at-once changes nothing that refine prints or saves" (
@@ -1650,8 +1606,7 @@ test "after any focuses, --at-once changes nothing that refine prints or saves" 
   rows =
     List.filled_by(36, n => "{hour(n)},{n * n % 401 - 200},{if n % 5 == 0 { "" } else { "1" }}\n")
   crossing = if threshold is some(value) { "--threshold {value}" } else { "" }
-  with_hourly_server("time,-5,20\n{rows.join("")}", () => {
-    expect run_command("open {buoy}").exit_code == 0
+  with_session("time,-5,20\n{rows.join("")}", hourly, () => {
     for contact in contacts {
       contact.before.happen()
       limit = if contact.is_cut_short { "--replies 2" } else { "" }
@@ -1661,7 +1616,7 @@ test "after any focuses, --at-once changes nothing that refine prints or saves" 
 }
 
 test "a padded request is sent again as it was, up to six times in all" {
-  with_squares(() => {
+  with_session(squares(), hourly, () => {
     caller = start_over_link("refine --at-once --replies 1")
     request = to_caller([])
     for _ in 0..each(1, 5) {
@@ -1676,7 +1631,7 @@ test "a padded request is sent again as it was, up to six times in all" {
 }
 
 test "if an old or busy server answers with a token, refine goes on as without --at-once" {
-  with_storm(() => {
+  with_session(csv(storm), hourly, () => {
     caller = start_over_link("refine --at-once")
     padded = wire.decode_request(to_caller([])) else panic("that's a request")
     token = token_of("relay")
@@ -1688,28 +1643,26 @@ test "if an old or busy server answers with a token, refine goes on as without -
 }
 
 test "--at-once sends nothing if there's nothing to ask, and only refine takes it" {
-  with_storm(() => {
+  with_session(csv(storm), hourly, () => {
     unasked = contact_from("first", "refine --at-once --replies 0")
     expect unasked.requests == []
     expect unasked.result
       == printed("2 stretches, 2 not exact, widest bounds 100 apart\nstill wanted: 2")
 
-    expect on_session("refine").exit_code == 0
+    expect run("refine").exit_code == 0
     settled = contact_from("second", "refine --at-once")
     expect settled.requests == [] and settled.result == finished("14 stretches, all exact")
 
-    for command in ["open {buoy}", "show --session s", "export --session s", serve] {
-      expect run_command("{command} --at-once").exit_code == 2
+    for command in ["open", "show", "export", "serve {hourly}"] {
+      expect run("{command} --at-once").exit_code == 2
     }
   })
 }
 
 test "a brief contact is enough to learn that the record has changed" {
-  with_storm(() => {
+  with_session(csv(storm), hourly, () => {
     opened = read_file_bytes("s")
-    scenarios.kill()
-    write_file("log.csv", june(storm.replace(",90,", ",91,")))
-    scenarios.start([])
+    restart_with(csv(storm.replace(",90,", ",91,")))
     result = brief_contact("first", "refine --at-once")
     expect result.exit_code == 1 and result.stderr.contains("the buoy's record has changed")
     expect read_file_bytes("s") == opened
