@@ -83,7 +83,7 @@ fn choice_of(depth: Depth?, from: Moment?, through: Moment?) -> Choice {
 }
 
 // The exit code is 2 for a bad option, and 1 for any other failure.
-fn main() {
+pub fn main() {
   match cli.read<Command>("buoy") {
     :serve(options) => {
       start = time_if_given(options.start)

@@ -1,97 +1,26 @@
 // These tests run the real main on a simulated network, disk and clock.
 import codec
-import io
 import tasks
-import time
 import server/scenarios {
-  CommandResult, read_file_bytes, wait, write_file, checkpoint, run_command, send_sigterm,
-  udp_connect_to, write_bytes,
+  CommandResult, checkpoint, read_file_bytes, run_command, send_sigterm, wait, write_bytes,
+  write_file,
 }
 import ./band { Bounds, Reading }
-import ./focus { Focus, Tolerance }
-import ./model
+import ./focus { Focus }
 import ./outline { Entry }
 import ./wire { Question, Reply, Request }
+import ./scenes/helpers {
+  append_and_wait, append_unsynced, ask, by_minute, exchange, expect_failure, exported,
+  finish_session, finished, first_real_request, first_refinement, hourly, in_full, printed,
+  printed_csv, restart_with, rewrite_and_wait, run, send, start_over_link, to_caller, token_of,
+  with_server, with_session, without_server,
+}
+import ./scenes/samples {
+  Contact, Contacts, Few, Mishap, Row, cell_text, cells, csv, expect_true_bounds, four_rows, hour,
+  log_of, storm,
+}
 
 with scenarios
-
-// Slots at 0, 60, 120 and 180 seconds.
-const four_rows = """
-  time,0,250
-  1970-01-01T00:00:00Z,-10,7
-  1970-01-01T00:01:00Z,-14,7
-  1970-01-01T00:02:00Z,3,
-  1970-01-01T00:03:00Z,5,7
-
-  """
-
-// The time that's this long after the start of June 2026, which is where hourly logs begin.
-fn hour(hours: Int, seconds: Int = 0) -> Text {
-  "{time.Timestamp.of(Moment.from_seconds(1_780_272_000 + hours * 3_600 + seconds))}"
-}
-
-// In a log or a command, a time such as 01:00 stands for that time on the first of June 2026.
-fn spelled_out(word: Str) -> Text {
-  if word.find(':') == 2 { "2026-06-01T{word[..5]}:00Z{word[5..]}" } else { word }
-}
-
-// Writes out lines that are given with slashes between them.
-fn csv(lines: Str) -> Text {
-  lines.split_text(" / ").map(line => "{line.split(',').map(spelled_out).join(",")}\n").join("")
-}
-
-// Adds the options that say where the buoy, its log and the session are.
-fn in_full(command: Str, buoy: Str = "127.0.0.1:8090") -> Text {
-  words = command.words().map(spelled_out)
-  places = match words[0] {
-    "serve" => "--listen {buoy} --log log.csv"
-    "open" | "refine" => "--buoy {buoy} --session s"
-    else => "--session s"
-  }
-
-  "{words.join(" ")} {places}"
-}
-
-fn run(command: Str) -> CommandResult { run_command(in_full(command)) }
-
-const by_minute = "--interval 60"
-const hourly = "--interval 3600"
-
-// Runs a scene that begins with this log being served. `options` are for `serve`.
-fn with_server(log: Str, options: Str, scene: fn()) {
-  serve = in_full("serve {options}")
-  scenarios.run(main, settings: serve.words().list(), files: [("log.csv", log)], scene)
-}
-
-// The same, with a new session on the whole record.
-fn with_session(log: Str, options: Str, scene: fn()) {
-  with_server(log, options, () => {
-    expect run("open").exit_code == 0
-    scene()
-  })
-}
-
-fn without_server(scene: fn()) { scenarios.run(main, autostart: false, scene) }
-
-// Returns the datagram that comes back, which is empty if there's none.
-fn send(client: Str, datagram: [u8]) -> List<u8> {
-  udp_connect_to(client, 8090)
-  write_bytes(client, datagram, 1s).bytes()
-}
-
-fn exchange(client: Str, request: Request) -> Reply {
-  wire.decode_reply(send(client, request.encode()), request) else panic("there was no reply")
-}
-
-fn token_of(client: Str) -> u32 {
-  reply = exchange(client, Request { allowance: 100, question: [0, 0] })
-  expect reply.kind is :token
-  reply.body.be32(0) else panic("the token is cut short")
-}
-
-fn ask(client: Str, question: Question, allowance: u16 = 100) -> Reply {
-  exchange(client, Request { token: token_of(client), allowance, question: question.encode() })
-}
 
 test "opening a period pins its slots" {
   with_server(four_rows, by_minute, () => {
@@ -123,10 +52,6 @@ test "a bad line doesn't hide the lines after it" {
   })
 }
 
-fn first_refinement(client: Str) -> Question {
-  :refine(outline.decode(ask(client, :open(0, 180, 0)).body).pin, Focus {}, [])
-}
-
 test "a row is served once its line is whole" {
   with_server(each("", "time,0,2", four_rows), by_minute, () => {
     rewrite_and_wait("{four_rows}1970-01-01T00:04:00Z,1,2")
@@ -154,18 +79,6 @@ test "a repeat gets the same reply after new rows, a power loss and a year, from
   })
 }
 
-// Adds to the log as most loggers do, and leaves the system to put it on the disk some time.
-fn append_unsynced(text: Str) {
-  scenarios.main_host().run_function(() => {
-    add_to_log(text) catch e { panic("can't add to the log: {e}") }
-  })
-}
-
-fn add_to_log(text: Str) {
-  file = io.open_to_write("log.csv")
-  file.write_at(file.size(), text)
-}
-
 test "a session outlasts a power cut that comes before the logger's last row is synced" {
   with_server(four_rows, by_minute, () => {
     append_and_wait("1970-01-01T00:04:00Z,-99,99\n")
@@ -178,19 +91,8 @@ test "a session outlasts a power cut that comes before the logger's last row is 
   })
 }
 
-type Mishap = nothing | restart | power_cut
 type Minute { before_row_is_read: Mishap, after_row_is_read: Mishap }
 type Minutes = List<Minute> where it.size <= 6
-
-fn Mishap.happen(self) {
-  match self {
-    :nothing => return
-    :restart => scenarios.kill()
-    :power_cut => scenarios.power_loss()
-  }
-
-  scenarios.start([])
-}
 
 test "whatever the server has answered, it answers alike after any restarts and power cuts" (
   minutes: Minutes,
@@ -341,34 +243,6 @@ test "SIGTERM stops the server" {
   })
 }
 
-// ## The scientist's commands
-
-fn printed(line: Str) -> CommandResult { CommandResult { stdout: "{line}\n" } }
-
-fn printed_csv(lines: Str) -> CommandResult { CommandResult { stdout: csv(lines) } }
-
-// What `refine` prints once its focus wants nothing more.
-fn finished(summary: Str) -> CommandResult { printed("{summary}\nstill wanted: 0") }
-
-fn expect_failure(command: Str, message: Str) {
-  result = run(command)
-  expect result.exit_code == 1 and result.stderr.contains(message)
-}
-
-// A row for each minute, with a gap now and then.
-fn log_of(depth_count: Int, row_count: Int) -> Text {
-  var log = "time,{List.filled_by(depth_count, depth => "{depth * 50}").join(",")}\n"
-  for row in 0..row_count {
-    cells = List.filled_by(depth_count, depth => {
-      if (row + depth) % 17 == 3 { "" } else { "{(row * row + depth * 31) % 401 - 200}" }
-    })
-
-    log.add("{record.time_text(row * 60)},{cells.join(",")}\n")
-  }
-
-  log
-}
-
 test "a session is opened, and refined by depth, by threshold and then in full" {
   with_server(four_rows, by_minute, () => {
     expect run("open") == printed("2 stretches, 2 not exact, widest bounds 19 apart")
@@ -421,17 +295,8 @@ test "full refinement gives the log back" {
   })
 }
 
-// What a logger might write for one slot. Only `good` gives it any readings.
 type Line = good(Row) | skipped | torn(Row) | off_interval(Row) | dated_earlier(Row)
-type Row = [Reading?; 2]
 type Lines = List<Line> where it.size <= 40
-type Few = Int where 0 <= it <= 3
-
-fn cell_text(cell: Reading?) -> Text {
-  if cell is some(value) { "{value}" } else { "" }
-}
-
-fn cells(row: Row) -> Text { row.map(cell_text).join(",") }
 
 fn Line.written(self, slot: Int) -> Text {
   match self {
@@ -441,32 +306,6 @@ fn Line.written(self, slot: Int) -> Text {
     :off_interval(row) => "{hour(slot, 1)},{cells(row)}\n"
     :dated_earlier(row) => "{hour(0)},{cells(row)}\n"
   }
-}
-
-// `shown` has to cover the slots from `first` on, in order, with the true band of each stretch.
-fn expect_true_bounds(shown: Str, rows: [Row], first: Int) {
-  lines = shown.lines()
-  var at = 1
-  for depth, name in ["-5", "20"] {
-    var start = first
-    while start < rows.size {
-      through = lines[at].split(',').get(2) else panic("the line is cut short")
-      end = start
-        + 1
-        + (List.filled_by(rows.size - start, i => hour(start + i)).find(through)
-          else panic("that's no slot's time"))
-      band = match model.band_of(rows[start..end].map(row => row[depth])) {
-        :missing => ",,none"
-        :partial(bounds) => "{bounds.low},{bounds.high},some"
-        :complete(bounds) => "{bounds.low},{bounds.high},all"
-      }
-
-      expect lines[at] == "{name},{hour(start)},{through},{band}"
-      (at, start) = (at + 1, end)
-    }
-  }
-
-  expect at == lines.size
 }
 
 test "whatever the logger wrote, show's bounds are true, and export has the period's good rows" (
@@ -672,18 +511,6 @@ test "a caller gets past replies that are lost, damaged, repeated or late" {
   })
 }
 
-// Starts a command whose datagrams come to the test, which plays the link.
-fn start_over_link(command: Str, timeout: Duration = 2s) -> scenarios.HostProcess {
-  scenarios.udp_listen_at("link", 9000)
-  scenarios.start_command(in_full("{command} --timeout {timeout}", buoy: "127.0.0.1:9000"))
-}
-
-// Gives the caller a datagram, unless it's empty, and returns the next one that it sends.
-fn to_caller(datagram: [u8]) -> List<u8> { write_bytes("link", datagram, 3s).bytes() }
-
-// Passes on the exchange that gets the token, and returns the request that has it.
-fn first_real_request() -> List<u8> { to_caller(send("relay", to_caller([]))) }
-
 test "a caller keeps each reply as it comes, and tries the next request six times" {
   with_session(log_of(2, 100), by_minute, () => {
     opened = read_file_bytes("s") else panic("there's no session")
@@ -837,36 +664,6 @@ test "a caller gives up if every answer is a new token" {
     expect request.is_empty() and caller.wait_for_exit(1s) == 1
     expect caller.stderr().contains("keeps asking for a new token")
   })
-}
-
-// ## Faults in the log
-
-fn append_and_wait(text: Str) {
-  append_unsynced(text)
-  wait(2s)
-}
-
-fn rewrite_and_wait(log: Str) {
-  write_file("log.csv", log)
-  wait(2s)
-}
-
-fn restart_with(log: Str) {
-  scenarios.kill()
-  write_file("log.csv", log)
-  scenarios.start([])
-}
-
-fn finish_session() -> Text {
-  expect run("refine").exit_code == 0
-  run("export").stdout
-}
-
-// What a new session on the whole record exports.
-fn exported() -> Text {
-  if read_file_bytes("s") is not none { scenarios.remove_file("s") }
-  expect run("open").exit_code == 0
-  finish_session()
 }
 
 // The numbers of the log's lines that the server has said something about.
@@ -1171,8 +968,6 @@ test "with --start, no misdated first rows hide a good one, however the log is r
   })
 }
 
-// ## A token's life
-
 test "a token works 59 minutes later, and at 121 minutes gets only another token" {
   with_server(four_rows, by_minute, () => {
     request = Request {
@@ -1240,11 +1035,6 @@ test "a caller whose token expires partway through a command gets another, and g
     expect run("export").stdout == four_rows
   })
 }
-
-// ## Windows and tolerances
-
-const storm = "time,0,100 / 00:00,-10,5 / 01:00,-7,5 / 02:00,-9, / 03:00,-8,5 / 04:00,40,6"
-  + " / 05:00,90,6 / 06:00,20,7 / 07:00,-3,6"
 
 test "what one focus learned serves the others, even after a restart" {
   with_session(csv(storm), hourly, () => {
@@ -1389,30 +1179,6 @@ test "the largest tolerance covers all but the widest bounds" {
   })
 }
 
-// One contact with the buoy. Its window is counted in half hours, so it may fall between slots.
-type Contact {
-  column: Side?,
-  from: HalfHours?,
-  through: HalfHours?,
-  tolerance: Tolerance?,
-  is_cut_short: Bool,
-  before: Mishap,
-}
-
-type Side = Int where 0 <= it <= 1
-type HalfHours = Int where -3 <= it <= 70
-type Contacts = List<Contact> where it.size <= 4
-type Rows = List<Row> where 1 <= it.size <= 32
-
-fn Contact.options(self) -> Text {
-  var options = ""
-  if @column is some(column) { options.add(" --depth {[-5, 20][column]}") }
-  if @from is some(from) { options.add(" --from {hour(0, from * 1_800)}") }
-  if @through is some(through) { options.add(" --through {hour(0, through * 1_800)}") }
-  if @tolerance is some(tolerance) { options.add(" --tolerance {tolerance}") }
-  options
-}
-
 fn Contact.slots(self, count: Int) -> List<Int> {
   List
     .filled_by(count, slot => slot)
@@ -1439,11 +1205,13 @@ fn Contact.expect_close(self, exported: Str, rows: [Row]) {
   }
 }
 
+type Rows = List<Row> where 1 <= it.size <= 32
+
 test "after any focuses, export succeeds just if nothing is wanted, and is close to the log" (
   rows: Rows,
   contacts: Contacts,
 ) {
-  written = List.filled_by(rows.size, slot => Line.good(rows[slot]).written(slot))
+  written = List.filled_by(rows.size, slot => "{hour(slot)},{cells(rows[slot])}\n")
   with_session("time,-5,20\n{written.join("")}", hourly, () => {
     for contact in contacts {
       contact.before.happen()
@@ -1462,8 +1230,6 @@ test "after any focuses, export succeeds just if nothing is wanted, and is close
     expect_true_bounds(run("show").stdout, rows, 0)
   })
 }
-
-// ## Asking at once
 
 test "a padded request needs no token, and gets the same answer in no more bytes than it has" {
   with_server(log_of(20, 100), by_minute, () => {
