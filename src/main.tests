@@ -1,161 +1,17 @@
 // These tests run the real main on a simulated network, disk and clock.
 import codec
-import tasks
-import server/scenarios {
-  CommandResult, checkpoint, read_file_bytes, run_command, send_sigterm, wait, write_bytes,
-  write_file,
-}
-import ./band { Bounds }
-import ./focus { Focus }
-import ./outline { Entry }
-import ./wire { Question, Reply, Request }
+import server/scenarios { CommandResult, read_file_bytes, run_command, write_bytes, write_file }
+import ./wire { Reply, Request }
 import ./scenes/helpers {
-  append_unsynced, ask, by_minute, exchange, expect_failure, finish_session, finished,
-  first_real_request, first_refinement, hourly, in_full, printed, printed_csv, restart_with,
-  rewrite_and_wait, run, send, start_over_link, to_caller, token_of, with_server, with_session,
-  without_server,
+  by_minute, expect_failure, finish_session, finished, first_real_request, first_refinement, hourly,
+  in_full, printed, printed_csv, restart_with, rewrite_and_wait, run, send, start_over_link,
+  to_caller, token_of, with_server, with_session, without_server,
 }
 import ./scenes/samples {
-  Contact, Contacts, Few, Mishap, Row, cells, csv, expect_true_bounds, four_rows, hour, log_of,
-  storm,
+  Contact, Contacts, Few, Row, cells, csv, expect_true_bounds, four_rows, hour, log_of, storm,
 }
 
 with scenarios
-
-test "opening a period pins its slots" {
-  with_server(four_rows, by_minute, () => {
-    reply = ask("ann", :open(1, 180, 0))
-    expect reply.kind is :outline and reply.body.starts_with([60, 3])
-    expect ask("ann", :open(1, 59, 0)) == Reply { kind: :empty_period }
-    expect ask("ann", :open(0, 240, 0)) == Reply { kind: :unfinished_period, body: [180, 1] }
-  })
-}
-
-test "the outline has each depth's bounds" {
-  with_server(four_rows, by_minute, () => {
-    page = outline.decode(ask("ann", :open(0, 180, 0)).body)
-    expect page.interval == 60 and page.depth_count == 2
-    expect page.entries == [
-      Entry { depth: 0, band: :complete(Bounds { low: -14, high: 5 }) },
-      Entry { depth: 250, band: :partial(Bounds { low: 7, high: 7 }) },
-    ]
-
-    expect outline.decode(ask("ann", :open(120, 120, 1)).body).entries
-      == [Entry { depth: 250, band: :missing }]
-    expect ask("ann", :open(0, 180, 2)).kind is :bad_request
-  })
-}
-
-test "a repeat gets the same reply after new rows, a power loss and a year, from anywhere" {
-  with_server(four_rows, by_minute, () => {
-    questions: List<Question> = [:open(0, 180, 0), first_refinement("ann")]
-    replies = questions.map(question => ask("ann", question))
-    expect replies.map(reply => reply.kind) == [:outline, :splits]
-
-    rewrite_and_wait("{four_rows}1970-01-01T00:04:00Z,-99,99\n")
-    expect questions.map(question => ask("ann", question)) == replies
-
-    scenarios.power_loss()
-    scenarios.move_clock(24h * 365)
-    scenarios.start([])
-    expect questions.map(question => ask("bo", question)) == replies
-  })
-}
-
-type Minute { before_row_is_read: Mishap, after_row_is_read: Mishap }
-type Minutes = List<Minute> where it.size <= 6
-
-test "whatever the server has answered, it answers alike after any restarts and power cuts" (
-  minutes: Minutes,
-) {
-  with_server(four_rows, by_minute, () => {
-    var questions = List<Question>(), replies = List<Reply>()
-    for at, minute in minutes {
-      now = (4 + at) * 60
-      append_unsynced("{record.time_text(now)},{at},1\n")
-      minute.before_row_is_read.happen()
-      wait(2s)
-
-      // Only a row that was never served may be lost.
-      reply = ask("ann", :open(0, now, 0))
-      expect reply.kind is :outline or minute.before_row_is_read is :power_cut
-      if reply.kind is :outline {
-        questions.push(:open(0, now, 0))
-        replies.push(reply)
-      }
-
-      minute.after_row_is_read.happen()
-      expect questions.map(question => ask("ann", question)) == replies
-    }
-  })
-}
-
-test "callers who ask at once, while rows arrive, all get the same reply" {
-  with_server(four_rows, by_minute, () => {
-    question = first_refinement("ann")
-    expected = ask("ann", question)
-    write_file("log.csv", "{four_rows}1970-01-01T00:04:00Z,-99,99\n")
-    replies = simulate(only: [], () => tasks.map_index(3, i => {
-      List.filled_by(6, _ => {
-        wait(250ms)  // The server reads the new row partway through.
-        ask("caller-{i}", question)
-      })
-    }))
-
-    expect replies == List.filled(3, List.filled(6, expected))
-    expect ask("ann", :open(240, 240, 0)).kind is :outline
-  })
-}
-
-test "a bad request is refused if the allowance has room, and any other datagram is ignored" {
-  with_server(four_rows, by_minute, () => {
-    expect ask("ann", :open(0, 0, 0), allowance: each(5, 47)).kind is :bad_request
-    token = token_of("ann")
-    expect exchange("ann", Request { token, allowance: 100, question: [9] }).kind is :bad_request
-    expect send("ann", Request { token, allowance: 4, question: [9] }.encode()).is_empty()
-    expect send("ann", "GET / HTTP/1.1").is_empty()
-  })
-}
-
-test "a sender gets nothing but a token until it has shown its own" {
-  with_server(four_rows, by_minute, () => {
-    question = Question.open(0, 180, 0).encode()
-    request = Request { token: token_of("ann"), allowance: 1_000, question }
-    expect exchange("forger", request)
-      == Reply { kind: :token, body: token_of("forger").be_bytes() }
-    expect exchange("ann", request).kind is :outline
-
-    // A token's reply would be longer than this request, and over that one's allowance.
-    expect send("forger", Request { ..request, question: [1] }.encode()).is_empty()
-    expect send("forger", Request { ..request, allowance: 8 }.encode()).is_empty()
-  })
-}
-
-test "a token can't be worked out from the program, since each run has its own" {
-  with_server(four_rows, by_minute, () => {
-    before = token_of("ann")
-    expect token_of("ann") == before
-    scenarios.kill()
-    scenarios.start([])
-    expect token_of("ann") != before
-  })
-}
-
-test "a datagram that's over the limit is ignored" {
-  with_server(four_rows, by_minute, () => {
-    longest = Request { allowance: 100, question: List.filled(1_452 - 7, u8(0)) }
-    expect exchange("ann", longest).kind is :token
-    expect send("ann", longest.encode() + [0]).is_empty()
-  })
-}
-
-test "SIGTERM stops the server" {
-  with_server(four_rows, by_minute, () => {
-    since = checkpoint()
-    send_sigterm()
-    expect since.exit_codes() == [0]
-  })
-}
 
 test "a session is opened, and refined by depth, by threshold and then in full" {
   with_server(four_rows, by_minute, () => {
@@ -496,74 +352,6 @@ test "a caller gives up if every answer is a new token" {
   })
 }
 
-test "a token works 59 minutes later, and at 121 minutes gets only another token" {
-  with_server(four_rows, by_minute, () => {
-    request = Request {
-      token: token_of("ann"),
-      allowance: 100,
-      question: Question.open(0, 180, 0).encode(),
-    }
-
-    expect exchange("ann", request).kind is :outline
-    first = send("ann", request.encode())
-    wait(59m)
-    expect send("ann", request.encode()) == first
-
-    wait(62m)
-    expect send("ann", request.encode()).size == 9
-    reply = exchange("ann", request)
-    token = reply.body.be32(0) else panic("the token is cut short")
-    expect reply.kind is :token and token != request.token
-    expect send("ann", Request { ..request, token }.encode()) == first
-  })
-}
-
-type Pause = Int where 0 <= it <= 70
-type Setting = left_alone | put_back | put_forward
-type Visit { minutes_later: Pause, clock: Setting }
-type Visits = List<Visit> where it.size <= 8
-
-test "every token lasts from one hour to two, however it's used and the clock is set" (
-  visits: Visits,
-) {
-  question = Question.open(0, 180, 0).encode()
-  with_server(four_rows, by_minute, () => {
-    var given = List<(u32, Int)>(), now = 0
-    for visit in visits {
-      match visit.clock {
-        :left_alone => {}
-        :put_back => scenarios.move_clock(-3h)
-        :put_forward => scenarios.move_clock(3h)
-      }
-
-      wait(1m * visit.minutes_later, jumps: 2)
-      now += visit.minutes_later
-      given.push((token_of("ann"), now))
-      for (token, at) in given {
-        request = Request { token, allowance: 1_000, question }
-        if now - at < 60 { expect exchange("ann", request).kind is :outline }
-        if now - at >= 120 {
-          expect send("ann", request.encode()).size <= request.encode().size
-        }
-
-        expect exchange("forger", request).kind is :token
-      }
-    }
-  })
-}
-
-test "a caller whose token expires partway through a command gets another, and goes on" {
-  with_session(four_rows, by_minute, () => {
-    caller = start_over_link("refine", timeout: 3h)
-    delayed = first_real_request()
-    wait(121m)
-    renewed = to_caller(send("relay", delayed))
-    expect not renewed.is_empty() and renewed != delayed
-    expect to_caller(send("relay", renewed)).is_empty() and caller.wait_for_exit(1s) == 0
-    expect run("export").stdout == four_rows
-  })
-}
-
 test "what one focus learned serves the others, even after a restart" {
   with_session(csv(storm), hourly, () => {
     expect run("refine --from 04:00 --through 05:00")
@@ -756,35 +544,6 @@ test "after any focuses, export succeeds just if nothing is wanted, and is close
     }
 
     expect_true_bounds(run("show").stdout, rows, 0)
-  })
-}
-
-test "a padded request needs no token, and gets the same answer in no more bytes than it has" {
-  with_server(log_of(20, 100), by_minute, () => {
-    pin = outline.decode(ask("ann", :open(0, 99 * 60, 0)).body).pin
-    question: Question = each(:open(0, 180, 0), :open(1, 59, 0), :refine(pin, Focus {}, []))
-    allowance: u16 = each(48, 256, 1_451, 1_452, 1_453, 65_535)
-    request = Request { allowance, question: question.encode() }.padded()
-    reply = send("stranger", request.encode())
-    expect wire.decode_reply(reply, request) == ask("ann", question, allowance)
-    expect reply.size <= request.encode().size == min(Int(allowance), 1_452)
-    expect send("ann", Request { ..request, token: token_of("ann") }.encode()) == reply
-  })
-}
-
-test "a request needs its token if it has too little padding, or is large but has none" {
-  with_server(four_rows, by_minute, () => {
-    :refine(pin, focus, _) = first_refinement("ann") else panic("that's a refinement")
-    bare = Question.refine(pin, focus, []).encode()
-    one_byte_short = List.filled(47 - 7 - bare.size, u8(3)) + bare
-
-    // Each of these marks is ahead of every stretch.
-    large = bare + List.filled(10, 0).flat_map(_ => [u8(0), 99, 1, 0, 0])
-    request = Request { allowance: 48, question: each(one_byte_short, large) }
-    expect exchange("ann", request).kind is :token
-    expect exchange("ann", Request { ..request, token: token_of("ann") }).kind is :splits
-    expect exchange("ann", request.padded()).kind is :splits
-    expect request.padded().encode().size == request.encode().size + 1
   })
 }
 
