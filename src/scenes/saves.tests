@@ -1,0 +1,146 @@
+// What becomes of a session's file.
+import codec
+import server/scenarios { CommandResult, read_file_bytes, run_command, write_file }
+import ./helpers {
+  by_minute, expect_failure, finished, first_real_request, in_full, run, send, start_over_link,
+  to_caller, with_server, with_session, without_server,
+}
+import ./samples { four_rows, log_of }
+
+with scenarios
+
+fn write_session(hex: Str) {
+  write_file("s", codec.from_hex(hex) else panic("that's hex"))
+}
+
+// ## Damage and crashes
+
+test "every command refuses a damaged session, and leaves it alone" {
+  with_session(four_rows, by_minute, () => {
+    expect run("refine").exit_code == 0
+    var damaged = read_file_bytes("s") else panic("there's no session")
+    reading = damaged.find_bytes([7, 7]) else panic("a stretch has those bounds")
+    damaged[reading] = 6
+    write_file("s", damaged)
+    for command in ["show", "export", "refine"] { expect_failure(command, "it's damaged") }
+
+    expect read_file_bytes("s") == damaged
+  })
+}
+
+test "a crash or a failing disk never leaves half of a save" {
+  without_server(() => {
+    // The server has a machine of its own, which keeps its power.
+    afloat = scenarios.host("buoy")
+    afloat.write_file("log.csv", four_rows)
+    _ = afloat.start_service(in_full("serve {by_minute}", buoy: "0.0.0.0:8090"))
+    expect run_command(in_full("open", buoy: "buoy:8090")).exit_code == 0
+
+    // A file from an earlier release is replaced, and any other is added to.
+    if each(false, true) { write_session(checked_session) }
+    refine = in_full("refine", buoy: "buoy:8090")
+    scenarios.check_all_or_nothing(refine, reads: [in_full("show")])
+  })
+}
+
+// ## Commands that overlap
+
+test "a refine that was waiting for its reply doesn't undo one that finished meanwhile" {
+  log = log_of(2, 100)
+  with_session(log, by_minute, () => {
+    slow = start_over_link("refine --allowance 48 --replies 1")
+    reply = send("relay", first_real_request())
+    expect run("refine").exit_code == 0
+
+    expect to_caller(reply).is_empty()
+    expect run("export") == CommandResult { stdout: log }
+    expect slow.wait_for_exit(1s) == 1 and slow.stderr().contains("another command")
+  })
+}
+
+test "commands on one session end as if they'd run in turn, wherever one is held up" {
+  with_session(four_rows, by_minute, () => {
+    scenarios.check_concurrent(
+      in_full("refine --depth 0"),
+      in_full("refine {each("--depth 250", "--threshold 0", "--replies 1")}"),
+      reads: [in_full("show")],
+      busy: ["another command"],
+    )
+  })
+}
+
+test "so do they on a file from an earlier release" {
+  with_server(four_rows, by_minute, () => {
+    write_session(checked_session)
+    scenarios.check_concurrent(
+      in_full("refine --threshold 0"),
+      in_full("refine"),
+      reads: [in_full("show")],
+      busy: ["another command"],
+    )
+  })
+}
+
+test "a session can be shown while it's being saved, wherever either command is held up" {
+  with_session(four_rows, by_minute, () => {
+    commands = [in_full("refine"), in_full("show")]
+    first = each(0, 1)
+    scenarios.check_concurrent(commands[first], commands[1 - first], reads: [in_full("show")])
+  })
+}
+
+test "a refine never saves over a file that isn't the one it read" {
+  with_session(four_rows, by_minute, () => {
+    slow = start_over_link("refine")
+    reply = send("relay", first_real_request())
+
+    scenarios.remove_file("s")
+    match each("removed", "opened again", "overwritten") {
+      "opened again" => { _ = run("open --through 1970-01-01T00:01:00Z") }
+      "overwritten" => write_file("s", "my notes")
+      else => {}
+    }
+
+    meanwhile = read_file_bytes("s")
+    expect to_caller(reply).is_empty()
+    expect read_file_bytes("s") == meanwhile and slow.wait_for_exit(1s) == 1
+  })
+}
+
+// ## Files from each release
+
+// What the first release saved for `four_rows`, after `refine --depth 250`.
+const unchecked_session = "85a54bd569f3864ed85fe1183c83f461c5b5f7fe00041b555fe2244200faa402d32dc0"
+  + "abc148b882d02520842d05839f60f461c5b5000004c148b882d02520840707839f60f461c5b5010002c0f3b4839f60"
+  + "f461c5b5010201c148b882d02520840707839f60f461c5b5010301a1023350f8bb829f60c1ba01e0828449c0ab0083"
+  + "9f60f461c5b5010202"
+
+test "a session from before there were checksums goes on, with a warning until it's saved" {
+  with_server(four_rows, by_minute, () => {
+    write_session(unchecked_session)
+    result = run("refine")
+    expect result.exit_code == 0 and result.stderr.contains("saved without a checksum")
+    expect run("export") == CommandResult { stdout: four_rows }
+  })
+}
+
+// What the last release before journals saved for the same session, and what's saved now.
+const checked_session = "62756f792073657373696f6e0a4c80d2e585a54bd569f3864ed85fe1183c83f461c5b5f7fe"
+  + "00041b555fe2244200faa402d32dc0abc148b882d02520842d05839f60f461c5b5000004c148b882d0252084070783"
+  + "9f60f461c5b5010002c0f3b4839f60f461c5b5010201c148b882d02520840707839f60f461c5b5010301a1023350f8"
+  + "bb84af163a5e9f60c1bae00001e0828449c0ab00839f60f461c5b5010202"
+
+const journal_session = "62756f792073657373696f6e20320a4d85a54bd569f3864ed85fe1183c83f461c5b5f7fe"
+  + "00041b555fe2244200faa202d32dc0abc148b882d02520842d05839f60f461c5b5000004c1d7b382d0252084070783"
+  + "9f60f461c5b5010004600000002719e0660504070000020000a8bbe533"
+
+test "a session that was saved with a checksum goes on from where it was, with no warning" {
+  with_server(four_rows, by_minute, () => {
+    write_session(each(checked_session, journal_session))
+    expect run("refine --depth 250 --replies 0")
+      == finished("4 stretches, 1 not exact, widest bounds 19 apart")
+    expect run("refine --threshold 0").exit_code == 0
+    expect run("refine") == finished("7 stretches, all exact")
+    expect run("export") == CommandResult { stdout: four_rows }
+  })
+}
