@@ -5,7 +5,9 @@ import ./helpers {
   by_minute, finished, first_refinement, hourly, printed, printed_csv, restart_with, run,
   start_over_link, to_caller, with_session,
 }
-import ./samples { Contact, Contacts, Row, cells, csv, expect_true_bounds, four_rows, hour, storm }
+import ./samples {
+  Contact, Contacts, Row, cells, csv, expect_true_bounds, four_rows, hour, sixty_four_depths, storm,
+}
 
 with scenarios
 
@@ -27,6 +29,21 @@ test "what one focus learned serves the others, even after a restart" {
 test "one plain refine takes as many splits" {
   with_session(csv(storm), hourly, () => {
     expect run("refine") == finished("14 stretches, all exact")
+  })
+}
+
+test "a 64th depth is refused without the buoy, and a plain refine still finishes" {
+  with_session(sixty_four_depths(), hourly, () => {
+    for depth in 0..63 { expect run("refine --depth {depth}").exit_code == 0 }
+    before = read_file_bytes("s")
+
+    caller = start_over_link("refine --depth 63")
+    expect to_caller([]).is_empty()
+    expect caller.wait_for_exit(1s) == 1 and caller.stderr().contains("too many focuses")
+    expect read_file_bytes("s") == before
+
+    expect run("refine") == finished("128 stretches, all exact")
+    expect run("export") == CommandResult { stdout: sixty_four_depths() }
   })
 }
 

@@ -13,18 +13,20 @@ import ./samples { csv, spelled_out }
 // ## Commands
 
 // Adds the options that say where the buoy, its log and the session are.
-pub fn in_full(command: Str, buoy: Str = "127.0.0.1:8090") -> Text {
+pub fn in_full(command: Str, session: Str = "s", buoy: Str = "127.0.0.1:8090") -> Text {
   words = command.words().map(spelled_out)
   places = match words[0] {
     "serve" => "--listen {buoy} --log log.csv"
-    "open" | "refine" => "--buoy {buoy} --session s"
-    else => "--session s"
+    "open" | "refine" => "--buoy {buoy} --session {session}"
+    else => "--session {session}"
   }
 
   "{words.join(" ")} {places}"
 }
 
-pub fn run(command: Str) -> CommandResult { run_command(in_full(command)) }
+pub fn run(command: Str, session: Str = "s") -> CommandResult {
+  run_command(in_full(command, session))
+}
 
 pub fn printed(line: Str) -> CommandResult { CommandResult { stdout: "{line}\n" } }
 

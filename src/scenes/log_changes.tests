@@ -1,12 +1,12 @@
 // A log that grows, is edited or goes missing while the server runs.
-import server/scenarios { checkpoint, wait }
+import server/scenarios { checkpoint, read_file_bytes, wait }
 import ../band { Bounds }
 import ../outline { Entry }
 import ./helpers {
-  append_and_wait, append_unsynced, ask, by_minute, first_refinement, hourly, restart_with,
-  rewrite_and_wait, run, with_server,
+  append_and_wait, append_unsynced, ask, by_minute, expect_failure, finished, first_refinement,
+  hourly, printed_csv, restart_with, rewrite_and_wait, run, with_server, with_session,
 }
-import ./samples { csv, four_rows }
+import ./samples { csv, four_rows, two_rows }
 
 with scenarios
 
@@ -60,6 +60,23 @@ test "a session outlasts a log that can't be read, but not one whose readings we
 
     rewrite_and_wait(four_rows)
     expect ask("ann", question) == expected
+  })
+}
+
+test "a session is refused while the log is empty or partly copied, and goes on once it's whole" {
+  with_session(csv(two_rows), hourly, () => {
+    opened = read_file_bytes("s")
+    rewrite_and_wait("")
+    expect_failure("refine", "hasn't logged anything yet")
+    expect read_file_bytes("s") == opened
+
+    rewrite_and_wait(csv("time,0,100 / 00:00,1,5"))
+    expect_failure("refine", "record has changed")
+    expect read_file_bytes("s") == opened
+
+    rewrite_and_wait(csv(two_rows))
+    expect run("refine") == finished("4 stretches, all exact")
+    expect run("export") == printed_csv(two_rows)
   })
 }
 

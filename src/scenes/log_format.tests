@@ -6,7 +6,7 @@ import ../record
 import ../wire { Question }
 import ./helpers {
   append_and_wait, ask, by_minute, expect_failure, exported, finish_session, hourly, in_full,
-  printed, rewrite_and_wait, run, with_server, without_server,
+  printed, printed_csv, rewrite_and_wait, run, with_server, without_server,
 }
 import ./samples { Few, Row, cell_text, cells, csv, expect_true_bounds, four_rows, hour }
 
@@ -135,6 +135,24 @@ test "spaces around a cell, and a byte order mark that begins a line, hide nothi
 }
 
 // ## Dates
+
+test "a time may have any offset from UTC, in a log or an option" {
+  log = "time,0 / 2026-06-01T02:00:00+02:00,1 / 2026-05-31T20:00:00-05:00,2 / 02:00,3"
+  with_server(csv(log), hourly, () => {
+    expect exported() == csv("time,0 / 00:00,1 / 01:00,2 / 02:00,3")
+    expect logged_lines() == []
+    expect run("export --from 2026-06-01T03:00:00+02:00")
+      == printed_csv("time,0 / 01:00,2 / 02:00,3")
+  })
+}
+
+test "a leap second takes the next second's slot" {
+  log = "time,0 / 2016-12-31T23:59:59Z,2 / 2016-12-31T23:59:60Z,3 / 2017-01-01T00:00:00Z,4"
+  with_server(csv(log), "--interval 1", () => {
+    expect exported() == csv("time,0 / 2016-12-31T23:59:59Z,2 / 2017-01-01T00:00:00Z,3")
+    expect logged_lines() == [4]
+  })
+}
 
 test "a row that's wrongly dated next year doesn't hide the rows after it" {
   later = "1970-01-01T00:05:00Z,1,2\n1970-01-01T00:06:00Z,3,4\n"

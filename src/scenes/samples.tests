@@ -54,6 +54,14 @@ pub fn log_of(depth_count: Int, row_count: Int) -> Text {
 pub const storm = "time,0,100 / 00:00,-10,5 / 01:00,-7,5 / 02:00,-9, / 03:00,-8,5 / 04:00,40,6"
   + " / 05:00,90,6 / 06:00,20,7 / 07:00,-3,6"
 
+pub const two_rows = "time,0,100 / 00:00,1,5 / 01:00,2,8"
+
+// It has one more depth than a session has places for focuses, and each needs one split.
+pub fn sixty_four_depths() -> Text {
+  depths = List.filled_by(64, depth => "{depth}").join(",")
+  csv("time,{depths} / 00:00{",1".repeat(64)} / 01:00{",2".repeat(64)}")
+}
+
 // The readings at depths -5 and 20.
 pub type Row = [Reading?; 2]
 

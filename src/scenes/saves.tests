@@ -1,11 +1,12 @@
 // What becomes of a session's file.
 import codec
+import file_details
 import server/scenarios { CommandResult, read_file_bytes, run_command, write_file }
 import ./helpers {
-  by_minute, expect_failure, finished, first_real_request, in_full, run, send, start_over_link,
-  to_caller, with_server, with_session, without_server,
+  by_minute, expect_failure, finished, first_real_request, hourly, in_full, printed, printed_csv,
+  run, send, start_over_link, to_caller, with_server, with_session, without_server,
 }
-import ./samples { four_rows, log_of }
+import ./samples { csv, four_rows, log_of, sixty_four_depths, two_rows }
 
 with scenarios
 
@@ -104,6 +105,44 @@ test "a refine never saves over a file that isn't the one it read" {
     meanwhile = read_file_bytes("s")
     expect to_caller(reply).is_empty()
     expect read_file_bytes("s") == meanwhile and slow.wait_for_exit(1s) == 1
+  })
+}
+
+// ## Copies and links
+
+test "a copy of a session's file is a session of its own" {
+  with_session(csv(two_rows), hourly, () => {
+    write_file("copy", read_file_bytes("s") else panic("there's no session"))
+    expect run("refine --depth 0") == finished("3 stretches, 1 not exact, widest bounds 3 apart")
+    expect run("refine --depth 100", session: "copy")
+      == finished("3 stretches, 1 not exact, widest bounds 1 apart")
+
+    for session in ["s", "copy"] {
+      expect run("export", session).exit_code == 1
+      expect run("refine", session).exit_code == 0
+      expect run("export", session) == printed_csv(two_rows)
+    }
+  })
+}
+
+test "a session is saved through a symbolic link, even when its picture is written again" {
+  with_session(sixty_four_depths(), hourly, () => {
+    shore = scenarios.main_host()
+    shore.run_function(() => {
+      file_details.make_symlink("s", "alias") catch e { panic("can't make the link: {e}") }
+    })
+
+    for depth in 0..20 {
+      expect run("refine --depth {depth}", session: "alias").exit_code == 0
+    }
+
+    target = shore.run_function(() => {
+      file_details.link_target("alias") catch e { panic("it's no longer a link: {e}") }
+    })
+
+    expect target == "s".bytes
+    expect run("refine --replies 0")
+      == printed("84 stretches, 44 not exact, widest bounds 1 apart\nstill wanted: 44")
   })
 }
 
