@@ -1,14 +1,14 @@
 // Proves the joins between the server and its caller. Each function here takes the steps of one
 // exchange with no network between them, from the question's bytes to the caller's picture. The
 // program doesn't call them.
-import ./answer { answer, is_right, reply_to }
-import ./focus { Focus }
-import ./link { Allowance }
-import ./outline { Page }
-import ./picture { Picture, Refinement, are_few }
-import ./record { Period, Record, Time }
-import ./wire { Question, Reply, Request }
 import ./band
+import ./buoy/answer { answer, is_right, reply_to }
+import ./focus { Focus }
+import ./outline { Page }
+import ./record { Period, Record, Time }
+import ./shore/link { Allowance }
+import ./shore/picture { Picture, Refinement, are_few }
+import ./wire { Question, Reply, Request }
 
 // A caller reads each page of the outline as it truly is, and every page has a depth.
 pub fn open(

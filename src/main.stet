@@ -1,18 +1,19 @@
 // A UDP server that describes a buoy's record coarsely first, and then refines it on request. The
-// same program has the commands that call it.
+// same program has the commands that call it. The server is in buoy/, the commands are in shore/,
+// and what both ends share is in this folder.
 import cli
 import net
 import settings
 import ./band { Reading }
-import ./choice { Choice }
-import ./client
+import ./buoy/logbook { Schedule }
+import ./buoy/server
 import ./focus { Tolerance }
-import ./link { Allowance }
-import ./logbook { Schedule }
 import ./record { Depth, Interval, Time }
-import ./report
-import ./server
-import ./session
+import ./shore/choice { Choice }
+import ./shore/client
+import ./shore/link { Allowance }
+import ./shore/report
+import ./shore/session
 
 data Serve {
   listen: net.Address,  // where to listen

@@ -3,7 +3,6 @@
 part proofs/truth
 
 import ./band { Band, true_band }
-import ./cover
 import ./focus { Focus, Mark }
 import ./record { Readings }
 import ./split { Halves }

@@ -1,11 +1,11 @@
 // Whole sessions, from the bytes of each request to the caller's picture, checked against the
 // model.
-import ./band { Reading }
-import ./focus { Focus, Window }
-import ./model { Model, Piece }
-import ./picture { Picture, Refinement }
-import ./split
-import ./wire { Question }
+import ../band { Reading }
+import ../focus { Focus, Window }
+import ../model { Model, Piece }
+import ../shore/picture { Picture, Refinement }
+import ../split
+import ../wire { Question }
 
 // Few values, so that ties and flat stretches are common.
 type Mild = Int where -3 <= it <= 3

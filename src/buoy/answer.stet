@@ -1,11 +1,11 @@
 // Works out the reply to a request. Nothing here uses a port, so a reply depends only on the
 // request and the record.
-import ./focus { max_marks }
-import ./outline
-import ./record { Record, Time }
+import ../focus { max_marks }
+import ../outline
+import ../record { Record, Time }
+import ../truth
+import ../wire { Question, Reply, Request }
 import ./refine
-import ./truth
-import ./wire { Question, Reply, Request }
 
 // Returns the datagram to send back, if any. `token` is the one for the sender's address.
 pub fn answer(record: read Record?, datagram: [u8], token: u32) -> List<u8>? uses nothing {

@@ -6,12 +6,12 @@ import net
 import serving
 import siphash
 import tasks
+import ../record { Record }
+import ../wire
 import ./answer { answer, give_token }
 import ./follow { Live }
 import ./logbook { Schedule }
-import ./record { Record }
 import ./turns { Fingerprint, Sender, TokenlessWork, Turns }
-import ./wire
 
 // Makes each address's token unguessable. A restart changes it, which costs a caller one round
 // trip.

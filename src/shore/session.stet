@@ -7,10 +7,10 @@ import crc
 import cursor
 import error
 import io
-import ./focus { Focus }
+import ../focus { Focus }
+import ../wire
 import ./journal { Journal }
 import ./picture { Picture, Refinement, Saved }
-import ./wire
 
 // Reading a file takes a pass over the picture for each run of replies that have one focus. After
 // this many, the picture is saved afresh.

@@ -3,15 +3,15 @@ part refinement, proofs/picture
 
 import bytes { Bytes }
 import cursor
-import ./band { Band, Reading, is_close, true_band }
+import ../band { Band, Reading, is_close, true_band }
+import ../focus { Focus, Mark, Window, max_marks, max_places, places_of }
+import ../outline { Entry }
+import ../record { Depth, Interval, Pin, Readings, Time }
+import ../split
+import ../stretch { DepthIndex, Rank, Span, Stretch, is_worse }
+import ../truth
+import ../wire { Malformed, Question }
 import ./cover { Area, covers_alike, divides, has_each_slot_once, in_order, is_no_wider }
-import ./focus { Focus, Mark, Window, max_marks, max_places, places_of }
-import ./outline { Entry }
-import ./record { Depth, Interval, Pin, Readings, Time }
-import ./split
-import ./stretch { DepthIndex, Rank, Span, Stretch, is_worse }
-import ./truth
-import ./wire { Malformed, Question }
 
 pub type Picture {
   pub readonly pin: Pin,

@@ -1,4 +1,4 @@
-import ./model
+import ../model
 
 fn header_of(line: Str) -> Header? { parse_header(cells_of(line)) }
 

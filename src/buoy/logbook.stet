@@ -1,8 +1,8 @@
 // Makes a record from the lines of the CSV file that the buoy's logger appends to. README.md
 // describes its format.
 import time
-import ./band { Reading }
-import ./record { Depth, Interval, Record, Time }
+import ../band { Reading }
+import ../record { Depth, Interval, Record, Time }
 
 // A row that passes over more slots than this may be misdated, and would hide all of their rows.
 const max_trusted_gap = 48

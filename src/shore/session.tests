@@ -1,9 +1,9 @@
 import codec
 import system
-import ./band { Band, Bounds }
+import ../band { Band, Bounds }
+import ../outline { Entry }
+import ../record { Length, Pin }
 import ./cover { in_order }
-import ./outline { Entry }
-import ./record { Length, Pin }
 
 with Fs, Disk, FileInfo, FileControl = system.FakeDisk.new()
 

@@ -2,11 +2,11 @@
 // the caller's picture from the request's marks.
 part proofs/refine
 
-import ./focus { Focus, Mark }
-import ./record { Period, Readings }
-import ./split { Halves }
-import ./stretch { DepthIndex, Span, Stretch, is_worse }
-import ./truth
+import ../focus { Focus, Mark }
+import ../record { Period, Readings }
+import ../split { Halves }
+import ../stretch { DepthIndex, Span, Stretch, is_worse }
+import ../truth
 
 // Splits the worst stretch that the focus wants, until the next split wouldn't fit or there's none.
 pub fn encode(period: Period, focus: Focus, marks: [Mark], room: Size) -> List<u8> {

@@ -3,7 +3,7 @@ import error
 import net
 import settings
 import tasks
-import ./wire { Question, Reply, Request }
+import ../wire { Question, Reply, Request }
 
 const max_attempts = 6
 

@@ -1,10 +1,10 @@
 // A focus as the scientist gives it, with the log's own depths and times.
 import error
-import ./band { Reading }
-import ./focus { Focus, Tolerance }
+import ../band { Reading }
+import ../focus { Focus, Tolerance }
+import ../record { Depth, Time }
+import ../stretch { DepthIndex }
 import ./picture { Picture }
-import ./record { Depth, Time }
-import ./stretch { DepthIndex }
 
 pub data Choice {
   depth: Depth?,

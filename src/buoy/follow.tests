@@ -1,6 +1,6 @@
 import addr
 import system
-import ./record { Record, Time }
+import ../record { Record, Time }
 import ./turns { Holders, Sender, Turn, Turns }
 
 const each_second = Schedule { interval: 1 }

@@ -1,7 +1,7 @@
 // How a list of stretches covers a period's slots.
-import ./band { Reading }
-import ./record { Length, Slot }
-import ./stretch { Stretch }
+import ../band { Reading }
+import ../record { Length, Slot }
+import ../stretch { Stretch }
 
 pub spec fn has_each_slot_once(stretches: [Stretch], depth_count: Int, length: Int) -> Bool {
   every depth: Int, slot: Int {

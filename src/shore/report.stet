@@ -1,9 +1,9 @@
 // Prints a picture as CSV.
 import error
 import io
+import ../record
 import ./choice { Choice }
 import ./cover { in_order }
-import ./record
 import ./picture { Picture }
 
 fn time_text(picture: Picture, slot: Size) -> Text { record.time_text(picture.time_of(slot)) }

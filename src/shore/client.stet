@@ -2,13 +2,13 @@
 import cursor
 import error
 import io
+import ../outline
+import ../record { Time }
+import ../wire { Malformed, Reply }
 import ./choice { Choice }
 import ./link { Link }
-import ./outline
 import ./picture { Picture, Refinement }
-import ./record { Time }
 import ./session
-import ./wire { Malformed, Reply }
 
 // With no `through`, the period runs to the newest reading.
 pub fn open(edit link: Link, file: Path, from: Time, through: Time?) {
