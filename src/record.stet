@@ -27,6 +27,11 @@ pub type Length = Int where 1 <= it <= max_readings
 // so a pin is good for as long as that part of the record stays as it was.
 pub data Pin { start: Time, length: Length, fingerprint: u32 }
 
+// Whether the last of a pin's slots has a valid time.
+pub fn ends_in_time(pin: Pin, interval: Interval) -> Bool {
+  pin.start + (pin.length - 1) * interval <= last_time
+}
+
 pub type Record {
   pub readonly start: Time,
   pub readonly interval: Interval,

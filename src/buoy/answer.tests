@@ -4,6 +4,7 @@ import ../band { Reading }
 import ../focus { Focus, Window }
 import ../model { Model, Piece }
 import ../shore/picture { Picture, Refinement }
+import ../shore/session_format { SavedPicture }
 import ../split
 import ../wire { Question }
 
@@ -91,7 +92,7 @@ fn Session.refine(edit self, focus: Focus, allowance: u16) {
   @picture = @picture.refined(focus, reply.body)
   while @model.pieces.size < @picture.stretches.size { @model.split_worst(focus) }
   expect pieces_of(@picture) == in_order(@model.pieces)
-  expect Picture.restore(@picture.saved()) == @picture
+  expect SavedPicture(@picture).restore() == @picture
 
   expect @picture.is_settled(focus) == @model.is_settled(focus)
 

@@ -1,7 +1,7 @@
 // What becomes of a session's file.
-import codec
 import file_details
 import server/scenarios { CommandResult, read_file_bytes, run_command, write_file }
+import ../shore/sample_files { bare_file, checksummed_file, journal_file }
 import ./helpers {
   by_minute, expect_failure, finished, first_real_request, hourly, in_full, printed, printed_csv,
   run, send, start_over_link, to_caller, with_server, with_session, without_server,
@@ -9,10 +9,6 @@ import ./helpers {
 import ./samples { csv, four_rows, log_of, sixty_four_depths, two_rows }
 
 with scenarios
-
-fn write_session(hex: Str) {
-  write_file("s", codec.from_hex(hex) else panic("that's hex"))
-}
 
 // ## Damage and crashes
 
@@ -38,7 +34,7 @@ test "a crash or a failing disk never leaves half of a save" {
     expect run_command(in_full("open", buoy: "buoy:8090")).exit_code == 0
 
     // A file from an earlier release is replaced, and any other is added to.
-    if each(false, true) { write_session(checked_session) }
+    if each(false, true) { write_file("s", checksummed_file) }
     refine = in_full("refine", buoy: "buoy:8090")
     scenarios.check_all_or_nothing(refine, reads: [in_full("show")])
   })
@@ -72,7 +68,7 @@ test "commands on one session end as if they'd run in turn, wherever one is held
 
 test "so do they on a file from an earlier release" {
   with_server(four_rows, by_minute, () => {
-    write_session(checked_session)
+    write_file("s", checksummed_file)
     scenarios.check_concurrent(
       in_full("refine --threshold 0"),
       in_full("refine"),
@@ -148,34 +144,18 @@ test "a session is saved through a symbolic link, even when its picture is writt
 
 // ## Files from each release
 
-// What the first release saved for `four_rows`, after `refine --depth 250`.
-const unchecked_session = "85a54bd569f3864ed85fe1183c83f461c5b5f7fe00041b555fe2244200faa402d32dc0"
-  + "abc148b882d02520842d05839f60f461c5b5000004c148b882d02520840707839f60f461c5b5010002c0f3b4839f60"
-  + "f461c5b5010201c148b882d02520840707839f60f461c5b5010301a1023350f8bb829f60c1ba01e0828449c0ab0083"
-  + "9f60f461c5b5010202"
-
 test "a session from before there were checksums goes on, with a warning until it's saved" {
   with_server(four_rows, by_minute, () => {
-    write_session(unchecked_session)
+    write_file("s", bare_file)
     result = run("refine")
     expect result.exit_code == 0 and result.stderr.contains("saved without a checksum")
     expect run("export") == CommandResult { stdout: four_rows }
   })
 }
 
-// What the last release before journals saved for the same session, and what's saved now.
-const checked_session = "62756f792073657373696f6e0a4c80d2e585a54bd569f3864ed85fe1183c83f461c5b5f7fe"
-  + "00041b555fe2244200faa402d32dc0abc148b882d02520842d05839f60f461c5b5000004c148b882d0252084070783"
-  + "9f60f461c5b5010002c0f3b4839f60f461c5b5010201c148b882d02520840707839f60f461c5b5010301a1023350f8"
-  + "bb84af163a5e9f60c1bae00001e0828449c0ab00839f60f461c5b5010202"
-
-const journal_session = "62756f792073657373696f6e20320a4d85a54bd569f3864ed85fe1183c83f461c5b5f7fe"
-  + "00041b555fe2244200faa202d32dc0abc148b882d02520842d05839f60f461c5b5000004c1d7b382d0252084070783"
-  + "9f60f461c5b5010004600000002719e0660504070000020000a8bbe533"
-
 test "a session that was saved with a checksum goes on from where it was, with no warning" {
   with_server(four_rows, by_minute, () => {
-    write_session(each(checked_session, journal_session))
+    write_file("s", each(checksummed_file, journal_file))
     expect run("refine --depth 250 --replies 0")
       == finished("4 stretches, 1 not exact, widest bounds 19 apart")
     expect run("refine --threshold 0").exit_code == 0

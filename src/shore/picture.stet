@@ -1,12 +1,11 @@
 // What a caller knows about a period. It's all of a session's state.
 part refinement, proofs/picture
 
-import bytes { Bytes }
 import cursor
 import ../band { Band, Reading, is_close, true_band }
 import ../focus { Focus, Mark, Window, max_marks, max_places, places_of }
 import ../outline { Entry }
-import ../record { Depth, Interval, Pin, Readings, Time }
+import ../record { Depth, Interval, Pin, Readings, Time, ends_in_time }
 import ../split
 import ../stretch { DepthIndex, Rank, Span, Stretch, is_worse }
 import ../truth
@@ -49,35 +48,18 @@ pub proof fn bounds_are_true(picture: Picture, readings: Readings, each: Stretch
   truth.picture_is_true(readings, picture.marks, each)
 }
 
-// A picture as a file has it. It may have been written by anything.
-pub data Saved {
+// Returns none if the stretches leave a slot out, or have one twice.
+pub fn Picture.from_parts(
   pin: Pin,
   interval: Interval,
-  depths: List<Depth>,
-  stretches: List<Stretch>,
-  marks: List<Mark> = [],
-}
-  where depths.size <= record.max_depths
-    and ends_in_time(pin, interval)
-    and stretches.all(each => each.span.depth < depths.size and each.span.end() <= pin.length)
+  take depths: List<Depth>,
+  take stretches: List<Stretch>,
+  take marks: List<Mark>,
+) -> Picture? {
+  proved require depths.size <= record.max_depths and ends_in_time(pin, interval)
 
-pub Saved is Bytes { is_saved = true }
-
-pub fn Picture.saved(self) -> Saved {
-  Saved { pin: @pin, interval: @interval, depths: @depths, stretches: @stretches, marks: @marks }
-}
-
-// Returns none if the stretches leave a slot out, or have one twice.
-pub fn Picture.restore(take saved: Saved) -> Picture? {
-  claim if result is some(picture) { picture.saved() == old saved }
-
-  Saved { pin, interval, depths, stretches, marks } = take saved
   if not cover.run_end_to_end(in_order(stretches), depths.size, pin.length) { return none }
   Picture { pin, interval, depths, stretches, marks }
-}
-
-fn ends_in_time(pin: Pin, interval: Interval) -> Bool {
-  pin.start + (pin.length - 1) * interval <= record.last_time
 }
 
 // `entries` is the whole outline.

@@ -1,9 +1,11 @@
-import codec
+import bytes
 import system
 import ../band { Band, Bounds }
 import ../outline { Entry }
 import ../record { Length, Pin }
 import ./cover { in_order }
+import ./sample_files { file_before_windows }
+import ./session_format { SavedPicture }
 
 with Fs, Disk, FileInfo, FileControl = system.FakeDisk.new()
 
@@ -33,31 +35,20 @@ fn sample_file() -> List<u8> {
 }
 
 test "a session reads back" {
-  expect decode(sample_file()) == (sample(), [Focus {}])
-  expect decode(journal.file_with(encode(sample()))) == (sample(), [])
+  expect decode_any_format(sample_file()) == (sample(), :journal([Focus {}]))
+  expect decode_any_format(journal.file_with(picture_bytes(sample()))) == (sample(), :journal([]))
 }
 
-// What was saved after `refine --depth 0 --threshold 0`, before there were windows or tolerances.
-const older_file = "62756f792073657373696f6e0a506fff5985a54bd569f3864ed85fe119100e83"
-  + "f461c5b5f7fe1b80cb1c6a081b7b7beebf420064a502d32dc0abc1d7b382d02520840507839f60f461c5b5010008"
-  + "c148b882d02520842926839f60f461c5b5000004c148b882d02520841828185a839f60f461c5b5000402c148b882"
-  + "d02520841414839f60f461c5b5000601c148b882d02520842222839f60f461c5b5000701a1023350f8bb829f60c1"
-  + "ba0000828449c0ab17839f60f461c5b5000602"
-
 test "a session from before there were windows or tolerances is read as having none" {
-  file = codec.from_hex(older_file) else panic("that's hex")
-  older = decode_checked(file) else panic("it was refused")
+  (older, _) = decode_any_format(file_before_windows) else panic("it was refused")
   expect older.marks.map(mark => mark.focus) == [Focus { depth: 0, threshold: 0 }]
   expect older.summary() == "5 stretches, 3 not exact, widest bounds 50 apart"
 }
 
-// `load` tries every format.
-fn is_refused(file: [u8]) -> Bool {
-  decode(file) is none and decode_checked(file) is none and decode_picture(file) is none
-}
+fn is_refused(file: [u8]) -> Bool { decode_any_format(file) is none }
 
 test "a file is refused if any byte has changed, or it's cut short or added to" {
-  file = each(sample_file(), codec.from_hex(older_file) else panic("that's hex"))
+  file = each(sample_file(), file_before_windows)
   for at in 0..file.size {
     for change in 1..=255 {
       var damaged = copy file
@@ -72,22 +63,25 @@ test "a file is refused if any byte has changed, or it's cut short or added to" 
 }
 
 test "so is one whose stretches leave a slot out or have one twice, even with no checksum" {
-  saved = sample().saved()
+  saved = SavedPicture(sample())
   expect not is_refused(bytes.encode(saved))
 
   at = each(0..3)
   var stretches = copy saved.stretches
   stretch = stretches.remove(at)
-  expect is_refused(bytes.encode(Saved { ..saved, stretches }))
-  expect is_refused(bytes.encode(Saved { ..saved, stretches: saved.stretches + [stretch] }))
-  expect is_refused(bytes.encode(Saved { ..saved, stretches: stretches + [stretches[each(0, 1)]] }))
+  expect is_refused(bytes.encode(SavedPicture { ..saved, stretches }))
+  expect is_refused(bytes.encode(SavedPicture { ..saved, stretches: saved.stretches + [stretch] }))
+  expect is_refused(bytes.encode(SavedPicture {
+    ..saved,
+    stretches: stretches + [stretches[each(0, 1)]],
+  }))
 }
 
 test "so is an intact journal with a reply that can't be right" {
   splits: List<u8> = each([33], [60, 59])
   create("s", outline_of(4))
   var file = journal.read("s")
-  file.add(SavedReply { focus: Focus {}, splits }.encode())
+  file.add(reply_bytes(Focus {}, splits))
   expect is_refused(io.read("s"))
 }
 
