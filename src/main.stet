@@ -108,7 +108,7 @@ pub fn main() {
     }
     :show(options) => {
       choice = choice_of(options.depth, options.from, options.through)
-      report.print_stretches(session.load(options.session.path()).0, choice)
+      report.print_stretches(session.load_picture(options.session.path()), choice)
     }
     :export(options) => {
       choice = Choice {
@@ -116,7 +116,7 @@ pub fn main() {
         tolerance: options.tolerance,
       }
 
-      report.print_readings(session.load(options.session.path()).0, choice)
+      report.print_readings(session.load_picture(options.session.path()), choice)
     }
   }
 }

@@ -11,8 +11,8 @@ import ./picture { Picture, Refinement }
 import ./session
 
 // With no `through`, the period runs to the newest reading.
-pub fn open(edit link: Link, file: Path, from: Time, through: Time?) {
-  if io.exists(file) { fail io.error(file, :exists) }
+pub fn open(edit link: Link, path: Path, from: Time, through: Time?) {
+  if io.exists(path) { fail io.error(path, :exists) }
 
   var end = through else record.last_time, reply = link.ask(:open(from, end, 0))
   if through is none and reply.kind is :unfinished_period {
@@ -30,20 +30,14 @@ pub fn open(edit link: Link, file: Path, from: Time, through: Time?) {
   }
 
   picture = Picture(first.pin, first.interval, entries)
-  session.create(file, picture)
+  session.create(path, picture)
   Console.print(picture.summary())
 }
 
-// Saves the picture after each reply, so it's safe to lose the link or to stop at any point.
-pub fn refine(edit link: Link, file: Path, choice: Choice, max_replies: Size?) {
-  var (start, saved) = session.load(file)
-  focus = choice.focus_in(start)
-
-  // An earlier run may have stopped before its last save was all on the disk.
-  io.sync(file)
-  io.sync_parent(file)
-
-  var refinement = Refinement(start, focus), replies = 0
+// Saves each reply as it comes, so it's safe to lose the link or to stop at any point.
+pub fn refine(edit link: Link, path: Path, choice: Choice, max_replies: Size?) {
+  var (refinement, file) = session.resume(path, choice)
+  var replies = 0
   while replies != max_replies and not refinement.is_settled() {
     question = refinement.next_question() else fail error.other(
       "this session has too many focuses: use an earlier one or none, or open another"
@@ -51,13 +45,13 @@ pub fn refine(edit link: Link, file: Path, choice: Choice, max_replies: Size?) {
     splits = body_of(link.ask(question))
     if splits.is_empty() { fail Malformed {} }
     refinement = refinement.refined(splits)
-    saved.save(refinement, splits)
+    file.save_reply(refinement, splits)
     replies += 1
   }
 
   picture = refinement.picture()
   Console.print(picture.summary())
-  Console.print("still wanted: {picture.count_wanted(focus)}")
+  Console.print("still wanted: {picture.count_wanted(refinement.focus)}")
 }
 
 const record_changed: LogLine = "the buoy's record has changed, so open a new session"

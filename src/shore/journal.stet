@@ -8,8 +8,8 @@
 // padding keeps it within one of the disk's sectors, so a power cut leaves the old one or the new.
 import crc
 import cursor
-import error
 import io
+import ./seen_file { SeenFile }
 
 const heading = "buoy session 2\n"
 const check_size = 4
@@ -22,7 +22,7 @@ table Sequel | code: u8 {
 }
 
 // The CRC-32 of the entries so far, and the offset where their last check ends.
-data End { sum: u32 = 0, at: Size = heading.size }
+pub type End { sum: u32 = 0, at: Size = heading.size }
 
 fn End.check(self, sequel: Sequel) -> [u8; check_size] { crc.crc32(@sum, [sequel.code]).be_bytes() }
 
@@ -38,13 +38,16 @@ fn End.followed_by(self, entry: [u8]) -> (List<u8>, End) {
 
 fn padding_at(offset: Size) -> Size { offset.round_up(check_size) - offset }
 
-// The bytes of a file that has just this entry.
-pub fn file_with(entry: [u8]) -> List<u8> { concat([heading, End {}.followed_by(entry).0]) }
+// The bytes of a file that has just this entry, and where they end.
+fn file_with(entry: [u8]) -> (List<u8>, End) {
+  (added, end) = End {}.followed_by(entry)
+  (concat([heading, added]), end)
+}
+
+pub data Contents { entries: List<[u8]>, end: End }
 
 // Returns none unless the file is an intact journal, which has at least one entry.
-pub fn entries_of(file: [u8]) -> List<[u8]>? { (try parse(file)).0 }
-
-fn parse(file: [u8]) -> (List<[u8]>, End)? {
+pub fn parse(file: [u8]) -> Contents? {
   var input = cursor.new(file), entries = List<[u8]>(), end = End {}
   {
     if input.bytes(heading.size) != heading { return none }
@@ -55,8 +58,8 @@ fn parse(file: [u8]) -> (List<[u8]>, End)? {
       check = input.bytes(check_size)
       end = End { sum, at: input.position() }
       match try Sequel.all.first_where(sequel => check == end.check(sequel)) {
-        :nothing => return if input.is_at_end() { (entries, end) } else { none }
-        :unfinished => return (entries, end)
+        :nothing => return if input.is_at_end() { Contents { entries, end } } else { none }
+        :unfinished => return Contents { entries, end }
         :entry => {}
       }
     }
@@ -65,50 +68,39 @@ fn parse(file: [u8]) -> (List<[u8]>, End)? {
   }
 }
 
-// A file as this command last saw it.
-pub type Journal {
-  path: Path,
-  pub readonly bytes: List<u8>,
-  end: End?,              // This is none if the file isn't an intact journal.
-  stat: io.Stat? = none,  // This is none until this command has added to it.
+// Reads a file that may or may not be a journal, and that another command may be adding to.
+pub fn read(path: Path) -> SeenFile {
+  seen_file.read(path, bytes => bytes.starts_with(heading) and parse(bytes) is none)
 }
 
-fn Journal.new(path: Path, take bytes: List<u8>) -> Journal {
-  end = parse(bytes).map(parsed => parsed.1)
-  Journal { path, bytes, end }
-}
+// An intact journal. `end` is the one that `parse` gives for the file's bytes.
+pub data Journal { seen: SeenFile, end: End }
 
-// A read that overlaps an addition may look damaged, and is then tried again between two. The first
-// try takes no lock, so that a command that's been suspended can't hold it up.
-pub fn read(path: Path) -> Journal {
-  bytes = io.read(path) catch io.Error { reason: :changed, .. } { return read_locked(path) }
-  seen = Journal(path, bytes)
-  is_suspect = seen.end is none and seen.bytes.starts_with(heading)
-  if is_suspect and io.stat(path)?.kind == :file { read_locked(path) } else { seen }
-}
+// Saves a journal with just this entry. Fails if the file exists.
+pub fn create(path: Path, entry: [u8]) { io.save_new(path, file_with(entry).0) }
 
-fn read_locked(path: Path) -> Journal {
-  file = io.open(path)
-  file.lock(shared: true)
-  Journal(path, file.read_all())
+// Puts a journal with just this entry in any file's place. Fails if that has changed meanwhile.
+pub fn create_over(seen: SeenFile, entry: [u8]) -> Journal {
+  (bytes, end) = file_with(entry)
+  Journal { seen: seen.replace(bytes), end }
 }
 
 // Each step is on the disk before the next begins. Fails if the file has changed meanwhile.
 pub fn Journal.add(edit self, entry: [u8]) {
-  before = @end else panic("only a journal can be added to")
+  before = @end
   (added, after) = before.followed_by(entry)
   check_at = before.at - check_size
-  file = @lock_unchanged()
+  path = @seen.path
+  file = @seen.lock_unchanged()
 
-  overwrite(@path, file, check_at, @bytes[check_at..before.at], before.check(:unfinished))
+  overwrite(path, file, check_at, @seen.bytes[check_at..before.at], before.check(:unfinished))
   file.resize(before.at)  // A crash may have left part of an earlier addition.
   file.write_at(before.at, added)
   file.sync()
-  overwrite(@path, file, check_at, before.check(:unfinished), before.check(:entry))
+  overwrite(path, file, check_at, before.check(:unfinished), before.check(:entry))
 
-  @bytes.truncate(check_at)
-  @bytes.extend(concat([before.check(:entry), added]))
-  (@end, @stat) = (after, file.stat())
+  @seen.note_write(check_at, concat([before.check(:entry), added]), file.stat())
+  @end = after
 }
 
 // If this fails, it puts the old check back. The new one may be partly written, or may read back
@@ -122,40 +114,4 @@ fn overwrite(path: Path, file: io.File, at: Size, old_check: [u8], new_check: [u
     if again.stat().is_same_file(file.stat()) { again.write_at(at, old_check) }
     fail e
   }
-}
-
-// Puts a journal with just this entry in the file's place. Fails if the file has changed meanwhile.
-pub fn Journal.replace(edit self, entry: [u8]) {
-  bytes = file_with(entry)
-  _file = @lock_unchanged()
-
-  // A command of an earlier build takes this call's lock, and not the file's.
-  io.update(@path, current => {
-    if current != @bytes { fail error.other(overtaken) }
-    bytes
-  })
-
-  self = Journal(@path, bytes)
-}
-
-const overtaken: LogLine = "another command has changed this session's file"
-
-// Keeps other commands from changing the file until the result is dropped.
-fn Journal.lock_unchanged(self) -> io.File {
-  file = io.open_to_write(@path, create: false) catch io.Error { reason: :missing, .. } {
-    fail error.other(overtaken)
-  }
-
-  file.lock()
-  stat = file.stat()
-
-  // It's only read in full if it may have been touched since this command added to it.
-  is_untouched = stat == @stat
-    and file.read_exact(stat.size - check_size, check_size) == @bytes.last_items(check_size)
-  has_its_name = io.stat(@path) is some(named) and named.is_same_file(stat)
-  if not (has_its_name and (is_untouched or file.read_all() == @bytes)) {
-    fail error.other(overtaken)
-  }
-
-  file
 }

@@ -2,42 +2,66 @@
 import error
 import io
 import ../focus { Focus }
+import ./choice { Choice }
 import ./journal { Journal }
 import ./picture { Picture, Refinement }
+import ./seen_file { SeenFile }
 import ./session_format { decode_any_format, picture_bytes, reply_bytes }
 
 // Reading a file takes a pass over the picture for each run of replies that have one focus. After
 // this many, the picture is saved afresh.
 const max_runs = 8
 
-// `runs` has the focus of each run in the file. It's none if the file is from an earlier release.
-pub type Session { file: Journal, runs: List<Focus>? }
+pub type SessionFile =
+  | current(journal: Journal, runs: List<Focus>)  // It has the focus of each run.
+  | older(SeenFile)                               // Its next save replaces it with a journal.
 
 // Fails if the file exists.
-pub fn create(path: Path, picture: Picture) {
-  io.save_new(path, journal.file_with(picture_bytes(picture)))
+pub fn create(path: Path, picture: Picture) { journal.create(path, picture_bytes(picture)) }
+
+pub fn load_picture(path: Path) -> Picture { load(path).0 }
+
+// Takes a session up where it was left, to refine it with the chosen focus.
+pub fn resume(path: Path, choice: Choice) -> (Refinement, SessionFile) {
+  (picture, file) = load(path)
+  focus = choice.focus_in(picture)
+
+  // An earlier command may have stopped before its last save was all on the disk.
+  io.sync(path)
+  io.sync_parent(path)
+
+  (Refinement(picture, focus), file)
+}
+
+fn load(path: Path) -> (Picture, SessionFile) {
+  seen = journal.read(path)
+  (picture, format) = decode_any_format(seen.bytes)
+    else fail error.other("that file isn't a session, or it's damaged")
+  match format {
+    :journal(end, runs) => (picture, :current(Journal { seen, end }, runs))
+    :checksummed => (picture, :older(seen))
+    :bare => {
+      Log.line("this session was saved without a checksum, so damage to it may not be noticed")
+      (picture, :older(seen))
+    }
+  }
 }
 
 // Saves the reply that `refinement` has just taken in. Fails if the file has changed meanwhile,
 // since it may now have narrower bounds than that picture.
-pub fn Session.save(edit self, refinement: Refinement, splits: [u8]) {
+pub fn SessionFile.save_reply(edit self, refinement: Refinement, splits: [u8]) {
   focus = refinement.focus
-  if edit @runs is some(runs) and (runs.last() == focus or runs.size < max_runs) {
-    @file.add(reply_bytes(focus, splits))
+  if edit self is :current(file, runs) and (runs.last() == focus or runs.size < max_runs) {
+    file.add(reply_bytes(focus, splits))
     if runs.last() != focus { runs.push(focus) }
   } else {
-    @file.replace(picture_bytes(refinement.picture()))
-    @runs = []
+    self = :current(journal.create_over(@seen(), picture_bytes(refinement.picture())), [])
   }
 }
 
-pub fn load(path: Path) -> (Picture, Session) {
-  file = journal.read(path)
-  (picture, format) = decode_any_format(file.bytes)
-    else fail error.other("that file isn't a session, or it's damaged")
-  if format is :bare {
-    Log.line("this session was saved without a checksum, so damage to it may not be noticed")
+fn SessionFile.seen(self) -> read SeenFile {
+  match self {
+    :current(file, _) => file.seen
+    :older(seen) => seen
   }
-
-  (picture, Session { file, runs: if format is :journal(runs) { runs } else { none } })
 }

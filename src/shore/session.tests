@@ -23,8 +23,8 @@ fn sample() -> Picture { outline_of(4).refined(Focus {}, [33, 29]) }
 
 // As a command would, with one reply.
 fn refine_once(focus: Focus, splits: [u8]) {
-  var (picture, saved) = load("s")
-  saved.save(Refinement(picture, focus).refined(splits), splits)
+  var (picture, file) = load("s")
+  file.save_reply(Refinement(picture, focus).refined(splits), splits)
 }
 
 // A file that has an outline and a reply, which together make `sample`.
@@ -35,8 +35,12 @@ fn sample_file() -> List<u8> {
 }
 
 test "a session reads back" {
-  expect decode_any_format(sample_file()) == (sample(), :journal([Focus {}]))
-  expect decode_any_format(journal.file_with(picture_bytes(sample()))) == (sample(), :journal([]))
+  expect decode_any_format(sample_file()) is some((replayed, :journal(_, runs)))
+    and replayed == sample()
+    and runs == [Focus {}]
+
+  create("whole", sample())
+  expect load("whole") is (picture, :current(_, [])) and picture == sample()
 }
 
 test "a session from before there were windows or tolerances is read as having none" {
@@ -80,8 +84,8 @@ test "so is one whose stretches leave a slot out or have one twice, even with no
 test "so is an intact journal with a reply that can't be right" {
   splits: List<u8> = each([33], [60, 59])
   create("s", outline_of(4))
-  var file = journal.read("s")
-  file.add(reply_bytes(Focus {}, splits))
+  var (picture, file) = load("s")
+  file.save_reply(Refinement(picture, Focus {}), splits)
   expect is_refused(io.read("s"))
 }
 
@@ -97,12 +101,12 @@ fn is_same(a: Picture, b: Picture) -> Bool {
 // Adds each reply's picture to `received` before saving it.
 fn make_contacts(contacts: [Contact], edit received: List<Picture>) {
   for contact in contacts {
-    var (picture, saved) = load("s")
+    var (picture, file) = load("s")
     var refinement = Refinement(picture, Focus { tolerance: contact.tolerance })
     for _ in 0..contact.replies {
       refinement = refinement.refined([0, 0])
       received.push(refinement.picture())
-      saved.save(refinement, [0, 0])
+      file.save_reply(refinement, [0, 0])
     }
   }
 }
@@ -126,10 +130,11 @@ test "whenever the power fails, a session keeps every reply before the last, and
 
   Disk.restart(seed)
   Disk.power_loss_after = -1
-  expect received.last_items(if was_saved { 1 } else { 2 }).any(kept => is_same(kept, load("s").0))
+  kept = load_picture("s")
+  expect received.last_items(if was_saved { 1 } else { 2 }).any(picture => is_same(picture, kept))
 
   make_contacts([Contact { tolerance: 0, replies: 1 }], edit received)
-  expect is_same(received[received.size - 1], load("s").0)
+  expect is_same(received[received.size - 1], load_picture("s"))
 }
 
 test "the picture is only written again after eight runs of replies" {
@@ -137,7 +142,8 @@ test "the picture is only written again after eight runs of replies" {
   create("s", outline_of(1_000))
   for run in 0..20 {
     make_contacts(List.filled(2, Contact { tolerance: run % 2, replies: 3 }), edit received)
-    (picture, saved) = load("s")
-    expect saved.runs?.size == run % 8 + 1 and is_same(picture, received[received.size - 1])
+    (picture, file) = load("s")
+    expect file is :current(_, runs) and runs.size == run % 8 + 1
+    expect is_same(picture, received[received.size - 1])
   }
 }

@@ -14,7 +14,7 @@ import ./picture { Picture }
 // Only journals are written now. The others are still read, since a session from an earlier release
 // may have taken many contacts.
 pub type Format =
-  | journal(runs: List<Focus>)  // It has a run of replies for each of these focuses.
+  | journal(end: journal.End, runs: List<Focus>)  // There's a run of replies for each focus.
   | checksummed
   | bare
 
@@ -25,7 +25,7 @@ pub fn decode_any_format(file: [u8]) -> (Picture, Format)? {
 
 // The first entry is a picture, and each of the others is a reply that has come since.
 fn decode_journal_format(file: [u8]) -> (Picture, Format)? {
-  entries = try journal.entries_of(file)
+  journal.Contents { entries, end } = try journal.parse(file)
   var picture = try picture_from(entries[0])
   replies = entries[1..].map(reply_from) catch _ { return none }
   runs = replies.chunks_by(reply => reply.focus)
@@ -34,7 +34,7 @@ fn decode_journal_format(file: [u8]) -> (Picture, Format)? {
     picture = picture.refined(run[0].focus, splits) catch _ { return none }
   }
 
-  (picture, :journal(runs.map(run => run[0].focus)))
+  (picture, :journal(end, runs.map(run => run[0].focus)))
 }
 
 // Before there were journals, a file had a heading, a check and the picture.
