@@ -92,7 +92,7 @@ pub fn next_request(
 
   question = try picture.next_question(focus)
   proof wire.question_is_short(question)
-  request = Request { token, allowance, question: question.encode() }
+  request = Request { token, allowance, payload: question.encode() }
   if should_pad { request.padded().encode() } else { request.encode() }
 }
 
@@ -107,7 +107,7 @@ pub fn answers_at_once(
 ) -> Bool {
   claim result
 
-  plain = Request { token, allowance, question: question.encode() }
+  plain = Request { token, allowance, payload: question.encode() }
   padded = Request { ..plain, token: shown }.padded()
   reply = round_trip(record, padded, token)
   reply is not none and reply == round_trip(record, plain, token)
@@ -117,7 +117,7 @@ fn ask(record: Record, question: Question, allowance: Allowance, token: u32) -> 
   spec room = min(Int(allowance), wire.max_datagram_size) - wire.reply_overhead
   claim result is some(read_back) and is_right(read_back, record, question, room)
 
-  round_trip(record, Request { token, allowance, question: question.encode() }, token)
+  round_trip(record, Request { token, allowance, payload: question.encode() }, token)
 }
 
 // `token` is the one for the sender's address.

@@ -51,37 +51,37 @@ pub Malformed is Shown {
 // ## Requests
 
 // The token shows that the sender can receive at its address. It has no part in the answer.
-// The question may have padding before it.
-pub data Request { token: u32 = 0, allowance: u16, question: List<u8> }
+// The payload is any padding, and then the question.
+pub data Request { token: u32 = 0, allowance: u16, payload: List<u8> }
 
 pub fn Request.max_reply_size(self) -> Int { min(Int(@allowance), max_datagram_size) }
 
 // A padded request is as large as any reply to it, so it's no use for flooding, and needs no token.
 pub fn Request.is_padded(self) -> Bool {
-  @question.first() == padding_byte and request_overhead + @question.size >= @max_reply_size()
+  @payload.first() == padding_byte and request_overhead + @payload.size >= @max_reply_size()
 }
 
 // Even a request that's large enough gets one byte, which says that it needs no token.
 pub fn Request.padded(self) -> Request {
-  count = max(@max_reply_size() - request_overhead - @question.size, 1)
-  Request { ..self, question: List.filled(count, padding_byte) + @question }
+  count = max(@max_reply_size() - request_overhead - @payload.size, 1)
+  Request { ..self, payload: List.filled(count, padding_byte) + @payload }
 }
 
-pub fn Request.unpadded_question(self) -> [u8] {
-  @question[(@question.find_where(byte => byte != padding_byte) else @question.size)..]
+pub fn Request.question(self) -> [u8] {
+  @payload[(@payload.find_where(byte => byte != padding_byte) else @payload.size)..]
 }
 
 pub fn Request.encode(self) -> List<u8> {
   var out: List<u8> = [request_mark]
   out.put_be32(@token)
   out.put_be16(@allowance)
-  out + @question
+  out + @payload
 }
 
 // Returns none if the datagram isn't meant for this protocol.
 pub fn decode_request(datagram: [u8]) -> Request? {
   if datagram.first() != request_mark { return none }
-  Request { token: try datagram.be32(1), allowance: try datagram.be16(5), question: datagram[7..] }
+  Request { token: try datagram.be32(1), allowance: try datagram.be16(5), payload: datagram[7..] }
 }
 
 pub proof fn request_reads_back(request: Request) {
@@ -165,7 +165,7 @@ pub fn Reply.encode(self, request: Request) -> List<u8> {
 }
 
 fn reply_check(request: Request, reply: [u8]) -> u32 {
-  crc.crc32(crc.crc32(crc.crc32(0, request.allowance.be_bytes()), request.question), reply)
+  crc.crc32(crc.crc32(crc.crc32(0, request.allowance.be_bytes()), request.payload), reply)
 }
 
 // Returns none unless the datagram is an intact reply to this request.
@@ -184,7 +184,7 @@ pub proof fn reply_reads_back(reply: Reply, request: Request) {
 }
 
 pub proof fn token_changes_no_reply(reply: Reply, request: Request, repeat: Request) {
-  require repeat.allowance == request.allowance and repeat.question == request.question
+  require repeat.allowance == request.allowance and repeat.payload == request.payload
 
   claim reply.encode(repeat) == reply.encode(request)
 }

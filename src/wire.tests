@@ -11,9 +11,9 @@ test "the longest request fits in a datagram, and one more mark is refused" {
   span = Span { depth: record.max_depths - 1, start: 1 << 23, length: 1 << 23 }
   marks = List.filled(max_marks, Mark { focus, last: Rank { spread: 0xffff_ffff, span } })
   pin = Pin { start: record.last_time, length: record.max_readings, fingerprint: 0 }
-  request = Request { allowance: 100, question: Question.refine(pin, focus, marks).encode() }
+  request = Request { allowance: 100, payload: Question.refine(pin, focus, marks).encode() }
   expect request.encode().size <= max_datagram_size
-  expect decode_question(request.question) == :refine(pin, focus, marks)
+  expect decode_question(request.payload) == :refine(pin, focus, marks)
   expect decode_question(
     Question.refine(pin, focus, marks + [marks[0]]).encode()
   ) fails Malformed {}
@@ -27,9 +27,9 @@ test "so does the longest with any mix of windows and tolerances" {
   span = Span { depth: record.max_depths - 1, start: 1 << 23, length: 1 << 23 }
   marks = focuses.map(focus => Mark { focus, last: Rank { spread: 0xffff_ffff, span } })
   pin = Pin { start: record.last_time, length: record.max_readings, fingerprint: 0 }
-  request = Request { allowance: 100, question: Question.refine(pin, long, marks).encode() }
+  request = Request { allowance: 100, payload: Question.refine(pin, long, marks).encode() }
   expect request.encode().size <= max_datagram_size
-  expect decode_question(request.question) == :refine(pin, long, marks)
+  expect decode_question(request.payload) == :refine(pin, long, marks)
 }
 
 test "a window or a tolerance is refused if it's out of range, and so is an unknown code" {
@@ -45,12 +45,12 @@ test "a window or a tolerance is refused if it's out of range, and so is an unkn
 }
 
 test "a reply is ignored if it's damaged, or is for another request" {
-  request = Request { allowance: 100, question: [1, 2, 3] }
+  request = Request { allowance: 100, payload: [1, 2, 3] }
   reply = Reply { kind: :splits, body: [4, 5] }
   var datagram = reply.encode(request)
   expect decode_reply(datagram, request) == reply
   expect decode_reply(datagram, Request { ..request, allowance: 101 }) is none
-  expect decode_reply(datagram, Request { ..request, question: [1, 2, 4] }) is none
+  expect decode_reply(datagram, Request { ..request, payload: [1, 2, 4] }) is none
 
   datagram[each(0..7)] ^= 1
   expect decode_reply(datagram, request) is none

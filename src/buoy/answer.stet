@@ -70,14 +70,14 @@ pub spec fn is_right(reply: Reply, record: Record, question: Question, room: Int
 pub fn reply_to(record: read Record?, request: Request) -> Reply {
   claim every question: Question {
     if record is some(known)
-        and request.unpadded_question() == question.bytes()
+        and request.question() == question.bytes()
         and request.allowance >= wire.min_allowance {
       is_right(result, known, question, room_for(request))
     }
   }
 
   if request.allowance < wire.min_allowance { return Reply { kind: :bad_request } }
-  question = wire.decode_question(request.unpadded_question()) catch _ {
+  question = wire.decode_question(request.question()) catch _ {
     return Reply { kind: :bad_request }
   }
 
@@ -122,7 +122,7 @@ pub fn repeats_alike(earlier: Record, later: Record, request: Request, token: u3
   first = reply_to(earlier, request)
   second = reply_to(later, repeat)
   if first.kind is not (:outline | :splits) { return true }
-  question = wire.decode_question(request.unpadded_question()) catch _ { return false }
+  question = wire.decode_question(request.question()) catch _ { return false }
   match question {
     :open(from, through, _) => {
       period = earlier.pin(from, through) catch _ { return false }

@@ -42,7 +42,7 @@ fn record_of(rows: [Row]) -> Record {
 }
 
 fn ask(record: Record, question: Question, allowance: u16) -> Reply {
-  request = Request { allowance, question: question.encode() }
+  request = Request { allowance, payload: question.encode() }
   datagram = answer(record, request.encode(), request.token) else panic("there was no reply")
   expect datagram.size <= allowance
   wire.decode_reply(datagram, request) else panic("the reply's check is wrong")
@@ -306,7 +306,8 @@ test "a session is refused by a record that isn't the one it pinned" {
 }
 
 test "any bytes get a reply within the allowance" (question: List<u8>, allowance: u16) {
-  reply = answer(record_of(varied_rows(9)), Request { allowance, question }.encode(), 0) else []
+  reply =
+    answer(record_of(varied_rows(9)), Request { allowance, payload: question }.encode(), 0) else []
   expect reply.size <= allowance
 }
 
@@ -318,6 +319,6 @@ test "however a request is padded, a wrong token never earns more bytes than wer
 ) {
   record = record_of(varied_rows(90))
   question = question_for(open_picture(record, 0, 89)).encode()
-  sent = Request { allowance, question: List.filled(padding, u8(3)) + question }.encode()
+  sent = Request { allowance, payload: List.filled(padding, u8(3)) + question }.encode()
   expect answer(record, sent, 1) is some(reply) and reply.size <= sent.size
 }

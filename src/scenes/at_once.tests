@@ -151,7 +151,7 @@ test "if an old or busy server answers with a token, refine goes on as without -
     padded = wire.decode_request(to_caller([])) else panic("that's a request")
     token = token_of("relay")
     next = to_caller(Reply { kind: :token, body: token.be_bytes() }.encode(padded))
-    expect next == Request { ..padded, token, question: padded.unpadded_question() }.encode()
+    expect next == Request { ..padded, token, payload: padded.question() }.encode()
     expect to_caller(send("relay", next)).is_empty()
     expect result_of(caller) == finished("14 stretches, all exact")
   })

@@ -65,7 +65,7 @@ test "a tolerance of 0, or a window with the whole period, isn't sent" {
       "--through 9999-01-01T00:00:00Z",
     )
     _ = start_over_link("refine {options}")
-    expect wire.decode_request(to_caller([]))?.question == first_refinement("ann").encode()
+    expect wire.decode_request(to_caller([]))?.payload == first_refinement("ann").encode()
   })
 }
 

@@ -114,13 +114,13 @@ pub fn exchange(client: Str, request: Request) -> Reply {
 }
 
 pub fn token_of(client: Str) -> u32 {
-  reply = exchange(client, Request { allowance: 100, question: [0, 0] })
+  reply = exchange(client, Request { allowance: 100, payload: [0, 0] })
   expect reply.kind is :token
   reply.body.be32(0) else panic("the token is cut short")
 }
 
 pub fn ask(client: Str, question: Question, allowance: u16 = 100) -> Reply {
-  exchange(client, Request { token: token_of(client), allowance, question: question.encode() })
+  exchange(client, Request { token: token_of(client), allowance, payload: question.encode() })
 }
 
 pub fn first_refinement(client: Str) -> Question {

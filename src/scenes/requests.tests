@@ -41,15 +41,15 @@ test "a bad request is refused if the allowance has room, and any other datagram
   with_server(four_rows, by_minute, () => {
     expect ask("ann", :open(0, 0, 0), allowance: each(5, 47)).kind is :bad_request
     token = token_of("ann")
-    expect exchange("ann", Request { token, allowance: 100, question: [9] }).kind is :bad_request
-    expect send("ann", Request { token, allowance: 4, question: [9] }.encode()).is_empty()
+    expect exchange("ann", Request { token, allowance: 100, payload: [9] }).kind is :bad_request
+    expect send("ann", Request { token, allowance: 4, payload: [9] }.encode()).is_empty()
     expect send("ann", "GET / HTTP/1.1").is_empty()
   })
 }
 
 test "a datagram that's over the limit is ignored" {
   with_server(four_rows, by_minute, () => {
-    longest = Request { allowance: 100, question: List.filled(1_452 - 7, u8(0)) }
+    longest = Request { allowance: 100, payload: List.filled(1_452 - 7, u8(0)) }
     expect exchange("ann", longest).kind is :token
     expect send("ann", longest.encode() + [0]).is_empty()
   })

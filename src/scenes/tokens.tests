@@ -14,13 +14,13 @@ with scenarios
 test "a sender gets nothing but a token until it has shown its own" {
   with_server(four_rows, by_minute, () => {
     question = Question.open(0, 180, 0).encode()
-    request = Request { token: token_of("ann"), allowance: 1_000, question }
+    request = Request { token: token_of("ann"), allowance: 1_000, payload: question }
     expect exchange("forger", request)
       == Reply { kind: :token, body: token_of("forger").be_bytes() }
     expect exchange("ann", request).kind is :outline
 
     // A token's reply would be longer than this request, and over that one's allowance.
-    expect send("forger", Request { ..request, question: [1] }.encode()).is_empty()
+    expect send("forger", Request { ..request, payload: [1] }.encode()).is_empty()
     expect send("forger", Request { ..request, allowance: 8 }.encode()).is_empty()
   })
 }
@@ -40,7 +40,7 @@ test "a padded request needs no token, and gets the same answer in no more bytes
     pin = outline.decode(ask("ann", :open(0, 99 * 60, 0)).body).pin
     question: Question = each(:open(0, 180, 0), :open(1, 59, 0), :refine(pin, Focus {}, []))
     allowance: u16 = each(48, 256, 1_451, 1_452, 1_453, 65_535)
-    request = Request { allowance, question: question.encode() }.padded()
+    request = Request { allowance, payload: question.encode() }.padded()
     reply = send("stranger", request.encode())
     expect wire.decode_reply(reply, request) == ask("ann", question, allowance)
     expect reply.size <= request.encode().size == min(Int(allowance), 1_452)
@@ -56,7 +56,7 @@ test "a request needs its token if it has too little padding, or is large but ha
 
     // Each of these marks is ahead of every stretch.
     large = bare + List.filled(10, 0).flat_map(_ => [u8(0), 99, 1, 0, 0])
-    request = Request { allowance: 48, question: each(one_byte_short, large) }
+    request = Request { allowance: 48, payload: each(one_byte_short, large) }
     expect exchange("ann", request).kind is :token
     expect exchange("ann", Request { ..request, token: token_of("ann") }).kind is :splits
     expect exchange("ann", request.padded()).kind is :splits
@@ -71,7 +71,7 @@ test "a token works 59 minutes later, and at 121 minutes gets only another token
     request = Request {
       token: token_of("ann"),
       allowance: 100,
-      question: Question.open(0, 180, 0).encode(),
+      payload: Question.open(0, 180, 0).encode(),
     }
 
     expect exchange("ann", request).kind is :outline
@@ -110,7 +110,7 @@ test "every token lasts from one hour to two, however it's used and the clock is
       now += visit.minutes_later
       given.push((token_of("ann"), now))
       for (token, at) in given {
-        request = Request { token, allowance: 1_000, question }
+        request = Request { token, allowance: 1_000, payload: question }
         if now - at < 60 { expect exchange("ann", request).kind is :outline }
         if now - at >= 120 {
           expect send("ann", request.encode()).size <= request.encode().size

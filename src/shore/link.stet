@@ -32,7 +32,7 @@ pub fn connect(
 // Gets the reply to a question, and first a token if the buoy wants one.
 pub fn Link.ask(edit self, question: Question) -> Reply {
   for _ in 0..max_attempts {
-    request = Request { token: @token, allowance: @allowance, question: question.encode() }
+    request = Request { token: @token, allowance: @allowance, payload: question.encode() }
     reply = @send(if @should_pad { request.padded() } else { request })
 
     // A token costs fewer bytes from here on, and an old server would refuse it with padding.
