@@ -1,13 +1,10 @@
 // Keeps the record up to date with the log's file.
 import io
 import tasks
-import ./logbook { Logbook, Schedule }
+import ./logbook { Live, Logbook, Schedule }
 import ./turns { Turns }
 
 const poll_interval = 1s
-
-// A request takes a snapshot of the record, so it never sees rows arrive partway through.
-pub shared port Live = Logbook { snapshot, last_line, add_line, replace }
 
 pub fn load(path: Path, schedule: Schedule) -> Logbook {
   var book = Logbook(schedule)

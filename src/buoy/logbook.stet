@@ -60,6 +60,9 @@ pub type Logbook {
   latest: Line = Line {},
 }
 
+// A request takes a snapshot of the record, so it never sees rows arrive partway through.
+pub shared port Live = Logbook { snapshot, last_line, add_line, replace }
+
 pub fn Logbook.new(schedule: Schedule) -> Logbook { Logbook { schedule } }
 
 // This is none until a row has been kept.

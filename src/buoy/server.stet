@@ -6,12 +6,11 @@ import net
 import serving
 import siphash
 import tasks
-import ../record { Record }
 import ../wire
 import ./answer { answer, give_token }
-import ./follow { Live }
-import ./logbook { Schedule }
-import ./turns { Fingerprint, Sender, TokenlessWork, Turns }
+import ./follow
+import ./logbook { Live, Schedule }
+import ./turns { Sender, TokenlessWork, Turns }
 
 // Makes each address's token unguessable. A restart changes it, which costs a caller one round
 // trip.
@@ -118,8 +117,8 @@ fn reply_for(secret: Secret, uptime: Duration, datagram: Datagram) -> List<u8>? 
   // This is quick, so it takes no turn.
   if not has_token and not request.is_padded() { return give_token(datagram.bytes, token) }
 
-  fingerprint = siphash.siphash(secret, concat([datagram.bytes, " from {sender}"]))
-  outcome = in_turn(Sender { address: sender.address, has_token }, fingerprint, record => {
+  hash = siphash.siphash(secret, concat([datagram.bytes, " from {sender}"]))
+  outcome = turns.in_turn(Sender { address: sender.address, has_token }, hash, record => {
     try cores.compute(() => answer(record?.value, datagram.bytes, token))
   })
 
@@ -128,24 +127,4 @@ fn reply_for(secret: Secret, uptime: Duration, datagram: Datagram) -> List<u8>? 
     :dropped => none
     :needs_token => give_token(datagram.bytes, token)
   }
-}
-
-type Outcome = answered(List<u8>) | dropped | needs_token
-
-// Works on a request if there's a turn for it. `work` returns none if it has no reply, or was
-// canceled.
-fn in_turn(
-  sender: Sender,
-  request: Fingerprint,
-  work: fn(Frozen<Record>?) -> List<u8>?,
-) -> Outcome {
-  _turn = Turns.take_turn(sender, request) else {
-    // Forgers may have taken this sender's turns. With its token, it gets turns that they can't.
-    // But if only this request's earlier tries have turns, its answer is on the way.
-    return if not sender.has_token and Turns.has_others(request) { :needs_token } else { :dropped }
-  }
-
-  record = Live.snapshot()
-  if sender.has_token { return :answered(work(record) else return :dropped) }
-  :answered(turns.work_or_give_way(request, () => work(record)) else return :needs_token)
 }

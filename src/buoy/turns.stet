@@ -3,6 +3,8 @@
 import addr { Addr }
 import semaphore { Semaphore }
 import tasks
+import ../record { Record }
+import ./logbook { Live }
 
 // Several callers may share an address, and each has one request open at a time.
 const max_turns = 4
@@ -16,8 +18,8 @@ const tokenless_grace = 1s
 
 const turn_taken = tasks.Notify.new()
 
-// Only a repeat, with the same bytes from the same address and port, has the same fingerprint.
-pub type Fingerprint = u64
+// Only a repeat, with the same bytes from the same address and port, has the same hash.
+pub type RequestHash = u64
 
 // With no token, the address may be forged. Such a sender's turns are counted apart, or a forger
 // could use up someone else's.
@@ -30,9 +32,29 @@ pub shared port TokenlessWork = Semaphore
 
 pub fn tokenless_work() -> Semaphore { Semaphore(1) }
 
+pub type Outcome = answered(List<u8>) | dropped | needs_token
+
+// Works on a request if there's a turn for it, with the record as it is when that turn begins.
+// `work` returns none if it has no reply, or was canceled.
+pub fn in_turn(
+  sender: Sender,
+  request: RequestHash,
+  work: fn(Frozen<Record>?) -> List<u8>?,
+) -> Outcome {
+  _turn = Turns.take_turn(sender, request) else {
+    // Forgers may have taken this sender's turns. With its token, it gets turns that they can't.
+    // But if only this request's earlier tries have turns, its answer is on the way.
+    return if not sender.has_token and Turns.has_others(request) { :needs_token } else { :dropped }
+  }
+
+  record = Live.snapshot()
+  if sender.has_token { return :answered(work(record) else return :dropped) }
+  :answered(work_or_give_way(request, () => work(record)) else return :needs_token)
+}
+
 // Does the work for a request with no token, which has a turn. Returns none if it gave way. With
 // nobody else to serve it never does, so a lone caller is answered however long that takes.
-pub fn work_or_give_way(request: Fingerprint, work: fn() -> List<u8>?) -> List<u8>? {
+fn work_or_give_way(request: RequestHash, work: fn() -> List<u8>?) -> List<u8>? {
   tasks.cancel_when(
     () => semaphore.with_permit(TokenlessWork, work) catch _ { none },
     () => {
@@ -42,10 +64,12 @@ pub fn work_or_give_way(request: Fingerprint, work: fn() -> List<u8>?) -> List<u
   )
 }
 
+// ## Who has a turn
+
 // Lets one request be worked on. It's given back when it's dropped, even if the request is stopped.
 pub unique type Turn { sender: Sender, id: Int } cleanup Turns.end_turn(sender, id)
 
-data Held { id: Int, request: Fingerprint }
+data Held { id: Int, request: RequestHash }
 
 pub type Holders {
   turns: Map<Sender, List<Held>> = Map(),
@@ -56,7 +80,7 @@ pub type Holders {
 pub fn Holders.new() -> Holders { Holders {} }
 
 // Returns none if there's no turn left for this sender.
-pub fn Holders.take_turn(edit self, sender: Sender, request: Fingerprint) -> Turn? {
+pub fn Holders.take_turn(edit self, sender: Sender, request: RequestHash) -> Turn? {
   if not sender.has_token and @tokenless_turns() == max_tokenless_turns { return none }
   edit held = @turns.get_or_insert(sender, [])
   if held.size == max_turns { return none }
@@ -78,7 +102,7 @@ pub fn Holders.end_turn(edit self, sender: Sender, id: Int) {
 }
 
 // Whether anything but this request and its repeats has a turn.
-pub fn Holders.has_others(self, request: Fingerprint) -> Bool {
+pub fn Holders.has_others(self, request: RequestHash) -> Bool {
   @turns.any((_, held) => held.any(turn => turn.request != request))
 }
 
