@@ -2,6 +2,7 @@
 // exchange with no network between them, from the question's bytes to the caller's picture. The
 // program doesn't call them.
 import ./band
+import ./buoy/admission { admit, give_token }
 import ./buoy/answer { answer, is_right, reply_to }
 import ./focus { Focus }
 import ./outline { Page }
@@ -113,6 +114,38 @@ pub fn answers_at_once(
   reply is not none and reply == round_trip(record, plain, token)
 }
 
+// **The same reply.** Once a request has been answered, a repeat gets the same bytes, whatever has
+// been logged since and whichever token its sender now has. A refusal may change.
+pub fn repeats_alike(earlier: Record, later: Record, request: Request, token: u32) -> Bool {
+  proved require later.extends(earlier)
+
+  claim result
+
+  repeat = Request { ..request, token }
+  first = reply_to(earlier, request)
+  second = reply_to(later, repeat)
+  if first.kind is not (:outline | :splits) { return true }
+  question = wire.decode_question(request.question()) catch _ { return false }
+  match question {
+    :open(from, through, _) => {
+      period = earlier.pin(from, through) catch _ { return false }
+      proof record.period_lasts(period, later, from, through)
+    }
+    :refine(pin, _, _) => {
+      period = earlier.find(pin) else return false
+      proof record.pin_lasts(period, later)
+    }
+  }
+
+  prove first == second
+  proof wire.token_changes_no_reply(first, request, repeat)
+  sent = request.encode()
+  sent_again = repeat.encode()
+  proof wire.request_reads_back(request)
+  proof wire.request_reads_back(repeat)
+  respond(later, sent_again, token) == respond(earlier, sent, request.token)
+}
+
 fn ask(record: Record, question: Question, allowance: Allowance, token: u32) -> Reply? {
   spec room = min(Int(allowance), wire.max_datagram_size) - wire.reply_overhead
   claim result is some(read_back) and is_right(read_back, record, question, room)
@@ -131,5 +164,12 @@ fn round_trip(record: read Record?, request: Request, token: u32) -> Reply? {
   proof wire.request_reads_back(request)
   reply = reply_to(record, request)
   proof wire.reply_reads_back(reply, request)
-  wire.decode_reply(try answer(record, sent, token), request)
+  wire.decode_reply(try respond(record, sent, token), request)
+}
+
+// The server's steps from one datagram to another, when there's a turn for the request.
+pub fn respond(record: read Record?, datagram: [u8], token: u32) -> List<u8>? {
+  request = try wire.decode_request(datagram)
+  admitted = admit(request, token) else return give_token(request, token)
+  answer(record, admitted)
 }

@@ -54,16 +54,19 @@ pub Malformed is Shown {
 // The payload is any padding, and then the question.
 pub data Request { token: u32 = 0, allowance: u16, payload: List<u8> }
 
+// The number of bytes in its datagram.
+pub fn Request.size(self) -> Int { request_overhead + @payload.size }
+
 pub fn Request.max_reply_size(self) -> Int { min(Int(@allowance), max_datagram_size) }
 
 // A padded request is as large as any reply to it, so it's no use for flooding, and needs no token.
 pub fn Request.is_padded(self) -> Bool {
-  @payload.first() == padding_byte and request_overhead + @payload.size >= @max_reply_size()
+  @payload.first() == padding_byte and @size() >= @max_reply_size()
 }
 
 // Even a request that's large enough gets one byte, which says that it needs no token.
 pub fn Request.padded(self) -> Request {
-  count = max(@max_reply_size() - request_overhead - @payload.size, 1)
+  count = max(@max_reply_size() - @size(), 1)
   Request { ..self, payload: List.filled(count, padding_byte) + @payload }
 }
 
@@ -79,7 +82,14 @@ pub fn Request.encode(self) -> List<u8> {
 }
 
 // Returns none if the datagram isn't meant for this protocol.
-pub fn decode_request(datagram: [u8]) -> Request? {
+pub fn decode_request(datagram: [u8]) -> Request? uses nothing {
+  claim never panics
+  claim if result is some(request) {
+    datagram.be32(1) == request.token
+      and datagram.be16(5) == request.allowance
+      and datagram.size == request.size()
+  }
+
   if datagram.first() != request_mark { return none }
   Request { token: try datagram.be32(1), allowance: try datagram.be16(5), payload: datagram[7..] }
 }

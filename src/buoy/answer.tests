@@ -1,6 +1,7 @@
 // Whole sessions, from the bytes of each request to the caller's picture, checked against the
 // model.
 import ../band { Reading }
+import ../exchange { respond }
 import ../focus { Focus, Window }
 import ../model { Model, Piece }
 import ../shore/picture { Picture, Refinement }
@@ -43,7 +44,7 @@ fn record_of(rows: [Row]) -> Record {
 
 fn ask(record: Record, question: Question, allowance: u16) -> Reply {
   request = Request { allowance, payload: question.encode() }
-  datagram = answer(record, request.encode(), request.token) else panic("there was no reply")
+  datagram = respond(record, request.encode(), request.token) else panic("there was no reply")
   expect datagram.size <= allowance
   wire.decode_reply(datagram, request) else panic("the reply's check is wrong")
 }
@@ -307,7 +308,7 @@ test "a session is refused by a record that isn't the one it pinned" {
 
 test "any bytes get a reply within the allowance" (question: List<u8>, allowance: u16) {
   reply =
-    answer(record_of(varied_rows(9)), Request { allowance, payload: question }.encode(), 0) else []
+    respond(record_of(varied_rows(9)), Request { allowance, payload: question }.encode(), 0) else []
   expect reply.size <= allowance
 }
 
@@ -320,5 +321,5 @@ test "however a request is padded, a wrong token never earns more bytes than wer
   record = record_of(varied_rows(90))
   question = question_for(open_picture(record, 0, 89)).encode()
   sent = Request { allowance, payload: List.filled(padding, u8(3)) + question }.encode()
-  expect answer(record, sent, 1) is some(reply) and reply.size <= sent.size
+  expect respond(record, sent, 1) is some(reply) and reply.size <= sent.size
 }

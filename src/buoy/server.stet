@@ -1,5 +1,4 @@
 // Receives datagrams, and sends the reply to each.
-import addr
 import cores
 import error
 import net
@@ -7,14 +6,11 @@ import serving
 import siphash
 import tasks
 import ../wire
-import ./answer { answer, give_token }
+import ./admission { Secret, admit, give_token, right_token, token_for }
+import ./answer { answer }
 import ./follow
 import ./logbook { Live, Schedule }
 import ./turns { Sender, TokenlessWork, Turns }
-
-// Makes each address's token unguessable. A restart changes it, which costs a caller one round
-// trip.
-type Secret = [u8; 16]
 
 data Datagram { sender: net.Peer, bytes: List<u8> }
 
@@ -60,37 +56,15 @@ fn next_datagram(socket: net.Socket) -> tasks.Next<Datagram> {
   }
 }
 
-// The token that a sender is given during this hour of the server's run.
-fn token_for(secret: Secret, sender: addr.Endpoint, hour: Int) -> u32 {
-  u32.wrap(siphash.siphash(secret, "{sender} {hour}"))
-}
-
-// Returns the token that was shown if it's still good, or else the one to give. A token lasts for
-// the rest of its own hour, and all of the next.
-fn right_token(secret: Secret, sender: addr.Endpoint, uptime: Duration, shown: u32?) -> u32 {
-  // A token is good for at least an hour after it was given.
-  claim every given: Duration {
-    if 0s <= given <= uptime
-        and uptime - given <= 1h
-        and shown == token_for(secret, sender, given / 1h) {
-      shown == result
-    }
-  }
-
-  // A new token is always this hour's, so that it has that long to run.
-  claim shown == result or result == token_for(secret, sender, uptime / 1h)
-
-  hour = uptime / 1h
-  previous = token_for(secret, sender, hour - 1)
-  if shown == previous { previous } else { token_for(secret, sender, hour) }
-}
-
 fn handle(socket: net.Socket, secret: Secret, uptime: Duration, datagram: Datagram) {
   // A request gets at most one datagram, which goes to its sender and is within its allowance.
   claim Udp.reply.calls.size <= 1
   claim before Udp.reply(_, to, bytes) {
     to == datagram.sender and datagram.bytes.be16(5) is some(allowance) and bytes.size <= allowance
   }
+
+  // Whatever the allowance, it fits in one packet.
+  claim before Udp.reply(_, _, bytes) { bytes.size <= wire.max_datagram_size }
 
   // A sender gets no more bytes than it sent, unless it has the token for its own address and port,
   // from an hour that began less than two hours ago.
@@ -108,23 +82,26 @@ fn handle(socket: net.Socket, secret: Secret, uptime: Duration, datagram: Datagr
   _ = Udp.reply(socket, datagram.sender, reply)  // If it's lost, the caller asks again.
 }
 
+// A request is answered if it's admitted, and then gets a turn.
 fn reply_for(secret: Secret, uptime: Duration, datagram: Datagram) -> List<u8>? {
+  // It's the request that came in the datagram that's answered.
+  claim before answer(_, admitted) { wire.decode_request(datagram.bytes) == admitted.request }
+
   sender = datagram.sender.endpoint() else panic("a UDP sender has an address")
   request = try wire.decode_request(datagram.bytes)
   token = right_token(secret, sender, uptime, request.token)
-  has_token = request.token == token
 
-  // This is quick, so it takes no turn.
-  if not has_token and not request.is_padded() { return give_token(datagram.bytes, token) }
+  // Giving a token is quick, so it takes no turn.
+  admitted = admit(request, token) else return give_token(request, token)
 
-  hash = siphash.siphash(secret, concat([datagram.bytes, " from {sender}"]))
-  outcome = turns.in_turn(Sender { address: sender.address, has_token }, hash, record => {
-    try cores.compute(() => answer(record?.value, datagram.bytes, token))
-  })
-
+  outcome = turns.in_turn(
+    Sender { address: sender.address, has_token: admitted.has_token },
+    siphash.siphash(secret, concat([datagram.bytes, " from {sender}"])),
+    record => try cores.compute(() => answer(record?.value, admitted)),
+  )
   match outcome {
     :answered(reply) => reply
     :dropped => none
-    :needs_token => give_token(datagram.bytes, token)
+    :needs_token => give_token(request, token)
   }
 }
