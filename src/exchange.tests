@@ -1,4 +1,5 @@
 import ./band { Reading }
+import ./shore/estimate { estimates }
 
 // The claims suppose a true picture, so this shows that they can be met from the start.
 test "the proved exchanges make a whole session" (first: Reading?, rest: List<Reading?>) {
@@ -13,5 +14,5 @@ test "the proved exchanges make a whole session" (first: Reading?, rest: List<Re
     now = refine(pinned.pin(0, rest.size), later, now, 48, 7) else panic("it was refused")
   }
 
-  expect now.picture().estimates(Focus {}) is some([column]) and column == [first] + rest
+  expect estimates(now.picture(), Focus {}) is some([column]) and column == [first] + rest
 }

@@ -1,7 +1,7 @@
 // What a caller is concentrating on, and how far it has got with each thing that it has asked
 // about.
 import ./band { Reading }
-import ./record { Slot }
+import ./record { Pin, Slot }
 import ./stretch { DepthIndex, Rank, Span, Stretch }
 
 // The most marks that a request may have.
@@ -15,6 +15,8 @@ pub type Tolerance = Int where 0 <= it <= 0x7fff_ffff
 
 // A period's slots from one through another.
 pub data Window { first: Slot, last: Slot } where first <= last
+
+pub fn Window.whole(pin: Pin) -> Window { Window { first: 0, last: pin.length - 1 } }
 
 // With every field left out, the focus is on everything.
 pub data Focus {

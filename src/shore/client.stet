@@ -8,6 +8,7 @@ import ../wire { Malformed, Reply }
 import ./choice { Choice }
 import ./link { Link }
 import ./picture { Picture, Refinement }
+import ./report
 import ./session
 
 // With no `through`, the period runs to the newest reading.
@@ -31,7 +32,7 @@ pub fn open(edit link: Link, path: Path, from: Time, through: Time?) {
 
   picture = Picture(first.pin, first.interval, entries)
   session.create(path, picture)
-  Console.print(picture.summary())
+  Console.print(report.summary(picture))
 }
 
 // Saves each reply as it comes, so it's safe to lose the link or to stop at any point.
@@ -50,7 +51,7 @@ pub fn refine(edit link: Link, path: Path, choice: Choice, max_replies: Size?) {
   }
 
   picture = refinement.picture()
-  Console.print(picture.summary())
+  Console.print(report.summary(picture))
   Console.print("still wanted: {picture.count_wanted(refinement.focus)}")
 }
 

@@ -101,30 +101,6 @@ spec fn is_outline_of(readings: Readings, pin: Pin, entries: [Entry]) -> Bool {
     and every depth, entry in entries { entry.band == true_band(readings.columns[depth]) }
 }
 
-pub fn Picture.time_of(self, slot: Size) -> Time { Time(@pin.start + slot * @interval) }
-
-pub fn Picture.whole_window(self) -> Window { Window { first: 0, last: @pin.length - 1 } }
-
-// The period's slots from one time through another. Returns none if there aren't any.
-pub fn Picture.window_between(self, from: Time, through: Time) -> Window? {
-  claim every slot: Size {
-    (result is some(window) and window.first <= slot <= window.last)
-      == (slot < @pin.length and from <= @pin.start + slot * @interval <= through)
-  }
-
-  first = max((from - @pin.start).ceil_div(@interval), 0)
-  last = min((through - @pin.start).floor_div(@interval), @pin.length - 1)
-  if first > last { return none }
-  Window { first, last }
-}
-
-pub fn Picture.summary(self) -> Text {
-  inexact = @stretches.filter(stretch => not stretch.band.is_exact())
-  size = @stretches.size.with_noun("stretch", "stretches")
-  widest = inexact.map(stretch => stretch.band.spread()).max() else return "{size}, all exact"
-  "{size}, {inexact.size} not exact, widest bounds {widest} apart"
-}
-
 // The number of stretches that this focus wants.
 pub fn Picture.count_wanted(self, focus: Focus) -> Size {
   claim (result == 0) == @is_settled(focus)
@@ -135,69 +111,6 @@ pub fn Picture.count_wanted(self, focus: Focus) -> Size {
 // Whether there's nothing more to learn with this focus.
 pub fn Picture.is_settled(self, focus: Focus) -> Bool {
   not @stretches.any(stretch => focus.wants(stretch))
-}
-
-// The depths and slots that a focus is on.
-pub fn Picture.area_of(self, focus: Focus) -> Area {
-  window = focus.window else @whole_window()
-  Area {
-    first_depth: focus.depth else 0,
-    depth_count: if focus.depth is none { @depths.size } else { 1 },
-    start: window.first,
-    length: window.last - window.first + 1,
-  }
-}
-
-// Returns a column for each depth in the focus's area, or none while the focus wants anything.
-pub fn Picture.estimates(self, focus: Focus) -> List<List<Reading?>>? {
-  require focus.threshold is none
-  require if focus.depth is some(depth) { depth < @depths.size }
-  require if focus.window is some(window) { window.last < @pin.length }
-
-  claim never panics
-  claim (result is not none) == @is_settled(focus)
-  claim if result is some(columns) { @area_of(focus).fits(columns) }
-
-  // **Within the tolerance.** Each number is that close to the reading that was logged for its slot
-  // and depth, and a cell is empty just where that's missing.
-  claim every readings: Readings {
-    if @is_of(readings) and result is some(columns) {
-      are_close(columns, @area_of(focus), readings, focus.tolerance)
-    }
-  }
-
-  // **Exact readings.** With no focus, they're the ones that were logged.
-  claim every readings: Readings {
-    if focus == Focus {} and @is_of(readings) and result is some(columns) {
-      columns == readings.columns
-    }
-  }
-
-  if not @is_settled(focus) { return none }
-  columns = cover.midpoints(@stretches, @area_of(focus))
-  prove every readings: Readings {
-    if @is_of(readings) {
-      are_close(columns, @area_of(focus), readings, focus.tolerance)
-        and if focus == Focus {} { columns == readings.columns }
-    }
-  } by {
-    midpoints_are_close(self, readings, focus, columns)
-  }
-
-  columns
-}
-
-spec fn are_close(
-  columns: [List<Reading?>],
-  area: Area,
-  readings: Readings,
-  tolerance: Int,
-) -> Bool {
-  area.first_depth + columns.size <= readings.columns.size and every at, column in columns {
-    area.start + column.size <= readings.length and every row, cell in column {
-      is_close(cell, readings.columns[area.first_depth + at][area.start + row], tolerance)
-    }
-  }
 }
 
 // **Refining comes to an end.** While anything is wanted a reply has a split, each split adds a

@@ -4,6 +4,7 @@ import ../band { Band, Bounds }
 import ../outline { Entry }
 import ../record { Length, Pin }
 import ./cover { in_order }
+import ./report
 import ./sample_files { file_before_windows }
 import ./session_format { SavedPicture }
 
@@ -46,7 +47,7 @@ test "a session reads back" {
 test "a session from before there were windows or tolerances is read as having none" {
   (older, _) = decode_any_format(file_before_windows) else panic("it was refused")
   expect older.marks.map(mark => mark.focus) == [Focus { depth: 0, threshold: 0 }]
-  expect older.summary() == "5 stretches, 3 not exact, widest bounds 50 apart"
+  expect report.summary(older) == "5 stretches, 3 not exact, widest bounds 50 apart"
 }
 
 fn is_refused(file: [u8]) -> Bool { decode_any_format(file) is none }

@@ -318,41 +318,6 @@ proof fn marks_say_the_same(
   }
 }
 
-// A stretch that isn't wanted has no gaps among its readings, and they're all near its midpoint.
-proof fn midpoints_are_close(
-  picture: Picture,
-  readings: Readings,
-  focus: Focus,
-  columns: [List<Reading?>],
-) {
-  spec area = picture.area_of(focus)
-
-  require picture.is_of(readings), picture.is_settled(focus), focus.threshold is none
-  require area.first_depth + area.depth_count <= picture.depths.size
-  require area.start + area.length <= picture.pin.length
-  require area.fits(columns), cover.has_midpoints(picture.stretches, area, columns)
-
-  claim are_close(columns, area, readings, focus.tolerance)
-  claim if focus == Focus {} { columns == readings.columns }
-
-  prove every at in 0..columns.size {
-    every row in 0..area.length {
-      reading = readings.columns[area.first_depth + at][area.start + row]
-      is_close(columns[at][row], reading, focus.tolerance)
-    }
-  } by {
-    depth = area.first_depth + at
-    slot = area.start + row
-    prove every each in picture.stretches {
-      if each.span.has(depth, slot) {
-        is_close(each.band.midpoint(), readings.columns[depth][slot], focus.tolerance)
-      }
-    } by {
-      bounds_are_true(picture, readings, each, slot)
-    }
-  }
-}
-
 // The newest mark replaces any other that has its focus.
 proof fn marks_stay_few(
   start: Refinement,
