@@ -4,11 +4,11 @@
 import ./band
 import ./buoy/admission { admit, give_token }
 import ./buoy/answer { answer, is_right, reply_to }
-import ./focus { Focus }
 import ./outline { Page }
+import ./places { are_few, has_room }
 import ./record { Period, Record, Time }
 import ./shore/link { Allowance }
-import ./shore/picture { Picture, Refinement, are_few }
+import ./shore/picture { Refinement }
 import ./wire { Question, Reply, Request }
 
 // A caller reads each page of the outline as it truly is, and every page has a depth.
@@ -57,7 +57,7 @@ pub fn refine(
     and are_few(before.marks)
   proved require if focus.depth is some(depth) { depth < before.depths.size }
 
-  claim (result is not none) == (before.next_question(focus) is not none)
+  claim (result is not none) == has_room(before.marks, focus)
   claim if result is some(next) and next.picture() returns after {
     after.pin == period.pin and after.is_of(period.readings()) and are_few(after.marks)
   }
@@ -81,17 +81,16 @@ pub fn refine(
 // **One datagram.** Whatever focuses a session has had, its next request fits in one, padded or
 // not.
 pub fn next_request(
-  picture: Picture,
-  focus: Focus,
+  refinement: Refinement,
   allowance: Allowance,
   token: u32,
   should_pad: Bool,
 ) -> List<u8>? {
-  proved require are_few(picture.marks)
+  proved require are_few(refinement.marks)
 
   claim if result is some(sent) { sent.size <= 1_452 }
 
-  question = try picture.next_question(focus)
+  question = try refinement.next_question()
   proof wire.question_is_short(question)
   request = Request { token, allowance, payload: question.encode() }
   if should_pad { request.padded().encode() } else { request.encode() }

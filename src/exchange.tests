@@ -1,5 +1,7 @@
 import ./band { Reading }
+import ./focus { Focus }
 import ./shore/estimate { estimates }
+import ./shore/picture { Picture }
 
 // The claims suppose a true picture, so this shows that they can be met from the start.
 test "the proved exchanges make a whole session" (first: Reading?, rest: List<Reading?>) {

@@ -4,12 +4,6 @@ import ./band { Reading }
 import ./record { Pin, Slot }
 import ./stretch { DepthIndex, Rank, Span, Stretch }
 
-// The most marks that a request may have.
-pub const max_marks = 64
-
-// A session's focuses share this many places, so that their marks always fit in one request.
-pub const max_places = max_marks - 1
-
 // How far a number may be from the reading that it stands for.
 pub type Tolerance = Int where 0 <= it <= 0x7fff_ffff
 
@@ -24,11 +18,6 @@ pub data Focus {
   threshold: Reading? = none,
   window: Window? = none,
   tolerance: Tolerance = 0,
-}
-
-// A window or a tolerance makes a mark longer. There's always room for the focus on everything.
-pub fn Focus.places(self) -> Size {
-  if self == Focus {} { 0 } else if @window is none and @tolerance == 0 { 1 } else { 2 }
 }
 
 pub fn Focus.is_at_depth_of(self, span: Span) -> Bool { @depth is none or @depth == span.depth }
@@ -90,12 +79,6 @@ pub proof fn whole_is_wanted(focus: Focus, whole: Stretch, half: Stretch, other:
 
 // The last stretch that was split under a focus.
 pub data Mark { focus: Focus, last: Rank }
-
-pub spec fn places_of(marks: [Mark]) -> Int {
-  claim result >= marks.count(mark => mark.focus != Focus {})
-
-  marks.sum(mark => mark.focus.places())
-}
 
 // A focus splits the stretches that it wants in the order of their ranks.
 pub fn Mark.has_split(self, stretch: Stretch) -> Bool {

@@ -5,7 +5,8 @@ import crc
 import cursor
 import leb128
 import ./band { Band }
-import ./focus { Focus, Mark, Tolerance, Window, max_marks, places_of }
+import ./focus { Focus, Mark, Tolerance, Window }
+import ./places { max_marks, places_for, places_taken }
 import ./record { Length, Pin, Slot, Time }
 import ./stretch { DepthIndex, Rank, Span, Spread }
 

@@ -1,7 +1,7 @@
 // Works out the reply to a request. Nothing here uses a port, so a reply depends only on the
 // request and the record.
-import ../focus { max_marks }
 import ../outline
+import ../places { max_marks }
 import ../record { Record, Time }
 import ../truth
 import ../wire { Question, Reply, Request }

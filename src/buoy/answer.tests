@@ -54,6 +54,11 @@ fn open_picture(record: Record, from: Time, through: Time) -> Picture {
   Picture(page.pin, page.interval, page.entries)
 }
 
+// What a new `refine` command would ask.
+fn Picture.next_question(self, focus: Focus) -> Question? {
+  Refinement(self, focus).next_question()
+}
+
 fn question_for(picture: Picture, focus: Focus = Focus {}) -> Question {
   picture.next_question(focus) else panic("there are too many marks")
 }

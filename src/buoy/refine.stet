@@ -1,5 +1,5 @@
-// Chooses the splits for a reply. The server keeps nothing between requests, so it first works out
-// the caller's picture from the request's marks.
+// The buoy's side of refining, which chooses the splits for a reply. The server keeps nothing
+// between requests, so it first works out the caller's picture from the request's marks.
 part proofs/refine
 
 import ../focus { Focus, Mark }

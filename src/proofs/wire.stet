@@ -3,7 +3,7 @@ part of wire
 
 // A mark has at most 22 bytes for each place that its focus takes, or 16 if it takes none.
 pub spec fn most_bytes_for(marks: [Mark]) -> Int {
-  22 * places_of(marks) + 16 * marks.count(mark => mark.focus == Focus {})
+  22 * places_taken(marks) + 16 * marks.count(mark => mark.focus == Focus {})
 }
 
 pub proof fn question_is_short(question: Question) {
@@ -26,7 +26,7 @@ proof fn marks_are_short(marks: [Mark]) {
 }
 
 proof fn focus_is_short(focus: Focus) {
-  claim focus_bytes(focus).size <= [1, 7, 20][focus.places()]
+  claim focus_bytes(focus).size <= [1, 7, 20][places_for(focus)]
 }
 
 proof fn rank_is_short(rank: Rank) { claim rank_bytes(rank).size <= 15 }

@@ -1,16 +1,17 @@
 // What a caller knows about a period. It's all of a session's state.
-part refinement, proofs/picture
+part refinement, proofs/refinement
 
 import cursor
-import ../band { Band, Reading, is_close, true_band }
-import ../focus { Focus, Mark, Window, max_marks, max_places, places_of }
+import ../band { Band, true_band }
+import ../focus { Focus, Mark }
 import ../outline { Entry }
-import ../record { Depth, Interval, Pin, Readings, Time, ends_in_time }
+import ../places { Tallies, are_few, has_place, has_room, is_dropped, tallies_follow }
+import ../record { Depth, Interval, Pin, Readings, ends_in_time }
 import ../split
 import ../stretch { DepthIndex, Rank, Span, Stretch, is_worse }
 import ../truth
 import ../wire { Malformed, Question }
-import ./cover { Area, covers_alike, divides, has_each_slot_once, in_order, is_no_wider }
+import ./cover { covers_alike, divides, has_each_slot_once, in_order, is_no_wider }
 
 pub type Picture {
   pub readonly pin: Pin,
@@ -128,43 +129,6 @@ pub proof fn refining_ends(picture: Picture, readings: Readings, focus: Focus, r
   if truth.worst_wanted(all, focus) is some(worst) {
     truth.reply_begins_with_worst(readings, picture.marks, focus, worst, room)
   }
-}
-
-// Returns none if the focus would need a mark, and too few places are left. The focus on everything
-// takes none, so the exact readings are never out of reach.
-pub fn Picture.next_question(self, focus: Focus) -> Question? {
-  claim if result is some(question) { question == :refine(@pin, focus, @marks) }
-
-  // There's room for 31 focuses of any kind, or 63 that have no window or tolerance.
-  claim if focus == Focus {} or @marks.size < 31 { result is not none }
-  claim if @marks.size < 63 and is_short(focus) and @marks.all(mark => is_short(mark.focus)) {
-    result is not none
-  }
-
-  // An earlier focus can always go on.
-  claim if are_few(@marks) and @can_resume(focus) { @is_settled(focus) or result is not none }
-
-  question_for(@pin, focus, @marks)
-}
-
-fn question_for(pin: Pin, focus: Focus, marks: [Mark]) -> Question? {
-  taken = marks.filter(mark => mark.focus != focus).sum(mark => mark.focus.places())
-  if focus != Focus {} and taken + focus.places() > max_places { return none }
-  :refine(pin, focus, marks)
-}
-
-// Whether the focus has a place in the session, or has finished and needs none.
-pub spec fn Picture.can_resume(self, focus: Focus) -> Bool {
-  wants_none(focus, @stretches) or any mark in @marks { mark.focus == focus }
-}
-
-spec fn is_short(focus: Focus) -> Bool { focus.window is none and focus.tolerance == 0 }
-
-// Whether the marks fit in a request, with room for the focus on everything.
-pub spec fn are_few(marks: [Mark]) -> Bool {
-  claim if result { marks.size <= max_marks }
-
-  marks.count(mark => mark.focus == Focus {}) <= 1 and places_of(marks) <= max_places
 }
 
 // Returns the picture after one or more replies with this focus, whose bodies make up `splits`.

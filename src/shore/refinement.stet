@@ -1,9 +1,7 @@
-// A picture that's being refined with one focus. It's kept in order from one reply to the next, so
-// the work for a reply grows with its splits, and not with the picture.
+// The caller's side of refining: a picture that's taking in the replies for one focus. It's kept in
+// order from one reply to the next, so the work for a reply grows with its splits, and not with the
+// picture.
 part of picture
-
-// How many of a picture's stretches a focus wants.
-data Tally { focus: Focus, wanted: Size }
 
 pub type Refinement {
   pub readonly focus: Focus,
@@ -12,12 +10,12 @@ pub type Refinement {
   depths: List<Depth>,
   settled: List<Stretch>,
   queue: Heap<Stretch>,
-  marks: List<Mark>,
-  tallies: List<Tally>,  // one for each mark that this focus may come to replace
+  pub readonly marks: List<Mark>,
+  tallies: Tallies,
 } where depths.size <= record.max_depths and ends_in_time(pin, interval)
   claim has_each_slot_once(@settled + @queue.items(), @depths.size, @pin.length)
   claim is_sorted_out(@settled, @queue.items(), @focus)
-  claim are_true_tallies(@tallies, @settled + @queue.items())
+  claim @tallies.are_true_of(@settled + @queue.items())
 
 pub fn Refinement.new(take picture: Picture, focus: Focus) -> Refinement {
   claim never panics
@@ -28,18 +26,8 @@ pub fn Refinement.new(take picture: Picture, focus: Focus) -> Refinement {
   queue = Heap.of(wanted, is_worse)
   settled = stretches.filter(stretch => not focus.wants(stretch))
   proof cover.order_is_ignored(stretches, settled + queue.items())
-  Refinement {
-    focus,
-    pin,
-    interval,
-    depths,
-    settled,
-    queue,
-    tallies: marks.filter(mark => focus.includes(mark.focus)).map(mark => {
-      Tally { focus: mark.focus, wanted: stretches.count(stretch => mark.focus.wants(stretch)) }
-    }),
-    marks,
-  }
+  tallies = Tallies(focus, marks, stretches)
+  Refinement { focus, pin, interval, depths, settled, queue, marks, tallies }
 }
 
 // Whether two pictures differ only in the order of their stretches.
@@ -67,10 +55,23 @@ pub fn Refinement.is_settled(self) -> Bool {
   @queue.is_empty()
 }
 
+// Returns none if the session has no room for this focus.
 pub fn Refinement.next_question(self) -> Question? {
-  claim result == @picture().next_question(@focus)
+  claim (result is not none) == has_room(@marks, @focus)
+  claim if result is some(question) { question == :refine(@pin, @focus, @marks) }
 
-  question_for(@pin, @focus, @marks)
+  // An earlier focus can always go on.
+  claim if are_few(@marks) and @picture().can_resume(@focus) {
+    @picture().is_settled(@focus) or result is not none
+  }
+
+  if not has_room(@marks, @focus) { return none }
+  :refine(@pin, @focus, @marks)
+}
+
+// Whether the focus has a place in the session, or has finished and needs none.
+pub spec fn Picture.can_resume(self, focus: Focus) -> Bool {
+  wants_none(focus, @stretches) or has_place(@marks, focus)
 }
 
 // Whether `splits` is what the server sends to the next question, if these are the readings.
@@ -105,7 +106,7 @@ pub fn Refinement.refined(take self, splits: [u8]) -> Refinement fails Malformed
   claim every readings: Readings, room: Size {
     if (old self).expects(readings, room, splits)
         and are_few(before.marks)
-        and before.next_question(old @focus) is not none {
+        and has_room(before.marks, old @focus) {
       succeeds and are_few(result.picture().marks)
     }
   }
@@ -128,7 +129,7 @@ pub fn Refinement.refined(take self, splits: [u8]) -> Refinement fails Malformed
     invariant is_sorted_out(@settled, @queue.items(), @focus)
     invariant progress.is_at(@settled + @queue.items(), last_split, input.rest)
     invariant is_narrowing(start, splits, progress) and is_on_course(start, splits, progress)
-    invariant are_true_tallies(@tallies, @settled + @queue.items())
+    invariant @tallies.are_true_of(@settled + @queue.items())
 
     proof next_split_is_of_worst(start, splits, progress, @settled, @queue.items())
     worst = @queue.pop(is_worse) else fail Malformed {}
@@ -139,7 +140,7 @@ pub fn Refinement.refined(take self, splits: [u8]) -> Refinement fails Malformed
     place(edit @settled, edit @queue, @focus, right)
     spec next = progress.after(@focus, worst, @settled + @queue.items(), input.rest)
     proof tallies_follow(@tallies, progress.stretches, next.stretches, others, worst, left, right)
-    count_split(edit @tallies, worst, left, right)
+    @tallies.count_split(worst, left, right)
     proof split_narrows(start, splits, progress, next, others, worst, left, right)
     proof split_stays_on_course(start, splits, progress, next, others, worst, left, right)
     spec progress = next
@@ -153,30 +154,6 @@ pub fn Refinement.refined(take self, splits: [u8]) -> Refinement fails Malformed
   }
 
   self
-}
-
-fn count_split(edit tallies: [Tally], whole: Stretch, left: Stretch, right: Stretch) {
-  proved require every tally in tallies { Size.of(tally.after(whole, left, right)) is not none }
-
-  claim never panics
-  claim every at, tally in tallies {
-    earlier = (old tallies)[at]
-    tally.focus == earlier.focus and tally.wanted == earlier.after(whole, left, right)
-  }
-
-  for edit tally in tallies { tally.wanted = tally.after(whole, left, right) }
-}
-
-// The count once a stretch has been split.
-fn Tally.after(self, whole: Stretch, left: Stretch, right: Stretch) -> Int {
-  @wanted - Int(@focus.wants(whole)) + Int(@focus.wants(left)) + Int(@focus.wants(right))
-}
-
-// A mark also holds its focus's place in the session. So even if another focus has got further, it
-// stays until its own has finished.
-fn is_dropped(mark: Mark, newest: Mark, tallies: [Tally]) -> Bool {
-  newest.replaces(mark)
-    and (mark.focus == newest.focus or tallies.has(Tally { focus: mark.focus, wanted: 0 }))
 }
 
 fn place(edit settled: List<Stretch>, edit queue: Heap<Stretch>, focus: Focus, half: Stretch) {

@@ -8,29 +8,6 @@ spec fn is_sorted_out(settled: [Stretch], queue: [Stretch], focus: Focus) -> Boo
     and every each in settled { not focus.wants(each) }
 }
 
-spec fn are_true_tallies(tallies: [Tally], stretches: [Stretch]) -> Bool {
-  every tally in tallies {
-    tally.wanted == stretches.count(each => tally.focus.wants(each))
-  }
-}
-
-proof fn tallies_follow(
-  tallies: [Tally],
-  before: [Stretch],
-  after: [Stretch],
-  others: [Stretch],
-  whole: Stretch,
-  left: Stretch,
-  right: Stretch,
-) {
-  require are_true_tallies(tallies, before)
-  require is_permutation(before, others + [whole]), is_permutation(after, others + [left, right])
-
-  claim every tally in tallies {
-    tally.after(whole, left, right) == after.count(each => tally.focus.wants(each))
-  }
-}
-
 // A picture partway through a reply, with a mark for every split so far, and the bytes that are
 // left.
 spec data Progress {
@@ -301,12 +278,11 @@ proof fn marks_say_the_same(
   splits: [u8],
   now: Progress,
   newest: Mark,
-  tallies: [Tally],
+  tallies: Tallies,
   kept: [Mark],
 ) {
   require is_on_course(start, splits, now),
     newest.focus == start.focus and now.last_split == newest.last
-  require tallies.size <= Size.max_items()
   require kept == start.marks.filter(mark => not is_dropped(mark, newest, tallies)) + [newest]
 
   claim every readings: Readings, room: Size {
@@ -324,18 +300,17 @@ proof fn marks_stay_few(
   splits: [u8],
   now: Progress,
   newest: Mark,
-  tallies: [Tally],
+  tallies: Tallies,
   kept: [Mark],
 ) {
   require is_on_course(start, splits, now),
     newest.focus == start.focus and now.last_split == newest.last
-  require tallies.size <= Size.max_items()
   require kept == start.marks.filter(mark => not is_dropped(mark, newest, tallies)) + [newest]
 
   claim every readings: Readings, room: Size {
     if start.expects(readings, room, splits)
         and are_few(start.marks)
-        and start.next_question() is not none {
+        and has_room(start.marks, start.focus) {
       are_few(kept)
     }
   } by {
@@ -344,23 +319,6 @@ proof fn marks_stay_few(
       if mark.focus == start.focus { newest.replaces(mark) }
     }
 
-    dropping_frees_places(start.marks, newest, tallies)
-  }
-}
-
-proof fn dropping_frees_places(marks: [Mark], newest: Mark, tallies: [Tally]) {
-  require tallies.size <= Size.max_items()
-  require every mark in marks {
-    if mark.focus == newest.focus { newest.replaces(mark) }
-  }
-
-  spec kept = marks.filter(mark => not is_dropped(mark, newest, tallies))
-  spec others = marks.filter(mark => mark.focus != newest.focus)
-  claim places_of(kept) <= places_of(others) <= places_of(marks)
-  claim kept.count(mark => mark.focus == Focus {})
-    <= if newest.focus == Focus {} { 0 } else { marks.count(mark => mark.focus == Focus {}) }
-
-  if marks.size > 0 {
-    dropping_frees_places(marks[..marks.size - 1], newest, tallies)
+    places.dropping_frees_places(start.marks, newest, tallies)
   }
 }
