@@ -132,9 +132,17 @@ pub proof fn refining_ends(picture: Picture, readings: Readings, focus: Focus, r
 }
 
 // Returns the picture after one or more replies with this focus, whose bodies make up `splits`.
+// This is how a saved session is rebuilt.
 pub fn Picture.refined(take self, focus: Focus, splits: [u8]) -> Picture
     fails Malformed | cursor.Error {
   claim never panics
+
+  // Whatever the bytes are, it's a picture of the same period, and none of its bounds are wider.
+  claim if succeeds {
+    result.pin == old @pin and result.interval == old @interval and result.depths == old @depths
+  }
+
+  claim if succeeds { is_no_wider(result.stretches, old @stretches) }
 
   Refinement(self, focus).refined(splits).picture()
 }
