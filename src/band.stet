@@ -48,12 +48,12 @@ pub fn Band.crosses(self, threshold: Reading) -> Bool {
 }
 
 // Whether the band says what's in each of its slots, so that there's nothing more to learn.
-pub fn Band.is_exact(self) -> Bool { self is not :partial(_) and @spread() == 0 }
+pub fn Band.is_exact(self) -> Bool {
+  claim every a: Reading?, b: Reading? {
+    if result and @allows(a) and @allows(b) { a == b }
+  }
 
-pub proof fn exact_band_allows_one_reading(band: Band, a: Reading?, b: Reading?) {
-  require band.is_exact(), band.allows(a), band.allows(b)
-
-  claim a == b
+  self is not :partial(_) and @spread() == 0
 }
 
 // Halfway between the bounds, rounded toward minus infinity.

@@ -84,16 +84,6 @@ fn Column.band_at(self, level: Size, start: Size, end: Size) -> Band {
   @band_at(level + 1, start / 2, end / 2)
 }
 
-// A band depends only on its own stretch's readings, so later rows can't change it.
-pub proof fn later_rows_change_no_band(before: Column, after: Column, start: Size, end: Size) {
-  require start < end <= before.size() <= after.size()
-  require every slot in start..end { before.reading(slot) == after.reading(slot) }
-
-  claim before.band(start, end) == after.band(start, end)
-
-  joined_alike(before.levels[0], after.levels[0], start, end)
-}
-
 // ## For the proofs
 
 spec fn is_paired(fine: [Band], coarse: [Band]) -> Bool {
@@ -144,12 +134,4 @@ proof fn joined_by_pairs(fine: [Band], coarse: [Band], start: Int, end: Int) {
     joined_by_pairs(fine, coarse, start, end - 1)
     joined_in_parts(fine, 2 * start, 2 * end - 2, 2 * end)
   }
-}
-
-proof fn joined_alike(a: [Band], b: [Band], start: Int, end: Int) {
-  require 0 <= start < end <= min(a.size, b.size), every i in start..end { a[i] == b[i] }
-
-  claim joined(a, start, end) == joined(b, start, end)
-
-  if start < end - 1 { joined_alike(a, b, start, end - 1) }
 }

@@ -67,16 +67,6 @@ pub proof fn no_crossing_is_hidden(focus: Focus, stretch: Stretch, a: Reading, b
   }
 }
 
-// A focus that wants a half also wants the whole, so it can always get to that half.
-pub proof fn whole_is_wanted(focus: Focus, whole: Stretch, half: Stretch, other: Stretch) {
-  require whole.span.depth == half.span.depth
-  require whole.span.start <= half.span.start, half.span.end() <= whole.span.end()
-  require whole.band == band.join(half.band, other.band)
-    or whole.band == band.join(other.band, half.band)
-
-  claim if focus.wants(half) { focus.wants(whole) }
-}
-
 // The last stretch that was split under a focus.
 pub data Mark { focus: Focus, last: Rank }
 

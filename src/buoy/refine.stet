@@ -135,7 +135,6 @@ fn halves_of(period: Period, span: Span) -> (Stretch, Stretch) {
   proved require span.length > 1 and truth.is_inside(period.readings(), span)
 
   claim (result.0.span, result.1.span) == span.halves()
-  claim is_true_of(period, result.0) and is_true_of(period, result.1)
   claim truth.is_true(period.readings(), result.0) and truth.is_true(period.readings(), result.1)
 
   (left, right) = span.halves()
@@ -145,15 +144,7 @@ fn halves_of(period: Period, span: Span) -> (Stretch, Stretch) {
 fn describe(period: Period, span: Span) -> Stretch {
   proved require truth.is_inside(period.readings(), span)
 
-  claim result.span == span and is_true_of(period, result)
   claim result == truth.true_stretch(period.readings(), span)
 
   Stretch { span, band: period.band(span.depth, span.start, span.end()) }
-}
-
-spec fn is_true_of(period: Period, stretch: Stretch) -> Bool {
-  span = stretch.span
-  every slot in span.start..span.start + span.length {
-    stretch.band.allows(period.reading(span.depth, slot))
-  }
 }

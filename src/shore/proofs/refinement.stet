@@ -198,19 +198,17 @@ proof fn split_narrows(
     if wants_none(earlier, now.stretches) { wants_none(earlier, next.stretches) }
   } by {
     // A finished focus didn't want the whole, so it wants neither half.
-    half_stays_unwanted(earlier, worst, left, right, left)
-    half_stays_unwanted(earlier, worst, left, right, right)
+    half_stays_unwanted(earlier, worst, left)
+    half_stays_unwanted(earlier, worst, right)
   }
 }
 
-proof fn half_stays_unwanted(
-  focus: Focus,
-  whole: Stretch,
-  left: Stretch,
-  right: Stretch,
-  half: Stretch,
-) {
-  require divides(whole, left, right), half == left or half == right
+proof fn half_stays_unwanted(focus: Focus, whole: Stretch, half: Stretch) {
+  require whole.span.depth == half.span.depth
+  require whole.span.start <= half.span.start, half.span.end() <= whole.span.end()
+  require every reading: band.Reading? {
+    if half.band.allows(reading) { whole.band.allows(reading) }
+  }
 
   claim if focus.wants(half) { focus.wants(whole) }
 
