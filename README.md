@@ -118,7 +118,7 @@ The proofs begin with a row's cells, and end with the picture in the caller's me
 - **A sender gets no more bytes than it sent,** unless it has the token for its address and port, from this hour of the server's run or the one before. A token passes the server's check for at least an hour, unless the server restarts. Measuring that time is only tested.
 - **These steps never panic:** working out an answer, reading an outline or splits into a picture, and adding a row with a cell for each depth to the record. Running out of memory or stack isn't covered.
 
-src/truth.stet defines the right reply, and src/exchange.stet follows each kind of request from its bytes to what the caller reads.
+src/truth.stet defines the right reply, and src/promises.stet follows each kind of request from its bytes to what the caller reads.
 
 ## What's only tested
 - Reading the log's file, parsing its lines, keeping track of the latest header, holding back a row that may be misdated, handing each row to the record, and that a restart or a power cut leaves the same record. So is the server's loop, which takes each datagram, the elapsed time and the latest record to the proved code.

@@ -56,17 +56,6 @@ pub fn Focus.includes(self, other: Focus) -> Bool {
     and @tolerance <= other.tolerance
 }
 
-// Once a threshold doesn't want a stretch at its depth and in its window, no crossing is hidden
-// inside it, except between readings that are within twice the tolerance of each other.
-pub proof fn no_crossing_is_hidden(focus: Focus, stretch: Stretch, a: Reading, b: Reading) {
-  require focus.is_at_depth_of(stretch.span), focus.overlaps(stretch.span)
-  require not focus.wants(stretch), stretch.band.allows(a), stretch.band.allows(b)
-
-  claim if focus.threshold is some(threshold) and a < threshold <= b {
-    b - a <= 2 * focus.tolerance
-  }
-}
-
 // The last stretch that was split under a focus.
 pub data Mark { focus: Focus, last: Rank }
 

@@ -93,12 +93,3 @@ fn narrowed(whole: Bounds, raise: i128, lower: i128) -> Bounds {
   if low > high { fail Malformed {} }
   Bounds { low: Reading(low), high: Reading(high) }
 }
-
-// The caller reads exactly the bands that were written, and stops where the next split begins.
-pub fn reads_back(halves: Halves, later: [u8]) -> Bool {
-  claim succeeds and result
-
-  bytes = encode(halves) + later
-  var input = cursor.new(bytes)
-  read(edit input, join(halves.left, halves.right)) == halves and input.rest == later
-}

@@ -1,3 +1,5 @@
+import ./promises { split_reads_back }
+
 fn between(low: Reading, high: Reading) -> Bounds { Bounds { low, high } }
 
 fn read_all(bytes: [u8], whole: Band) -> Halves {
@@ -16,8 +18,8 @@ test "the format, worked by hand" {
 test "the extreme readings read back" {
   lowest = Band.of(Reading.min_value())
   highest = Band.of(Reading.max_value())
-  expect reads_back(Halves { left: lowest, right: highest }, [])
-  expect reads_back(Halves { left: join(highest, :missing), right: lowest }, [0xff])
+  expect split_reads_back(Halves { left: lowest, right: highest }, [])
+  expect split_reads_back(Halves { left: join(highest, :missing), right: lowest }, [0xff])
 }
 
 test "bounds that cross, and coverage that can't be, are refused" {

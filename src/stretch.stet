@@ -47,12 +47,6 @@ pub fn Rank.is_before(self, other: Rank) -> Bool {
 
 pub fn is_worse(a: Stretch, b: Stretch) -> Bool { a.rank().is_before(b.rank()) }
 
-// Any two ranks are in one order or the other, so both ends pick the same stretch.
-pub proof fn order_is_total(a: Rank, b: Rank, c: Rank) {
-  claim if a != b { a.is_before(b) != b.is_before(a) } else { not a.is_before(b) }
-  claim if a.is_before(b) and b.is_before(c) { a.is_before(c) }
-}
-
 pub proof fn is_heap_order(stretches: [Stretch]) {
   claim is_strict_weak_order(stretches, is_worse)
   claim if is_heap(stretches, is_worse) {

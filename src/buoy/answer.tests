@@ -1,9 +1,9 @@
 // Whole sessions, from the bytes of each request to the caller's picture, checked against the
 // model.
 import ../band { Reading }
-import ../exchange { respond }
 import ../focus { Focus, Window }
 import ../model { Model, Piece }
+import ../promises { respond }
 import ../shore/picture { Picture, Refinement }
 import ../shore/session_format { SavedPicture }
 import ../split

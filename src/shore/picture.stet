@@ -2,7 +2,7 @@
 part refinement, proofs/refinement
 
 import cursor
-import ../band { Band, true_band }
+import ../band { Band, Reading, true_band }
 import ../focus { Focus, Mark }
 import ../outline { Entry }
 import ../places { Tallies, are_few, has_place, has_room, is_dropped, tallies_follow }

@@ -206,7 +206,7 @@ proof fn split_narrows(
 proof fn half_stays_unwanted(focus: Focus, whole: Stretch, half: Stretch) {
   require whole.span.depth == half.span.depth
   require whole.span.start <= half.span.start, half.span.end() <= whole.span.end()
-  require every reading: band.Reading? {
+  require every reading: Reading? {
     if half.band.allows(reading) { whole.band.allows(reading) }
   }
 

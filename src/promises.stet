@@ -1,17 +1,54 @@
-// Proves the joins between the server and its caller. Each function here takes the steps of one
-// exchange with no network between them, from the question's bytes to the caller's picture. The
-// program doesn't call them.
-import ./band
+// The promises that no one function can claim, since each spans several. The program doesn't call
+// anything here, but README.md's list of what's proved relies on all of it. A lemma in any other
+// file is only there for the proofs that call it.
+import cursor
+import ./band { Reading }
 import ./buoy/admission { admit, give_token }
 import ./buoy/answer { answer, is_right, reply_to }
+import ./focus { Focus }
 import ./outline { Page }
 import ./places { are_few, has_room }
 import ./record { Period, Record, Time }
 import ./shore/link { Allowance }
 import ./shore/picture { Refinement }
+import ./split { Halves }
+import ./stretch { Rank, Stretch }
 import ./wire { Question, Reply, Request }
 
-// A caller reads each page of the outline as it truly is, and every page has a depth.
+// ## Splitting
+
+// **No hidden crossing.** Once a threshold doesn't want a stretch at its depth and in its window,
+// it's only crossed there between readings that are within twice the tolerance of each other.
+pub proof fn no_crossing_is_hidden(focus: Focus, stretch: Stretch, a: Reading, b: Reading) {
+  require focus.is_at_depth_of(stretch.span), focus.overlaps(stretch.span)
+  require not focus.wants(stretch), stretch.band.allows(a), stretch.band.allows(b)
+
+  claim if focus.threshold is some(threshold) and a < threshold <= b {
+    b - a <= 2 * focus.tolerance
+  }
+}
+
+// **One order.** Any two ranks are in one order or the other, so both ends pick the same stretch.
+pub proof fn order_is_total(a: Rank, b: Rank, c: Rank) {
+  claim if a != b { a.is_before(b) != b.is_before(a) } else { not a.is_before(b) }
+  claim if a.is_before(b) and b.is_before(c) { a.is_before(c) }
+}
+
+// **The same halves.** The caller reads exactly the bands that were written, and stops where the
+// next split begins.
+pub fn split_reads_back(halves: Halves, later: [u8]) -> Bool {
+  claim succeeds and result
+
+  bytes = split.encode(halves) + later
+  var input = cursor.new(bytes)
+  split.read(edit input, band.join(halves.left, halves.right)) == halves and input.rest == later
+}
+
+// ## Exchanges
+// Each of these takes the steps of an exchange with no network between them, from the question's
+// bytes to what the caller reads.
+
+// **A true outline.** A caller reads each page as it truly is, and every page has a depth.
 pub fn open(
   record: Record,
   from: Time,
@@ -39,8 +76,8 @@ pub fn open(
   outline.decode(reply.body) catch _ { none }
 }
 
-// Whatever has been logged since the period was pinned, a true picture is refined into another.
-// It has more stretches unless the focus wanted none, and it can be refined in its turn.
+// **A true picture.** Whatever has been logged since the period was pinned, one is refined into
+// another. That has more stretches unless the focus wanted none, and can be refined in its turn.
 pub fn refine(
   period: Period,
   now: Record,
@@ -144,6 +181,8 @@ pub fn repeats_alike(earlier: Record, later: Record, request: Request, token: u3
   proof wire.request_reads_back(repeat)
   respond(later, sent_again, token) == respond(earlier, sent, request.token)
 }
+
+// ## The steps that those share
 
 fn ask(record: Record, question: Question, allowance: Allowance, token: u32) -> Reply? {
   spec room = min(Int(allowance), wire.max_datagram_size) - wire.reply_overhead

@@ -1,5 +1,3 @@
-import ./band { Reading }
-import ./focus { Focus }
 import ./shore/estimate { estimates }
 import ./shore/picture { Picture }
 
