@@ -5,24 +5,18 @@ It also checks that with no flood, a large session's first reply to --at-once st
 """
 import random
 import shutil
-import socket
-import subprocess
 import time
 
-from harness import PORT, PROGRAM, Caller, command, costly_question, send_padded, server, socket_at, write_log
+from harness import Caller, command, command_over_link, costly_question, relay, send_padded, server, write_log
 
 DEPTH_COUNT, SLOTS = 64, 262_000
-
-
-def refine(*options):
-    return command("refine", "--buoy", f"127.0.0.1:{PORT}", *options)
 
 
 def ten_replies(session, *options):
     """Returns what's printed for a copy of the session, and the seconds that it took."""
     shutil.copy(session, "session")
     began = time.monotonic()
-    printed = refine("--replies", "10", *options)
+    printed = command("refine", "--replies", "10", *options)
     return printed, time.monotonic() - began
 
 
@@ -38,15 +32,9 @@ def check_after_flood(session, *options):
 
 def check_one_exchange_is_enough(session):
     shutil.copy(session, "session")
-    with socket.socket(type=socket.SOCK_DGRAM) as link, socket_at("127.0.0.1") as buoy:
-        link.bind(("127.0.0.1", 0))
-        link.settimeout(60)
-        options = ["--buoy", f"127.0.0.1:{link.getsockname()[1]}", "--at-once", "--replies", "1"]
-        with subprocess.Popen([PROGRAM, "refine", "--session", "session", *options]) as caller:
-            request, address = link.recvfrom(2000)
-            buoy.send(request)
-            link.sendto(buoy.recv(2000), address)
-            assert caller.wait(60) == 0
+    with command_over_link("refine", "--at-once", "--replies", "1") as (process, link):
+        relay(process, link, max_exchanges=1)
+        assert process.wait(60) == 0
 
 
 rng = random.Random(3)
@@ -55,9 +43,9 @@ write_log(DEPTH_COUNT, (rng.choice(patterns) for _ in range(SLOTS)))
 
 with server(core_count=4):
     costly = costly_question(Caller(SLOTS).pin)
-    command("open", "--buoy", f"127.0.0.1:{PORT}")
+    command("open")
     shutil.copy("session", "new")
-    refine("--allowance", "1452", "--replies", "300")
+    command("refine", "--allowance", "1452", "--replies", "300")
     shutil.copy("session", "partly-refined")
     check_after_flood("new", "--at-once")
 

@@ -1,4 +1,4 @@
-"""Starts the built program, and has a caller that's written from PROTOCOL.md alone.
+"""Starts the built program, plays the link to it, and has a caller that's written from PROTOCOL.md alone.
 
 The test runner sets PROGRAM and PORT.
 """
@@ -7,13 +7,16 @@ import contextlib
 import heapq
 import math
 import os
+import select
 import socket
 import struct
 import subprocess
 import time
 import zlib
 
-PROGRAM, PORT = os.environ["PROGRAM"], int(os.environ["PORT"])
+PROGRAM = os.environ["PROGRAM"]
+HOST = "127.0.0.1"
+BUOY = (HOST, int(os.environ["PORT"]))
 START, INTERVAL = 1_767_225_600, 3600
 Focus = collections.namedtuple("Focus", "depth threshold window tolerance", defaults=[None, None, None, 0])
 EVERYTHING = Focus()
@@ -70,7 +73,7 @@ class Body:
 def socket_at(address):
     opened = socket.socket(type=socket.SOCK_DGRAM)
     opened.bind((address, 0))
-    opened.connect(("127.0.0.1", PORT))
+    opened.connect(BUOY)
     opened.settimeout(60)
     return opened
 
@@ -95,7 +98,7 @@ def send_padded(address, question, allowance):
 class Caller:
     """Opens a session. A stretch is (depth, start, length, coverage, low, high)."""
 
-    def __init__(self, slots, address="127.0.0.1"):
+    def __init__(self, slots, address=HOST):
         self.socket = socket_at(address)
         self.token, self.marks, self.picture = bytes(4), {}, []
         period = number(START) + number(START + (slots - 1) * INTERVAL)
@@ -181,10 +184,15 @@ def write_log(depth_count, rows):
             log.write(f"{time_of(slot)},{cells}\n")
 
 
+def address_text(address):
+    host, port = address
+    return f"{host}:{port}"
+
+
 @contextlib.contextmanager
 def server(*more_options, core_count=None):
     cores = sorted(os.sched_getaffinity(0))[:core_count]
-    options = ["--listen", f"127.0.0.1:{PORT}", "--log", "log.csv", "--interval", str(INTERVAL)]
+    options = ["--listen", address_text(BUOY), "--log", "log.csv", "--interval", str(INTERVAL)]
     process = subprocess.Popen(
         [PROGRAM, "serve", *options, *more_options],
         stdout=subprocess.PIPE,
@@ -199,5 +207,34 @@ def server(*more_options, core_count=None):
         process.kill()
 
 
+def command_line(name, *options, buoy=BUOY):
+    where = ["--buoy", address_text(buoy)] if name in ("open", "refine") else []
+    return [PROGRAM, name, *options, *where, "--session", "session"]
+
+
 def command(*arguments):
-    return subprocess.run([PROGRAM, *arguments, "--session", "session"], check=True, stdout=subprocess.PIPE).stdout
+    """Runs a command on the file `session`, and returns what it prints."""
+    return subprocess.run(command_line(*arguments), check=True, stdout=subprocess.PIPE).stdout
+
+
+@contextlib.contextmanager
+def command_over_link(*arguments):
+    """Starts a command whose datagrams come to the script. Gives its process, and the socket that they reach."""
+    with socket.socket(type=socket.SOCK_DGRAM) as link:
+        link.bind((HOST, 0))
+        link.settimeout(60)
+        with subprocess.Popen(command_line(*arguments, buoy=link.getsockname()), stdout=subprocess.PIPE) as process:
+            yield process, link
+
+
+def relay(process, link, max_exchanges=None):
+    """Carries datagrams to and from the buoy until the command finishes, or asks for one exchange too many.
+
+    Returns the number of exchanges, and of their bytes."""
+    exchanges, traffic = 0, 0
+    with socket_at(HOST) as buoy:
+        while link in select.select([link, process.stdout], [], [])[0] and exchanges != max_exchanges:
+            request, address = link.recvfrom(2000)
+            traffic += buoy.send(request) + link.sendto(buoy.recv(2000), address)
+            exchanges += 1
+    return exchanges, traffic

@@ -11,12 +11,12 @@ import socket
 import struct
 import time
 
-from harness import EVERYTHING, PORT, Caller, Focus, command, costly_question, send_padded, server, time_of, write_log
+from harness import BUOY, EVERYTHING, HOST, Caller, Focus, command, costly_question, send_padded, server, time_of, write_log
 
 
 def refine_and_export(*options):
     """Returns a column of readings for each depth that's exported."""
-    summary = command("refine", "--buoy", f"127.0.0.1:{PORT}", "--allowance", "1452", *options)
+    summary = command("refine", "--allowance", "1452", *options)
     assert summary.endswith(b"\nstill wanted: 0\n")
     rows = [line.split(b",")[1:] for line in command("export", *options).splitlines()[1:]]
     return [[int(cell) if cell else None for cell in column] for column in zip(*rows)]
@@ -57,7 +57,7 @@ def check_a_year(rng):
 
         with socket.socket(type=socket.SOCK_DGRAM) as stranger:
             for _ in range(300):
-                stranger.sendto(b"\xb1" + rng.randbytes(rng.choice([0, 6, 9, 40, 2000])), ("127.0.0.1", PORT))
+                stranger.sendto(b"\xb1" + rng.randbytes(rng.choice([0, 6, 9, 40, 2000])), BUOY)
                 time.sleep(0.001)
 
     # The session goes on with a server that has never heard of it.
@@ -69,14 +69,14 @@ def check_a_year(rng):
             known[depth] += [low if coverage else None] * length
         assert known == columns
 
-        command("open", "--buoy", f"127.0.0.1:{PORT}")
+        command("open")
         for column, cells in zip(columns, refine_and_export("--tolerance", "100"), strict=True):
             for reading, cell in zip(column, cells, strict=True):
                 assert cell is None if reading is None else abs(cell - reading) <= 100
         storm = refine_and_export("--from", time_of(2990), "--through", time_of(3061))
         assert storm == [column[2990:3062] for column in columns]
 
-        command("refine", "--buoy", f"127.0.0.1:{PORT}", "--allowance", "1452")
+        command("refine", "--allowance", "1452")
         with open("log.csv", "rb") as log:
             assert command("export") == log.read()
 
@@ -88,7 +88,7 @@ def check_the_largest_record(rng):
     write_log(depth_count, rows)
     os.remove("session")
     with server():
-        command("open", "--buoy", f"127.0.0.1:{PORT}")
+        command("open")
         last_days = refine_and_export("--from", time_of(slots - 72))
         assert [",".join(map(str, row)) for row in zip(*last_days)] == rows[-72:]
         assert command("export", "--tolerance", "999").count(b",") == (1 + slots) * depth_count
@@ -122,8 +122,8 @@ def check_senders_with_no_token(caller, costly):
 
     # A forger uses up the turns for the caller's address, but gives way to another within a second.
     for _ in range(4):
-        send_padded("127.0.0.1", costly, 48)
-    assert send_padded("127.0.0.1", cheap, 256)()[0] == 3
+        send_padded(HOST, costly, 48)
+    assert send_padded(HOST, cheap, 256)()[0] == 3
     time.sleep(0.5)
     assert send_padded("127.0.0.2", cheap, 256)() == (2, splits)
 
@@ -133,7 +133,7 @@ def check_senders_with_no_token(caller, costly):
         time.sleep(0.001)
     caller.socket.settimeout(10)
     assert caller.ask(cheap, 256, kind=2).data == splits
-    command("refine", "--buoy", f"127.0.0.1:{PORT}", "--at-once", "--replies", "1", "--timeout", "2s")
+    command("refine", "--at-once", "--replies", "1", "--timeout", "2s")
 
 
 def check_the_largest_record_with_faults():
@@ -149,8 +149,8 @@ def check_the_largest_record_with_faults():
 
     os.remove("session")
     with server("--start", time_of(0)):
-        command("open", "--buoy", f"127.0.0.1:{PORT}", "--from", time_of(slots - 3))
-        command("refine", "--buoy", f"127.0.0.1:{PORT}", "--allowance", "1452")
+        command("open", "--from", time_of(slots - 3))
+        command("refine", "--allowance", "1452")
         assert command("export").decode() == lines(
             ("time", depths),
             (time_of(slots - 3), [""] * len(depths)),

@@ -3,16 +3,12 @@
 import collections
 import os
 import random
-import select
 import shutil
-import socket
 import struct
-import subprocess
 import zlib
 
-from harness import INTERVAL, PORT, PROGRAM, START, command, number, server, signed, socket_at, time_of, write_log
+from harness import INTERVAL, START, command, command_over_link, number, relay, server, signed, time_of, write_log
 
-BUOY = ["--buoy", f"127.0.0.1:{PORT}"]
 Run = collections.namedtuple("Run", "printed exchanges traffic written cpu")
 
 
@@ -34,21 +30,13 @@ def cpu_seconds(pid):
 
 def refine(*options, killed_after=None):
     """Plays the link. After `killed_after` exchanges, the next request gets SIGKILL for an answer."""
-    before, exchanges, traffic = bytes_written(), 0, 0
-    with socket.socket(type=socket.SOCK_DGRAM) as link, socket_at("127.0.0.1") as buoy:
-        link.bind(("127.0.0.1", 0))
-        options = ["--session", "session", "--buoy", f"127.0.0.1:{link.getsockname()[1]}", *options]
-        caller = subprocess.Popen([PROGRAM, "refine", *options], stdout=subprocess.PIPE)
-        while link in select.select([link, caller.stdout], [], [])[0]:
-            request, address = link.recvfrom(2000)
-            if exchanges == killed_after:
-                caller.kill()
-                break
-            traffic += buoy.send(request) + link.sendto(buoy.recv(2000), address)
-            exchanges += 1
-
-        printed = caller.stdout.read()
-        _, status, usage = os.wait4(caller.pid, 0)
+    before = bytes_written()
+    with command_over_link("refine", *options) as (process, link):
+        exchanges, traffic = relay(process, link, max_exchanges=killed_after)
+        if killed_after is not None:
+            process.kill()
+        printed = process.stdout.read()
+        _, status, usage = os.wait4(process.pid, 0)
     assert status == (0 if killed_after is None else 9)
     run = Run(printed, exchanges, traffic, written_since(before), usage.ru_utime + usage.ru_stime)
     print(run)
@@ -66,7 +54,7 @@ def check_log_w():
     assert command("export") == exported
 
     shutil.copy("opened", "session")
-    command("refine", *BUOY, "--replies", "300")
+    command("refine", "--replies", "300")
     shown = command("show")
     shutil.copy("opened", "session")
     refine(killed_after=1 + 300)
@@ -77,20 +65,16 @@ def check_log_w():
 def play_buoy(arguments, kind, bodies):
     """Answers a command's requests with these bodies. Returns the average bytes and seconds that it
     spent on a reply, leaving out the first and the last."""
-    with socket.socket(type=socket.SOCK_DGRAM) as buoy:
-        buoy.bind(("127.0.0.1", 0))
-        buoy.settimeout(60)
-        options = ["--session", "session", "--buoy", f"127.0.0.1:{buoy.getsockname()[1]}", "--allowance", "1452"]
-        with subprocess.Popen([PROGRAM, *arguments, *options], stdout=subprocess.DEVNULL) as caller:
-            for at, body in enumerate(bodies):
-                request, address = buoy.recvfrom(2000)
-                if at <= 1:
-                    first = bytes_written(caller.pid), cpu_seconds(caller.pid)
-                if at == len(bodies) - 1:
-                    spent = written_since(first[0], caller.pid), cpu_seconds(caller.pid) - first[1]
-                reply = bytes([kind]) + body
-                buoy.sendto(reply + struct.pack(">I", zlib.crc32(request[5:] + reply)), address)
-            assert caller.wait(60) == 0
+    with command_over_link(*arguments, "--allowance", "1452") as (process, link):
+        for at, body in enumerate(bodies):
+            request, address = link.recvfrom(2000)
+            if at <= 1:
+                first = bytes_written(process.pid), cpu_seconds(process.pid)
+            if at == len(bodies) - 1:
+                spent = written_since(first[0], process.pid), cpu_seconds(process.pid) - first[1]
+            reply = bytes([kind]) + body
+            link.sendto(reply + struct.pack(">I", zlib.crc32(request[5:] + reply)), address)
+        assert process.wait(60) == 0
     return [total / max(len(bodies) - 2, 1) for total in spent]
 
 
@@ -125,7 +109,7 @@ def check_the_cost_of_a_reply(rng, picture_size, focus_count):
 
 write_log(8, (",".join(str((i * i + 37 * k * i) % 199) for k in range(8)) for i in range(8760)))
 with server():
-    command("open", *BUOY)
+    command("open")
     shutil.copy("session", "opened")
     check_log_w()
 
