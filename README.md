@@ -126,7 +126,7 @@ src/truth.stet defines the right reply, and src/promises.stet follows each kind 
 - What `show` and `export` print from a picture, including each slot's time, and which depths, stretches and rows their options select. It's compared with generated logs.
 - That a session's file reads back, even from an earlier release, survives a crash during a save, and isn't set back by commands that overlap. A power cut is taken to leave each of the disk's sectors either old or new.
 - What a reply costs `refine` in writes and CPU time.
-- That the proofs' terms are PROTOCOL.md's. The claims and the code share the functions that say what a focus wants, how ties are broken and where a stretch is halved. So whole sessions are compared with a slow model, and with a second caller in test/run.py.
+- That the proofs' terms are PROTOCOL.md's. The claims and the code share the functions that say what a focus wants, how ties are broken and where a stretch is halved. So whole sessions are compared with a slow model, and with a second caller in test/harness.py.
 - Lost and damaged datagrams, that tokens differ by address, port, hour and run, that one address can't take all the turns, how little a flood with no token holds up a caller, and that new rows leave at most two copies of the record.
 
 ## What's checked as it runs

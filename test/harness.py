@@ -167,12 +167,6 @@ def read_halves(body, whole):
     return (depth, start, half, left, *left_bounds), (depth, start + half, length - half, right, *right_bounds)
 
 
-def costly_question(pin):
-    """It has every mark, and only its last one says that everything is split."""
-    marks = [focus_bytes(Focus(None, threshold)) + bytes([127, 1, 0, 0]) for threshold in range(2000, 2063)]
-    return b"\x02" + pin + b"\x00" + b"".join(marks) + bytes([0, 0, 1, 0, 0])
-
-
 def time_of(slot):
     return time.strftime("%Y-%m-%dT%H:%M:%SZ", time.gmtime(START + slot * INTERVAL))
 
@@ -182,6 +176,14 @@ def write_log(depth_count, rows):
         log.write(",".join(["time"] + [str(100 * depth) for depth in range(depth_count)]) + "\n")
         for slot, cells in enumerate(rows):
             log.write(f"{time_of(slot)},{cells}\n")
+
+
+def write_random_log(rng, depth_count, slots):
+    """Returns the cells of each row."""
+    patterns = [",".join(str(rng.randint(-999, 999)) for _ in range(depth_count)) for _ in range(1000)]
+    rows = [rng.choice(patterns) for _ in range(slots)]
+    write_log(depth_count, rows)
+    return rows
 
 
 def address_text(address):

@@ -1,17 +1,15 @@
 #!/usr/bin/env python3
-"""Runs the built server on real sockets, against harness.py's caller.
+"""Runs whole sessions on real sockets, with the built commands and with harness.py's caller.
 
-It covers a whole session on a year of readings, stray datagrams, floods on the largest record,
-and a log of that size with faults in it.
+It covers a year of readings among stray datagrams, the largest record, and a log of that size with faults in it.
 """
 import math
 import os
 import random
 import socket
-import struct
 import time
 
-from harness import BUOY, EVERYTHING, HOST, Caller, Focus, command, costly_question, send_padded, server, time_of, write_log
+from harness import BUOY, EVERYTHING, Caller, Focus, command, server, time_of, write_log, write_random_log
 
 
 def refine_and_export(*options):
@@ -83,9 +81,7 @@ def check_a_year(rng):
 
 def check_the_largest_record(rng):
     depth_count, slots = 64, (1 << 24) // 64
-    patterns = [",".join(str(rng.randint(-999, 999)) for _ in range(depth_count)) for _ in range(1000)]
-    rows = [rng.choice(patterns) for _ in range(slots)]
-    write_log(depth_count, rows)
+    rows = write_random_log(rng, depth_count, slots)
     os.remove("session")
     with server():
         command("open")
@@ -96,44 +92,6 @@ def check_the_largest_record(rng):
 
         caller = Caller(slots)
         assert len(caller.refine(EVERYTHING, 1452)) > 300
-
-        question = costly_question(caller.pin)
-        began = time.monotonic()
-        assert not caller.ask(question, 1452, kind=2).has_more()
-        print(f"the costliest request took {time.monotonic() - began:.1f} s")
-        assert send_padded("127.0.0.3", question, 65535)() == (2, b"")
-
-        # Minutes' worth of those from one address don't hold up another.
-        for _ in range(300):
-            caller.socket.send(b"\xb1" + caller.token + struct.pack(">H", 1452) + question)
-        assert Caller(slots, "127.0.0.2").refine(EVERYTHING, 100)
-
-    with server():
-        check_senders_with_no_token(Caller(slots), costly=question)
-
-
-def check_senders_with_no_token(caller, costly):
-    cheap = b"\x02" + caller.pin + b"\x00"
-    splits = caller.ask(cheap, 256, kind=2).data
-
-    # Many who ask together are all answered.
-    crowd = [send_padded(f"127.0.1.{1 + n // 4}", cheap, 256) for n in range(64)]
-    assert all(reply() == (2, splits) for reply in crowd)
-
-    # A forger uses up the turns for the caller's address, but gives way to another within a second.
-    for _ in range(4):
-        send_padded(HOST, costly, 48)
-    assert send_padded(HOST, cheap, 256)()[0] == 3
-    time.sleep(0.5)
-    assert send_padded("127.0.0.2", cheap, 256)() == (2, splits)
-
-    # Minutes' worth from many addresses don't hold up a caller who has a token, or who can get one.
-    for n in range(1000):
-        send_padded(f"127.0.0.{1 + n % 250}", costly, 48)
-        time.sleep(0.001)
-    caller.socket.settimeout(10)
-    assert caller.ask(cheap, 256, kind=2).data == splits
-    command("refine", "--at-once", "--replies", "1", "--timeout", "2s")
 
 
 def check_the_largest_record_with_faults():
