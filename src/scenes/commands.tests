@@ -1,11 +1,22 @@
 // Whole sessions, from `open` to `export`, over a good link.
 import server/scenarios { CommandResult, write_file }
 import ./helpers {
-  by_minute, expect_failure, finished, printed, rewrite_and_wait, run, with_server, with_session,
+  by_minute, expect_failure, finished, hourly, printed, printed_csv, rewrite_and_wait, run,
+  with_server, with_session,
 }
-import ./samples { four_rows, log_of }
+import ./samples { example_log, four_rows, log_of }
 
 with scenarios
+
+test "README.md's example prints what it shows" {
+  with_server(example_log, hourly, () => {
+    expect run("open") == printed("3 stretches, 3 not exact, widest bounds 3121 apart")
+    expect run("refine") == finished("351 stretches, all exact")
+    expect run("export --through 02:00") == printed_csv(
+      "time,0,100,500 / 00:00,-1894,-1750,-1753 / 01:00,-1838,-1769,-1751 / 02:00,-1778,-1773,-1750"
+    )
+  })
+}
 
 test "a session is opened, and refined by depth, by threshold and then in full" {
   with_server(four_rows, by_minute, () => {

@@ -8,7 +8,9 @@ import ./helpers {
   append_and_wait, ask, by_minute, expect_failure, exported, finish_session, hourly, in_full,
   printed, printed_csv, rewrite_and_wait, run, with_server, without_server,
 }
-import ./samples { Few, Row, cell_text, cells, csv, expect_true_bounds, four_rows, hour }
+import ./samples {
+  Few, Row, cell_text, cells, csv, example_log, expect_true_bounds, four_rows, hour,
+}
 
 with scenarios
 
@@ -224,8 +226,6 @@ test "a --start that no row could have is a bad option" {
     expect run("serve {by_minute} --start {start}").exit_code == 2
   })
 }
-
-const example_log: Str = embed "../../example/log.csv"
 
 test "a session goes on after a restart with --start at the first row's time" {
   with_server(example_log, hourly, () => {

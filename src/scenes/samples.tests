@@ -54,6 +54,8 @@ pub fn log_of(depth_count: Int, row_count: Int) -> Text {
 pub const storm = "time,0,100 / 00:00,-10,5 / 01:00,-7,5 / 02:00,-9, / 03:00,-8,5 / 04:00,40,6"
   + " / 05:00,90,6 / 06:00,20,7 / 07:00,-3,6"
 
+pub const example_log: Str = embed "../../example/log.csv"
+
 pub const two_rows = "time,0,100 / 00:00,1,5 / 01:00,2,8"
 
 // It has one more depth than a session has places for focuses, and each needs one split.
