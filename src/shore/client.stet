@@ -50,9 +50,10 @@ pub fn refine(edit link: Link, path: Path, choice: Choice, max_replies: Size?) {
     replies += 1
   }
 
-  picture = refinement.picture()
+  // This is the refinement's last use, so its memory is freed before the summary needs more.
+  (picture, focus) = (refinement.picture(), refinement.focus)
   Console.print(report.summary(picture))
-  Console.print("still wanted: {picture.count_wanted(refinement.focus)}")
+  Console.print("still wanted: {picture.count_wanted(focus)}")
 }
 
 const record_changed: LogLine = "the buoy's record has changed, so open a new session"
